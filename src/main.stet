@@ -11,7 +11,7 @@ import server/members
 import server/saved_state
 import ./accounts
 import ./network_routes
-import ./roles
+import ./roles { Role }
 import ./state { database }
 
 fn add_routes(edit router: http.Router<Text>) {
@@ -30,14 +30,19 @@ fn main() {
   port = settings.port("PORT") else 8080
   http_config = http.Config {
     max_body: 65_536,
-    staff_role: roles.manager,
+    staff_role: Role.manager.rank,
     logged_params: ["id", "code"],
   }
 
   // Check the settings first, since opening the data may upgrade it, and that can't be undone.
   http_config.validate(host)
   with saved_state.Store = database.open() {
-    members.add_admin_from_env("MANAGER_NAME", "MANAGER_PASSWORD", database, role: roles.manager)
+    members.add_admin_from_env(
+      "MANAGER_NAME",
+      "MANAGER_PASSWORD",
+      database,
+      role: Role.manager.rank,
+    )
     cores.each(config.core_count(port), _ => {
       http.serve(
         host,

@@ -2,7 +2,7 @@
 import server/saved_state { Tx }
 import server/store
 import ./network { Network }
-import ./roles
+import ./roles { Role }
 
 pub data State { network: Network = Network {} }
 pub State is store.Tables
@@ -16,7 +16,7 @@ pub State is saved_state.Stored {
   fn rules(before: State, after: State, edit tx: Tx) {
     State { network } = after  // A new table won't compile until it's listed here.
 
-    by_manager = tx.role >= roles.manager or network.is_unchanged(before.network)
+    by_manager = tx.role >= Role.manager.rank or network.is_unchanged(before.network)
     tx.guard_rule("only the fleet manager changes the network", by_manager)
   }
 }
