@@ -59,3 +59,56 @@ test "staff can replace the password that they were given" {
     expect login.text_at("role") == "driver"
   })
 }
+
+fn put_road(manager: TestClient, from: Str, to: Str, minutes: Int, max_trailers: Int) -> Reply {
+  form = json.object().put("minutes", minutes).put("max_trailers", max_trailers)
+  manager.put("/roads/{from}/{to}", form.finish())
+}
+
+// Enters a highway on which three trailers may go from Darwin to Port Augusta, and two from there
+// to Adelaide.
+fn enter_highway(manager: TestClient) {
+  for code in ["DRW", "ASP", "PUG", "ADL"] {
+    expect manager.put("/depots/{code}", `{"name":"A depot"}`).status() == 200
+  }
+
+  expect put_road(manager, "DRW", "ASP", 1080, 3).status() == 200
+  expect put_road(manager, "ASP", "PUG", 840, 3).status() == 200
+  expect put_road(manager, "PUG", "ADL", 240, 2).status() == 200
+}
+
+test "a road is the same road from either end" {
+  with_server(() => {
+    manager = log_in("meg")
+    enter_highway(manager)
+    expect put_road(manager, "ADL", "PUG", 200, 1).status() == 200
+    roads = manager.get("/roads")
+    expect roads.int_at("items.size") == 3
+    expect roads.json_at("items.0") == `{"between":["ADL","PUG"],"minutes":200,"max_trailers":1}`
+
+    expect manager.delete("/roads/PUG/ADL").status() == 204
+    expect manager.delete("/roads/ADL/PUG").status() == 404
+  })
+}
+
+test "a road needs two known depots, a time and a limit" {
+  with_server(() => {
+    manager = log_in("meg")
+    enter_highway(manager)
+    expect put_road(manager, "ADL", "MEL", 500, 1).status() == 404
+    expect put_road(manager, "ADL", "ADL", 500, 1).status() == 400
+    expect put_road(manager, "ADL", "DRW", 0, 1).status() == 400
+    expect put_road(manager, "ADL", "DRW", 500, 0).status() == 400
+  })
+}
+
+test "a list comes in pages" {
+  with_server(() => {
+    manager = log_in("meg")
+    enter_highway(manager)
+    first = manager.get("/depots?limit=3")
+    expect first.int_at("items.size") == 3
+    rest = manager.get("/depots?cursor={first.text_at("next")}")
+    expect rest.text_at("items.0.code") == "PUG" and rest.json_at("next") == "null"
+  })
+}

@@ -1,7 +1,7 @@
 // The stored data, and the rules that every change to it has to follow.
 import server/saved_state { Tx }
 import server/store
-import ./network { Network }
+import ./network { Network, max_roads }
 import ./roles { Role }
 
 pub data State { network: Network = Network {} }
@@ -18,5 +18,11 @@ pub State is saved_state.Stored {
 
     by_manager = tx.role >= Role.manager.rank or network.is_unchanged(before.network)
     tx.guard_rule("only the fleet manager changes the network", by_manager)
+
+    tx.guard_rule(
+      "the roads are within their quota",
+      network.roads.size() <= max_roads,
+      message: "There are too many roads.",
+    )
   }
 }
