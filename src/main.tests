@@ -112,3 +112,23 @@ test "a list comes in pages" {
     expect rest.text_at("items.0.code") == "PUG" and rest.json_at("next") == "null"
   })
 }
+
+fn add_piece(manager: TestClient, code: Str, kind: Str, depot: Str) -> Reply {
+  form = json.object().put("code", code).put("kind", kind).put("depot", depot)
+  manager.post("/equipment", form.finish())
+}
+
+test "the fleet manager enters each piece once, at a known depot" {
+  with_server(() => {
+    manager = log_in("meg")
+    enter_highway(manager)
+    expect add_piece(manager, "K1", "truck", "DRW").status() == 201
+    expect add_piece(manager, "K1", "dolly", "ASP").status() == 409
+    expect add_piece(manager, "k1", "truck", "DRW").status() == 400
+    expect add_piece(manager, "K2", "bus", "DRW").status() == 400
+    expect add_piece(manager, "K2", "truck", "MEL").status() == 404
+
+    fleet = manager.get("/equipment")
+    expect fleet.int_at("items.size") == 1 and fleet.text_at("items.0.depot") == "DRW"
+  })
+}

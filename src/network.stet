@@ -1,4 +1,5 @@
 // The depots, the roads between them, and the way from one depot to another.
+import error
 import graph
 import server/store
 
@@ -26,6 +27,10 @@ pub Network is store.Tables
 // A road goes both ways, so it has one key whichever end is named first.
 pub fn road_key(one_end: Str, other_end: Str) -> (Text, Text) {
   if one_end <= other_end { (one_end, other_end) } else { (other_end, one_end) }
+}
+
+pub fn Network.check_depot(self, code: Str) {
+  if not @depots.has(code) { fail error.not_found("there's no such depot") }
 }
 
 pub fn Network.is_unchanged(self, before: Network) -> Bool {

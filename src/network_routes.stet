@@ -54,10 +54,8 @@ fn list_roads(_: Clerk, request: Request, wanted: Wanted) -> Listing<RoadView> {
 fn put_road(manager: Manager, request: Request, from: Code, to: Code, form: RoadForm) -> Response {
   error.check(from != to, "a road joins two different depots", code: "same_depot")
   database.write(request, manager, (state, _) => {
-    if not state.network.depots.has(from) or not state.network.depots.has(to) {
-      fail error.not_found("there's no such depot")
-    }
-
+    state.network.check_depot(from)
+    state.network.check_depot(to)
     ends = road_key(from, to)
     road = Road { minutes: form.minutes, max_trailers: form.max_trailers }
     state.network.roads.put(ends, road)

@@ -3,8 +3,9 @@ import server/saved_state { Tx }
 import server/store
 import ./network { Network, max_roads }
 import ./roles { Role }
+import ./schedule { Schedule, max_pieces }
 
-pub data State { network: Network = Network {} }
+pub data State { network: Network = Network {}, schedule: Schedule = Schedule {} }
 pub State is store.Tables
 
 pub const database = saved_state.Database<State>.new()
@@ -14,15 +15,17 @@ pub State is saved_state.Stored {
 
   // This runs after every change, whichever route made it. If a rule is broken, nothing is saved.
   fn rules(before: State, after: State, edit tx: Tx) {
-    State { network } = after  // A new table won't compile until it's listed here.
+    State { network, schedule } = after  // A new table won't compile until it's listed here.
 
-    by_manager = tx.role >= Role.manager.rank or network.is_unchanged(before.network)
-    tx.guard_rule("only the fleet manager changes the network", by_manager)
+    same_fleet = schedule.pieces.all_changes(before.schedule.pieces, (_, _, _) => false)
+    by_manager =
+      tx.role >= Role.manager.rank or (same_fleet and network.is_unchanged(before.network))
+    tx.guard_rule("only the fleet manager changes depots, roads and equipment", by_manager)
 
     tx.guard_rule(
-      "the roads are within their quota",
-      network.roads.size() <= max_roads,
-      message: "There are too many roads.",
+      "the roads and the fleet are within their quotas",
+      network.roads.size() <= max_roads and schedule.pieces.size() <= max_pieces,
+      message: "There's no room for more of those.",
     )
   }
 }
