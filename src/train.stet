@@ -1,0 +1,64 @@
+// A truck and what it pulls along one road.
+import server/store
+import ./network { Limit }
+import ./piece { Kind }
+
+// A loaded trailer belongs to its run's own booking. An empty one names the booking that it's being
+// fetched for.
+pub type Cargo = loaded | empty(Text)
+
+pub data Trailer { code: Text, cargo: Cargo }
+
+// The trailers go from front to back, and `dollies[i]` is in front of `trailers[i + 1]`.
+pub type Train {
+  pub readonly truck: Text,
+  pub readonly trailers: List<Trailer> = [],
+  pub readonly dollies: List<Text> = [],
+  pub readonly limit: Limit,  // the limit of its road
+}
+  // There's one dolly for every trailer after the first.
+  claim @dollies.size == max(@trailers.size - 1, 0)
+  claim @trailers.size <= @limit
+
+pub Train is store.Row
+pub Train is Equal
+
+pub fn Train.new(truck: Str, trailers: [Trailer], dollies: [Text], limit: Limit) -> Train {
+  proved require dollies.size == max(trailers.size - 1, 0)
+  proved require trailers.size <= limit
+  claim result.truck == truck and result.limit == limit
+  claim result.trailers == trailers and result.dollies == dollies
+
+  Train { truck, trailers, dollies, limit }
+}
+
+pub data Coupling { piece: Text, kind: Kind, cargo: Cargo? = none }
+
+// Every piece of the train, from front to back.
+pub fn Train.couplings(self) -> List<Coupling> {
+  claim result.size == 1 + @trailers.size + @dollies.size
+  claim result[0].piece == @truck and result[0].kind == :truck
+  claim every i in 0..@trailers.size {
+    result[2 * i + 1].piece == @trailers[i].code and result[2 * i + 1].kind == :trailer
+  }
+
+  claim every i in 0..@dollies.size {
+    result[2 * i + 2].piece == @dollies[i] and result[2 * i + 2].kind == :dolly
+  }
+
+  List.filled_by(1 + @trailers.size + @dollies.size, position => @coupling_at(position))
+}
+
+fn Train.coupling_at(self, position: Size) -> Coupling {
+  require position <= @trailers.size + @dollies.size
+
+  if position == 0 { return Coupling { piece: @truck, kind: :truck } }
+  if position % 2 == 0 {
+    return Coupling { piece: @dollies[position / 2 - 1], kind: :dolly }
+  }
+
+  trailer = @trailers[position / 2]
+  Coupling { piece: trailer.code, kind: :trailer, cargo: trailer.cargo }
+}
+
+pub fn Train.pieces(self) -> List<Text> { @couplings().map(coupling => coupling.piece) }
