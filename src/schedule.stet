@@ -1,12 +1,67 @@
-// The fleet.
+// The fleet, and the trips that it makes. Nothing stores where a piece is, since its trips say so.
 import server/store
 import ./piece { Piece }
+import ./train { Train }
 
 // Every booking looks up where each piece will be, so this quota keeps booking quick.
 pub const max_pieces = 10_000
 
+// One train on one road. It's a trip for each piece of that train.
+pub data Leg { booking: Text, from: Text, to: Text, departs: Moment, arrives: Moment, train: Train }
+  where departs < arrives
+
+// A run's id, and the leg's position in that run.
+pub type LegKey = (Text, Int)
+
+pub fn Leg.has_left(self, now: Moment) -> Bool { @departs <= now }
+
+pub data LegIndexes { piece: store.Index<(Text, Moment)> }
+
+pub LegIndexes is store.Indexes<LegKey, Leg> {
+  fn add_keys(edit self, _key: LegKey, leg: Leg) {
+    for piece in leg.train.pieces() { @piece.add((piece, leg.departs)) }
+  }
+}
+
 pub data Schedule {
   pieces: store.Table<Text, Piece> = store.Table(),  // by code
+  legs: store.Table<LegKey, Leg, store.InMemory, LegIndexes> = store.Table(),
 }
 
 pub Schedule is store.Tables
+
+// Where a piece stands, and when it gets there.
+pub data Place { depot: Text, since: Moment }
+
+pub fn Leg.end(self) -> Place { Place { depot: @to, since: @arrives } }
+
+pub fn Leg.can_start_from(self, place: Place) -> Bool {
+  place.depot == @from and place.since <= @departs
+}
+
+// Where the piece will be left once it has made every trip that's booked.
+pub fn Schedule.final_place(self, code: Str) -> Place {
+  for trip in @legs.all_by(it => it.piece).under(code).reversed() { return trip.value().end() }
+  @first_place(code)
+}
+
+// Where the piece will be left by the trips that depart before `moment`.
+pub fn Schedule.place_before(self, code: Str, moment: Moment) -> Place {
+  earlier = @legs.all_by(it => it.piece).under(code).before((code, moment))
+  for trip in earlier.reversed() { return trip.value().end() }
+  @first_place(code)
+}
+
+fn Schedule.first_place(self, code: Str) -> Place {
+  piece = @pieces.get(code) else panic("only the fleet's pieces make trips")
+  Place { depot: piece.first_depot, since: Moment.epoch() }
+}
+
+// The piece's trips that depart at `moment` or later, in order.
+pub fn Schedule.trips_from(
+  self,
+  code: Str,
+  moment: Moment,
+) -> store.Iter<LegKey, Leg, store.InMemory, store.ByIndex<(Text, Moment)>> {
+  @legs.all_by(it => it.piece).under(code).from((code, moment))
+}

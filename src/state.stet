@@ -4,6 +4,7 @@ import server/store
 import ./network { Network, max_roads }
 import ./roles { Role }
 import ./schedule { Schedule, max_pieces }
+import ./schedule_rules
 
 pub data State { network: Network = Network {}, schedule: Schedule = Schedule {} }
 pub State is store.Tables
@@ -27,5 +28,28 @@ pub State is saved_state.Stored {
       network.roads.size() <= max_roads and schedule.pieces.size() <= max_pieces,
       message: "There's no room for more of those.",
     )
+
+    guard_schedule(before, after, edit tx)
   }
+}
+
+fn guard_schedule(before: State, after: State, edit tx: Tx) {
+  uses_fleet = schedule_rules.trains_use_the_fleet(before.schedule, after.schedule)
+  tx.guard_rule("a train is made of the fleet's pieces", uses_fleet)
+  if not uses_fleet { return }  // The other rules look up those pieces.
+
+  tx.guard_rule(
+    "every piece starts a trip where its previous trip ended",
+    schedule_rules.trips_join_up(before.schedule, after.schedule),
+  )
+
+  tx.guard_rule(
+    "a train has its road's limit",
+    schedule_rules.trains_have_their_roads_limit(before.schedule, after.schedule, after.network),
+  )
+
+  tx.guard_rule(
+    "a train that has left doesn't change",
+    schedule_rules.only_upcoming_legs_change(before.schedule, after.schedule, tx.now),
+  )
 }

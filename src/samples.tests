@@ -1,0 +1,49 @@
+// Small fleets and maps for the tests. A piece's first letter gives its kind: K for a truck, T for
+// a trailer and D for a dolly.
+import server/saved_state
+import ./network { Depot, Limit, Road, road_key }
+import ./piece { Kind, Piece }
+import ./roles { Role }
+import ./state { State }
+
+pub fn hour(n: Int) -> Moment { Moment.epoch() + 1h * n }
+
+// A line of depots called A, B, C and so on, an hour apart, whose roads have these limits. `fleet`
+// lists the pieces at each depot, as in ["K1 T1", "", "K2"].
+pub fn highway(limits: [Limit], fleet: [Str]) -> State {
+  var state = State {}
+  for i in 0..=limits.size {
+    state.network.depots.put(depot(i), Depot { name: "A depot" })
+  }
+
+  for i, max_trailers in limits {
+    state.network.roads.put(road_key(depot(i), depot(i + 1)), Road { minutes: 60, max_trailers })
+  }
+
+  for i, codes in fleet {
+    for code in codes.words() {
+      state.schedule.pieces.put(code, Piece { kind: kind_of(code), first_depot: depot(i) })
+    }
+  }
+
+  state
+}
+
+pub fn depot(position: Int) -> Text { "{Char(u8(65 + position))}" }
+
+pub fn kind_of(code: Str) -> Kind {
+  if code.starts_with("K") { :truck } else if code.starts_with("T") { :trailer } else { :dolly }
+}
+
+// The rule that this change breaks, if any.
+pub fn broken_rule(
+  before: State,
+  after: State,
+  now: Moment = hour(0),
+  role: Role = :manager,
+) -> Text? {
+  var tx = saved_state.fake_tx("someone", now, role.rank)
+  saved_state.run_rules(before, after, edit tx)
+  broken = try tx.broken_rule
+  broken.text()
+}

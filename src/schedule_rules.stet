@@ -1,0 +1,53 @@
+// The tests that `State.rules` makes of a change to the schedule. Each looks only at the rows that
+// changed and their neighbors, so its cost doesn't grow with the schedule's history.
+import ./network { Network, road_key }
+import ./schedule { Leg, Schedule }
+
+// Whether every train is made of different pieces from the fleet, each doing its own kind's job.
+pub fn trains_use_the_fleet(before: Schedule, after: Schedule) -> Bool {
+  after.legs.all_new_values(
+    before.legs,
+    leg => leg.train,
+    train => {
+      couplings = train.couplings()
+      Set.of(train.pieces()).size == couplings.size
+        and couplings.all(coupling => after.pieces.get(coupling.piece)?.kind == coupling.kind)
+    },
+  )
+}
+
+// Whether every piece starts each trip where its previous trip ended, once it has got there.
+pub fn trips_join_up(before: Schedule, after: Schedule) -> Bool {
+  after.legs.all_changes(before.legs, (_, old_leg, new_leg) => {
+    (old_leg is not some(old_one) or joins_up_around(after, old_one))
+      and (new_leg is not some(new_one) or joins_up_around(after, new_one))
+  })
+}
+
+// Adding or removing a trip can only break the joins on each side of it.
+fn joins_up_around(schedule: Schedule, changed: Leg) -> Bool {
+  for piece in changed.train.pieces() {
+    var place = schedule.place_before(piece, changed.departs)
+    for trip in schedule.trips_from(piece, changed.departs).limit(2) {
+      leg = trip.value()
+      if not leg.can_start_from(place) { return false }
+      place = leg.end()
+    }
+  }
+
+  true
+}
+
+// Whether each train has its road's limit. The Train type keeps it within that.
+pub fn trains_have_their_roads_limit(before: Schedule, after: Schedule, network: Network) -> Bool {
+  after.legs.all_changes(before.legs, (_, _, new_leg) => {
+    leg = new_leg else return true
+    network.roads.get(road_key(leg.from, leg.to))?.max_trailers == leg.train.limit
+  })
+}
+
+// Whether the change leaves the past alone.
+pub fn only_upcoming_legs_change(before: Schedule, after: Schedule, now: Moment) -> Bool {
+  after.legs.all_old_rows(before.legs, leg => not leg.has_left(now))
+    and after.legs.all_new_values(before.legs, leg => leg.departs, departs => departs > now)
+}

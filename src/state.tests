@@ -1,0 +1,79 @@
+// These tests break each rule in `State.rules` on purpose. The routes never do, so nothing else
+// would notice if a rule were weakened or removed.
+import ./network { Limit }
+import ./samples { broken_rule, highway, hour }
+import ./schedule { Leg }
+import ./train { Train, Trailer }
+
+// A leg that takes an hour, whose truck pulls one trailer.
+fn leg(
+  from: Str,
+  to: Str,
+  departs: Moment,
+  truck: Str = "K1",
+  trailer: Str = "T1",
+  limit: Limit = 2,
+) -> Leg {
+  train = Train(truck, [Trailer { code: trailer, cargo: :loaded }], [], limit)
+  Leg { booking: "b", from, to, departs, arrives: departs + 1h, train }
+}
+
+// K1 and T1 go from A to B at 2:00, and on to C at 5:00.
+fn with_two_legs() -> State {
+  var state = highway([2, 2], ["K1 T1 K2 T2"])
+  state.schedule.legs.put(("r", 0), leg("A", "B", hour(2)))
+  state.schedule.legs.put(("r", 1), leg("B", "C", hour(5)))
+  state
+}
+
+fn broken_by(make_edit: fn(edit State), now: Moment = hour(0), role: Role = :manager) -> Text? {
+  before = with_two_legs()
+  var after = copy before
+  make_edit(edit after)
+  broken_rule(before, after, now, role)
+}
+
+fn broken_by_adding(added: Leg, now: Moment = hour(0)) -> Text? {
+  broken_by(state => state.schedule.legs.put(("s", 0), added), now)
+}
+
+test "every piece starts a trip where its previous trip ended" {
+  rule = "every piece starts a trip where its previous trip ended"
+  expect broken_by_adding(leg("C", "B", hour(6))) is none
+  expect broken_by_adding(leg("B", "A", hour(6))) == rule  // It's at another depot.
+  expect broken_by_adding(leg("C", "B", hour(6) - 1s)) == rule  // It hasn't arrived.
+  expect broken_by_adding(leg("B", "A", hour(3))) == rule  // It would miss its next trip.
+  expect broken_by_adding(leg("B", "C", hour(5))) == rule  // It's on two trains at once.
+  expect broken_by_adding(leg("C", "B", hour(6), trailer: "T2")) == rule  // T2 is still at A.
+
+  expect broken_by(state => state.schedule.legs.remove(("r", 1))) is none
+  expect broken_by(state => state.schedule.legs.remove(("r", 0))) == rule
+}
+
+test "a train is made of the fleet's pieces" {
+  rule = "a train is made of the fleet's pieces"
+  expect broken_by_adding(leg("A", "B", hour(1), "K2", "T2")) is none
+  expect broken_by_adding(leg("A", "B", hour(1), "T2", "K2")) == rule
+  expect broken_by_adding(leg("A", "B", hour(1), "K2", "T9")) == rule
+}
+
+test "a train has its road's limit" {
+  rule = "a train has its road's limit"
+  expect broken_by_adding(leg("C", "B", hour(6), limit: 3)) == rule
+  expect broken_by_adding(leg("C", "A", hour(6))) == rule  // There's no such road.
+}
+
+test "a train that has left doesn't change" {
+  rule = "a train that has left doesn't change"
+  expect broken_by(state => state.schedule.legs.remove(("r", 1)), hour(5) - 1s) is none
+  expect broken_by(state => state.schedule.legs.remove(("r", 1)), hour(5)) == rule
+  expect broken_by_adding(leg("C", "B", hour(6)), hour(6)) == rule
+}
+
+test "only the fleet manager changes depots, roads and equipment" {
+  rule = "only the fleet manager changes depots, roads and equipment"
+  expect broken_by(state => state.network.depots.remove("C"), role: :clerk) == rule
+  expect broken_by(state => state.network.roads.remove(("A", "B")), role: :clerk) == rule
+  expect broken_by(state => state.schedule.pieces.remove("T2"), role: :clerk) == rule
+  expect broken_by(state => state.schedule.pieces.remove("T2"), role: :manager) is none
+}
