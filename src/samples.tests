@@ -3,7 +3,9 @@
 import server/saved_state
 import ./network { Depot, Limit, Road, road_key }
 import ./piece { Kind, Piece }
+import ./planner
 import ./roles { Role }
+import ./schedule { Load, LoadSize }
 import ./state { State }
 
 pub fn hour(n: Int) -> Moment { Moment.epoch() + 1h * n }
@@ -46,4 +48,23 @@ pub fn broken_rule(
   saved_state.run_rules(before, after, edit tx)
   broken = try tx.broken_rule
   broken.text()
+}
+
+// Books a load as its route does: a failure changes nothing, and a success has to pass the rules.
+pub fn book(edit state: State, id: Str, from: Str, to: Str, departs: Int, trailers: LoadSize) {
+  route = state.network.quickest_route(from, to) else panic("a highway joins all its depots")
+  load = Load { customer: "Someone", from, to, departs: hour(departs), trailers }
+  var after = copy state
+  planner.book(edit after.schedule, id, load, route)
+  expect broken_rule(state, after, role: :clerk) is none
+  state = after
+}
+
+// Each leg of the booking's runs, as the hour that it leaves, its road and its train.
+pub fn legs(state: State, id: Str) -> List<Text> {
+  booking = state.schedule.bookings.get(id) else panic("there's no booking {id}")
+  booking.run_ids.flat_map(run_id => state.schedule.legs_of(run_id)).map(leg => {
+    departs = (leg.departs - hour(0)).seconds() / 3600
+    "{departs} {leg.from}>{leg.to} {leg.train.pieces().join(" ")}"
+  })
 }

@@ -6,6 +6,21 @@ import ./train { Train }
 // Every booking looks up where each piece will be, so this quota keeps booking quick.
 pub const max_pieces = 10_000
 
+pub type Customer = Text
+  where not it.is_blank() and it.char_count() <= 200, "must have 1 to 200 characters"
+
+// A load of no trailers moves a truck by itself.
+pub type LoadSize = Int where 0 <= it <= 20
+
+// What a clerk asks for.
+pub data Load { customer: Customer, from: Text, to: Text, departs: Moment, trailers: LoadSize }
+
+// `trailers` are the codes of those that carry the load, and `arrives` is when the last gets there.
+pub data Booking { load: Load, trailers: List<Text>, arrives: Moment, run_ids: List<Text> }
+
+// All that one truck does for one booking.
+pub data Run { booking: Text, truck: Text, departs: Moment, arrives: Moment }
+
 // One train on one road. It's a trip for each piece of that train.
 pub data Leg { booking: Text, from: Text, to: Text, departs: Moment, arrives: Moment, train: Train }
   where departs < arrives
@@ -24,7 +39,9 @@ pub LegIndexes is store.Indexes<LegKey, Leg> {
 }
 
 pub data Schedule {
-  pieces: store.Table<Text, Piece> = store.Table(),  // by code
+  pieces: store.Table<Text, Piece> = store.Table(),      // by code
+  bookings: store.Table<Text, Booking> = store.Table(),  // by id
+  runs: store.Table<Text, Run> = store.Table(),          // by id
   legs: store.Table<LegKey, Leg, store.InMemory, LegIndexes> = store.Table(),
 }
 
@@ -64,4 +81,26 @@ pub fn Schedule.trips_from(
   moment: Moment,
 ) -> store.Iter<LegKey, Leg, store.InMemory, store.ByIndex<(Text, Moment)>> {
   @legs.all_by(it => it.piece).under(code).from((code, moment))
+}
+
+pub fn Schedule.run(self, id: Str) -> Run {
+  @runs.get(id) else panic("a booking lists its own runs")
+}
+
+pub fn Schedule.legs_of(self, run_id: Str) -> List<Leg> { @legs.all().under(run_id).values() }
+
+// Adds a leg to the end of a run, or begins the run with it.
+pub fn Schedule.add_leg(edit self, run_id: Str, take leg: Leg) {
+  if not @runs.update(run_id, run => { run.arrives = leg.arrives }) {
+    run = Run {
+      booking: leg.booking,
+      truck: leg.train.truck,
+      departs: leg.departs,
+      arrives: leg.arrives,
+    }
+
+    @runs.insert(run_id, run)
+  }
+
+  @legs.insert((run_id, @legs.count_under(run_id)), leg)
 }

@@ -7,6 +7,8 @@ pub data Parked { code: Text, kind: Kind, since: Moment, is_in_use: Bool = false
 
 pub type Yards { by_depot: Map<Text, List<Parked>> = Map() }
 
+pub fn Yards.new() -> Yards { Yards {} }
+
 pub spec fn Yards.parked_at(self, depot: Text) -> [Parked] { @by_depot.get(depot) else [] }
 
 pub fn Yards.park(edit self, depot: Text, take parked: Parked) {

@@ -1,0 +1,155 @@
+// Turns a load into runs. The load crosses its route a stretch at a time, in trains that are as
+// long as that stretch allows. So where the limit shrinks, the rear trailers are dropped for
+// another train, and where it grows, they're joined up again.
+import ./network { Hop }
+import ./piece { Kind }
+import ./schedule { Booking, Leg, Load, Run, Schedule }
+import ./stretch { Stretch, divide }
+import ./train { Trailer, Train }
+import ./yards { Parked, Yards }
+
+// The load can't be booked, for want of a piece.
+pub data Shortage { kind: Kind, depot: Text, needed_at: Moment }
+
+type Planner {
+  booking_id: Text,
+  yards: Yards,
+  run_ids: Map<Text, Text> = Map(),  // by truck
+}
+
+// A piece, and when it's ready at a depot.
+data Ready { code: Text, at: Moment }
+
+// If this fails, the caller has to discard `schedule`, as a failed change does.
+pub fn book(edit schedule: Schedule, id: Str, load: Load, route: [Hop]) {
+  var planner = Planner { booking_id: id, yards: yards_of(schedule) }
+  if not planner.yards.has(load.from, :truck, load.departs) {
+    fail Shortage { kind: :truck, depot: load.from, needed_at: load.departs }
+  }
+
+  trailers = planner.gather(:trailer, load.trailers, load.from, load.departs)
+  var waiting = trailers.map(code => Ready { code, at: load.departs })
+  for stretch in divide(route, load.trailers) {
+    if trailers.is_empty() {
+      truck = planner.gather(:truck, 1, stretch.from(), load.departs)[0]
+      _ = planner.drive(edit schedule, stretch, truck, [], [], load.departs)
+    } else {
+      waiting = planner.cross(edit schedule, stretch, waiting)
+    }
+  }
+
+  run_ids = planner.run_ids.values()
+  arrives =
+    run_ids.map(run_id => schedule.run(run_id).arrives).max() else panic("a route has a road")
+  schedule.bookings.insert(id, Booking { load, trailers, arrives, run_ids })
+}
+
+fn yards_of(schedule: Schedule) -> Yards {
+  var yards = Yards()
+  for row in schedule.pieces.all() {
+    place = schedule.final_place(row.key())
+    yards.park(place.depot, Parked { code: row.key(), kind: row.value().kind, since: place.since })
+  }
+
+  yards
+}
+
+// Takes the trailers across the stretch, and returns when each gets there. Both lists are in order
+// of time.
+fn Planner.cross(
+  edit self,
+  edit schedule: Schedule,
+  stretch: Stretch,
+  waiting: [Ready],
+) -> List<Ready> {
+  var delivered = List<Ready>(), trucks_across = Deque<Ready>()
+  for group in waiting.chunks(stretch.train_size) {
+    truck = @next_truck(edit schedule, stretch, group[group.size - 1].at, edit trucks_across)
+    trailers = group.map(trailer => Trailer { code: trailer.code, cargo: :loaded })
+    dollies = @gather(:dolly, group.size - 1, stretch.from(), truck.at)
+    arrives = @drive(edit schedule, stretch, truck.code, trailers, dollies, truck.at)
+
+    trucks_across.push_back(Ready { code: truck.code, at: arrives })
+    for dolly in dollies { @leave(stretch.to(), dolly, :dolly, arrives) }
+    for trailer in group { delivered.push(Ready { code: trailer.code, at: arrives }) }
+  }
+
+  for truck in trucks_across { @leave(stretch.to(), truck.code, :truck, truck.at) }
+  delivered
+}
+
+// Returns the truck that can leave soonest with trailers that are ready at `ready`, and when.
+// That's one at the depot, or the first of `trucks_across`, which then drives back for them.
+fn Planner.next_truck(
+  edit self,
+  edit schedule: Schedule,
+  stretch: Stretch,
+  ready: Moment,
+  edit trucks_across: Deque<Ready>,
+) -> Ready {
+  spare_at = @yards.first_free(stretch.from(), :truck).map(since => max(since, ready))
+  back_at = trucks_across.first().map(truck => truck.at + stretch.duration())
+  if spare_at is some(at) and (back_at is not some(back) or at <= back) {
+    return Ready { code: @gather(:truck, 1, stretch.from(), at)[0], at }
+  }
+
+  truck = trucks_across.pop_front() else panic("a truck brought the load here")
+  back = @drive(edit schedule, stretch.reversed(), truck.code, [], [], truck.at)
+  Ready { code: truck.code, at: max(back, ready) }
+}
+
+// Takes pieces out of the depot's yard.
+fn Planner.gather(
+  edit self,
+  kind: Kind,
+  count: Size,
+  depot: Text,
+  needed_at: Moment,
+) -> List<Text> {
+  claim if succeeds { result.size == count }
+
+  var codes = List<Text>()
+  for _ in 0..count {
+    codes.push(@yards.pick(depot, kind, needed_at) else fail Shortage { kind, depot, needed_at })
+  }
+
+  codes
+}
+
+fn Planner.leave(edit self, depot: Text, code: Text, kind: Kind, since: Moment) {
+  @yards.park(depot, Parked { code, kind, since, is_in_use: true })
+}
+
+// Adds the stretch's legs to the truck's run, and returns when it gets to the end.
+fn Planner.drive(
+  edit self,
+  edit schedule: Schedule,
+  stretch: Stretch,
+  truck: Text,
+  trailers: [Trailer],
+  dollies: [Text],
+  departs: Moment,
+) -> Moment {
+  proved require trailers.size <= stretch.train_size
+  proved require dollies.size == max(trailers.size - 1, 0)
+
+  new_id = "{@booking_id}-{@run_ids.size + 1}"
+  run_id = @run_ids.get_or_insert(truck, new_id)
+  var clock = departs
+  for hop in stretch.hops {
+    train = Train(truck, trailers, dollies, hop.road.max_trailers)
+    arrives = clock + hop.duration()
+    schedule.add_leg(run_id, Leg {
+      booking: @booking_id,
+      from: hop.from,
+      to: hop.to,
+      departs: clock,
+      arrives,
+      train,
+    })
+
+    clock = arrives
+  }
+
+  clock
+}

@@ -1,0 +1,66 @@
+import ./samples { highway, hour, legs }
+
+test "a train is made of the pieces at its depot" {
+  var state = highway([3, 3], ["K1 T1 T2 T3 D1 D2", "K2 T4 D3"])
+  samples.book(edit state, "a", "A", "C", 1, 3)
+  expect legs(state, "a") == ["1 A>B K1 T1 D1 T2 D2 T3", "2 B>C K1 T1 D1 T2 D2 T3"]
+  expect state.schedule.bookings.get("a")?.arrives == hour(3)
+}
+
+test "a piece is used again where it was left, once it has got there" {
+  var state = highway([3], ["K1 T1"])
+  samples.book(edit state, "a", "A", "B", 2, 1)
+  expect samples.book(edit state, "b", "A", "B", 9, 1) fails Shortage {
+    kind: :truck,
+    depot: "A",
+    ..,
+  }
+
+  expect samples.book(edit state, "b", "B", "A", 2, 1) fails Shortage {
+    kind: :truck,
+    depot: "B",
+    ..,
+  }
+
+  // They're at A until 2:00, but booking a needs them there then.
+  expect samples.book(edit state, "b", "A", "B", 1, 1) fails Shortage { .. }
+
+  samples.book(edit state, "b", "B", "A", 3, 1)
+  expect legs(state, "b") == ["3 B>A K1 T1"]
+}
+
+test "a refusal says which piece is missing" {
+  var state = highway([3], ["K1 T1 T2"])
+  expect samples.book(edit state, "a", "A", "B", 1, 3) fails Shortage { kind: :trailer, .. }
+  expect samples.book(edit state, "a", "A", "B", 1, 2) fails Shortage { kind: :dolly, .. }
+}
+
+test "where the limit shrinks, the truck comes back for the trailer that it dropped" {
+  var state = highway([3, 2], ["K1 T1 T2 T3 D1 D2"])
+  samples.book(edit state, "a", "A", "C", 1, 3)
+  expect legs(state, "a")
+    == ["1 A>B K1 T1 D1 T2 D2 T3", "2 B>C K1 T1 D1 T2", "3 C>B K1", "4 B>C K1 T3"]
+  expect state.schedule.final_place("D2").depot == "B"
+  expect state.schedule.bookings.get("a")?.arrives == hour(5)
+}
+
+test "a spare truck takes a dropped trailer on, if it can leave sooner" {
+  var state = highway([2, 1], ["K1 T1 T2 D1", "", "K2"])
+  samples.book(edit state, "spare", "C", "B", each(2, 4), 0)
+  samples.book(edit state, "a", "A", "C", 1, 2)
+  is_early = state.schedule.place_before("K2", hour(3)).depot == "B"
+  rest: List<Text> = if is_early { ["3 B>C K2 T2"] } else { ["3 C>B K1", "4 B>C K1 T2"] }
+  expect legs(state, "a") == ["1 A>B K1 T1 D1 T2", "2 B>C K1 T1"] + rest
+}
+
+test "where the limit grows, the trailers are joined up" {
+  var state = highway([1, 2], ["K1 K2 T1 T2", "D1"])
+  samples.book(edit state, "a", "A", "C", 1, 2)
+  expect legs(state, "a") == ["1 A>B K1 T1", "2 B>C K1 T1 D1 T2", "1 A>B K2 T2"]
+}
+
+test "a load of no trailers moves a truck" {
+  var state = highway([1, 2], ["K1 T1"])
+  samples.book(edit state, "a", "A", "C", 1, 0)
+  expect legs(state, "a") == ["1 A>B K1", "2 B>C K1"]
+}
