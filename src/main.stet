@@ -10,15 +10,19 @@ import server/http
 import server/members
 import server/saved_state
 import ./accounts
+import ./booking_routes
 import ./equipment_routes
 import ./network_routes
 import ./roles { Role }
+import ./run_routes
 import ./state { database }
 
 fn add_routes(edit router: http.Router<Text>) {
   accounts.add_routes(edit router)
   network_routes.add_routes(edit router)
   equipment_routes.add_routes(edit router)
+  booking_routes.add_routes(edit router)
+  run_routes.add_routes(edit router)
   router.health("/healthz", () => true)
 }
 

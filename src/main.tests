@@ -1,7 +1,9 @@
 // These tests run the real server on a simulated network, disk and clock, which starts on
 // 2027-03-01 just after 09:00 UTC.
 import json
-import server/scenarios { Reply, TestClient, anonymous, as_user }
+import tasks
+import server/scenarios { Reply, TestClient, anonymous, as_user, day, kill, start, wait }
+import ./samples { kind_of }
 
 with scenarios
 
@@ -130,5 +132,94 @@ test "the fleet manager enters each piece once, at a known depot" {
 
     fleet = manager.get("/equipment")
     expect fleet.int_at("items.size") == 1 and fleet.text_at("items.0.depot") == "DRW"
+  })
+}
+
+// Enters the highway, with a triple's pieces at Darwin, and returns a clerk.
+fn open_for_business() -> TestClient {
+  manager = log_in("meg")
+  enter_highway(manager)
+  for code in "K1 T1 T2 T3 D1 D2".words() {
+    expect add_piece(manager, code, kind_of(code).name, "DRW").status() == 201
+  }
+
+  expect hire(manager, "col", "clerk").status() == 201
+  log_in("col")
+}
+
+// Books a load for 06:00 on a day of March 2027.
+fn book(clerk: TestClient, from: Str, to: Str, day_of_month: Int, trailers: Int) -> Reply {
+  form = json.object().put("customer", "Top End Mangoes").put("from", from).put("to", to)
+  departs = "2027-03-{day_of_month.zero_pad(2)}T06:00:00Z"
+  clerk.post("/bookings", form.put("departs", departs).put("trailers", trailers).finish())
+}
+
+test "a clerk books a triple from Darwin to Adelaide" {
+  with_server(() => {
+    clerk = open_for_business()
+    booked = book(clerk, "DRW", "ADL", 2, 3)
+    expect booked.status() == 201 and booked.json_at("trailers") == `["T1","T2","T3"]`
+    expect booked.text_at("arrives") == "2027-03-04T02:00:00.000Z"
+
+    run = clerk.get("/runs/{booked.text_at("runs.0")}")
+    sizes = List.filled_by(run.int_at("legs.size"), i => run.int_at("legs.{i}.train.size"))
+    expect sizes == [6, 6, 4, 1, 2]
+
+    for status in ["booked", "under_way", "under_way", "delivered"] {
+      expect clerk.get("/bookings/{booked.text_at("id")}").text_at("status") == status
+      wait(day)
+    }
+  })
+}
+
+test "a load that can't be booked is refused with the reason, and holds nothing" {
+  with_server(() => {
+    clerk = open_for_business()
+    expect log_in("meg").put("/depots/HBA", `{"name":"Hobart"}`).status() == 200
+    expect book(clerk, "DRW", "HBA", 2, 1).text_at("error") == "no_route"
+    expect book(clerk, "DRW", "MEL", 2, 1).status() == 404
+    expect book(clerk, "DRW", "DRW", 2, 1).text_at("error") == "same_depot"
+    expect book(clerk, "DRW", "ASP", 1, 1).text_at("error") == "bad_departure"
+    expect book(clerk, "DRW", "ASP", 2, -1).status() == 400
+
+    short = book(clerk, "DRW", "ASP", 2, 4)
+    expect short.status() == 409
+    expect short.text_at("message") == "DRW will be a trailer short at 2027-03-02T06:00:00.000Z"
+    expect book(clerk, "DRW", "ASP", 2, 3).status() == 201
+  })
+}
+
+test "bookings are listed in order of departure" {
+  with_server(() => {
+    clerk = open_for_business()
+    expect add_piece(log_in("meg"), "K2", "truck", "ADL").status() == 201
+    expect book(clerk, "DRW", "ASP", 5, 1).status() == 201
+    expect book(clerk, "ADL", "PUG", 3, 0).status() == 201
+    expect clerk.get("/bookings").text_at("items.0.from") == "ADL"
+    expect clerk.get("/bookings?since=2027-03-04T00:00:00Z").text_at("items.0.from") == "DRW"
+  })
+}
+
+test "when clerks race for the one truck, just one gets it" {
+  with_server(() => {
+    clerk = open_for_business()
+    statuses =
+      simulate(only: [], () => tasks.map_index(3, _ => book(clerk, "DRW", "ASP", 2, 1).status()))
+    expect statuses.sorted() == [201, 409, 409]
+  })
+}
+
+test "whatever fails, an acknowledged booking is kept and a retry doesn't book it twice" {
+  with_server(() => {
+    clerk = open_for_business().with_header("idempotency-key", "mangoes")
+    first = simulate(() => book(clerk, "DRW", "ADL", 2, 3))
+    retry = book(clerk, "DRW", "ADL", 2, 3)
+    expect retry.status() == 201
+    if first.end is :status(201) { expect retry.text_at("id") == first.text_at("id") }
+
+    kill()
+    start([])
+    expect clerk.get("/bookings").int_at("items.size") == 1
+    expect clerk.get("/runs/{retry.text_at("runs.0")}").int_at("legs.size") == 5
   })
 }

@@ -3,7 +3,7 @@ import json { Json }
 import server/http
 import server/store
 
-type PageSize = Int where 1 <= it <= 200
+pub type PageSize = Int where 1 <= it <= 200
 
 pub data Wanted { cursor: Text = "", limit: PageSize = 50 }
 pub Wanted is http.Query

@@ -21,7 +21,7 @@ type Planner {
 data Ready { code: Text, at: Moment }
 
 // If this fails, the caller has to discard `schedule`, as a failed change does.
-pub fn book(edit schedule: Schedule, id: Str, load: Load, route: [Hop]) {
+pub fn book(edit schedule: Schedule, id: Str, load: Load, route: [Hop]) -> Booking {
   var planner = Planner { booking_id: id, yards: yards_of(schedule) }
   if not planner.yards.has(load.from, :truck, load.departs) {
     fail Shortage { kind: :truck, depot: load.from, needed_at: load.departs }
@@ -41,7 +41,9 @@ pub fn book(edit schedule: Schedule, id: Str, load: Load, route: [Hop]) {
   run_ids = planner.run_ids.values()
   arrives =
     run_ids.map(run_id => schedule.run(run_id).arrives).max() else panic("a route has a road")
-  schedule.bookings.insert(id, Booking { load, trailers, arrives, run_ids })
+  booking = Booking { load, trailers, arrives, run_ids }
+  schedule.bookings.insert(id, booking)
+  booking
 }
 
 fn yards_of(schedule: Schedule) -> Yards {

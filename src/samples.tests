@@ -55,7 +55,7 @@ pub fn book(edit state: State, id: Str, from: Str, to: Str, departs: Int, traile
   route = state.network.quickest_route(from, to) else panic("a highway joins all its depots")
   load = Load { customer: "Someone", from, to, departs: hour(departs), trailers }
   var after = copy state
-  planner.book(edit after.schedule, id, load, route)
+  _ = planner.book(edit after.schedule, id, load, route)
   expect broken_rule(state, after, role: :clerk) is none
   state = after
 }

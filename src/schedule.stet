@@ -18,6 +18,12 @@ pub data Load { customer: Customer, from: Text, to: Text, departs: Moment, trail
 // `trailers` are the codes of those that carry the load, and `arrives` is when the last gets there.
 pub data Booking { load: Load, trailers: List<Text>, arrives: Moment, run_ids: List<Text> }
 
+pub data BookingIndexes { departs: store.Index<Moment> }
+
+pub BookingIndexes is store.Indexes<Text, Booking> {
+  fn add_keys(edit self, _id: Text, booking: Booking) { @departs.add(booking.load.departs) }
+}
+
 // All that one truck does for one booking.
 pub data Run { booking: Text, truck: Text, departs: Moment, arrives: Moment }
 
@@ -39,9 +45,9 @@ pub LegIndexes is store.Indexes<LegKey, Leg> {
 }
 
 pub data Schedule {
-  pieces: store.Table<Text, Piece> = store.Table(),      // by code
-  bookings: store.Table<Text, Booking> = store.Table(),  // by id
-  runs: store.Table<Text, Run> = store.Table(),          // by id
+  pieces: store.Table<Text, Piece> = store.Table(),                                      // by code
+  bookings: store.Table<Text, Booking, store.InMemory, BookingIndexes> = store.Table(),  // by id
+  runs: store.Table<Text, Run> = store.Table(),                                          // by id
   legs: store.Table<LegKey, Leg, store.InMemory, LegIndexes> = store.Table(),
 }
 

@@ -1,0 +1,88 @@
+// Bookings and runs as clients see them.
+import json { Json }
+import ./piece { Kind }
+import ./schedule { Booking, Leg, Schedule }
+import ./train { Coupling }
+
+// A trailer also says whether it's loaded, and which booking it travels for.
+pub data CouplingView is Json { code: Text, kind: Kind, loaded: Bool?, booking: Text? }
+
+pub data LegView is Json {
+  from: Text,
+  to: Text,
+  departs: Moment,
+  arrives: Moment,
+  max_trailers: Int,
+  train: List<CouplingView>,
+}
+
+pub data RunView is Json { id: Text, booking: Text, truck: Text, legs: List<LegView> }
+
+pub type Status = booked | under_way | delivered
+
+pub data BookingView is Json {
+  id: Text,
+  customer: Text,
+  from: Text,
+  to: Text,
+  departs: Moment,
+  arrives: Moment,
+  status: Status,
+  trailers: List<Text>,
+  runs: List<Text>,
+}
+
+pub fn booking(id: Str, booking: Booking, now: Moment) -> BookingView {
+  load = booking.load
+  BookingView {
+    id,
+    customer: load.customer,
+    from: load.from,
+    to: load.to,
+    departs: load.departs,
+    arrives: booking.arrives,
+    status: status(booking, now),
+    trailers: booking.trailers,
+    runs: booking.run_ids,
+  }
+}
+
+fn status(booking: Booking, now: Moment) -> Status {
+  if now < booking.load.departs {
+    :booked
+  } else if now < booking.arrives {
+    :under_way
+  } else {
+    :delivered
+  }
+}
+
+pub fn run(schedule: Schedule, id: Str) -> RunView {
+  stored = schedule.run(id)
+  RunView {
+    id,
+    booking: stored.booking,
+    truck: stored.truck,
+    legs: schedule.legs_of(id).map(leg_view),
+  }
+}
+
+fn leg_view(leg: Leg) -> LegView {
+  LegView {
+    from: leg.from,
+    to: leg.to,
+    departs: leg.departs,
+    arrives: leg.arrives,
+    max_trailers: leg.train.limit,
+    train: leg.train.couplings().map(coupling => coupling_view(leg, coupling)),
+  }
+}
+
+fn coupling_view(leg: Leg, coupling: Coupling) -> CouplingView {
+  (code, kind) = (coupling.piece, coupling.kind)
+  match coupling.cargo {
+    none => CouplingView { code, kind, loaded: none, booking: none }
+    some(:loaded) => CouplingView { code, kind, loaded: true, booking: leg.booking }
+    some(:empty(booking_id)) => CouplingView { code, kind, loaded: false, booking: booking_id }
+  }
+}
