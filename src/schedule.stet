@@ -53,6 +53,12 @@ pub data Schedule {
 
 pub Schedule is store.Tables
 
+pub fn Schedule.has_same_bookings(self, before: Schedule) -> Bool {
+  @bookings.all_changes(before.bookings, (_, _, _) => false)
+    and @runs.all_changes(before.runs, (_, _, _) => false)
+    and @legs.all_changes(before.legs, (_, _, _) => false)
+}
+
 // Where a piece stands, and when it gets there.
 pub data Place { depot: Text, since: Moment }
 

@@ -1,7 +1,8 @@
 // The tests that `State.rules` makes of a change to the schedule. Each looks only at the rows that
 // changed and their neighbors, so its cost doesn't grow with the schedule's history.
 import ./network { Network, road_key }
-import ./schedule { Leg, Schedule }
+import ./schedule { Leg, Load, Schedule }
+import ./train { Trailer }
 
 // Whether every train is made of different pieces from the fleet, each doing its own kind's job.
 pub fn trains_use_the_fleet(before: Schedule, after: Schedule) -> Bool {
@@ -50,4 +51,37 @@ pub fn trains_have_their_roads_limit(before: Schedule, after: Schedule, network:
 pub fn only_upcoming_legs_change(before: Schedule, after: Schedule, now: Moment) -> Bool {
   after.legs.all_old_rows(before.legs, leg => not leg.has_left(now))
     and after.legs.all_new_values(before.legs, leg => leg.departs, departs => departs > now)
+}
+
+// Whether each booking that the change touches has every trailer taken to its destination.
+pub fn loads_are_delivered(before: Schedule, after: Schedule) -> Bool {
+  var touched = Set<Text>()
+  _ = after.bookings.all_changes(before.bookings, (id, _, _) => {
+    touched.add(id)
+    true
+  })
+
+  _ = after.legs.all_changes(before.legs, (_, old_leg, _) => {
+    if old_leg is some(leg) { touched.add(leg.booking) }
+    true
+  })
+
+  touched.all(id => {
+    booking = after.bookings.get(id) else return false
+    Set.of(booking.trailers).size == booking.load.trailers
+      and booking.trailers.all(trailer => is_delivered(after, id, booking.load, trailer))
+  })
+}
+
+// A loaded trailer does nothing else until it gets there.
+fn is_delivered(schedule: Schedule, booking_id: Str, load: Load, trailer: Text) -> Bool {
+  if schedule.place_before(trailer, load.departs).depot != load.from { return false }
+  for trip in schedule.trips_from(trailer, load.departs) {
+    leg = trip.value()
+    is_loaded = leg.train.trailers.has(Trailer { code: trailer, cargo: :loaded })
+    if leg.booking != booking_id or not is_loaded { return false }
+    if leg.to == load.to { return true }
+  }
+
+  false
 }

@@ -23,6 +23,9 @@ pub State is saved_state.Stored {
       tx.role >= Role.manager.rank or (same_fleet and network.is_unchanged(before.network))
     tx.guard_rule("only the fleet manager changes depots, roads and equipment", by_manager)
 
+    by_clerk = tx.role >= Role.clerk.rank or schedule.has_same_bookings(before.schedule)
+    tx.guard_rule("drivers don't change bookings", by_clerk)
+
     tx.guard_rule(
       "the roads and the fleet are within their quotas",
       network.roads.size() <= max_roads and schedule.pieces.size() <= max_pieces,
@@ -46,6 +49,11 @@ fn guard_schedule(before: State, after: State, edit tx: Tx) {
   tx.guard_rule(
     "a train has its road's limit",
     schedule_rules.trains_have_their_roads_limit(before.schedule, after.schedule, after.network),
+  )
+
+  tx.guard_rule(
+    "every trailer of a load gets to its destination",
+    schedule_rules.loads_are_delivered(before.schedule, after.schedule),
   )
 
   tx.guard_rule(

@@ -2,7 +2,7 @@
 // would notice if a rule were weakened or removed.
 import ./network { Limit }
 import ./samples { broken_rule, highway, hour }
-import ./schedule { Leg }
+import ./schedule { Booking, Leg }
 import ./train { Train, Trailer }
 
 // A leg that takes an hour, whose truck pulls one trailer.
@@ -18,12 +18,21 @@ fn leg(
   Leg { booking: "b", from, to, departs, arrives: departs + 1h, train }
 }
 
-// K1 and T1 go from A to B at 2:00, and on to C at 5:00.
+// Booking b takes K1 and T1 from A to B at 2:00, and booking c takes them on to C at 5:00.
 fn with_two_legs() -> State {
   var state = highway([2, 2], ["K1 T1 K2 T2"])
-  state.schedule.legs.put(("r", 0), leg("A", "B", hour(2)))
-  state.schedule.legs.put(("r", 1), leg("B", "C", hour(5)))
+  samples.book(edit state, "b", "A", "B", 2, 1)
+  samples.book(edit state, "c", "B", "C", 5, 1)
   state
+}
+
+// Removes a booking's one leg, and leaves it with nothing to deliver.
+fn drop_leg(edit state: State, id: Str) {
+  state.schedule.legs.remove(("{id}-1", 0))
+  _ = state.schedule.bookings.update(id, booking => {
+    booking.trailers = []
+    booking.load.trailers = 0
+  })
 }
 
 fn broken_by(make_edit: fn(edit State), now: Moment = hour(0), role: Role = :manager) -> Text? {
@@ -46,8 +55,8 @@ test "every piece starts a trip where its previous trip ended" {
   expect broken_by_adding(leg("B", "C", hour(5))) == rule  // It's on two trains at once.
   expect broken_by_adding(leg("C", "B", hour(6), trailer: "T2")) == rule  // T2 is still at A.
 
-  expect broken_by(state => state.schedule.legs.remove(("r", 1))) is none
-  expect broken_by(state => state.schedule.legs.remove(("r", 0))) == rule
+  expect broken_by(state => drop_leg(edit state, "c")) is none
+  expect broken_by(state => drop_leg(edit state, "b")) == rule
 }
 
 test "a train is made of the fleet's pieces" {
@@ -65,8 +74,8 @@ test "a train has its road's limit" {
 
 test "a train that has left doesn't change" {
   rule = "a train that has left doesn't change"
-  expect broken_by(state => state.schedule.legs.remove(("r", 1)), hour(5) - 1s) is none
-  expect broken_by(state => state.schedule.legs.remove(("r", 1)), hour(5)) == rule
+  expect broken_by(state => drop_leg(edit state, "c"), hour(5) - 1s) is none
+  expect broken_by(state => drop_leg(edit state, "c"), hour(5)) == rule
   expect broken_by_adding(leg("C", "B", hour(6)), hour(6)) == rule
 }
 
@@ -76,4 +85,24 @@ test "only the fleet manager changes depots, roads and equipment" {
   expect broken_by(state => state.network.roads.remove(("A", "B")), role: :clerk) == rule
   expect broken_by(state => state.schedule.pieces.remove("T2"), role: :clerk) == rule
   expect broken_by(state => state.schedule.pieces.remove("T2"), role: :manager) is none
+}
+
+test "every trailer of a load gets to its destination" {
+  rule = "every trailer of a load gets to its destination"
+  expect broken_by(state => state.schedule.legs.remove(("c-1", 0))) == rule
+  expect broken_by_editing_b(booking => booking.load.customer = "Someone else") is none
+  expect broken_by_editing_b(booking => booking.load.to = "C") == rule
+  expect broken_by_editing_b(booking => booking.load.from = "C") == rule
+  expect broken_by_editing_b(booking => booking.load.trailers = 2) == rule
+  expect broken_by_editing_b(booking => booking.trailers = ["T2"]) == rule
+}
+
+fn broken_by_editing_b(make_edit: fn(edit Booking)) -> Text? {
+  broken_by(state => { _ = state.schedule.bookings.update("b", make_edit) })
+}
+
+test "drivers don't change bookings" {
+  expect broken_by(state => drop_leg(edit state, "c"), role: :clerk) is none
+  expect broken_by(state => drop_leg(edit state, "c"), role: :driver)
+    == "drivers don't change bookings"
 }
