@@ -44,11 +44,11 @@ fn book(clerk: Clerk, request: Request, form: LoadForm) -> Response {
 
     id = tx.new_id()
     load = Load { customer, from, to, departs, trailers }
-    booking = planner.book(edit state.schedule, id, load, route) catch Shortage(shortage) {
+    booking = planner.book(edit state.schedule, id, load, route, tx.now) catch Shortage(shortage) {
       return refuse(shortage)
     }
 
-    Created(views.booking(id, booking, tx.now)).respond()
+    Created(views.booking(state.schedule, id, booking, tx.now)).respond()
   })
 }
 
@@ -71,11 +71,18 @@ fn list(_: Clerk, request: Request, search: Search) -> Listing<BookingView> {
   database.read(request, state => {
     bookings = state.schedule.bookings.all_by(it => it.departs).from(search.since)
     listing(
-      bookings.page(search.cursor, search.limit, (id, booking) => views.booking(id, booking, now))
+      bookings.page(
+        search.cursor,
+        search.limit,
+        (id, booking) => views.booking(state.schedule, id, booking, now),
+      )
     )
   })
 }
 
-fn show(_: Clerk, id: Str) -> BookingView {
-  views.booking(id, error.found(database.state().schedule.bookings.get(id)), Clock.now())
+fn show(_: Clerk, request: Request, id: Str) -> BookingView {
+  now = Clock.now()
+  database.read(request, state => {
+    views.booking(state.schedule, id, error.found(state.schedule.bookings.get(id)), now)
+  })
 }

@@ -223,3 +223,18 @@ test "whatever fails, an acknowledged booking is kept and a retry doesn't book i
     expect clerk.get("/runs/{retry.text_at("runs.0")}").int_at("legs.size") == 5
   })
 }
+
+test "a load that's short of a trailer has one added to a run that's going its way" {
+  with_server(() => {
+    clerk = open_for_business()
+    host = book(clerk, "DRW", "ASP", 2, 1).text_at("runs.0")
+    double = book(clerk, "ASP", "ADL", 4, 2)
+    expect double.json_at("empties_on") == "[\"{host}\"]"
+
+    run = clerk.get("/runs/{host}")
+    expect run.int_at("legs.0.train.size") == 4
+    expect run.json_at("legs.0.train.1.loaded") == "true"
+    expect run.json_at("legs.0.train.3.loaded") == "false"
+    expect run.text_at("legs.0.train.3.booking") == double.text_at("id")
+  })
+}

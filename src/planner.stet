@@ -1,6 +1,7 @@
 // Turns a load into runs. The load crosses its route a stretch at a time, in trains that are as
 // long as that stretch allows. So where the limit shrinks, the rear trailers are dropped for
 // another train, and where it grows, they're joined up again.
+import ./empties { Need }
 import ./network { Hop }
 import ./piece { Kind }
 import ./schedule { Booking, Leg, Load, Run, Schedule }
@@ -13,6 +14,7 @@ pub data Shortage { kind: Kind, depot: Text, needed_at: Moment }
 
 type Planner {
   booking_id: Text,
+  now: Moment,
   yards: Yards,
   run_ids: Map<Text, Text> = Map(),  // by truck
 }
@@ -21,17 +23,17 @@ type Planner {
 data Ready { code: Text, at: Moment }
 
 // If this fails, the caller has to discard `schedule`, as a failed change does.
-pub fn book(edit schedule: Schedule, id: Str, load: Load, route: [Hop]) -> Booking {
-  var planner = Planner { booking_id: id, yards: yards_of(schedule) }
+pub fn book(edit schedule: Schedule, id: Str, load: Load, route: [Hop], now: Moment) -> Booking {
+  var planner = Planner { booking_id: id, now, yards: yards_of(schedule) }
   if not planner.yards.has(load.from, :truck, load.departs) {
     fail Shortage { kind: :truck, depot: load.from, needed_at: load.departs }
   }
 
-  trailers = planner.gather(:trailer, load.trailers, load.from, load.departs)
+  trailers = planner.gather(edit schedule, :trailer, load.trailers, load.from, load.departs)
   var waiting = trailers.map(code => Ready { code, at: load.departs })
   for stretch in divide(route, load.trailers) {
     if trailers.is_empty() {
-      truck = planner.gather(:truck, 1, stretch.from(), load.departs)[0]
+      truck = planner.gather(edit schedule, :truck, 1, stretch.from(), load.departs)[0]
       _ = planner.drive(edit schedule, stretch, truck, [], [], load.departs)
     } else {
       waiting = planner.cross(edit schedule, stretch, waiting)
@@ -68,7 +70,7 @@ fn Planner.cross(
   for group in waiting.chunks(stretch.train_size) {
     truck = @next_truck(edit schedule, stretch, group[group.size - 1].at, edit trucks_across)
     trailers = group.map(trailer => Trailer { code: trailer.code, cargo: :loaded })
-    dollies = @gather(:dolly, group.size - 1, stretch.from(), truck.at)
+    dollies = @gather(edit schedule, :dolly, group.size - 1, stretch.from(), truck.at)
     arrives = @drive(edit schedule, stretch, truck.code, trailers, dollies, truck.at)
 
     trucks_across.push_back(Ready { code: truck.code, at: arrives })
@@ -92,7 +94,7 @@ fn Planner.next_truck(
   spare_at = @yards.first_free(stretch.from(), :truck).map(since => max(since, ready))
   back_at = trucks_across.first().map(truck => truck.at + stretch.duration())
   if spare_at is some(at) and (back_at is not some(back) or at <= back) {
-    return Ready { code: @gather(:truck, 1, stretch.from(), at)[0], at }
+    return Ready { code: @gather(edit schedule, :truck, 1, stretch.from(), at)[0], at }
   }
 
   truck = trucks_across.pop_front() else panic("a truck brought the load here")
@@ -100,9 +102,10 @@ fn Planner.next_truck(
   Ready { code: truck.code, at: max(back, ready) }
 }
 
-// Takes pieces out of the depot's yard.
+// Takes pieces out of the depot's yard, and sends for any that won't be there.
 fn Planner.gather(
   edit self,
+  edit schedule: Schedule,
   kind: Kind,
   count: Size,
   depot: Text,
@@ -112,7 +115,14 @@ fn Planner.gather(
 
   var codes = List<Text>()
   for _ in 0..count {
-    codes.push(@yards.pick(depot, kind, needed_at) else fail Shortage { kind, depot, needed_at })
+    if not @yards.has(depot, kind, needed_at) {
+      need = Need { booking_id: @booking_id, kind, depot, needed_at }
+      if not empties.fetch(edit schedule, edit @yards, need, @now) {
+        fail Shortage { kind, depot, needed_at }
+      }
+    }
+
+    codes.push(@yards.pick(depot, kind, needed_at) else panic("the yard has one by now"))
   }
 
   codes

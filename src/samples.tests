@@ -51,12 +51,20 @@ pub fn broken_rule(
 }
 
 // Books a load as its route does: a failure changes nothing, and a success has to pass the rules.
-pub fn book(edit state: State, id: Str, from: Str, to: Str, departs: Int, trailers: LoadSize) {
+pub fn book(
+  edit state: State,
+  id: Str,
+  from: Str,
+  to: Str,
+  departs: Int,
+  trailers: LoadSize,
+  now: Moment = hour(0),
+) {
   route = state.network.quickest_route(from, to) else panic("a highway joins all its depots")
   load = Load { customer: "Someone", from, to, departs: hour(departs), trailers }
   var after = copy state
-  _ = planner.book(edit after.schedule, id, load, route)
-  expect broken_rule(state, after, role: :clerk) is none
+  _ = planner.book(edit after.schedule, id, load, route, now)
+  expect broken_rule(state, after, now, :clerk) is none
   state = after
 }
 

@@ -36,11 +36,19 @@ pub type LegKey = (Text, Int)
 
 pub fn Leg.has_left(self, now: Moment) -> Bool { @departs <= now }
 
-pub data LegIndexes { piece: store.Index<(Text, Moment)> }
+pub data LegIndexes {
+  departs: store.Index<Moment>,
+  piece: store.Index<(Text, Moment)>,
+  fetches_for: store.Index<Text>,  // the bookings whose empty trailers it pulls
+}
 
 pub LegIndexes is store.Indexes<LegKey, Leg> {
   fn add_keys(edit self, _key: LegKey, leg: Leg) {
+    @departs.add(leg.departs)
     for piece in leg.train.pieces() { @piece.add((piece, leg.departs)) }
+    for trailer in leg.train.trailers {
+      if trailer.cargo is :empty(booking_id) { @fetches_for.add(booking_id) }
+    }
   }
 }
 

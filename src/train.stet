@@ -62,3 +62,20 @@ fn Train.coupling_at(self, position: Size) -> Coupling {
 }
 
 pub fn Train.pieces(self) -> List<Text> { @couplings().map(coupling => coupling.piece) }
+
+// Whether a booking can add an empty trailer, with or without a dolly. Nothing goes behind another
+// booking's empty first trailer, since that could be taken off again and leave a dolly too many.
+pub fn Train.has_room(self, with_dolly: Bool, booking_id: Text) -> Bool {
+  first = @trailers.first() else return not with_dolly
+  can_follow = first.cargo == :loaded or first.cargo == :empty(booking_id)
+  with_dolly and can_follow and @trailers.size < @limit
+}
+
+pub fn Train.add_empty(edit self, trailer: Text, dolly: Text?, booking_id: Text) {
+  require @has_room(dolly is not none, booking_id)
+  claim @truck == old @truck and @limit == old @limit
+  claim @trailers == old @trailers + [Trailer { code: trailer, cargo: :empty(booking_id) }]
+
+  @trailers.push(Trailer { code: trailer, cargo: :empty(booking_id) })
+  if dolly is some(code) { @dollies.push(code) }
+}

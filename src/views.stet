@@ -30,10 +30,13 @@ pub data BookingView is Json {
   status: Status,
   trailers: List<Text>,
   runs: List<Text>,
+  empties_on: List<Text>,  // the runs that pull empty trailers for it
 }
 
-pub fn booking(id: Str, booking: Booking, now: Moment) -> BookingView {
+pub fn booking(schedule: Schedule, id: Str, booking: Booking, now: Moment) -> BookingView {
   load = booking.load
+  var empties_on = schedule.legs.all_with_key(it => it.fetches_for, id).keys().map(key => key.0)
+  empties_on.dedup()
   BookingView {
     id,
     customer: load.customer,
@@ -44,6 +47,7 @@ pub fn booking(id: Str, booking: Booking, now: Moment) -> BookingView {
     status: status(booking, now),
     trailers: booking.trailers,
     runs: booking.run_ids,
+    empties_on,
   }
 }
 
