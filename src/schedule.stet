@@ -16,7 +16,14 @@ pub type LoadSize = Int where 0 <= it <= 20
 pub data Load { customer: Customer, from: Text, to: Text, departs: Moment, trailers: LoadSize }
 
 // `trailers` are the codes of those that carry the load, and `arrives` is when the last gets there.
-pub data Booking { load: Load, trailers: List<Text>, arrives: Moment, run_ids: List<Text> }
+// A canceled booking has no trailers and no runs.
+pub data Booking {
+  load: Load,
+  trailers: List<Text>,
+  arrives: Moment,
+  run_ids: List<Text>,
+  is_canceled: Bool = false,
+}
 
 pub data BookingIndexes { departs: store.Index<Moment> }
 
@@ -45,7 +52,7 @@ pub data LegIndexes {
 pub LegIndexes is store.Indexes<LegKey, Leg> {
   fn add_keys(edit self, _key: LegKey, leg: Leg) {
     @departs.add(leg.departs)
-    for piece in leg.train.pieces() { @piece.add((piece, leg.departs)) }
+    for piece in leg.train.pieces() { @piece.add_unique((piece, leg.departs)) }
     for trailer in leg.train.trailers {
       if trailer.cargo is :empty(booking_id) { @fetches_for.add(booking_id) }
     }
@@ -101,6 +108,10 @@ pub fn Schedule.trips_from(
   moment: Moment,
 ) -> store.Iter<LegKey, Leg, store.InMemory, store.ByIndex<(Text, Moment)>> {
   @legs.all_by(it => it.piece).under(code).from((code, moment))
+}
+
+pub fn Schedule.booking(self, id: Str) -> Booking {
+  @bookings.get(id) else panic("bookings are never removed")
 }
 
 pub fn Schedule.run(self, id: Str) -> Run {

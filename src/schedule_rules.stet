@@ -53,7 +53,8 @@ pub fn only_upcoming_legs_change(before: Schedule, after: Schedule, now: Moment)
     and after.legs.all_new_values(before.legs, leg => leg.departs, departs => departs > now)
 }
 
-// Whether each booking that the change touches has every trailer taken to its destination.
+// Whether each booking that the change touches has every trailer taken to its destination,
+// or else is canceled and has given up all its runs.
 pub fn loads_are_delivered(before: Schedule, after: Schedule) -> Bool {
   var touched = Set<Text>()
   _ = after.bookings.all_changes(before.bookings, (id, _, _) => {
@@ -68,9 +69,15 @@ pub fn loads_are_delivered(before: Schedule, after: Schedule) -> Bool {
 
   touched.all(id => {
     booking = after.bookings.get(id) else return false
+    if booking.is_canceled { return has_no_runs(before, after, id) }
     Set.of(booking.trailers).size == booking.load.trailers
       and booking.trailers.all(trailer => is_delivered(after, id, booking.load, trailer))
   })
+}
+
+fn has_no_runs(before: Schedule, after: Schedule, booking_id: Str) -> Bool {
+  booking = before.bookings.get(booking_id) else return false
+  booking.run_ids.all(id => not after.runs.has(id) and after.legs.count_under(id) == 0)
 }
 
 // A loaded trailer does nothing else until it gets there.

@@ -95,6 +95,7 @@ test "every trailer of a load gets to its destination" {
   expect broken_by_editing_b(booking => booking.load.from = "C") == rule
   expect broken_by_editing_b(booking => booking.load.trailers = 2) == rule
   expect broken_by_editing_b(booking => booking.trailers = ["T2"]) == rule
+  expect broken_by_editing_b(booking => booking.is_canceled = true) == rule
 }
 
 fn broken_by_editing_b(make_edit: fn(edit Booking)) -> Text? {

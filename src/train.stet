@@ -79,3 +79,28 @@ pub fn Train.add_empty(edit self, trailer: Text, dolly: Text?, booking_id: Text)
   @trailers.push(Trailer { code: trailer, cargo: :empty(booking_id) })
   if dolly is some(code) { @dollies.push(code) }
 }
+
+// The empty trailer that this piece is, or that it's the dolly of.
+pub fn Train.empty_trailer_with(self, piece: Str) -> Text? {
+  for i, trailer in @trailers {
+    is_with = trailer.code == piece or (i > 0 and @dollies[i - 1] == piece)
+    if is_with and trailer.cargo is :empty(_) { return trailer.code }
+  }
+
+  none
+}
+
+// The train without these trailers. Each of the others keeps its dolly, unless it's now the first.
+pub fn Train.without(self, codes: [Text]) -> Train {
+  claim result.truck == @truck and result.limit == @limit
+  claim result.trailers == @trailers.filter(trailer => not codes.has(trailer.code))
+
+  var trailers = List<Trailer>(), dollies = List<Text>()
+  for i, trailer in @trailers {
+    if codes.has(trailer.code) { continue }
+    if not trailers.is_empty() { dollies.push(@dollies[i - 1]) }
+    trailers.push(trailer)
+  }
+
+  Train { truck: @truck, trailers, dollies, limit: @limit }
+}

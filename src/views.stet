@@ -18,7 +18,7 @@ pub data LegView is Json {
 
 pub data RunView is Json { id: Text, booking: Text, truck: Text, legs: List<LegView> }
 
-pub type Status = booked | under_way | delivered
+pub type Status = booked | under_way | delivered | canceled
 
 pub data BookingView is Json {
   id: Text,
@@ -52,6 +52,7 @@ pub fn booking(schedule: Schedule, id: Str, booking: Booking, now: Moment) -> Bo
 }
 
 fn status(booking: Booking, now: Moment) -> Status {
+  if booking.is_canceled { return :canceled }
   if now < booking.load.departs {
     :booked
   } else if now < booking.arrives {

@@ -1,0 +1,73 @@
+// Cancels a booking, and finds the later ones that can't go without it.
+//
+// Taking a trip away can only break the join to that piece's next trip, so those are the only trips
+// that are looked at. They're taken in order of time, since one that's withdrawn leaves its pieces
+// where they were, and that may be just where a later trip needs them.
+import ./schedule { LegKey, Schedule }
+
+// A trip whose piece may no longer be there: when it departs, and the piece's code.
+type Doubt = (Moment, Text)
+
+// Returns the bookings that are stranded, directly or by one another, and cancels them too. The
+// caller has to discard `schedule` if one of them is under way, or hasn't been agreed to.
+pub fn cancel(edit schedule: Schedule, booking_id: Str, now: Moment) -> List<Text> {
+  var doubts = Heap<Doubt>(), stranded = List<Text>()
+  withdraw(edit schedule, booking_id, now, edit doubts)
+  while doubts.pop((a, b) => a < b) is some((departs, piece)) {
+    (key, leg) = schedule.legs.find(it => it.piece, (piece, departs)) else continue
+    if leg.can_start_from(schedule.place_before(piece, departs)) { continue }
+
+    // A run can go without an empty trailer. Whoever was waiting for it is found at its next trip.
+    if leg.train.empty_trailer_with(piece) is some(trailer) {
+      uncouple(edit schedule, key, [trailer], edit doubts)
+    } else {
+      stranded.push(leg.booking)
+      withdraw(edit schedule, leg.booking, now, edit doubts)
+    }
+  }
+
+  stranded
+}
+
+// Removes the booking's runs, and the empty trailers that were added for it, unless they've left.
+fn withdraw(edit schedule: Schedule, booking_id: Str, now: Moment, edit doubts: Heap<Doubt>) {
+  var booking = schedule.booking(booking_id)
+  for run_id in booking.run_ids {
+    for (key, leg) in schedule.legs.all().under(run_id).to_list() {
+      if leg.has_left(now) { continue }
+      schedule.legs.remove(key)
+      for piece in leg.train.pieces() { doubt_next_trip(schedule, piece, leg.departs, edit doubts) }
+    }
+
+    schedule.runs.remove(run_id)
+  }
+
+  for (key, leg) in schedule.legs.all_with_key(it => it.fetches_for, booking_id).to_list() {
+    if leg.has_left(now) { continue }
+    empties = leg.train.trailers.filter(trailer => trailer.cargo == :empty(booking_id))
+    uncouple(edit schedule, key, empties.map(trailer => trailer.code), edit doubts)
+  }
+
+  booking.is_canceled = true
+  booking.run_ids = []
+  booking.trailers = []
+  schedule.bookings.put(booking_id, booking)
+}
+
+fn uncouple(edit schedule: Schedule, key: LegKey, trailers: [Text], edit doubts: Heap<Doubt>) {
+  var leg = schedule.legs.get(key) else panic("the leg has just been found")
+  pieces = leg.train.pieces()
+  leg.train = leg.train.without(trailers)
+  schedule.legs.put(key, leg)
+
+  kept = leg.train.pieces()
+  for piece in pieces {
+    if not kept.has(piece) { doubt_next_trip(schedule, piece, leg.departs, edit doubts) }
+  }
+}
+
+fn doubt_next_trip(schedule: Schedule, piece: Text, removed: Moment, edit doubts: Heap<Doubt>) {
+  for trip in schedule.trips_from(piece, removed).limit(1) {
+    doubts.push((trip.value().departs, piece), (a, b) => a < b)
+  }
+}

@@ -1,0 +1,87 @@
+import ./samples { book, broken_rule, highway, hour, legs }
+import ./state { State }
+
+fn canceled(edit state: State, id: Str, now: Moment = hour(0)) -> List<Text> {
+  before = copy state
+  stranded = cancel(edit state.schedule, id, now)
+  expect broken_rule(before, state, now, :clerk) is none
+  stranded
+}
+
+test "a canceled booking's pieces can be booked again" {
+  var state = highway([2, 1], ["K1 T1 T2 D1"])
+  book(edit state, "a", "A", "C", 1, 2)
+  expect canceled(edit state, "a").is_empty()
+  expect state.schedule.legs.size() == 0 and state.schedule.runs.size() == 0
+  book(edit state, "b", "A", "B", 1, 2)
+}
+
+test "bookings are stranded by one another, and others are left alone" {
+  var state = highway([1, 1, 1], ["K1 T1 K2 T2", "", "K3"])
+  book(edit state, "a", "A", "B", 1, 1)
+  book(edit state, "b", "B", "C", 2, 1)
+  book(edit state, "c", "C", "D", 3, 1)
+  book(edit state, "other", "A", "B", 1, 1)
+  expect canceled(edit state, "a") == ["b", "c"]
+  expect legs(state, "other") == ["1 A>B K2 T2"]
+}
+
+test "a booking isn't stranded if its pieces never leave its depot" {
+  var state = highway([1], ["K1 T1"])
+  book(edit state, "out", "A", "B", 1, 1)
+  book(edit state, "back", "B", "A", 2, 1)
+  book(edit state, "again", "A", "B", 3, 1)
+  expect canceled(edit state, "out") == ["back"]
+  expect legs(state, "again") == ["3 A>B K1 T1"]
+}
+
+test "a missing dolly strands a booking" {
+  var state = highway([2, 1], ["K1 T1 T2 D1", "K2 K3 T3 T4"])
+  book(edit state, "a", "A", "C", 1, 2)
+  book(edit state, "double", "B", "A", 9, 2)
+  expect legs(state, "double") == ["9 B>A K3 T3 D1 T4"]
+  expect canceled(edit state, "a") == ["double"]
+}
+
+// The host's second trailer is an empty for "single", which has a truck of its own.
+fn with_an_empty() -> State {
+  var state = highway([2, 2], ["K1 T1 T2 D1", "K2"])
+  book(edit state, "host", "A", "C", 1, 1)
+  book(edit state, "single", "B", "A", 5, 1)
+  expect legs(state, "host") == ["1 A>B K1 T1 D1 T2", "2 B>C K1 T1"]
+  state
+}
+
+test "canceling a run strands the booking whose empty trailer it pulls" {
+  var state = with_an_empty()
+  expect canceled(edit state, "host") == ["single"]
+}
+
+test "a canceled booking's empty trailer is taken off, unless it has left" {
+  var state = with_an_empty()
+  expect canceled(edit state, "single").is_empty()
+  expect legs(state, "host") == ["1 A>B K1 T1", "2 B>C K1 T1"]
+
+  state = with_an_empty()
+  expect canceled(edit state, "single", hour(1)).is_empty()
+  expect legs(state, "host") == ["1 A>B K1 T1 D1 T2", "2 B>C K1 T1"]
+}
+
+test "a run goes without an empty trailer that won't be there" {
+  var state = highway([2, 2], ["K1 T1", "K2 T2 D1", "K3"])
+  book(edit state, "host", "B", "C", 3, 1)
+  book(edit state, "feeder", "A", "B", 1, 1)
+  book(edit state, "double", "C", "B", 4, 2)
+  expect legs(state, "host") == ["3 B>C K2 T2 D1 T1"]
+  expect canceled(edit state, "feeder") == ["double"]
+  expect legs(state, "host") == ["3 B>C K2 T2"]
+}
+
+test "a booking that takes over a fetched dolly is stranded when the fetch is undone" {
+  var state = highway([2, 2], ["K1 T1 T2 D1", "K2", "K3 T3 K4 T4"])
+  book(edit state, "host", "A", "C", 1, 1)
+  book(edit state, "single", "B", "A", 5, 1)
+  for id in ["x", "y"] { book(edit state, id, "C", "B", 1, 1) }
+  book(edit state, "double", "B", "A", 6, 2)
+  expect canceled(edit state, "single") == ["double"]
+}
