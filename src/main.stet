@@ -11,6 +11,7 @@ import server/members
 import server/saved_state
 import ./accounts
 import ./booking_routes
+import ./cancel_routes
 import ./equipment_routes
 import ./network_routes
 import ./roles { Role }
@@ -22,6 +23,7 @@ fn add_routes(edit router: http.Router<Text>) {
   network_routes.add_routes(edit router)
   equipment_routes.add_routes(edit router)
   booking_routes.add_routes(edit router)
+  cancel_routes.add_routes(edit router)
   run_routes.add_routes(edit router)
   router.health("/healthz", () => true)
 }

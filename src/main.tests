@@ -238,3 +238,80 @@ test "a load that's short of a trailer has one added to a run that's going its w
     expect run.text_at("legs.0.train.3.booking") == double.text_at("id")
   })
 }
+
+fn cancel(clerk: TestClient, path: Str, also_cancel: [Text] = []) -> Reply {
+  clerk.post("{path}/cancel", json.object().put("also_cancel", also_cancel).finish())
+}
+
+fn status_of(clerk: TestClient, id: Str) -> Text { clerk.get("/bookings/{id}").text_at("status") }
+
+test "canceling a run names what it would strand, and goes ahead once the clerk names them all" {
+  with_server(() => {
+    clerk = open_for_business()
+    first = book(clerk, "DRW", "ASP", 2, 2)
+    second = book(clerk, "ASP", "PUG", 4, 2).text_at("id")
+    third = book(clerk, "PUG", "ADL", 6, 1).text_at("id")
+    run = "/runs/{first.text_at("runs.0")}"
+
+    for refused in [clerk.post("{run}/cancel", "\{}"), cancel(clerk, run, [second])] {
+      expect refused.status() == 409 and refused.text_at("error") == "would_strand"
+      expect refused.int_at("bookings.size") == 2
+      expect refused.text_at("bookings.0.id") == second
+        and refused.text_at("bookings.1.id") == third
+    }
+
+    ids = [first.text_at("id"), second, third]
+    expect ids.all(id => status_of(clerk, id) == "booked")
+    expect cancel(clerk, run, [third, second]).int_at("stranded.size") == 2
+    expect ids.all(id => status_of(clerk, id) == "canceled")
+    expect clerk.get(run).status() == 404
+    expect cancel(clerk, "/bookings/{second}").text_at("error") == "already_canceled"
+  })
+}
+
+test "naming a booking that isn't stranded doesn't cancel it" {
+  with_server(() => {
+    clerk = open_for_business()
+    first = book(clerk, "DRW", "ASP", 2, 1).text_at("id")
+    second = book(clerk, "ASP", "PUG", 4, 1).text_at("id")
+    expect cancel(clerk, "/bookings/{second}", [first]).int_at("stranded.size") == 0
+    expect status_of(clerk, first) == "booked"
+
+    wait(day)
+    expect cancel(clerk, "/bookings/{first}").text_at("error") == "already_left"
+  })
+}
+
+test "a run that a load under way is counting on can't be canceled" {
+  with_server(() => {
+    clerk = open_for_business()
+    expect add_piece(log_in("meg"), "K2", "truck", "ADL").status() == 201
+    relief = book(clerk, "ADL", "PUG", 3, 0).text_at("id")
+    triple = book(clerk, "DRW", "ADL", 2, 3)
+    expect triple.int_at("runs.size") == 2
+
+    wait(day)
+    refused = cancel(clerk, "/bookings/{relief}", [triple.text_at("id")])
+    expect refused.text_at("error") == "would_strand_under_way"
+    expect refused.text_at("bookings.0.id") == triple.text_at("id")
+    expect status_of(clerk, relief) == "booked"
+  })
+}
+
+test "a cancellation that races a booking of its pieces never strands it" {
+  with_server(() => {
+    clerk = open_for_business()
+    first = book(clerk, "DRW", "ASP", 2, 1).text_at("id")
+    statuses = simulate(only: [], () => tasks.map_index(2, i => {
+      reply = if i == 0 {
+        cancel(clerk, "/bookings/{first}")
+      } else {
+        book(clerk, "ASP", "PUG", 4, 1)
+      }
+
+      reply.status()
+    }))
+
+    expect statuses == [200, 409] or statuses == [409, 201]
+  })
+}

@@ -25,6 +25,8 @@ pub data Booking {
   is_canceled: Bool = false,
 }
 
+pub fn Booking.has_left(self, now: Moment) -> Bool { @load.departs <= now }
+
 pub data BookingIndexes { departs: store.Index<Moment> }
 
 pub BookingIndexes is store.Indexes<Text, Booking> {

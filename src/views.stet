@@ -53,7 +53,7 @@ pub fn booking(schedule: Schedule, id: Str, booking: Booking, now: Moment) -> Bo
 
 fn status(booking: Booking, now: Moment) -> Status {
   if booking.is_canceled { return :canceled }
-  if now < booking.load.departs {
+  if not booking.has_left(now) {
     :booked
   } else if now < booking.arrives {
     :under_way
