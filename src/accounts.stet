@@ -69,10 +69,15 @@ fn hire(manager: Manager, request: Request, form: StaffForm) -> Response {
   })
 }
 
-// The account is disabled and not removed, so that its past work still has a name.
+// The account is disabled and not removed, so that its past work still has a name. A driver's
+// unfinished runs are left with no driver.
 fn dismiss(manager: Manager, request: Request, id: Str) -> Response {
-  database.write(request, manager, (_, tx) => {
+  database.write(request, manager, (state, tx) => {
     members.disable(edit tx, id, members.as_staff(manager), database)
+    for run_id in state.schedule.driver_runs(id, tx.now).keys() {
+      _ = state.schedule.runs.update(run_id, run => { run.driver = none })
+    }
+
     http.empty(204)
   })
 }

@@ -1,16 +1,75 @@
-// The routes for runs and their coupling lists.
+// The routes for runs, their drivers and their coupling lists.
 import error
-import server/http { Request }
+import json { Json }
+import server/http { Request, Response, SignedIn }
 import server/verbs { Verbs }
-import ./roles { Clerk }
+import ./paging { Listing, Wanted, listing }
+import ./roles { Clerk, Role }
+import ./schedule { Run, Schedule }
 import ./state { database }
 import ./views { RunView }
 
-pub fn add_routes(edit router: http.Router<Text>) { router.read("GET /runs/:id", show) }
+pub fn add_routes(edit router: http.Router<Text>) {
+  router.read("GET /my/runs", list_mine)
+  router.read("GET /runs/:id", show)
+  router.write("PUT /runs/:id/driver", assign)
+  router.write("DELETE /runs/:id/driver", unassign)
+}
 
-fn show(_: Clerk, request: Request, id: Str) -> RunView {
+fn list_mine(caller: SignedIn<Text>, request: Request, wanted: Wanted) -> Listing<RunView> {
+  now = Clock.now()
   database.read(request, state => {
-    _ = error.found(state.schedule.runs.get(id))
+    runs = state.schedule.driver_runs(caller.id, now)
+    listing(runs.page(wanted.cursor, wanted.limit, (id, _) => views.run(state.schedule, id)))
+  })
+}
+
+// To a driver, another driver's run is one that doesn't exist.
+fn show(caller: SignedIn<Text>, request: Request, id: Str) -> RunView {
+  database.read(request, state => {
+    run = error.found(state.schedule.runs.get(id))
+    if caller.role < Role.clerk.rank and run.driver != caller.id { fail error.not_found() }
     views.run(state.schedule, id)
   })
+}
+
+data DriverForm is Json { driver: Text }
+
+fn assign(clerk: Clerk, request: Request, id: Str, form: DriverForm) -> Response {
+  database.write(request, clerk.caller, (state, tx) => {
+    run = unfinished_run(state.schedule, id, tx.now)
+    is_driver = tx.members.get(form.driver) is some(member)
+      and roles.role_of(member) == :driver
+      and not member.disabled
+    error.check(is_driver, "no current driver has that id", code: "not_a_driver")
+    if run.driver != form.driver and is_busy(state.schedule, form.driver, run) {
+      fail error.conflict("that driver is on another run at the time", code: "driver_busy")
+    }
+
+    state.schedule.runs.put(id, Run { ..run, driver: form.driver })
+    http.json_of(200, views.run(state.schedule, id))
+  })
+}
+
+fn unassign(clerk: Clerk, request: Request, id: Str) -> Response {
+  database.write(request, clerk.caller, (state, tx) => {
+    run = unfinished_run(state.schedule, id, tx.now)
+    state.schedule.runs.put(id, Run { ..run, driver: none })
+    http.empty(204)
+  })
+}
+
+fn unfinished_run(schedule: Schedule, id: Str, now: Moment) -> Run {
+  run = error.found(schedule.runs.get(id))
+  if run.arrives <= now {
+    fail error.conflict("the run is over", code: "already_arrived")
+  }
+
+  run
+}
+
+// A driver's runs don't overlap, so the next to end is also the next to begin.
+fn is_busy(schedule: Schedule, driver: Str, run: Run) -> Bool {
+  next = schedule.driver_runs(driver, run.departs).limit(1).values()
+  next.any(other => other.departs < run.arrives)
 }

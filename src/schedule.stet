@@ -34,7 +34,15 @@ pub BookingIndexes is store.Indexes<Text, Booking> {
 }
 
 // All that one truck does for one booking.
-pub data Run { booking: Text, truck: Text, departs: Moment, arrives: Moment }
+pub data Run { booking: Text, truck: Text, departs: Moment, arrives: Moment, driver: Text? = none }
+
+pub data RunIndexes { driver: store.Index<(Text, Moment)> }
+
+pub RunIndexes is store.Indexes<Text, Run> {
+  fn add_keys(edit self, _id: Text, run: Run) {
+    if run.driver is some(driver) { @driver.add((driver, run.arrives)) }
+  }
+}
 
 // One train on one road. It's a trip for each piece of that train.
 pub data Leg { booking: Text, from: Text, to: Text, departs: Moment, arrives: Moment, train: Train }
@@ -64,7 +72,7 @@ pub LegIndexes is store.Indexes<LegKey, Leg> {
 pub data Schedule {
   pieces: store.Table<Text, Piece> = store.Table(),                                      // by code
   bookings: store.Table<Text, Booking, store.InMemory, BookingIndexes> = store.Table(),  // by id
-  runs: store.Table<Text, Run> = store.Table(),                                          // by id
+  runs: store.Table<Text, Run, store.InMemory, RunIndexes> = store.Table(),              // by id
   legs: store.Table<LegKey, Leg, store.InMemory, LegIndexes> = store.Table(),
 }
 
@@ -136,4 +144,13 @@ pub fn Schedule.add_leg(edit self, run_id: Str, take leg: Leg) {
   }
 
   @legs.insert((run_id, @legs.count_under(run_id)), leg)
+}
+
+// The driver's runs that end after `moment`, in order.
+pub fn Schedule.driver_runs(
+  self,
+  driver: Str,
+  moment: Moment,
+) -> store.Iter<Text, Run, store.InMemory, store.ByIndex<(Text, Moment)>> {
+  @runs.all_by(it => it.driver).under(driver).after((driver, moment))
 }

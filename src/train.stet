@@ -104,3 +104,11 @@ pub fn Train.without(self, codes: [Text]) -> Train {
 
   Train { truck: @truck, trailers, dollies, limit: @limit }
 }
+
+// The trailers and dollies that aren't in the other train, from front to back. Against the train
+// before, they're the ones to pick up, and against the train after, they're the ones to drop.
+pub fn Train.towed_but_not_by(self, other: Train?) -> List<Text> {
+  towed = @pieces()[1..]
+  shared = other.map(train => train.pieces()) else []
+  towed.filter(piece => not shared.has(piece))
+}

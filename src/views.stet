@@ -1,7 +1,7 @@
 // Bookings and runs as clients see them.
 import json { Json }
 import ./piece { Kind }
-import ./schedule { Booking, Leg, Schedule }
+import ./schedule { Booking, Leg, Run, Schedule }
 import ./train { Coupling }
 
 // A trailer also says whether it's loaded, and which booking it travels for.
@@ -13,10 +13,18 @@ pub data LegView is Json {
   departs: Moment,
   arrives: Moment,
   max_trailers: Int,
-  train: List<CouplingView>,
+  pick_up: List<Text>,        // before leaving
+  train: List<CouplingView>,  // from front to back
+  drop: List<Text>,           // on arriving
 }
 
-pub data RunView is Json { id: Text, booking: Text, truck: Text, legs: List<LegView> }
+pub data RunView is Json {
+  id: Text,
+  booking: Text,
+  truck: Text,
+  driver: Text?,
+  legs: List<LegView>,
+}
 
 pub type Status = booked | under_way | delivered | canceled
 
@@ -63,23 +71,28 @@ fn status(booking: Booking, now: Moment) -> Status {
 }
 
 pub fn run(schedule: Schedule, id: Str) -> RunView {
-  stored = schedule.run(id)
+  Run { booking: booking_id, truck, driver, .. } = schedule.run(id)
+  legs = schedule.legs_of(id)
   RunView {
     id,
-    booking: stored.booking,
-    truck: stored.truck,
-    legs: schedule.legs_of(id).map(leg_view),
+    booking: booking_id,
+    truck,
+    driver,
+    legs: List.filled_by(legs.size, i => leg_view(legs, i)),
   }
 }
 
-fn leg_view(leg: Leg) -> LegView {
+fn leg_view(legs: [Leg], position: Size) -> LegView {
+  leg = legs[position]
   LegView {
     from: leg.from,
     to: leg.to,
     departs: leg.departs,
     arrives: leg.arrives,
     max_trailers: leg.train.limit,
+    pick_up: leg.train.towed_but_not_by(legs.get(position - 1)?.train),
     train: leg.train.couplings().map(coupling => coupling_view(leg, coupling)),
+    drop: leg.train.towed_but_not_by(legs.get(position + 1)?.train),
   }
 }
 
