@@ -374,3 +374,36 @@ test "a run's driver is a current driver who isn't on another run at the time" {
     expect assign(clerk, later, dot_id).text_at("error") == "not_a_driver"
   })
 }
+
+test "a road's limit can't go below a train that's booked on it" {
+  with_server(() => {
+    (clerk, manager) = (open_for_business(), log_in("meg"))
+    host = book(clerk, "DRW", "ASP", 2, 1)
+    double = book(clerk, "ASP", "PUG", 4, 2).text_at("id")
+    refused = put_road(manager, "ASP", "DRW", 1080, 1)
+    expect refused.status() == 409 and refused.text_at("error") == "trains_too_long"
+    expect refused.text_at("bookings.0.id") == host.text_at("id")
+    expect refused.text_at("bookings.1.id") == double
+
+    // The run keeps its times, and has no more room for empty trailers.
+    expect put_road(manager, "ASP", "DRW", 60, 2).status() == 200
+    run = clerk.get("/runs/{host.text_at("runs.0")}")
+    expect run.int_at("legs.0.max_trailers") == 2
+    expect run.text_at("legs.0.arrives") == host.text_at("arrives")
+    expect add_piece(manager, "K2", "truck", "ASP").status() == 201
+    expect book(clerk, "ASP", "PUG", 5, 1).text_at("error") == "no_equipment"
+
+    wait(day)
+    expect put_road(manager, "ASP", "DRW", 1080, 1).status() == 200
+  })
+}
+
+test "a road can't be closed while a booking has yet to use it" {
+  with_server(() => {
+    (clerk, manager) = (open_for_business(), log_in("meg"))
+    id = book(clerk, "DRW", "PUG", 2, 1).text_at("id")
+    expect manager.delete("/roads/ASP/PUG").text_at("bookings.0.id") == id
+    expect cancel(clerk, "/bookings/{id}").status() == 200
+    expect manager.delete("/roads/ASP/PUG").status() == 204
+  })
+}

@@ -6,7 +6,9 @@ import server/verbs { Verbs }
 import ./code { Code }
 import ./network { Depot, DepotName, Limit, Minutes, Road, road_key }
 import ./paging { Listing, Wanted, listing }
+import ./refusal
 import ./roles { Clerk, Manager }
+import ./schedule { Leg, Schedule }
 import ./state { database }
 
 pub fn add_routes(edit router: http.Router<Text>) {
@@ -53,20 +55,64 @@ fn list_roads(_: Clerk, request: Request, wanted: Wanted) -> Listing<RoadView> {
 
 fn put_road(manager: Manager, request: Request, from: Code, to: Code, form: RoadForm) -> Response {
   error.check(from != to, "a road joins two different depots", code: "same_depot")
-  database.write(request, manager, (state, _) => {
+  database.write(request, manager, (state, tx) => {
     state.network.check_depot(from)
     state.network.check_depot(to)
     ends = road_key(from, to)
     road = Road { minutes: form.minutes, max_trailers: form.max_trailers }
+    too_long = apply_limit(edit state.schedule, ends, road.max_trailers, tx.now)
+    if not too_long.is_empty() {
+      message = "these bookings have trailers in trains that would be too long"
+      return refusal.naming(state.schedule, bookings_on(too_long), "trains_too_long", message)
+    }
+
     state.network.roads.put(ends, road)
     http.json_of(200, road_view(ends, road))
   })
 }
 
+// Gives the road's upcoming trains its new limit, and returns the legs that are too long for it.
+fn apply_limit(
+  edit schedule: Schedule,
+  ends: (Text, Text),
+  limit: Limit,
+  now: Moment,
+) -> List<Leg> {
+  var too_long = List<Leg>()
+  for (key, leg) in schedule.upcoming_on(ends, now) {
+    if leg.train.limit == limit { continue }
+    match leg.train.with_limit(limit) {
+      some(train) => schedule.legs.put(key, Leg { ..leg, train })
+      none => too_long.push(leg)
+    }
+  }
+
+  too_long
+}
+
+// The bookings that these legs are for, and those whose empty trailers they pull.
+fn bookings_on(legs: [Leg]) -> List<Text> {
+  var ids = Set<Text>()
+  for leg in legs {
+    ids.add(leg.booking)
+    for trailer in leg.train.trailers {
+      if trailer.cargo is :empty(id) { ids.add(id) }
+    }
+  }
+
+  ids.keys()
+}
+
 fn close_road(manager: Manager, request: Request, from: Code, to: Code) -> Response {
-  database.write(request, manager, (state, _) => {
+  database.write(request, manager, (state, tx) => {
     ends = road_key(from, to)
     _ = error.found(state.network.roads.get(ends))
+    upcoming = state.schedule.upcoming_on(ends, tx.now).map(((_, leg)) => leg)
+    if not upcoming.is_empty() {
+      message = "these bookings have yet to use the road"
+      return refusal.naming(state.schedule, bookings_on(upcoming), "road_in_use", message)
+    }
+
     state.network.roads.remove(ends)
     http.empty(204)
   })

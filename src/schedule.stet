@@ -1,5 +1,6 @@
 // The fleet, and the trips that it makes. Nothing stores where a piece is, since its trips say so.
 import server/store
+import ./network { road_key }
 import ./piece { Piece }
 import ./train { Train }
 
@@ -55,6 +56,7 @@ pub fn Leg.has_left(self, now: Moment) -> Bool { @departs <= now }
 
 pub data LegIndexes {
   departs: store.Index<Moment>,
+  road: store.Index<(Text, Text, Moment)>,
   piece: store.Index<(Text, Moment)>,
   fetches_for: store.Index<Text>,  // the bookings whose empty trailers it pulls
 }
@@ -62,6 +64,8 @@ pub data LegIndexes {
 pub LegIndexes is store.Indexes<LegKey, Leg> {
   fn add_keys(edit self, _key: LegKey, leg: Leg) {
     @departs.add(leg.departs)
+    (one_end, other_end) = road_key(leg.from, leg.to)
+    @road.add((one_end, other_end, leg.departs))
     for piece in leg.train.pieces() { @piece.add_unique((piece, leg.departs)) }
     for trailer in leg.train.trailers {
       if trailer.cargo is :empty(booking_id) { @fetches_for.add(booking_id) }
@@ -153,4 +157,9 @@ pub fn Schedule.driver_runs(
   moment: Moment,
 ) -> store.Iter<Text, Run, store.InMemory, store.ByIndex<(Text, Moment)>> {
   @runs.all_by(it => it.driver).under(driver).after((driver, moment))
+}
+
+// The legs on a road that haven't left yet.
+pub fn Schedule.upcoming_on(self, ends: (Text, Text), now: Moment) -> List<(LegKey, Leg)> {
+  @legs.all_by(it => it.road).under(ends).after((ends.0, ends.1, now)).to_list()
 }

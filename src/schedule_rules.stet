@@ -47,6 +47,18 @@ pub fn trains_have_their_roads_limit(before: Schedule, after: Schedule, network:
   })
 }
 
+// Whether a road that has changed still suits every train that has yet to drive it.
+pub fn roads_suit_their_trains(
+  before: Network,
+  after: Network,
+  schedule: Schedule,
+  now: Moment,
+) -> Bool {
+  after.roads.all_changes(before.roads, (ends, _, road) => {
+    schedule.upcoming_on(ends, now).all(((_, leg)) => road?.max_trailers == leg.train.limit)
+  })
+}
+
 // Whether the change leaves the past alone.
 pub fn only_upcoming_legs_change(before: Schedule, after: Schedule, now: Moment) -> Bool {
   after.legs.all_old_rows(before.legs, leg => not leg.has_left(now))

@@ -48,7 +48,10 @@ fn guard_schedule(before: State, after: State, edit tx: Tx) {
 
   tx.guard_rule(
     "a train has its road's limit",
-    schedule_rules.trains_have_their_roads_limit(before.schedule, after.schedule, after.network),
+    schedule_rules.trains_have_their_roads_limit(before.schedule, after.schedule, after.network)
+      and schedule_rules.roads_suit_their_trains(
+        before.network, after.network, after.schedule, tx.now,
+      ),
   )
 
   tx.guard_rule(

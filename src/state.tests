@@ -1,6 +1,6 @@
 // These tests break each rule in `State.rules` on purpose. The routes never do, so nothing else
 // would notice if a rule were weakened or removed.
-import ./network { Limit }
+import ./network { Limit, Road }
 import ./samples { broken_rule, highway, hour }
 import ./schedule { Booking, Leg }
 import ./train { Train, Trailer }
@@ -70,6 +70,11 @@ test "a train has its road's limit" {
   rule = "a train has its road's limit"
   expect broken_by_adding(leg("C", "B", hour(6), limit: 3)) == rule
   expect broken_by_adding(leg("C", "A", hour(6))) == rule  // There's no such road.
+
+  narrow = Road { minutes: 60, max_trailers: 1 }
+  expect broken_by(state => state.network.roads.put(("A", "B"), narrow)) == rule
+  expect broken_by(state => state.network.roads.remove(("A", "B"))) == rule
+  expect broken_by(state => state.network.roads.remove(("A", "B")), hour(2)) is none
 }
 
 test "a train that has left doesn't change" {

@@ -112,3 +112,11 @@ pub fn Train.towed_but_not_by(self, other: Train?) -> List<Text> {
   shared = other.map(train => train.pieces()) else []
   towed.filter(piece => not shared.has(piece))
 }
+
+// The same train under a road's new limit, or none if it's too long for that.
+pub fn Train.with_limit(self, limit: Limit) -> Train? {
+  claim (result is none) == (@trailers.size > limit)
+  claim if result is some(train) { identical(train, Train { ..self, limit }) }
+
+  if @trailers.size > limit { none } else { Train { ..self, limit } }
+}
