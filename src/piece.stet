@@ -5,4 +5,4 @@ pub type Kind = truck | trailer | dolly
 pub Kind is Json
 
 // `first_depot` is where it stood when it was entered. Its trips say where it is after that.
-pub data Piece { kind: Kind, first_depot: Text }
+pub data Piece { kind: Kind, first_depot: Text, is_retired: Bool = false }

@@ -51,8 +51,10 @@ pub fn book(edit schedule: Schedule, id: Str, load: Load, route: [Hop], now: Mom
 fn yards_of(schedule: Schedule) -> Yards {
   var yards = Yards()
   for row in schedule.pieces.all() {
-    place = schedule.final_place(row.key())
-    yards.park(place.depot, Parked { code: row.key(), kind: row.value().kind, since: place.since })
+    (code, piece) = (row.key(), row.value())
+    if piece.is_retired { continue }
+    place = schedule.final_place(code)
+    yards.park(place.depot, Parked { code, kind: piece.kind, since: place.since })
   }
 
   yards

@@ -110,6 +110,8 @@ pub fn Schedule.place_before(self, code: Str, moment: Moment) -> Place {
   @first_place(code)
 }
 
+pub fn Schedule.has_trips(self, code: Str) -> Bool { @trips_from(code, Moment.epoch()).count() > 0 }
+
 fn Schedule.first_place(self, code: Str) -> Place {
   piece = @pieces.get(code) else panic("only the fleet's pieces make trips")
   Place { depot: piece.first_depot, since: Moment.epoch() }

@@ -1,6 +1,7 @@
 // The tests that `State.rules` makes of a change to the schedule. Each looks only at the rows that
 // changed and their neighbors, so its cost doesn't grow with the schedule's history.
 import ./network { Network, road_key }
+import ./piece { Piece }
 import ./schedule { Leg, Load, Schedule }
 import ./train { Trailer }
 
@@ -11,10 +12,22 @@ pub fn trains_use_the_fleet(before: Schedule, after: Schedule) -> Bool {
     leg => leg.train,
     train => {
       couplings = train.couplings()
-      Set.of(train.pieces()).size == couplings.size
-        and couplings.all(coupling => after.pieces.get(coupling.piece)?.kind == coupling.kind)
+      Set.of(train.pieces()).size == couplings.size and couplings.all(coupling => {
+        after.pieces.get(coupling.piece) is some(piece)
+          and piece.kind == coupling.kind
+          and not piece.is_retired
+      })
     },
   )
+}
+
+// Whether a piece that has trips is at most retired, and that only once they're over.
+pub fn fleet_keeps_its_pieces(before: Schedule, after: Schedule, now: Moment) -> Bool {
+  after.pieces.all_changes(before.pieces, (code, old_piece, new_piece) => {
+    if not after.has_trips(code) { return true }
+    piece = old_piece else return false
+    new_piece == Piece { ..piece, is_retired: true } and after.final_place(code).since <= now
+  })
 }
 
 // Whether every piece starts each trip where its previous trip ended, once it has got there.

@@ -38,6 +38,7 @@ pub State is saved_state.Stored {
 
 fn guard_schedule(before: State, after: State, edit tx: Tx) {
   uses_fleet = schedule_rules.trains_use_the_fleet(before.schedule, after.schedule)
+    and schedule_rules.fleet_keeps_its_pieces(before.schedule, after.schedule, tx.now)
   tx.guard_rule("a train is made of the fleet's pieces", uses_fleet)
   if not uses_fleet { return }  // The other rules look up those pieces.
 

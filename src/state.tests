@@ -1,6 +1,7 @@
 // These tests break each rule in `State.rules` on purpose. The routes never do, so nothing else
 // would notice if a rule were weakened or removed.
 import ./network { Limit, Road }
+import ./piece { Piece }
 import ./samples { broken_rule, highway, hour }
 import ./schedule { Booking, Leg }
 import ./train { Train, Trailer }
@@ -64,6 +65,15 @@ test "a train is made of the fleet's pieces" {
   expect broken_by_adding(leg("A", "B", hour(1), "K2", "T2")) is none
   expect broken_by_adding(leg("A", "B", hour(1), "T2", "K2")) == rule
   expect broken_by_adding(leg("A", "B", hour(1), "K2", "T9")) == rule
+
+  retired = Piece { kind: :truck, first_depot: "A", is_retired: true }
+  expect broken_by(state => state.schedule.pieces.remove("K1"), hour(6)) == rule
+  expect broken_by(state => state.schedule.pieces.put("K1", retired), hour(5)) == rule
+  expect broken_by(state => state.schedule.pieces.put("K1", retired), hour(6)) is none
+  expect rule == broken_by(state => {
+    state.schedule.pieces.put("K2", retired)
+    state.schedule.legs.put(("s", 0), leg("A", "B", hour(1), "K2", "T2"))
+  })
 }
 
 test "a train has its road's limit" {
