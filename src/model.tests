@@ -1,0 +1,213 @@
+// Books and cancels at random, and compares the schedule with a slow model that replays every trip
+// from the start. The model is written from the spec, and calls nothing that it checks.
+import random
+import ./cancellation
+import ./network { Limit }
+import ./planner { Shortage }
+import ./samples { broken_rule, depot, highway, hour, kind_of }
+import ./state { State }
+
+// A trailer, the dolly in front of it, and the booking that it's fetched for if it's empty.
+data Towed { trailer: Text, dolly: Text?, empty_for: Text? }
+
+data Trip {
+  booking: Text,
+  from: Text,
+  to: Text,
+  departs: Moment,
+  arrives: Moment,
+  truck: Text,
+  towed: List<Towed>,
+}
+
+fn trips_of(state: State) -> List<Trip> {
+  trips = state.schedule.legs.all().values().map(leg => {
+    train = leg.train
+    expect train.dollies.size == max(train.trailers.size - 1, 0)
+    towed = List.filled_by(train.trailers.size, i => Towed {
+      trailer: train.trailers[i].code,
+      dolly: train.dollies.get(i - 1),
+      empty_for: if train.trailers[i].cargo is :empty(id) { id } else { none },
+    })
+
+    Trip {
+      booking: leg.booking,
+      from: leg.from,
+      to: leg.to,
+      departs: leg.departs,
+      arrives: leg.arrives,
+      truck: train.truck,
+      towed,
+    }
+  })
+
+  trips.sorted_by(trip => (trip.departs, trip.truck[..]))
+}
+
+fn Trip.pieces(self) -> List<Text> {
+  @towed.map(towed => towed.trailer) + @towed.filter_map(towed => towed.dolly) + [@truck]
+}
+
+// Where each piece is last left, and when, and each time that one wasn't there for a trip.
+data Replay { places: Map<Text, (Text, Moment)>, misses: List<(Moment, Text, Int)> }
+
+fn replay(state: State, trips: [Trip]) -> Replay {
+  fleet = state.schedule.pieces.all().to_list()
+  var places = Map.of(fleet, ((code, piece)) => (code, (piece.first_depot, hour(0))))
+  var misses = List<(Moment, Text, Int)>()
+  for i, trip in trips {
+    for piece in trip.pieces() {
+      (at, since) = places.get(piece) else panic("it's in the fleet")
+      if at != trip.from or since > trip.departs { misses.push((trip.departs, piece, i)) }
+      places[piece] = (trip.to, trip.arrives)
+    }
+  }
+
+  Replay { places, misses }
+}
+
+fn audit(state: State, limits: [Limit]) {
+  trips = trips_of(state)
+  expect replay(state, trips).misses.is_empty()
+  for trip in trips {
+    (from, to) = (Int(trip.from[0]) - 65, Int(trip.to[0]) - 65)
+    expect (from - to).abs() == 1 and trip.towed.size <= limits[min(from, to)]
+  }
+
+  for (id, booking) in state.schedule.bookings.all().to_list() {
+    own = trips.filter(trip => trip.booking == id)
+    arriving = own.filter(trip => trip.to == booking.load.to)
+    delivered = arriving.sum(trip => trip.towed.count(towed => towed.empty_for is none))
+    if booking.is_canceled {
+      expect own.is_empty()
+    } else {
+      expect own[0].from == booking.load.from and own[0].departs == booking.load.departs
+      expect delivered == booking.load.trailers and not arriving.is_empty()
+    }
+  }
+}
+
+fn uncouple(edit trip: Trip, should_go: fn(Towed) -> Bool) {
+  trip.towed.retain(towed => not should_go(towed))
+  if not trip.towed.is_empty() { trip.towed[0].dolly = none }
+}
+
+fn withdraw(edit trips: List<Trip>, id: Text, now: Moment) {
+  trips.retain(trip => trip.booking != id or trip.departs <= now)
+  for edit trip in trips {
+    if trip.departs > now { uncouple(edit trip, towed => towed.empty_for == id) }
+  }
+}
+
+// Returns the stranded bookings, and the trips that are left.
+fn model_cancel(state: State, id: Text, now: Moment) -> (List<Text>, List<Trip>) {
+  var trips = trips_of(state), stranded = List<Text>()
+  withdraw(edit trips, id, now)
+  while replay(state, trips).misses.min() is some((_, piece, i)) {
+    missing = trips[i].towed.first_where(towed => towed.trailer == piece or towed.dolly == piece)
+    if missing?.empty_for is not none {
+      uncouple(edit trips[i], towed => towed.trailer == piece or towed.dolly == piece)
+    } else {
+      stranded.push(trips[i].booking)
+      withdraw(edit trips, stranded[stranded.size - 1], now)
+    }
+  }
+
+  (stranded, trips)
+}
+
+// How often a run of steps reached the cases that matter.
+data Tally { booked: Int = 0, with_empties: Int = 0, split: Int = 0, stranded: Int = 0 }
+
+fn try_cancel(edit state: State, id: Text, now: Moment, edit tally: Tally) {
+  var after = copy state
+  stranded = cancellation.cancel(edit after.schedule, id, now)
+  expect (stranded, trips_of(after)) == model_cancel(state, id, now)
+  if stranded.any(other => state.schedule.booking(other).load.departs <= now) { return }
+
+  expect broken_rule(state, after, now, :clerk) is none
+  for (other, booking) in state.schedule.bookings.all().to_list() {
+    if other != id and not stranded.has(other) { expect after.schedule.booking(other) == booking }
+  }
+
+  tally.stranded += stranded.size
+  state = after
+}
+
+fn try_book(
+  edit state: State,
+  id: Text,
+  edit rng: random.Rng,
+  limits: [Limit],
+  now: Int,
+  edit tally: Tally,
+) {
+  from = rng.below(limits.size + 1)
+  to = (from + 1 + rng.below(limits.size)) % (limits.size + 1)
+  (departs, trailers) = (now + 1 + rng.below(12), rng.below(5))
+  samples.book(
+    edit state,
+    id,
+    depot(from),
+    depot(to),
+    departs,
+    trailers,
+    hour(now),
+  ) catch Shortage(_) {
+    // If the limit never grows on the way, a depot that has the pieces is all that a load needs.
+    on_way = if from < to { copy limits[from..to] } else { limits[to..from].reversed() }
+    places = replay(state, trips_of(state)).places
+    spare = places.filter_map((code, (at, since)) => {
+      if at == depot(from) and since <= hour(departs) { kind_of(code) } else { none }
+    })
+
+    has_pieces = spare.has(:truck)
+      and spare.count(kind => kind == :trailer) >= trailers
+      and spare.count(kind => kind == :dolly) >= trailers - 1
+    expect not (has_pieces and on_way.reversed().is_sorted())
+    return
+  }
+
+  tally.booked += 1
+  if state.schedule.legs.count_by(it => it.fetches_for, id) > 0 { tally.with_empties += 1 }
+  if state.schedule.booking(id).run_ids.size > 1 { tally.split += 1 }
+}
+
+fn run_steps(seed: u64, edit tally: Tally) {
+  var rng = random.new(seed), now = 0
+  limits = List<Limit>.filled_by(3, _ => 1 + rng.below(4))
+  var fleet = List.filled(4, Text())
+  for (letter, count) in [("K", 6), ("T", 12), ("D", 8)] {
+    for i in 0..count { fleet[rng.below(4)].add(" {letter}{i}") }
+  }
+
+  var state = highway(limits, fleet.map(codes => codes[..]))
+  for step in 0..50 {
+    match rng.below(8) {
+      0 => now += 1 + rng.below(3)
+      1 => {
+        open = state.schedule.bookings.all().to_list().filter(((_, booking)) => {
+          not booking.is_canceled and booking.load.departs > hour(now)
+        })
+
+        if rng.choice(open) is some((id, _)) { try_cancel(edit state, id, hour(now), edit tally) }
+      }
+      else => try_book(edit state, "b{step}", edit rng, limits, now, edit tally)
+    }
+
+    audit(state, limits)
+  }
+}
+
+test "the schedule agrees with a replay of every trip" (seed: u64) {
+  set_time_limit(120s)
+  var tally = Tally {}
+  run_steps(seed, edit tally)
+}
+
+test "the random steps reach empty trailers, split loads and stranded bookings" {
+  set_time_limit(120s)
+  var tally = Tally {}
+  for seed in 0..20 { run_steps(u64(seed), edit tally) }
+  expect tally.with_empties >= 20 and tally.split >= 20 and tally.stranded >= 20
+}
