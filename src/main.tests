@@ -2,6 +2,8 @@
 // 2027-03-01 just after 09:00 UTC.
 import json
 import tasks
+import server/access_test { Customer }
+import server/request_search
 import server/scenarios { Reply, TestClient, anonymous, as_user, day, kill, start, wait }
 import ./samples { kind_of }
 
@@ -437,4 +439,53 @@ test "a piece is retired once its trips are over, and is then never booked" {
     expect manager.delete("/equipment/T2").status() == 204
     expect add_piece(manager, "T2", "trailer", "ASP").status() == 201
   })
+}
+
+// Everyone works for one company, so this sets up a team with its own depots. The next two tests
+// find each route by themselves, including any that's added.
+fn set_up_team(name: Str) -> Customer {
+  manager = log_in("meg")
+  tag = name.upper_ascii()
+  (north, south, east) = ("N-{tag}", "S-{tag}", "E-{tag}")
+  for code in [north, south, east] {
+    expect manager.put("/depots/{code}", json.object().put("name", name).finish()).status() == 200
+  }
+
+  for code in [south, east] { expect put_road(manager, north, code, 60, 2).status() == 200 }
+  for code in "K1 T1 T2 T3 D1".words() {
+    expect add_piece(manager, "{code}-{tag}", kind_of(code).name, north).status() == 201
+  }
+
+  expect hire(manager, "{name}clerk", "clerk").status() == 201
+  driver_id = hire(manager, "{name}driver", "driver").text_at("id")
+  password = "{name}driver password"
+  form = json.object().put("old_password", password).put("new_password", password).finish()
+  expect log_in("{name}driver").post("/password", form).status() == 200
+
+  (clerk, driver) = (log_in("{name}clerk"), log_in("{name}driver"))
+  expect assign(clerk, book(clerk, north, south, 20, 1).text_at("runs.0"), driver_id).status()
+    == 200
+  expect book(clerk, south, north, 22, 2).status() == 201
+  expect add_piece(manager, "SOLD-{tag}", "truck", north).status() == 201
+  expect manager.delete("/equipment/SOLD-{tag}").status() == 204
+
+  Customer {
+    people: [manager, clerk, driver],
+    refused: [
+      (clerk, "POST PUT DELETE /* except /bookings/* /runs/* /login /logout /password"),
+      (driver, "/* except /my/runs /runs/:id /login /logout /password /healthz"),
+    ],
+  }
+}
+
+test "each route refuses the roles that may not use it" {
+  set_time_limit(5m)
+  access_test.run(with_server, set_up_team, [:shared("/*")])
+}
+
+// This sends thousands of generated requests, and fails if one breaks a rule in state.stet, causes
+// a panic or gets a 500.
+test "no sequence of requests breaks a rule" (seed: request_search.Seed) {
+  set_time_limit(5m)
+  request_search.run(with_server, seed, set_up_team)
 }
