@@ -11,8 +11,8 @@ import ./schedule { Schedule }
 import ./state { database }
 
 pub fn add_routes(edit router: http.Router<Text>) {
-  // The body may have to name thousands of bookings.
-  router.with(http.Options { max_body: 2_000_000 }, group => {
+  // One cancellation may strand thousands of bookings, and its body has to name them all.
+  router.with(http.Options { max_body: 2_000_000, cpu: 10s }, group => {
     group.write("POST /bookings/:id/cancel", cancel_booking)
     group.write("POST /runs/:id/cancel", cancel_run)
   })

@@ -15,8 +15,12 @@ pub fn add_routes(edit router: http.Router<Text>) {
   router.read("GET /depots", list_depots)
   router.write("PUT /depots/:code", put_depot)
   router.read("GET /roads", list_roads)
-  router.write("PUT /roads/:from/:to", put_road)
-  router.write("DELETE /roads/:from/:to", close_road)
+
+  // These go through every upcoming train on the road.
+  router.with(http.Options { cpu: 10s }, group => {
+    group.write("PUT /roads/:from/:to", put_road)
+    group.write("DELETE /roads/:from/:to", close_road)
+  })
 }
 
 data DepotForm is Json { name: DepotName }

@@ -1,38 +1,20 @@
-// Runs the built server on real sockets and files.
+// Books a load on the built server, and checks that it's really on the disk.
 import exec
-import json { Json }
-import settings
-import web
-
-data Login is Json { name: Text, password: Text }
-data Session is Json { token: Text }
-
-const manager = Login { name: "meg", password: "a long password" }
-
-// Starts the server, and waits until it says that it's ready.
-fn start() -> exec.Child {
-  program = settings.program("PROGRAM") else panic("PROGRAM isn't set")
-  options = exec.Start {
-    output: :pipe,
-    error: :inherit,
-    overrides: exec.any_environment(),
-    settings: [
-      exec.EnvVar { name: "MANAGER_NAME", value: "meg" },
-      exec.EnvVar { name: "MANAGER_PASSWORD", value: "a long password" },
-    ],
-  }
-
-  :started(server) = exec.start(program, options) else panic("the server didn't start")
-  if Exec.stream(server, :output)?.next() is none { panic("the server didn't start") }
-  server
-}
+import ./harness { Booking, add_pieces, book, log_in, put_depot, put_road, start }
 
 fn main() {
-  url = settings.url("URL") else panic("URL isn't set")
-  var api = web.Client { site: web.site(url) }, server = start()
-  token = api.post_json<Session>("/login", json.encode(manager)).token
-  api.auth = web.bearer_from_secret(copy token, url)
-  _ = api.request("/depots/ASP", web.Request { method: "PUT", body: :json(`{"name":"Alice"}`) })
+  var server = start()
+  api = log_in()
+  for code in ["DRW", "ASP"] { put_depot(api, code) }
+  put_road(api, "DRW", "ASP", 3)
+  for (count, kind) in [(1, "truck"), (3, "trailer"), (2, "dolly")] {
+    add_pieces(api, count, kind, "DRW")
+  }
 
+  booking = book(api, "DRW", "ASP", Clock.now() + 24h, 3)
+
+  _ = exec.stop(server, :kill, 0s)
+  server = start()
+  if api.get_json<Booking>("/bookings/{booking.id}") != booking { panic("the booking is lost") }
   if exec.stop(server, :term, 10s) is not :exited(0) { panic("the server didn't stop cleanly") }
 }
