@@ -154,8 +154,7 @@ fn try_book(
     trailers,
     hour(now),
   ) catch Shortage(_) {
-    // If the limit never grows on the way, a depot that has the pieces is all that a load needs.
-    on_way = if from < to { copy limits[from..to] } else { limits[to..from].reversed() }
+    // A depot that has the pieces is all that a load needs.
     places = replay(state, trips_of(state)).places
     spare = places.filter_map((code, (at, since)) => {
       if at == depot(from) and since <= hour(departs) { kind_of(code) } else { none }
@@ -164,7 +163,7 @@ fn try_book(
     has_pieces = spare.has(:truck)
       and spare.count(kind => kind == :trailer) >= trailers
       and spare.count(kind => kind == :dolly) >= trailers - 1
-    expect not (has_pieces and on_way.reversed().is_sorted())
+    expect not has_pieces
     return
   }
 

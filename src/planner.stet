@@ -14,6 +14,7 @@ pub data Shortage { kind: Kind, depot: Text, needed_at: Moment }
 
 type Planner {
   booking_id: Text,
+  origin: Text,
   now: Moment,
   yards: Yards,
   run_ids: Map<Text, Text> = Map(),  // by truck
@@ -24,12 +25,16 @@ data Ready { code: Text, at: Moment }
 
 // If this fails, the caller has to discard `schedule`, as a failed change does.
 pub fn book(edit schedule: Schedule, id: Str, load: Load, route: [Hop], now: Moment) -> Booking {
-  var planner = Planner { booking_id: id, now, yards: yards_of(schedule) }
+  var planner = Planner { booking_id: id, origin: load.from, now, yards: yards_of(schedule) }
   if not planner.yards.has(load.from, :truck, load.departs) {
     fail Shortage { kind: :truck, depot: load.from, needed_at: load.departs }
   }
 
   trailers = planner.gather(edit schedule, :trailer, load.trailers, load.from, load.departs)
+  if trailers.size < load.trailers {
+    fail Shortage { kind: :trailer, depot: load.from, needed_at: load.departs }
+  }
+
   var waiting = trailers.map(code => Ready { code, at: load.departs })
   for stretch in divide(route, load.trailers) {
     if trailers.is_empty() {
@@ -69,10 +74,18 @@ fn Planner.cross(
   waiting: [Ready],
 ) -> List<Ready> {
   var delivered = List<Ready>(), trucks_across = Deque<Ready>()
-  for group in waiting.chunks(stretch.train_size) {
-    truck = @next_truck(edit schedule, stretch, group[group.size - 1].at, edit trucks_across)
+  while delivered.size < waiting.size {
+    longest = waiting[delivered.size..].first_items(stretch.train_size)
+    truck = @next_truck(edit schedule, stretch, longest[longest.size - 1].at, edit trucks_across)
+    dollies = @gather(edit schedule, :dolly, longest.size - 1, stretch.from(), truck.at)
+
+    // A load only sets out in full trains. On its way it makes do with the dollies that there are.
+    if dollies.size < longest.size - 1 and stretch.from() == @origin {
+      fail Shortage { kind: :dolly, depot: @origin, needed_at: truck.at }
+    }
+
+    group = longest[..dollies.size + 1]
     trailers = group.map(trailer => Trailer { code: trailer.code, cargo: :loaded })
-    dollies = @gather(edit schedule, :dolly, group.size - 1, stretch.from(), truck.at)
     arrives = @drive(edit schedule, stretch, truck.code, trailers, dollies, truck.at)
 
     trucks_across.push_back(Ready { code: truck.code, at: arrives })
@@ -104,7 +117,8 @@ fn Planner.next_truck(
   Ready { code: truck.code, at: max(back, ready) }
 }
 
-// Takes pieces out of the depot's yard, and sends for any that won't be there.
+// Takes as many of the pieces as it can out of the depot's yard, sending for any that won't be
+// there.
 fn Planner.gather(
   edit self,
   edit schedule: Schedule,
@@ -113,17 +127,14 @@ fn Planner.gather(
   depot: Text,
   needed_at: Moment,
 ) -> List<Text> {
-  claim if succeeds { result.size == count }
+  claim result.size <= count
 
+  need = Need { booking_id: @booking_id, kind, depot, needed_at }
   var codes = List<Text>()
-  for _ in 0..count {
-    if not @yards.has(depot, kind, needed_at) {
-      need = Need { booking_id: @booking_id, kind, depot, needed_at }
-      if not empties.fetch(edit schedule, edit @yards, need, @now) {
-        fail Shortage { kind, depot, needed_at }
-      }
-    }
-
+  while codes.size < count {
+    is_there =
+      @yards.has(depot, kind, needed_at) or empties.fetch(edit schedule, edit @yards, need, @now)
+    if not is_there { break }
     codes.push(@yards.pick(depot, kind, needed_at) else panic("the yard has one by now"))
   }
 

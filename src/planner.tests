@@ -59,6 +59,12 @@ test "where the limit grows, the trailers are joined up" {
   expect legs(state, "a") == ["1 A>B K1 T1", "2 B>C K1 T1 D1 T2", "1 A>B K2 T2"]
 }
 
+test "where there's no dolly to join them, the trailers go on in shorter trains" {
+  var state = highway([1, 2], ["K1 K2 T1 T2"])
+  samples.book(edit state, "a", "A", "C", 1, 2)
+  expect legs(state, "a") == ["1 A>B K1 T1", "2 B>C K1 T1", "1 A>B K2 T2", "2 B>C K2 T2"]
+}
+
 test "a load of no trailers moves a truck" {
   var state = highway([1, 2], ["K1 T1"])
   samples.book(edit state, "a", "A", "C", 1, 0)
