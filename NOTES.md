@@ -21,4 +21,52 @@
 5. Canceling a run names every later booking that it would strand, and no booking is canceled
    unless the clerk named it.
 6. Once a train has left, its coupling list doesn't change.
-7. Only the fleet manager changes depots, roads and equipment, and drivers change nothing.
+7. Only the fleet manager changes depots, roads and equipment, and drivers change no booking.
+
+## Other rules
+
+**Booking**
+- A load takes the route with the least driving time, whatever its limits. It leaves exactly at
+  `departs`, and all its trailers and a truck have to be at its depot by then.
+- A road's `minutes` include coupling, loading and rest, so a piece may leave the moment it arrives.
+- Trains are as long as each road allows. A load that's longer than that goes in several, and
+  they're joined up again where the limit grows.
+- A load is refused if its first depot lacks the dollies for full trains. Further on, a missing
+  dolly only means shorter trains.
+- A truck is never fetched. To move one, book a load of 0 trailers.
+- Of the pieces that will do, a booking keeps its own, and otherwise takes the last to arrive.
+
+**Empty trailers**
+- One is added only when a depot will be short of a trailer or a dolly, only to legs that have room
+  and haven't left, and never changes a run's times. It takes the latest runs that will do, and may
+  change from one to another.
+- It keeps one dolly all the way, which has to be spare where it starts. Or else it has none, and
+  goes all the way straight behind trucks that were running light.
+- A dolly is fetched under an empty trailer. Whichever of the two isn't needed stays at that depot.
+- Nothing is added behind a first trailer that's an empty for another booking.
+
+**Canceling**
+- Canceling a run cancels its whole booking, and takes off the empty trailers that were added for
+  it and haven't left. The booking stays on the list, and its runs are removed.
+- A booking is stranded if one of its own trains would lack a piece, even if another could stand in.
+  A run that only loses an empty trailer goes without it.
+- A booking that has left can't be canceled, and nor can one that would strand it.
+- An id in `also_cancel` that isn't stranded is ignored.
+
+**Roads and equipment**
+- A road goes both ways, and two depots have at most one between them.
+- A road can't be closed, or have its limit lowered, while that would break a train that has yet to
+  drive it. A new time or a higher limit doesn't rearrange what's booked.
+- A piece can be retired once its trips are over. Its code can be used again only if it never moved.
+
+**Staff**
+- A driver can't have two runs at once, and can be changed until the run is over. Dismissing a
+  driver leaves their unfinished runs with none.
+- The fleet manager chooses each person's first password, and so knows it until they change it.
+
+**Sizes**
+- A code has 1 to 20 capital letters, digits or dashes. A load has up to 20 trailers, and departs
+  within ten years. A road allows 1 to 10 trailers, and takes up to a week.
+- There may be 5,000 roads and 10,000 pieces, counting retired ones.
+- A booking of thousands of legs, or a cancellation that strands tens of thousands of bookings, runs
+  out of time, gets 422 and changes nothing. Cancel such a chain in parts, from its end.

@@ -1,6 +1,89 @@
 # Road Train Trailer Bookings
 
-An HTTP service that books trucks, trailers and dollies for one-way freight runs.
+An HTTP service that books trucks, trailers and dollies for one-way freight runs. It makes up each
+train from pieces that will be at the depot, drops trailers where a road's limit shrinks, and adds
+empty trailers to other runs to get them where they're needed. Drivers get their coupling lists, and
+canceling a run names the later bookings that it would strand. [NOTES.md](NOTES.md) has the rules.
+
+## Running it
 
     stet build
     MANAGER_NAME=meg MANAGER_PASSWORD='a long password' tmp/main
+
+Those two settings create the fleet manager's account. It listens on `HOST` and `PORT`
+(127.0.0.1:8080), and saves its data in the folder `DATA` (data). In another shell:
+
+    url=127.0.0.1:8080
+    field() { python3 -c "import json, sys; print(json.load(sys.stdin)$1)"; }
+    token=$(curl -s $url/login --json '{"name":"meg","password":"a long password"}' | field '["token"]')
+    api() { curl -s -X $1 $url$2 -H "Authorization: Bearer $token" ${3:+--json} ${3:+"$3"}; echo; }
+
+    api PUT /depots/ASP '{"name":"Alice Springs"}'
+    api PUT /depots/PUG '{"name":"Port Augusta"}'
+    api PUT /depots/ADL '{"name":"Adelaide"}'
+    api PUT /roads/ASP/PUG '{"minutes":840,"max_trailers":2}'
+    api PUT /roads/PUG/ADL '{"minutes":240,"max_trailers":1}'
+    api POST /equipment '{"code":"K1","kind":"truck","depot":"ASP"}'
+    api POST /equipment '{"code":"T1","kind":"trailer","depot":"ASP"}'
+    api POST /equipment '{"code":"T2","kind":"trailer","depot":"ASP"}'
+    api POST /equipment '{"code":"D1","kind":"dolly","depot":"ASP"}'
+
+    # A double, which drops T2 at Port Augusta and comes back for it.
+    run=$(api POST /bookings '{"customer":"Red Centre Beef","from":"ASP","to":"ADL",
+      "departs":"2032-03-01T06:00:00+09:30","trailers":2}' | field '["runs"][0]')
+    api GET /runs/$run
+
+    # A load back with the same truck, which canceling the first would strand.
+    back=$(api POST /bookings '{"customer":"Outback Stores","from":"ADL","to":"ASP",
+      "departs":"2032-03-04T06:00:00+09:30","trailers":1}' | field '["id"]')
+    api POST /runs/$run/cancel '{}'
+    api POST /runs/$run/cancel '{"also_cancel":["'$back'"]}'
+
+## Routes
+
+A *booking* is one load. A *run* is all that one truck does for it, and a *leg* is one train on one
+road. Each role may also do what the roles above it in this table may.
+
+| Who | Route | Body, or what it gives |
+|-|-|-|
+| Anyone | `POST /login` | `name`, `password` |
+| | `GET /healthz` | |
+| Driver | `POST /logout`, `POST /password` | `old_password`, `new_password` for the second |
+| | `GET /my/runs` | Their unfinished runs, with coupling lists |
+| | `GET /runs/:id` | Each leg's `pick_up`, `train` from front to back, and `drop`. A driver sees only their own |
+| Clerk | `POST /bookings` | `customer`, `from`, `to`, `departs`, `trailers` |
+| | `GET /bookings`, `GET /bookings/:id` | In order of departure, from `?since=` on. `empties_on` lists the runs that fetch for it |
+| | `POST /runs/:id/cancel`, `POST /bookings/:id/cancel` | `{}`, or `also_cancel` with the stranded bookings' ids |
+| | `PUT /runs/:id/driver`, `DELETE /runs/:id/driver` | `driver`, an id from `GET /staff` |
+| | `GET /equipment`, `GET /equipment/:code/trips` | Where each piece will be left, and its trips from the last back |
+| | `GET /depots`, `GET /roads`, `GET /staff` | |
+| Fleet manager | `PUT /depots/:code` | `name` |
+| | `PUT /roads/:from/:to`, `DELETE /roads/:from/:to` | `minutes`, `max_trailers` |
+| | `POST /equipment`, `DELETE /equipment/:code` | `code`, `kind` (truck, trailer or dolly), `depot` |
+| | `POST /staff`, `DELETE /staff/:id` | `name`, `password`, `role` (clerk or driver) |
+
+Lists other than the staff's take `?limit=` and `?cursor=`, and give `items` and the `next` cursor.
+A refusal has an `error` code and a `message`. `no_equipment` also has the `kind`, `depot` and
+`needed_at`, and one that's caused by other bookings lists them in `bookings`. A write that repeats
+an `idempotency-key` header is done only once.
+
+## What's proved and what's tested
+
+**Proved,** for every train that any code can make:
+- It has one dolly for every trailer after the first.
+- It has no more trailers than the limit that's saved with it. That this is its road's limit is
+  checked on every change.
+- Its list of couplings is the truck and then every trailer in order, with a dolly between each two.
+  Sending that list, and what to pick up and drop, is only tested.
+
+**Checked on every change,** which isn't saved if it breaks one of these (src/state.stet):
+- Every piece starts a trip where its previous trip ended, once it has got there. So a cancellation
+  can't leave a booking stranded.
+- Every trailer of a load gets to its destination.
+- A train is made of different pieces of the fleet, each of the right kind, and has its road's limit.
+- A train that has left doesn't change.
+- Only the fleet manager changes depots, roads and equipment, and drivers don't change bookings.
+
+**Only tested:** which bookings a cancellation names, and that a load isn't refused when its depot
+has the pieces, both against a model that replays every trip. Also the choice of route, pieces and
+empty trailers, that no booking is canceled unless it's named, who sees what, races and crashes.
