@@ -105,9 +105,19 @@ pub fn Schedule.final_place(self, code: Str) -> Place {
 
 // Where the piece will be left by the trips that depart before `moment`.
 pub fn Schedule.place_before(self, code: Str, moment: Moment) -> Place {
+  trip = @last_trip_before(code, moment) else return @first_place(code)
+  trip.end()
+}
+
+pub fn Schedule.last_trip_before(self, code: Str, moment: Moment) -> Leg? {
   earlier = @legs.all_by(it => it.piece).under(code).before((code, moment))
-  for trip in earlier.reversed() { return trip.value().end() }
-  @first_place(code)
+  for trip in earlier.reversed() { return trip.value() }
+  none
+}
+
+// The piece's first two trips that depart at `moment` or later, or as many as it has.
+pub fn Schedule.next_trips(self, code: Str, moment: Moment) -> List<Leg> {
+  @trips_from(code, moment).limit(2).values()
 }
 
 pub fn Schedule.has_trips(self, code: Str) -> Bool { @trips_from(code, Moment.epoch()).count() > 0 }

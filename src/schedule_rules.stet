@@ -3,7 +3,6 @@
 import ./network { Network, road_key }
 import ./piece { Piece }
 import ./schedule { Leg, Load, Schedule }
-import ./train { Trailer }
 
 // Whether every train is made of different pieces from the fleet, each doing its own kind's job.
 pub fn trains_use_the_fleet(before: Schedule, after: Schedule) -> Bool {
@@ -42,8 +41,7 @@ pub fn trips_join_up(before: Schedule, after: Schedule) -> Bool {
 fn joins_up_around(schedule: Schedule, changed: Leg) -> Bool {
   for piece in changed.train.pieces() {
     var place = schedule.place_before(piece, changed.departs)
-    for trip in schedule.trips_from(piece, changed.departs).limit(2) {
-      leg = trip.value()
+    for leg in schedule.next_trips(piece, changed.departs) {
       if not leg.can_start_from(place) { return false }
       place = leg.end()
     }
@@ -87,8 +85,13 @@ pub fn loads_are_delivered(before: Schedule, after: Schedule) -> Bool {
     true
   })
 
-  _ = after.legs.all_changes(before.legs, (_, old_leg, _) => {
+  _ = after.legs.all_changes(before.legs, (_, old_leg, new_leg) => {
     if old_leg is some(leg) { touched.add(leg.booking) }
+    if new_leg is some(leg) {
+      touched.add(leg.booking)
+      touched.extend(loads_around(after, old_leg, leg))
+    }
+
     true
   })
 
@@ -100,6 +103,25 @@ pub fn loads_are_delivered(before: Schedule, after: Schedule) -> Bool {
   })
 }
 
+// A trailer's new trip may fall in the middle of a load's journey, though none of that load's legs
+// has changed. So this returns the bookings that have it loaded just before or after that trip.
+fn loads_around(schedule: Schedule, old_leg: Leg?, leg: Leg) -> List<Text> {
+  var booking_ids = List<Text>()
+  for trailer in leg.train.trailers {
+    if old_leg is some(was) and was.departs == leg.departs and was.train.trailers.has(trailer) {
+      continue
+    }
+
+    var trips = schedule.next_trips(trailer.code, leg.departs)
+    if schedule.last_trip_before(trailer.code, leg.departs) is some(trip) { trips.push(trip) }
+    for trip in trips {
+      if trip.train.has_loaded(trailer.code) { booking_ids.push(trip.booking) }
+    }
+  }
+
+  booking_ids
+}
+
 fn has_no_runs(before: Schedule, after: Schedule, booking_id: Str) -> Bool {
   booking = before.bookings.get(booking_id) else return false
   booking.run_ids.all(id => not after.runs.has(id) and after.legs.count_under(id) == 0)
@@ -107,11 +129,11 @@ fn has_no_runs(before: Schedule, after: Schedule, booking_id: Str) -> Bool {
 
 // A loaded trailer does nothing else until it gets there.
 fn is_delivered(schedule: Schedule, booking_id: Str, load: Load, trailer: Text) -> Bool {
-  if schedule.place_before(trailer, load.departs).depot != load.from { return false }
+  start = schedule.place_before(trailer, load.departs)
+  if start.depot != load.from or start.since > load.departs { return false }
   for trip in schedule.trips_from(trailer, load.departs) {
     leg = trip.value()
-    is_loaded = leg.train.trailers.has(Trailer { code: trailer, cargo: :loaded })
-    if leg.booking != booking_id or not is_loaded { return false }
+    if leg.booking != booking_id or not leg.train.has_loaded(trailer) { return false }
     if leg.to == load.to { return true }
   }
 

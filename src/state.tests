@@ -3,10 +3,10 @@
 import ./network { Limit, Road }
 import ./piece { Piece }
 import ./samples { broken_rule, highway, hour }
-import ./schedule { Booking, Leg }
+import ./schedule { Booking, Leg, Load }
 import ./train { Train, Trailer }
 
-// A leg that takes an hour, whose truck pulls one trailer.
+// A leg of booking s that takes an hour, whose truck pulls one empty trailer.
 fn leg(
   from: Str,
   to: Str,
@@ -15,8 +15,24 @@ fn leg(
   trailer: Str = "T1",
   limit: Limit = 2,
 ) -> Leg {
-  train = Train(truck, [Trailer { code: trailer, cargo: :loaded }], [], limit)
-  Leg { booking: "b", from, to, departs, arrives: departs + 1h, train }
+  train = Train(truck, [Trailer { code: trailer, cargo: :empty("s") }], [], limit)
+  Leg { booking: "s", from, to, departs, arrives: departs + 1h, train }
+}
+
+// Adds booking s, which has no load and whose one run has these legs.
+fn add_booking(edit state: State, legs: [Leg]) {
+  for added in legs { state.schedule.add_leg("s-1", added) }
+  (first, last) = (legs[0], legs[legs.size - 1])
+  load = Load {
+    customer: "Someone",
+    from: first.from,
+    to: last.to,
+    departs: first.departs,
+    trailers: 0,
+  }
+
+  booking = Booking { load, trailers: [], arrives: last.arrives, run_ids: ["s-1"] }
+  state.schedule.bookings.insert("s", booking)
 }
 
 // Booking b takes K1 and T1 from A to B at 2:00, and booking c takes them on to C at 5:00.
@@ -44,7 +60,7 @@ fn broken_by(make_edit: fn(edit State), now: Moment = hour(0), role: Role = :man
 }
 
 fn broken_by_adding(added: Leg, now: Moment = hour(0)) -> Text? {
-  broken_by(state => state.schedule.legs.put(("s", 0), added), now)
+  broken_by(state => add_booking(edit state, [added]), now)
 }
 
 test "every piece starts a trip where its previous trip ended" {
@@ -72,7 +88,7 @@ test "a train is made of the fleet's pieces" {
   expect broken_by(state => state.schedule.pieces.put("K1", retired), hour(6)) is none
   expect rule == broken_by(state => {
     state.schedule.pieces.put("K2", retired)
-    state.schedule.legs.put(("s", 0), leg("A", "B", hour(1), "K2", "T2"))
+    add_booking(edit state, [leg("A", "B", hour(1), "K2", "T2")])
   })
 }
 
@@ -111,6 +127,34 @@ test "every trailer of a load gets to its destination" {
   expect broken_by_editing_b(booking => booking.load.trailers = 2) == rule
   expect broken_by_editing_b(booking => booking.trailers = ["T2"]) == rule
   expect broken_by_editing_b(booking => booking.is_canceled = true) == rule
+}
+
+// K2 takes T2 from one depot to the other and back, in two hours.
+fn broken_by_borrowing(before: State, from: Str, to: Str, departs: Moment, limit: Limit) -> Text? {
+  var after = copy before
+  add_booking(edit after, [
+    leg(from, to, departs, "K2", "T2", limit),
+    leg(to, from, departs + 1h, "K2", "T2", limit),
+  ])
+
+  broken_rule(before, after)
+}
+
+test "a loaded trailer can't be borrowed while it waits for its next train" {
+  rule = "every trailer of a load gets to its destination"
+
+  // K2 is entered after the booking, so that T2 has to wait for K1 to come back.
+  var on_its_way = highway([2, 1], ["K1 T1 T2 D1"])
+  samples.book(edit on_its_way, "b", "A", "C", 2, 2)
+  on_its_way.schedule.pieces.put("K2", Piece { kind: :truck, first_depot: "B" })
+  expect broken_by_borrowing(on_its_way, "B", "A", hour(3), 2) == rule
+
+  var at_its_origin = highway([1], ["K1 T1 T2"])
+  samples.book(edit at_its_origin, "b", "A", "B", 3, 2)
+  at_its_origin.schedule.pieces.put("K2", Piece { kind: :truck, first_depot: "A" })
+  expect broken_by_borrowing(at_its_origin, "A", "B", hour(3), 1) == rule
+  expect broken_by_borrowing(at_its_origin, "A", "B", hour(1) + 1s, 1) == rule  // It's back late.
+  expect broken_by_borrowing(at_its_origin, "A", "B", hour(1), 1) is none  // It isn't loaded yet.
 }
 
 fn broken_by_editing_b(make_edit: fn(edit Booking)) -> Text? {

@@ -63,6 +63,10 @@ fn Train.coupling_at(self, position: Size) -> Coupling {
 
 pub fn Train.pieces(self) -> List<Text> { @couplings().map(coupling => coupling.piece) }
 
+pub fn Train.has_loaded(self, code: Str) -> Bool {
+  @trailers.any(trailer => trailer.code == code and trailer.cargo == :loaded)
+}
+
 // Whether a booking can add an empty trailer, with or without a dolly. Nothing goes behind another
 // booking's empty first trailer, since that could be taken off again and leave a dolly too many.
 pub fn Train.has_room(self, with_dolly: Bool, booking_id: Text) -> Bool {
