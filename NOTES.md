@@ -22,6 +22,7 @@
    unless the clerk named it.
 6. Once a train has left, its coupling list doesn't change.
 7. Only the fleet manager changes depots, roads and equipment, and drivers change no booking.
+8. Until it's canceled, a booking keeps its runs, with their roads, times, trucks and loads.
 
 ## Other rules
 

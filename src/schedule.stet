@@ -140,6 +140,8 @@ pub fn Schedule.booking(self, id: Str) -> Booking {
   @bookings.get(id) else panic("bookings are never removed")
 }
 
+pub fn Schedule.is_canceled(self, id: Str) -> Bool { @bookings.get(id)?.is_canceled == true }
+
 pub fn Schedule.run(self, id: Str) -> Run {
   @runs.get(id) else panic("a booking lists its own runs")
 }

@@ -2,7 +2,7 @@
 // changed and their neighbors, so its cost doesn't grow with the schedule's history.
 import ./network { Network, road_key }
 import ./piece { Piece }
-import ./schedule { Leg, Load, Schedule }
+import ./schedule { Leg, Load, Run, Schedule }
 
 // Whether every train is made of different pieces from the fleet, each doing its own kind's job.
 pub fn trains_use_the_fleet(before: Schedule, after: Schedule) -> Bool {
@@ -138,4 +138,43 @@ fn is_delivered(schedule: Schedule, booking_id: Str, load: Load, trailer: Text) 
   }
 
   false
+}
+
+// Whether each leg is within a run that its booking lists. Canceling finds a booking's legs through
+// that list, and a run's times say when its driver is busy.
+pub fn legs_belong_to_runs(before: Schedule, after: Schedule) -> Bool {
+  after.legs.all_changes(before.legs, ((run_id, _), _, new_leg) => {
+    leg = new_leg else return true
+    run = after.runs.get(run_id) else return false
+    booking = after.bookings.get(leg.booking) else return false
+    (run.booking, run.truck) == (leg.booking, leg.train.truck)
+      and run.departs <= leg.departs
+      and leg.arrives <= run.arrives
+      and not booking.is_canceled
+      and booking.run_ids.has(run_id)
+  })
+}
+
+// Whether a booking that isn't canceled still has all its runs, with the same roads, times, trucks
+// and loads. Their drivers, limits and empty trailers may change.
+pub fn bookings_keep_their_runs(before: Schedule, after: Schedule) -> Bool {
+  keeps_list = after.bookings.all_changes(before.bookings, (_, old_booking, new_booking) => {
+    was = old_booking else return true
+    booking = new_booking else return false
+    booking.is_canceled or (not was.is_canceled and booking.run_ids == was.run_ids)
+  })
+
+  keeps_runs = after.runs.all_changes(before.runs, (_, old_run, new_run) => {
+    was = old_run else return true
+    run = new_run else return after.is_canceled(was.booking)
+    run == Run { ..was, driver: run.driver }
+  })
+
+  keeps_legs = after.legs.all_changes(before.legs, (_, old_leg, new_leg) => {
+    was = old_leg else return true
+    leg = new_leg else return after.is_canceled(was.booking)
+    leg == Leg { ..was, train: leg.train } and leg.train.own_pieces() == was.train.own_pieces()
+  })
+
+  keeps_list and keeps_runs and keeps_legs
 }

@@ -64,4 +64,14 @@ fn guard_schedule(before: State, after: State, edit tx: Tx) {
     "a train that has left doesn't change",
     schedule_rules.only_upcoming_legs_change(before.schedule, after.schedule, tx.now),
   )
+
+  tx.guard_rule(
+    "a leg is part of one of its booking's runs",
+    schedule_rules.legs_belong_to_runs(before.schedule, after.schedule),
+  )
+
+  tx.guard_rule(
+    "a booking keeps its runs until it's canceled",
+    schedule_rules.bookings_keep_their_runs(before.schedule, after.schedule),
+  )
 }

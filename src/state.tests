@@ -3,7 +3,7 @@
 import ./network { Limit, Road }
 import ./piece { Piece }
 import ./samples { broken_rule, highway, hour }
-import ./schedule { Booking, Leg, Load }
+import ./schedule { Booking, Leg, Load, Schedule }
 import ./train { Train, Trailer }
 
 // A leg of booking s that takes an hour, whose truck pulls one empty trailer.
@@ -43,12 +43,14 @@ fn with_two_legs() -> State {
   state
 }
 
-// Removes a booking's one leg, and leaves it with nothing to deliver.
+// Cancels a booking that has one leg, whatever that strands.
 fn drop_leg(edit state: State, id: Str) {
   state.schedule.legs.remove(("{id}-1", 0))
+  state.schedule.runs.remove("{id}-1")
   _ = state.schedule.bookings.update(id, booking => {
+    booking.is_canceled = true
     booking.trailers = []
-    booking.load.trailers = 0
+    booking.run_ids = []
   })
 }
 
@@ -165,4 +167,53 @@ test "drivers don't change bookings" {
   expect broken_by(state => drop_leg(edit state, "c"), role: :clerk) is none
   expect broken_by(state => drop_leg(edit state, "c"), role: :driver)
     == "drivers don't change bookings"
+}
+
+// Adds booking s, with a leg from C at 6:00, and then makes another edit in the same change.
+fn broken_by_adding_and(make_edit: fn(edit Schedule)) -> Text? {
+  broken_by(state => {
+    add_booking(edit state, [leg("C", "B", hour(6))])
+    make_edit(edit state.schedule)
+  })
+}
+
+test "a leg is part of one of its booking's runs" {
+  rule = "a leg is part of one of its booking's runs"
+  expect broken_by_adding_and(_ => {}) is none
+  expect broken_by_adding_and(it => it.runs.remove("s-1")) == rule
+  expect broken_by_adding_and(it => { _ = it.runs.update("s-1", run => run.booking = "b") }) == rule
+  expect broken_by_adding_and(it => { _ = it.runs.update("s-1", run => run.truck = "K2") }) == rule
+  expect broken_by_adding_and(it => { _ = it.runs.update("s-1", run => run.departs += 1s) }) == rule
+  expect broken_by_adding_and(it => { _ = it.runs.update("s-1", run => run.arrives -= 1s) }) == rule
+  expect rule
+    == broken_by_adding_and(it => { _ = it.bookings.update("s", booking => booking.run_ids = []) })
+}
+
+// Booking b takes a double from A to B at 2:00, and booking c takes K2 by itself at 5:00.
+fn broken_by_rebooking(make_edit: fn(edit Schedule)) -> Text? {
+  var before = highway([2], ["K1 K2 T1 T2 T3 D1 D2"])
+  samples.book(edit before, "b", "A", "B", 2, 2)
+  samples.book(edit before, "c", "A", "B", 5, 0)
+  var after = copy before
+  make_edit(edit after.schedule)
+  broken_rule(before, after)
+}
+
+fn broken_by_editing_leg(run_id: Str, make_edit: fn(edit Leg)) -> Text? {
+  broken_by_rebooking(it => { _ = it.legs.update((run_id, 0), make_edit) })
+}
+
+test "a booking keeps its runs until it's canceled" {
+  rule = "a booking keeps its runs until it's canceled"
+  expect broken_by_rebooking(it => it.legs.remove(("c-1", 0))) == rule
+  expect broken_by_rebooking(it => it.runs.remove("c-1")) == rule
+  expect broken_by_rebooking(it => { _ = it.runs.update("c-1", run => run.arrives += 1s) }) == rule
+  expect broken_by_rebooking(it => { _ = it.runs.update("c-1", run => run.driver = "dot") }) is none
+  expect rule
+    == broken_by_rebooking(it => { _ = it.bookings.update("c", booking => booking.run_ids = []) })
+
+  expect broken_by_editing_leg("c-1", it => it.train.add_empty("T3", none, "b")) is none
+  expect broken_by_editing_leg("b-1", it => it = Leg { ..it, arrives: it.arrives - 1s }) == rule
+  expect rule
+    == broken_by_editing_leg("b-1", it => { it.train = Train("K1", it.train.trailers, ["D2"], 2) })
 }

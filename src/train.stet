@@ -63,6 +63,18 @@ fn Train.coupling_at(self, position: Size) -> Coupling {
 
 pub fn Train.pieces(self) -> List<Text> { @couplings().map(coupling => coupling.piece) }
 
+// The pieces that its booking can't go without: the truck, the loaded trailers and their dollies.
+pub fn Train.own_pieces(self) -> List<Text> {
+  var pieces: List<Text> = [@truck]
+  for i, trailer in @trailers {
+    if trailer.cargo != :loaded { continue }
+    if i > 0 { pieces.push(@dollies[i - 1]) }
+    pieces.push(trailer.code)
+  }
+
+  pieces
+}
+
 pub fn Train.has_loaded(self, code: Str) -> Bool {
   @trailers.any(trailer => trailer.code == code and trailer.cargo == :loaded)
 }
