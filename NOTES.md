@@ -18,8 +18,8 @@
 2. Each train has one dolly for every trailer after the first.
 3. No train is longer than its road allows.
 4. Every trailer of a booked load gets to the load's destination.
-5. Canceling a run names every later booking that it would strand, and no booking is canceled
-   unless the clerk named it.
+5. Canceling a run names every later booking that it would strand and no other, and no booking is
+   canceled unless the clerk named it.
 6. Once a train has left, its coupling list doesn't change.
 7. Only the fleet manager changes depots, roads and equipment, and drivers change no booking.
 8. Until it's canceled, a booking keeps its runs, with their roads, times, trucks and loads.
@@ -50,7 +50,9 @@
 - Canceling a run cancels its whole booking, and takes off the empty trailers that were added for
   it and haven't left. The booking stays on the list, and its runs are removed.
 - A booking is stranded if one of its own trains would lack a piece, even if another could stand in.
-  A run that only loses an empty trailer goes without it.
+  That's judged with all the stranded bookings gone, so one whose piece then never leaves is kept.
+- A run that only loses an empty trailer goes without it. If that was its first, the next goes
+  straight behind the truck, and leaves its dolly.
 - A booking that has left can't be canceled, and nor can one that would strand it.
 - An id in `also_cancel` that isn't stranded is ignored.
 

@@ -1,25 +1,27 @@
 // Cancels a booking, and finds the later ones that can't go without it.
 //
 // Taking a trip away can only break the join to that piece's next trip, so those are the only trips
-// that are looked at. They're taken in order of time, since one that's withdrawn leaves its pieces
-// where they were, and that may be just where a later trip needs them.
+// that are looked at. They're taken in the order that they were booked, which is that of their ids,
+// since a booking only counts on earlier ones. Going by time wouldn't do: a booking that's stranded
+// late leaves its pieces where they began, and that may be just where an earlier trip needs them.
 import ./schedule { LegKey, Schedule }
 
-// A trip whose piece may no longer be there: when it departs, and the piece's code.
-type Doubt = (Moment, Text)
+// A trip whose piece may no longer be there. A train is looked at from front to back, since a
+// trailer that becomes the first needs no dolly.
+data Doubt is Ordered { booking_id: Text, departs: Moment, position: Int, piece: Text }
 
 // Returns the bookings that are stranded, directly or by one another, and cancels them too. The
 // caller has to discard `schedule` if one of them is under way, or hasn't been agreed to.
 pub fn cancel(edit schedule: Schedule, booking_id: Str, now: Moment) -> List<Text> {
   var doubts = Heap<Doubt>(), stranded = List<Text>()
   withdraw(edit schedule, booking_id, now, edit doubts)
-  while doubts.pop((a, b) => a < b) is some((departs, piece)) {
+  while doubts.pop((a, b) => a < b) is some(Doubt { departs, piece, .. }) {
     (key, leg) = schedule.legs.find(it => it.piece, (piece, departs)) else continue
     if leg.can_start_from(schedule.place_before(piece, departs)) { continue }
 
     // A run can go without an empty trailer. Whoever was waiting for it is found at its next trip.
     if leg.train.empty_trailer_with(piece) is some(trailer) {
-      uncouple(edit schedule, key, [trailer], edit doubts)
+      uncouple(edit schedule, key, [trailer.code], edit doubts)
     } else {
       stranded.push(leg.booking)
       withdraw(edit schedule, leg.booking, now, edit doubts)
@@ -68,6 +70,9 @@ fn uncouple(edit schedule: Schedule, key: LegKey, trailers: [Text], edit doubts:
 
 fn doubt_next_trip(schedule: Schedule, piece: Text, removed: Moment, edit doubts: Heap<Doubt>) {
   for trip in schedule.trips_from(piece, removed).limit(1) {
-    doubts.push((trip.value().departs, piece), (a, b) => a < b)
+    leg = trip.value()
+    position = leg.train.pieces().find(piece) else panic("a piece's trips are those that pull it")
+    booking_id = leg.train.fetched_for(piece) else leg.booking
+    doubts.push(Doubt { booking_id, departs: leg.departs, position, piece }, (a, b) => a < b)
   }
 }

@@ -85,3 +85,26 @@ test "a booking that takes over a fetched dolly is stranded when the fetch is un
   book(edit state, "double", "B", "A", 6, 2)
   expect canceled(edit state, "single") == ["double"]
 }
+
+// Booking 2 is only stranded at 5:00, for want of the spare truck that 1 brings to E. That leaves
+// its K4 at A, which is where 5 needs it at 3:00.
+test "a booking isn't stranded if a later loss puts its piece back" {
+  var state = highway([1, 2, 2, 2, 1], ["K1 K2 K3 K4 T1 T2 T3 T4", "D1 D2 T5 T6"])
+  book(edit state, "1", "A", "E", 1, 2)
+  book(edit state, "2", "A", "F", 1, 2)
+  book(edit state, "3", "B", "A", 2, 2)
+  for id in ["4", "5"] { book(edit state, id, "A", "B", 3, 0) }
+  expect legs(state, "2").has("5 E>F K1 T4") and legs(state, "5") == ["3 A>B K4"]
+  expect canceled(edit state, "1") == ["2", "3"]
+}
+
+test "an empty trailer doesn't miss its dolly once it's the first" {
+  var state = highway([2, 2], ["K2 T1 T3 D1", "", "K1 T2"])
+  book(edit state, "1", "A", "B", 1, 2)
+  book(edit state, "2", "C", "B", 1, 1)
+  book(edit state, "3", "B", "A", 3, 0)
+  book(edit state, "4", "A", "B", 5, 2)
+  expect legs(state, "3") == ["3 B>A K1 T1 D1 T2"]
+  expect canceled(edit state, "1").is_empty()
+  expect legs(state, "3") == ["3 B>A K1 T2"]
+}

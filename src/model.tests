@@ -44,21 +44,35 @@ fn trips_of(state: State) -> List<Trip> {
   trips.sorted_by(trip => (trip.departs, trip.truck[..]))
 }
 
-fn Trip.pieces(self) -> List<Text> {
-  @towed.map(towed => towed.trailer) + @towed.filter_map(towed => towed.dolly) + [@truck]
+// Each piece from front to back, with the booking that it travels for.
+fn Trip.users(self) -> List<(Text, Text)> {
+  var users: List<(Text, Text)> = [(@truck, @booking)]
+  for towed in @towed {
+    user = towed.empty_for else @booking
+    if towed.dolly is some(dolly) { users.push((dolly, user)) }
+    users.push((towed.trailer, user))
+  }
+
+  users
 }
 
-// Where each piece is last left, and when, and each time that one wasn't there for a trip.
-data Replay { places: Map<Text, (Text, Moment)>, misses: List<(Moment, Text, Int)> }
+// A piece that wasn't there for `trips[trip]`.
+data Miss is Ordered { user: Text, departs: Moment, position: Int, piece: Text, trip: Int }
+
+// Where each piece is last left, and when.
+data Replay { places: Map<Text, (Text, Moment)>, misses: List<Miss> }
 
 fn replay(state: State, trips: [Trip]) -> Replay {
   fleet = state.schedule.pieces.all().to_list()
   var places = Map.of(fleet, ((code, piece)) => (code, (piece.first_depot, hour(0))))
-  var misses = List<(Moment, Text, Int)>()
+  var misses = List<Miss>()
   for i, trip in trips {
-    for piece in trip.pieces() {
+    for position, (piece, user) in trip.users() {
       (at, since) = places.get(piece) else panic("it's in the fleet")
-      if at != trip.from or since > trip.departs { misses.push((trip.departs, piece, i)) }
+      if at != trip.from or since > trip.departs {
+        misses.push(Miss { user, departs: trip.departs, position, piece, trip: i })
+      }
+
       places[piece] = (trip.to, trip.arrives)
     }
   }
@@ -99,11 +113,11 @@ fn withdraw(edit trips: List<Trip>, id: Text, now: Moment) {
   }
 }
 
-// Returns the stranded bookings, and the trips that are left.
+// Returns the stranded bookings, and the trips that are left. Earlier bookings are settled first.
 fn model_cancel(state: State, id: Text, now: Moment) -> (List<Text>, List<Trip>) {
   var trips = trips_of(state), stranded = List<Text>()
   withdraw(edit trips, id, now)
-  while replay(state, trips).misses.min() is some((_, piece, i)) {
+  while replay(state, trips).misses.min() is some(Miss { piece, trip: i, .. }) {
     missing = trips[i].towed.first_where(towed => towed.trailer == piece or towed.dolly == piece)
     if missing?.empty_for is not none {
       uncouple(edit trips[i], towed => towed.trailer == piece or towed.dolly == piece)
@@ -116,6 +130,14 @@ fn model_cancel(state: State, id: Text, now: Moment) -> (List<Text>, List<Trip>)
   (stranded, trips)
 }
 
+// Whether the booking's own trains would lack a piece, if it were put back among `left`. Unlike
+// `model_cancel`, this takes nothing in any order.
+fn lacks_a_piece(state: State, id: Text, left: [Trip]) -> Bool {
+  var own = trips_of(state).filter(trip => trip.booking == id)
+  for edit trip in own { uncouple(edit trip, towed => towed.empty_for is not none) }
+  replay(state, (own + left).sorted_by(trip => trip.departs)).misses.any(miss => miss.user == id)
+}
+
 // How often a run of steps reached the cases that matter.
 data Tally { booked: Int = 0, with_empties: Int = 0, split: Int = 0, stranded: Int = 0 }
 
@@ -126,6 +148,7 @@ fn try_cancel(edit state: State, id: Text, now: Moment, edit tally: Tally) {
   if stranded.any(other => state.schedule.booking(other).load.departs <= now) { return }
 
   expect broken_rule(state, after, now, :clerk) is none
+  expect stranded.all(other => lacks_a_piece(state, other, trips_of(after)))
   for (other, booking) in state.schedule.bookings.all().to_list() {
     if other != id and not stranded.has(other) { expect after.schedule.booking(other) == booking }
   }
@@ -191,7 +214,7 @@ fn run_steps(seed: u64, edit tally: Tally) {
 
         if rng.choice(open) is some((id, _)) { try_cancel(edit state, id, hour(now), edit tally) }
       }
-      else => try_book(edit state, "b{step}", edit rng, limits, now, edit tally)
+      else => try_book(edit state, "b{step.zero_pad(2)}", edit rng, limits, now, edit tally)
     }
 
     audit(state, limits)

@@ -23,7 +23,8 @@ type Planner {
 // A piece, and when it's ready at a depot.
 data Ready { code: Text, at: Moment }
 
-// If this fails, the caller has to discard `schedule`, as a failed change does.
+// If this fails, the caller has to discard `schedule`, as a failed change does. Canceling relies on
+// `id` sorting after those of earlier bookings, as one from `tx.new_id()` does.
 pub fn book(edit schedule: Schedule, id: Str, load: Load, route: [Hop], now: Moment) -> Booking {
   var planner = Planner { booking_id: id, origin: load.from, now, yards: yards_of(schedule) }
   if not planner.yards.has(load.from, :truck, load.departs) {

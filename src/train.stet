@@ -97,13 +97,18 @@ pub fn Train.add_empty(edit self, trailer: Text, dolly: Text?, booking_id: Text)
 }
 
 // The empty trailer that this piece is, or that it's the dolly of.
-pub fn Train.empty_trailer_with(self, piece: Str) -> Text? {
+pub fn Train.empty_trailer_with(self, piece: Str) -> Trailer? {
   for i, trailer in @trailers {
     is_with = trailer.code == piece or (i > 0 and @dollies[i - 1] == piece)
-    if is_with and trailer.cargo is :empty(_) { return trailer.code }
+    if is_with and trailer.cargo is :empty(_) { return trailer }
   }
 
   none
+}
+
+// The booking that this piece is being fetched for, or none if it's one of the train's own.
+pub fn Train.fetched_for(self, piece: Str) -> Text? {
+  if @empty_trailer_with(piece)?.cargo is some(:empty(booking_id)) { booking_id } else { none }
 }
 
 // The train without these trailers. Each of the others keeps its dolly, unless it's now the first.
