@@ -4,7 +4,7 @@ import error
 import json { Json }
 import server/http { Request, Response }
 import server/verbs { Verbs }
-import ./cancellation
+import ./cancellation { Refused }
 import ./refusal
 import ./roles { Clerk }
 import ./schedule { Schedule }
@@ -38,6 +38,13 @@ fn cancel_run(clerk: Clerk, request: Request, id: Str, form: CancelForm) -> Resp
 
 // The store discards the edits of a change that returns a refusal.
 fn cancel(edit schedule: Schedule, id: Str, agreed: [Text], now: Moment) -> Response {
+  // Any other booking that the clerk didn't name is left alone, or else the answer is a refusal.
+  claim if succeeds and result.status != 409 {
+    every other: Text {
+      other == id or agreed.has(other) or schedule.has_same_booking(old schedule, other)
+    }
+  }
+
   booking = error.found(schedule.bookings.get(id))
   if booking.is_canceled {
     fail error.conflict("it's already canceled", code: "already_canceled")
@@ -47,23 +54,19 @@ fn cancel(edit schedule: Schedule, id: Str, agreed: [Text], now: Moment) -> Resp
     fail error.conflict("it has already left", code: "already_left")
   }
 
-  stranded = cancellation.cancel(edit schedule, id, now)
-  if stranded.any(other => schedule.booking(other).has_left(now)) {
-    message = "these bookings would be stranded, and at least one has already left"
-    return refusal.naming(schedule, stranded, "would_strand_under_way", message)
-  }
-
-  if not names_all(agreed, stranded) {
-    message = "these bookings would be stranded, so list them in also_cancel to go ahead"
-    return refusal.naming(schedule, stranded, "would_strand", message)
+  stranded = cancellation.cancel(edit schedule, id, agreed, now) catch Refused(refused) {
+    return refuse(schedule, refused)
   }
 
   http.json_of(200, Canceled { canceled: id, stranded })
 }
 
-fn names_all(agreed: [Text], stranded: [Text]) -> Bool {
-  claim result == every id in stranded { agreed.has(id) }
+fn refuse(schedule: Schedule, refused: Refused) -> Response {
+  if refused.is_any_under_way {
+    message = "these bookings would be stranded, and at least one has already left"
+    return refusal.naming(schedule, refused.stranded, "would_strand_under_way", message)
+  }
 
-  named = Set.of(agreed)
-  stranded.all(id => named.has(id))
+  message = "these bookings would be stranded, so list them in also_cancel to go ahead"
+  refusal.naming(schedule, refused.stranded, "would_strand", message)
 }

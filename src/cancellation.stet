@@ -10,12 +10,73 @@ import ./schedule { LegKey, Schedule }
 // trailer that becomes the first needs no dolly.
 data Doubt is Ordered { booking_id: Text, departs: Moment, position: Int, piece: Text }
 
-// Returns the bookings that are stranded, directly or by one another, and cancels them too. The
-// caller has to discard `schedule` if one of them is under way, or hasn't been agreed to.
-pub fn cancel(edit schedule: Schedule, booking_id: Str, now: Moment) -> List<Text> {
+// A cancellation that can't go ahead, because of the bookings that it would strand.
+pub data Refused { stranded: List<Text>, is_any_under_way: Bool }
+
+// Cancels the booking along with those that it strands, and returns their ids. If this fails, the
+// caller has to discard `schedule`, as a failed change does.
+pub fn cancel(edit schedule: Schedule, booking_id: Str, agreed: [Text], now: Moment) -> List<Text> {
+  // No other booking is canceled, or changed at all, unless the clerk agreed to it.
+  claim if succeeds {
+    every id: Text {
+      id == booking_id or agreed.has(id) or schedule.has_same_booking(old schedule, id)
+    }
+  }
+
+  // The answer names all the others that it cancels, and a refusal all that it would have.
+  claim if succeeds { cancels_just(old schedule, schedule, booking_id, result) }
+  claim if fails refused {
+    cancels_just(old schedule, schedule, booking_id, refused.stranded)
+  }
+
+  // A booking that has left is never stranded, and only that or a missing name stops it.
+  claim if succeeds {
+    every id in result { not has_left(schedule, id, now) }
+  }
+
+  claim if fails refused {
+    any id in refused.stranded { has_left(schedule, id, now) or not agreed.has(id) }
+  }
+
+  stranded = cancel_with_stranded(edit schedule, booking_id, now)
+  is_any_under_way = stranded.any(id => schedule.booking(id).has_left(now))
+  if is_any_under_way or not names_all(agreed, stranded) {
+    fail Refused { stranded, is_any_under_way }
+  }
+
+  stranded
+}
+
+spec fn cancels_just(before: Schedule, after: Schedule, booking_id: Str, others: [Text]) -> Bool {
+  every id: Text {
+    if id == booking_id or others.has(id) {
+      after.bookings.row(id)?.is_canceled == true
+    } else {
+      after.has_same_booking(before, id)
+    }
+  }
+}
+
+spec fn has_left(schedule: Schedule, id: Text, now: Moment) -> Bool {
+  schedule.bookings.row(id) is some(booking) and booking.load.departs <= now
+}
+
+fn names_all(agreed: [Text], stranded: [Text]) -> Bool {
+  claim result == every id in stranded { agreed.has(id) }
+
+  named = Set.of(agreed)
+  stranded.all(id => named.has(id))
+}
+
+// Returns the bookings that are stranded, directly or by one another, and cancels them too.
+fn cancel_with_stranded(edit schedule: Schedule, booking_id: Str, now: Moment) -> List<Text> {
+  claim cancels_just(old schedule, schedule, booking_id, result)
+
   var doubts = Heap<Doubt>(), stranded = List<Text>()
   withdraw(edit schedule, booking_id, now, edit doubts)
   while doubts.pop((a, b) => a < b) is some(Doubt { departs, piece, .. }) {
+    invariant cancels_just(old schedule, schedule, booking_id, stranded)
+
     (key, leg) = schedule.legs.find(it => it.piece, (piece, departs)) else continue
     if leg.can_start_from(schedule.place_before(piece, departs)) { continue }
 
@@ -33,6 +94,9 @@ pub fn cancel(edit schedule: Schedule, booking_id: Str, now: Moment) -> List<Tex
 
 // Removes the booking's runs, and the empty trailers that were added for it, unless they've left.
 fn withdraw(edit schedule: Schedule, booking_id: Str, now: Moment, edit doubts: Heap<Doubt>) {
+  claim schedule.bookings.differs_only_at(old schedule.bookings, booking_id)
+  claim schedule.bookings.row(booking_id)?.is_canceled == true
+
   var booking = schedule.booking(booking_id)
   for run_id in booking.run_ids {
     for (key, leg) in schedule.legs.all().under(run_id).to_list() {

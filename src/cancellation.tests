@@ -3,7 +3,7 @@ import ./state { State }
 
 fn canceled(edit state: State, id: Str, now: Moment = hour(0)) -> List<Text> {
   before = copy state
-  stranded = cancel(edit state.schedule, id, now)
+  stranded = cancel(edit state.schedule, id, before.schedule.bookings.all().keys(), now)
   expect broken_rule(before, state, now, :clerk) is none
   stranded
 }

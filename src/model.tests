@@ -1,7 +1,7 @@
 // Books and cancels at random, and compares the schedule with a slow model that replays every trip
 // from the start. The model is written from the spec, and calls nothing that it checks.
 import random
-import ./cancellation
+import ./cancellation { Refused }
 import ./network { Limit }
 import ./planner { Shortage }
 import ./samples { broken_rule, depot, highway, hour, kind_of }
@@ -141,12 +141,25 @@ fn lacks_a_piece(state: State, id: Text, left: [Trip]) -> Bool {
 // How often a run of steps reached the cases that matter.
 data Tally { booked: Int = 0, with_empties: Int = 0, split: Int = 0, stranded: Int = 0 }
 
-fn try_cancel(edit state: State, id: Text, now: Moment, edit tally: Tally) {
-  var after = copy state
-  stranded = cancellation.cancel(edit after.schedule, id, now)
-  expect (stranded, trips_of(after)) == model_cancel(state, id, now)
-  if stranded.any(other => state.schedule.booking(other).load.departs <= now) { return }
+fn refusal_of(state: State, id: Text, agreed: [Text], now: Moment) -> Refused? {
+  var discarded = copy state.schedule
+  _ = cancellation.cancel(edit discarded, id, agreed, now) catch refused { return refused }
+  none
+}
 
+fn try_cancel(edit state: State, id: Text, now: Moment, edit tally: Tally) {
+  (stranded, left) = model_cancel(state, id, now)
+  is_any_under_way = stranded.any(other => state.schedule.booking(other).load.departs <= now)
+  refused = Refused { stranded, is_any_under_way }
+  if not stranded.is_empty() { expect refusal_of(state, id, stranded[1..], now) == refused }
+  if is_any_under_way {
+    expect refusal_of(state, id, stranded, now) == refused
+    return
+  }
+
+  var after = copy state
+  expect cancellation.cancel(edit after.schedule, id, stranded, now) == stranded
+  expect trips_of(after) == left
   expect broken_rule(state, after, now, :clerk) is none
   expect stranded.all(other => lacks_a_piece(state, other, trips_of(after)))
   for (other, booking) in state.schedule.bookings.all().to_list() {

@@ -88,6 +88,10 @@ pub fn Schedule.has_same_bookings(self, before: Schedule) -> Bool {
     and @legs.all_changes(before.legs, (_, _, _) => false)
 }
 
+pub spec fn Schedule.has_same_booking(self, before: Schedule, id: Text) -> Bool {
+  identical(@bookings.row(id), before.bookings.row(id))
+}
+
 // Where a piece stands, and when it gets there.
 pub data Place { depot: Text, since: Moment }
 
