@@ -166,6 +166,14 @@ fn try_cancel(edit state: State, id: Text, now: Moment, edit tally: Tally) {
     if other != id and not stranded.has(other) { expect after.schedule.booking(other) == booking }
   }
 
+  // Canceling any other later booking as well is one too many.
+  for (other, booking) in after.schedule.bookings.all().to_list() {
+    if other < id or booking.is_canceled or booking.load.departs <= now { continue }
+    var too_many = copy after
+    _ = cancellation.cancel(edit too_many.schedule, other, [], now) catch _ { continue }
+    expect broken_rule(state, too_many, now, :clerk) is not none
+  }
+
   tally.stranded += stranded.size
   state = after
 }

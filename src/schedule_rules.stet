@@ -2,7 +2,7 @@
 // changed and their neighbors, so its cost doesn't grow with the schedule's history.
 import ./network { Network, road_key }
 import ./piece { Piece }
-import ./schedule { Leg, Load, Run, Schedule }
+import ./schedule { Leg, Load, Place, Run, Schedule }
 
 // Whether every train is made of different pieces from the fleet, each doing its own kind's job.
 pub fn trains_use_the_fleet(before: Schedule, after: Schedule) -> Bool {
@@ -177,4 +177,53 @@ pub fn bookings_keep_their_runs(before: Schedule, after: Schedule) -> Bool {
   })
 
   keeps_list and keeps_runs and keeps_legs
+}
+
+// Whether all but one of the bookings that the change cancels are stranded by it.
+pub fn cancels_only_the_stranded(before: Schedule, after: Schedule) -> Bool {
+  var not_stranded = 0
+  _ = after.bookings.all_changes(before.bookings, (id, old_booking, new_booking) => {
+    is_newly_canceled = old_booking?.is_canceled == false and new_booking?.is_canceled == true
+    if is_newly_canceled and could_still_go(before, after, id) { not_stranded += 1 }
+    true
+  })
+
+  not_stranded <= 1
+}
+
+// Whether a canceled booking's own trains would have had all their pieces, had it been kept. This
+// drives its legs from where the others now leave those pieces, with any empty trailers that can
+// go.
+fn could_still_go(before: Schedule, after: Schedule, id: Text) -> Bool {
+  var legs = before.booking(id).run_ids.flat_map(run_id => before.legs_of(run_id))
+  for (key, leg) in before.legs.all_with_key(it => it.fetches_for, id).to_list() {
+    if leg.booking != id and after.legs.has(key) { legs.push(leg) }
+  }
+
+  legs.sort_by(leg => leg.departs)
+  var moved = Map<Text, Place>()
+  for leg in legs {
+    var going: List<Text> = if leg.booking == id { leg.train.own_pieces() } else { [] }
+    if not are_there(after, moved, leg, going) { return false }
+
+    var is_first = leg.train.trailers.first()?.cargo == :empty(id)
+    for i, trailer in leg.train.trailers {
+      if trailer.cargo != :empty(id) { continue }
+      var pieces: List<Text> = [trailer.code]
+      if not is_first { pieces.push(leg.train.dollies[i - 1]) }
+      if not are_there(after, moved, leg, pieces) { continue }
+      going += pieces
+      is_first = false
+    }
+
+    for piece in going { moved[piece] = leg.end() }
+  }
+
+  true
+}
+
+fn are_there(schedule: Schedule, moved: Map<Text, Place>, leg: Leg, pieces: [Text]) -> Bool {
+  pieces.all(piece => {
+    leg.can_start_from(moved.get(piece) else schedule.place_before(piece, leg.departs))
+  })
 }

@@ -74,4 +74,9 @@ fn guard_schedule(before: State, after: State, edit tx: Tx) {
     "a booking keeps its runs until it's canceled",
     schedule_rules.bookings_keep_their_runs(before.schedule, after.schedule),
   )
+
+  tx.guard_rule(
+    "only stranded bookings are canceled along with another",
+    schedule_rules.cancels_only_the_stranded(before.schedule, after.schedule),
+  )
 }

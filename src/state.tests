@@ -1,5 +1,6 @@
 // These tests break each rule in `State.rules` on purpose. The routes never do, so nothing else
 // would notice if a rule were weakened or removed.
+import ./cancellation
 import ./network { Limit, Road }
 import ./piece { Piece }
 import ./samples { broken_rule, highway, hour }
@@ -216,4 +217,33 @@ test "a booking keeps its runs until it's canceled" {
   expect broken_by_editing_leg("b-1", it => it = Leg { ..it, arrives: it.arrives - 1s }) == rule
   expect rule
     == broken_by_editing_leg("b-1", it => { it.train = Train("K1", it.train.trailers, ["D2"], 2) })
+}
+
+fn broken_by_canceling(before: State, ids: [Str]) -> Text? {
+  var after = copy before
+  for id in ids {
+    _ = cancellation.cancel(edit after.schedule, id, [], hour(0))
+  }
+
+  broken_rule(before, after)
+}
+
+test "only stranded bookings are canceled along with another" {
+  rule = "only stranded bookings are canceled along with another"
+  expect broken_by_canceling(with_two_legs(), ["c", "b"]) is none
+
+  // Without b and c, the truck and trailer are still at A for d.
+  var shuttle = highway([1], ["K1 T1"])
+  samples.book(edit shuttle, "b", "A", "B", 1, 1)
+  samples.book(edit shuttle, "c", "B", "A", 2, 1)
+  samples.book(edit shuttle, "d", "A", "B", 3, 1)
+  expect broken_by_canceling(shuttle, ["d", "c", "b"]) == rule
+
+  // Booking d has a truck of its own, and its trailer is an empty on b's run.
+  var fetching = highway([2, 2], ["K1 K3 T1 T2 D1", "K2"])
+  samples.book(edit fetching, "b", "A", "C", 1, 1)
+  samples.book(edit fetching, "c", "A", "C", 9, 0)
+  samples.book(edit fetching, "d", "B", "A", 5, 1)
+  expect broken_by_canceling(fetching, ["d", "b"]) is none
+  expect broken_by_canceling(fetching, ["d", "c"]) == rule
 }
