@@ -88,6 +88,14 @@ pub fn Schedule.has_same_bookings(self, before: Schedule) -> Bool {
     and @legs.all_changes(before.legs, (_, _, _) => false)
 }
 
+// Whether this is `before` with one change's edits, as it is whenever the store runs the rules.
+pub spec fn Schedule.is_edit_of(self, before: Schedule) -> Bool {
+  @pieces.has_same_origin(before.pieces)
+    and @bookings.has_same_origin(before.bookings)
+    and @runs.has_same_origin(before.runs)
+    and @legs.has_same_origin(before.legs)
+}
+
 pub spec fn Schedule.has_same_booking(self, before: Schedule, id: Text) -> Bool {
   identical(@bookings.row(id), before.bookings.row(id))
 }
@@ -124,7 +132,56 @@ pub fn Schedule.next_trips(self, code: Str, moment: Moment) -> List<Leg> {
   @trips_from(code, moment).limit(2).values()
 }
 
-pub fn Schedule.has_trips(self, code: Str) -> Bool { @trips_from(code, Moment.epoch()).count() > 0 }
+pub fn Schedule.has_trips(self, code: Str) -> Bool {
+  @legs.all_by(it => it.piece).under(code).count() > 0
+}
+
+// The leg with this key, if the piece is in its train.
+pub spec fn Schedule.trip(self, key: LegKey, code: Text) -> Leg? {
+  if @legs.row(key) is some(leg) and leg.train.has(code) { leg } else { none }
+}
+
+// Whether the three lookups above give what their names say. The prover can't follow a walk of this
+// index, so proofs take this for granted, and schedule.tests compares the lookups with a full scan.
+pub spec fn Schedule.finds_trips(self) -> Bool {
+  every code: Text {
+    (if @has_trips(code) returns found {
+      found == any key: LegKey { @trip(key, code) is not none }
+    })
+      and every moment: Moment {
+        (if @last_trip_before(code, moment) returns found { @is_last_before(code, moment, found) })
+          and (if @next_trips(code, moment) returns found { @are_next_two(code, moment, found) })
+      }
+  }
+}
+
+pub spec fn Schedule.is_last_before(self, code: Text, moment: Moment, found: Leg?) -> Bool {
+  (if found is some(last) {
+    last.departs < moment and any key: LegKey { @trip(key, code) == last }
+  })
+    and every key: LegKey {
+      if @trip(key, code) is some(leg) and leg.departs < moment {
+        found is some(last) and leg.departs <= last.departs
+      }
+    }
+}
+
+pub spec fn Schedule.are_next_two(self, code: Text, moment: Moment, found: [Leg]) -> Bool {
+  (every leg in found {
+    moment <= leg.departs and any key: LegKey { @trip(key, code) == leg }
+  })
+    and every key: LegKey {
+      if @trip(key, code) is some(leg) and moment <= leg.departs {
+        found.size >= 1 and found[0].departs <= leg.departs and every other: LegKey {
+          if other != key
+              and @trip(other, code) is some(earlier)
+              and moment <= earlier.departs <= leg.departs {
+            found.size == 2 and found[1].departs <= leg.departs
+          }
+        }
+      }
+    }
+}
 
 fn Schedule.first_place(self, code: Str) -> Place {
   piece = @pieces.get(code) else panic("only the fleet's pieces make trips")

@@ -1,5 +1,7 @@
 // The tests that `State.rules` makes of a change to the schedule. Each looks only at the rows that
 // changed and their neighbors, so its cost doesn't grow with the schedule's history.
+import ./changes { changed_keys }
+import ./joins
 import ./network { Network, road_key }
 import ./piece { Piece }
 import ./schedule { Leg, Load, Place, Run, Schedule }
@@ -22,32 +24,16 @@ pub fn trains_use_the_fleet(before: Schedule, after: Schedule) -> Bool {
 
 // Whether a piece that has trips is at most retired, and that only once they're over.
 pub fn fleet_keeps_its_pieces(before: Schedule, after: Schedule, now: Moment) -> Bool {
-  after.pieces.all_changes(before.pieces, (code, old_piece, new_piece) => {
-    if not after.has_trips(code) { return true }
-    piece = old_piece else return false
-    new_piece == Piece { ..piece, is_retired: true } and after.final_place(code).since <= now
-  })
-}
-
-// Whether every piece starts each trip where its previous trip ended, once it has got there.
-pub fn trips_join_up(before: Schedule, after: Schedule) -> Bool {
-  after.legs.all_changes(before.legs, (_, old_leg, new_leg) => {
-    (old_leg is not some(old_one) or joins_up_around(after, old_one))
-      and (new_leg is not some(new_one) or joins_up_around(after, new_one))
-  })
-}
-
-// Adding or removing a trip can only break the joins on each side of it.
-fn joins_up_around(schedule: Schedule, changed: Leg) -> Bool {
-  for piece in changed.train.pieces() {
-    var place = schedule.place_before(piece, changed.departs)
-    for leg in schedule.next_trips(piece, changed.departs) {
-      if not leg.can_start_from(place) { return false }
-      place = leg.end()
-    }
+  claim if result and after.pieces.has_same_origin(before.pieces) and after.finds_trips() {
+    joins.keeps_first_depots(before, after)
   }
 
-  true
+  changed_keys(before.pieces, after.pieces).all(code => {
+    if not after.has_trips(code) { return true }
+    piece = before.pieces.get(code) else return false
+    after.pieces.get(code) == Piece { ..piece, is_retired: true }
+      and after.final_place(code).since <= now
+  })
 }
 
 // Whether each train has its road's limit. The Train type keeps it within that.

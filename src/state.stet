@@ -1,6 +1,7 @@
 // The stored data, and the rules that every change to it has to follow.
 import server/saved_state { Tx }
 import server/store
+import ./joins
 import ./network { Network, max_roads }
 import ./roles { Role }
 import ./schedule { Schedule, max_pieces }
@@ -16,6 +17,8 @@ pub State is saved_state.Stored {
 
   // This runs after every change, whichever route made it. If a rule is broken, nothing is saved.
   fn rules(before: State, after: State, edit tx: Tx) {
+    claim if tx.broken_rule is none { keeps_trips_joined(before.schedule, after.schedule) }
+
     State { network, schedule } = after  // A new table won't compile until it's listed here.
 
     same_fleet = schedule.pieces.all_changes(before.schedule.pieces, (_, _, _) => false)
@@ -36,7 +39,19 @@ pub State is saved_state.Stored {
   }
 }
 
+// If all the trips joined up before a change, they all do after it. This takes for granted that the
+// index of trips finds the right ones, and that both schedules are from the same change.
+spec fn keeps_trips_joined(before: Schedule, after: Schedule) -> Bool {
+  if after.is_edit_of(before) and after.finds_trips() and joins.all_trips_join_up(before) {
+    joins.all_trips_join_up(after)
+  }
+}
+
+pub proof fn new_state_keeps_the_rules() { claim joins.all_trips_join_up(State {}.schedule) }
+
 fn guard_schedule(before: State, after: State, edit tx: Tx) {
+  claim if tx.broken_rule is none { keeps_trips_joined(before.schedule, after.schedule) }
+
   uses_fleet = schedule_rules.trains_use_the_fleet(before.schedule, after.schedule)
     and schedule_rules.fleet_keeps_its_pieces(before.schedule, after.schedule, tx.now)
   tx.guard_rule("a train is made of the fleet's pieces", uses_fleet)
@@ -44,7 +59,7 @@ fn guard_schedule(before: State, after: State, edit tx: Tx) {
 
   tx.guard_rule(
     "every piece starts a trip where its previous trip ended",
-    schedule_rules.trips_join_up(before.schedule, after.schedule),
+    joins.trips_join_up(before.schedule, after.schedule),
   )
 
   tx.guard_rule(

@@ -61,7 +61,15 @@ fn Train.coupling_at(self, position: Size) -> Coupling {
   Coupling { piece: trailer.code, kind: :trailer, cargo: trailer.cargo }
 }
 
-pub fn Train.pieces(self) -> List<Text> { @couplings().map(coupling => coupling.piece) }
+pub spec fn Train.has(self, piece: Text) -> Bool {
+  @truck == piece or @trailers.any(trailer => trailer.code == piece) or @dollies.has(piece)
+}
+
+pub fn Train.pieces(self) -> List<Text> {
+  claim every piece: Text { result.has(piece) == @has(piece) }
+
+  @couplings().map(coupling => coupling.piece)
+}
 
 // The pieces that its booking can't go without: the truck, the loaded trailers and their dollies.
 pub fn Train.own_pieces(self) -> List<Text> {
