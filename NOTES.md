@@ -23,6 +23,7 @@
 6. Once a train has left, its coupling list doesn't change.
 7. Only the fleet manager changes depots, roads and equipment, and drivers change no booking.
 8. Until it's canceled, a booking keeps its runs, with their roads, times, trucks and loads.
+9. A driver never has two runs at once.
 
 ## Other rules
 
@@ -63,8 +64,8 @@
 - A piece can be retired once its trips are over. Its code can be used again only if it never moved.
 
 **Staff**
-- A driver can't have two runs at once, and can be changed until the run is over. Dismissing a
-  driver leaves their unfinished runs with none.
+- A driver may set out on one run at the moment that another ends, and can be changed until the run
+  is over. Dismissing a driver leaves their unfinished runs with none.
 - The fleet manager chooses each person's first password, and so knows it until they change it.
 
 **Sizes**

@@ -38,6 +38,8 @@ pub fn cancel(edit schedule: Schedule, booking_id: Str, agreed: [Text], now: Mom
     any id in refused.stranded { has_left(schedule, id, now) or not agreed.has(id) }
   }
 
+  claim schedule.gives_drivers_no_work(old schedule)
+
   stranded = cancel_with_stranded(edit schedule, booking_id, now)
   is_any_under_way = stranded.any(id => schedule.booking(id).has_left(now))
   if is_any_under_way or not names_all(agreed, stranded) {
@@ -71,6 +73,7 @@ fn names_all(agreed: [Text], stranded: [Text]) -> Bool {
 // Returns the bookings that are stranded, directly or by one another, and cancels them too.
 fn cancel_with_stranded(edit schedule: Schedule, booking_id: Str, now: Moment) -> List<Text> {
   claim cancels_just(old schedule, schedule, booking_id, result)
+  claim schedule.gives_drivers_no_work(old schedule)
 
   var doubts = Heap<Doubt>(), stranded = List<Text>()
   withdraw(edit schedule, booking_id, now, edit doubts)
@@ -96,6 +99,7 @@ fn cancel_with_stranded(edit schedule: Schedule, booking_id: Str, now: Moment) -
 fn withdraw(edit schedule: Schedule, booking_id: Str, now: Moment, edit doubts: Heap<Doubt>) {
   claim schedule.bookings.differs_only_at(old schedule.bookings, booking_id)
   claim schedule.bookings.row(booking_id)?.is_canceled == true
+  claim schedule.gives_drivers_no_work(old schedule)
 
   var booking = schedule.booking(booking_id)
   for run_id in booking.run_ids {

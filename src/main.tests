@@ -377,6 +377,22 @@ test "a run's driver is a current driver who isn't on another run at the time" {
   })
 }
 
+test "when clerks race to give one driver runs that overlap, just one does" {
+  with_server(() => {
+    (clerk, manager) = (open_for_business(), log_in("meg"))
+    for code in ["K2", "K3"] {
+      expect add_piece(manager, code, "truck", "DRW").status() == 201
+    }
+
+    dot_id = hire(manager, "dot", "driver").text_at("id")
+    run_ids = List.filled_by(3, _ => book(clerk, "DRW", "ASP", 2, 0).text_at("runs.0"))
+    statuses =
+      simulate(only: [], () => tasks.map_index(3, i => assign(clerk, run_ids[i], dot_id).status()))
+    expect statuses.sorted() == [200, 409, 409]
+    expect log_in("dot").get("/my/runs").int_at("items.size") == 1
+  })
+}
+
 test "a road's limit can't go below a train that's booked on it" {
   with_server(() => {
     (clerk, manager) = (open_for_business(), log_in("meg"))

@@ -26,6 +26,8 @@ data Ready { code: Text, at: Moment }
 // If this fails, the caller has to discard `schedule`, as a failed change does. Canceling relies on
 // `id` sorting after those of earlier bookings, as one from `tx.new_id()` does.
 pub fn book(edit schedule: Schedule, id: Str, load: Load, route: [Hop], now: Moment) -> Booking {
+  claim schedule.gives_drivers_no_work(old schedule)
+
   var planner = Planner { booking_id: id, origin: load.from, now, yards: yards_of(schedule) }
   if not planner.yards.has(load.from, :truck, load.departs) {
     fail Shortage { kind: :truck, depot: load.from, needed_at: load.departs }
@@ -74,6 +76,8 @@ fn Planner.cross(
   stretch: Stretch,
   waiting: [Ready],
 ) -> List<Ready> {
+  claim schedule.gives_drivers_no_work(old schedule)
+
   var delivered = List<Ready>(), trucks_across = Deque<Ready>()
   while delivered.size < waiting.size {
     longest = waiting[delivered.size..].first_items(stretch.train_size)
@@ -107,6 +111,8 @@ fn Planner.next_truck(
   ready: Moment,
   edit trucks_across: Deque<Ready>,
 ) -> Ready {
+  claim schedule.gives_drivers_no_work(old schedule)
+
   spare_at = @yards.first_free(stretch.from(), :truck).map(since => max(since, ready))
   back_at = trucks_across.first().map(truck => truck.at + stretch.duration())
   if spare_at is some(at) and (back_at is not some(back) or at <= back) {
@@ -129,6 +135,7 @@ fn Planner.gather(
   needed_at: Moment,
 ) -> List<Text> {
   claim result.size <= count
+  claim identical(schedule.runs, old schedule.runs)
 
   need = Need { booking_id: @booking_id, kind, depot, needed_at }
   var codes = List<Text>()
@@ -158,6 +165,7 @@ fn Planner.drive(
 ) -> Moment {
   proved require trailers.size <= stretch.train_size
   proved require dollies.size == max(trailers.size - 1, 0)
+  claim schedule.gives_drivers_no_work(old schedule)
 
   new_id = "{@booking_id}-{@run_ids.size + 1}"
   run_id = @run_ids.get_or_insert(truck, new_id)

@@ -3,6 +3,7 @@ import error
 import json { Json }
 import server/http { Request, Response, SignedIn }
 import server/verbs { Verbs }
+import ./drivers
 import ./paging { Listing, Wanted, listing }
 import ./roles { Clerk, Role }
 import ./schedule { Run, Schedule }
@@ -42,11 +43,12 @@ fn assign(clerk: Clerk, request: Request, id: Str, form: DriverForm) -> Response
       and roles.role_of(member) == :driver
       and not member.disabled
     error.check(is_driver, "no current driver has that id", code: "not_a_driver")
-    if run.driver != form.driver and is_busy(state.schedule, form.driver, run) {
+    assigned = Run { ..run, driver: form.driver }
+    if drivers.is_double_booked(state.schedule, id, assigned) {
       fail error.conflict("that driver is on another run at the time", code: "driver_busy")
     }
 
-    state.schedule.runs.put(id, Run { ..run, driver: form.driver })
+    state.schedule.runs.put(id, assigned)
     http.json_of(200, views.run(state.schedule, id))
   })
 }
@@ -66,10 +68,4 @@ fn unfinished_run(schedule: Schedule, id: Str, now: Moment) -> Run {
   }
 
   run
-}
-
-// A driver's runs don't overlap, so the next to end is also the next to begin.
-fn is_busy(schedule: Schedule, driver: Str, run: Run) -> Bool {
-  next = schedule.driver_runs(driver, run.departs).limit(1).values()
-  next.any(other => other.departs < run.arrives)
 }

@@ -96,6 +96,13 @@ pub spec fn Schedule.is_edit_of(self, before: Schedule) -> Bool {
     and @legs.has_same_origin(before.legs)
 }
 
+// Whether each run that has a driver is as it was.
+pub spec fn Schedule.gives_drivers_no_work(self, before: Schedule) -> Bool {
+  every id: Text {
+    if @runs.row(id) is some(run) and run.driver is not none { before.runs.row(id) == run }
+  }
+}
+
 pub spec fn Schedule.has_same_booking(self, before: Schedule, id: Text) -> Bool {
   identical(@bookings.row(id), before.bookings.row(id))
 }
@@ -211,16 +218,15 @@ pub fn Schedule.legs_of(self, run_id: Str) -> List<Leg> { @legs.all().under(run_
 
 // Adds a leg to the end of a run, or begins the run with it.
 pub fn Schedule.add_leg(edit self, run_id: Str, take leg: Leg) {
-  if not @runs.update(run_id, run => { run.arrives = leg.arrives }) {
-    run = Run {
-      booking: leg.booking,
-      truck: leg.train.truck,
-      departs: leg.departs,
-      arrives: leg.arrives,
-    }
+  require @runs.get(run_id)?.driver is none  // A longer run might overlap the driver's next.
 
-    @runs.insert(run_id, run)
-  }
+  departs = @runs.get(run_id)?.departs else leg.departs
+  @runs.put(run_id, Run {
+    booking: leg.booking,
+    truck: leg.train.truck,
+    departs,
+    arrives: leg.arrives,
+  })
 
   @legs.insert((run_id, @legs.count_under(run_id)), leg)
 }

@@ -1,6 +1,7 @@
 // The stored data, and the rules that every change to it has to follow.
 import server/saved_state { Tx }
 import server/store
+import ./drivers
 import ./joins
 import ./network { Network, max_roads }
 import ./roles { Role }
@@ -36,6 +37,14 @@ pub State is saved_state.Stored {
     )
 
     guard_schedule(before, after, edit tx)
+
+    are_free = drivers.drivers_are_free(before.schedule, schedule)
+    tx.guard_rule("a driver never has two runs at once", are_free)
+    if not tx.skips_proof {
+      proved require if drivers.no_driver_has_two_runs(before.schedule) {
+        drivers.no_driver_has_two_runs(schedule)
+      }
+    }
   }
 }
 
@@ -47,7 +56,10 @@ spec fn keeps_trips_joined(before: Schedule, after: Schedule) -> Bool {
   }
 }
 
-pub proof fn new_state_keeps_the_rules() { claim joins.all_trips_join_up(State {}.schedule) }
+pub proof fn new_state_keeps_the_rules() {
+  claim joins.all_trips_join_up(State {}.schedule)
+  claim drivers.no_driver_has_two_runs(State {}.schedule)
+}
 
 fn guard_schedule(before: State, after: State, edit tx: Tx) {
   claim if tx.broken_rule is none { keeps_trips_joined(before.schedule, after.schedule) }

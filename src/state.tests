@@ -247,3 +247,20 @@ test "only stranded bookings are canceled along with another" {
   expect broken_by_canceling(fetching, ["d", "b"]) is none
   expect broken_by_canceling(fetching, ["d", "c"]) == rule
 }
+
+// Dot has a run from 2:00 to 4:00, and is then given one that takes an hour.
+fn broken_by_assigning(driver: Text, departs: Int) -> Text? {
+  var before = highway([1, 1], ["K1 K2"])
+  samples.book(edit before, "b", "A", "C", 2, 0)
+  samples.book(edit before, "c", "A", "B", departs, 0)
+  _ = before.schedule.runs.update("b-1", run => run.driver = "dot")
+  var after = copy before
+  _ = after.schedule.runs.update("c-1", run => run.driver = driver)
+  broken_rule(before, after)
+}
+
+test "a driver never has two runs at once" {
+  expect broken_by_assigning("dot", each(2, 3)) == "a driver never has two runs at once"
+  expect broken_by_assigning("dot", each(1, 4)) is none
+  expect broken_by_assigning("dan", 2) is none
+}
