@@ -1,94 +1,47 @@
-// Books and cancels at random, and compares the schedule with a slow model that replays every trip
-// from the start. The model is written from the spec, and calls nothing that it checks.
+// Books, cancels and changes roads at random, and compares the schedule with replay.tests.
 import random
 import ./cancellation { Refused }
-import ./network { Limit }
+import ./network { Road, road_key }
 import ./planner { Shortage }
+import ./replay { Roads, lacks_a_piece, least_minutes, model_cancel, replay, trips_of }
 import ./samples { broken_rule, depot, highway, hour, kind_of }
+import ./schedule { Load }
 import ./state { State }
 
-// A trailer, the dolly in front of it, and the booking that it's fetched for if it's empty.
-data Towed { trailer: Text, dolly: Text?, empty_for: Text? }
+const depots = 5
 
-data Trip {
-  booking: Text,
-  from: Text,
-  to: Text,
-  departs: Moment,
-  arrives: Moment,
-  truck: Text,
-  towed: List<Towed>,
-}
+// How often a run of steps reached the cases that matter.
+data Tally { with_empties: Int = 0, split: Int = 0, stranded: Int = 0, roads_refused: Int = 0 }
 
-fn trips_of(state: State) -> List<Trip> {
-  trips = state.schedule.legs.all().values().map(leg => {
-    train = leg.train
-    expect train.dollies.size == max(train.trailers.size - 1, 0)
-    towed = List.filled_by(train.trailers.size, i => Towed {
-      trailer: train.trailers[i].code,
-      dolly: train.dollies.get(i - 1),
-      empty_for: if train.trailers[i].cargo is :empty(id) { id } else { none },
-    })
+type World { state: State, rng: random.Rng, roads: Roads = Map(), now: Moment, tally: Tally }
 
-    Trip {
-      booking: leg.booking,
-      from: leg.from,
-      to: leg.to,
-      departs: leg.departs,
-      arrives: leg.arrives,
-      truck: train.truck,
-      towed,
-    }
-  })
-
-  trips.sorted_by(trip => (trip.departs, trip.truck[..]))
-}
-
-// Each piece from front to back, with the booking that it travels for.
-fn Trip.users(self) -> List<(Text, Text)> {
-  var users: List<(Text, Text)> = [(@truck, @booking)]
-  for towed in @towed {
-    user = towed.empty_for else @booking
-    if towed.dolly is some(dolly) { users.push((dolly, user)) }
-    users.push((towed.trailer, user))
+// A highway, on which each road has its own time and limit. Shortcuts come and go later.
+fn World.new(seed: u64, take tally: Tally) -> World {
+  var rng = random.new(seed), fleet = List.filled(depots, Text())
+  for (letter, count) in [("K", 8), ("T", 15), ("D", 10)] {
+    for i in 0..count { fleet[rng.below(depots)].add(" {letter}{i}") }
   }
 
-  users
+  state = highway(List.filled(depots - 1, 1), fleet.map(codes => codes[..]))
+  var world = World { state, rng, now: hour(0), tally }
+  for i in 1..depots { world.put_road(depot(i - 1), depot(i)) }
+  world
 }
 
-// A piece that wasn't there for `trips[trip]`.
-data Miss is Ordered { user: Text, departs: Moment, position: Int, piece: Text, trip: Int }
-
-// Where each piece is last left, and when.
-data Replay { places: Map<Text, (Text, Moment)>, misses: List<Miss> }
-
-fn replay(state: State, trips: [Trip]) -> Replay {
-  fleet = state.schedule.pieces.all().to_list()
-  var places = Map.of(fleet, ((code, piece)) => (code, (piece.first_depot, hour(0))))
-  var misses = List<Miss>()
-  for i, trip in trips {
-    for position, (piece, user) in trip.users() {
-      (at, since) = places.get(piece) else panic("it's in the fleet")
-      if at != trip.from or since > trip.departs {
-        misses.push(Miss { user, departs: trip.departs, position, piece, trip: i })
-      }
-
-      places[piece] = (trip.to, trip.arrives)
-    }
-  }
-
-  Replay { places, misses }
+fn World.two_depots(edit self) -> (Text, Text) {
+  from = @rng.below(depots)
+  (depot(from), depot((from + 1 + @rng.below(depots - 1)) % depots))
 }
 
-fn audit(state: State, limits: [Limit]) {
-  trips = trips_of(state)
-  expect replay(state, trips).misses.is_empty()
+fn World.audit(self) {
+  trips = trips_of(@state)
+  expect replay(@state, trips).misses.is_empty()
   for trip in trips {
-    (from, to) = (Int(trip.from[0]) - 65, Int(trip.to[0]) - 65)
-    expect (from - to).abs() == 1 and trip.towed.size <= limits[min(from, to)]
+    if trip.departs <= @now { continue }
+    expect @roads.get((trip.from, trip.to)) is some(road) and trip.towed.size <= road.max_trailers
   }
 
-  for (id, booking) in state.schedule.bookings.all().to_list() {
+  for (id, booking) in @state.schedule.bookings.all().to_list() {
     own = trips.filter(trip => trip.booking == id)
     arriving = own.filter(trip => trip.to == booking.load.to)
     delivered = arriving.sum(trip => trip.towed.count(towed => towed.empty_for is none))
@@ -101,156 +54,146 @@ fn audit(state: State, limits: [Limit]) {
   }
 }
 
-fn uncouple(edit trip: Trip, should_go: fn(Towed) -> Bool) {
-  trip.towed.retain(towed => not should_go(towed))
-  if not trip.towed.is_empty() { trip.towed[0].dolly = none }
+// ## Roads
+
+// How many trailers each train has that has yet to drive the road.
+fn World.upcoming_sizes(self, from: Text, to: Text) -> List<Int> {
+  trips_of(@state).filter_map(trip => {
+    is_on_road = (trip.from, trip.to) == (from, to) or (trip.from, trip.to) == (to, from)
+    if is_on_road and trip.departs > @now { trip.towed.size } else { none }
+  })
 }
 
-fn withdraw(edit trips: List<Trip>, id: Text, now: Moment) {
-  trips.retain(trip => trip.booking != id or trip.departs <= now)
-  for edit trip in trips {
-    if trip.departs > now { uncouple(edit trip, towed => towed.empty_for == id) }
-  }
-}
-
-// Returns the stranded bookings, and the trips that are left. Earlier bookings are settled first.
-fn model_cancel(state: State, id: Text, now: Moment) -> (List<Text>, List<Trip>) {
-  var trips = trips_of(state), stranded = List<Text>()
-  withdraw(edit trips, id, now)
-  while replay(state, trips).misses.min() is some(Miss { piece, trip: i, .. }) {
-    missing = trips[i].towed.first_where(towed => towed.trailer == piece or towed.dolly == piece)
-    if missing?.empty_for is not none {
-      uncouple(edit trips[i], towed => towed.trailer == piece or towed.dolly == piece)
-    } else {
-      stranded.push(trips[i].booking)
-      withdraw(edit trips, stranded[stranded.size - 1], now)
-    }
-  }
-
-  (stranded, trips)
-}
-
-// Whether the booking's own trains would lack a piece, if it were put back among `left`. Unlike
-// `model_cancel`, this takes nothing in any order.
-fn lacks_a_piece(state: State, id: Text, left: [Trip]) -> Bool {
-  var own = trips_of(state).filter(trip => trip.booking == id)
-  for edit trip in own { uncouple(edit trip, towed => towed.empty_for is not none) }
-  replay(state, (own + left).sorted_by(trip => trip.departs)).misses.any(miss => miss.user == id)
-}
-
-// How often a run of steps reached the cases that matter.
-data Tally { booked: Int = 0, with_empties: Int = 0, split: Int = 0, stranded: Int = 0 }
-
-fn refusal_of(state: State, id: Text, agreed: [Text], now: Moment) -> Refused? {
-  var discarded = copy state.schedule
-  _ = cancellation.cancel(edit discarded, id, agreed, now) catch refused { return refused }
-  none
-}
-
-fn try_cancel(edit state: State, id: Text, now: Moment, edit tally: Tally) {
-  (stranded, left) = model_cancel(state, id, now)
-  is_any_under_way = stranded.any(other => state.schedule.booking(other).load.departs <= now)
-  refused = Refused { stranded, is_any_under_way }
-  if not stranded.is_empty() { expect refusal_of(state, id, stranded[1..], now) == refused }
-  if is_any_under_way {
-    expect refusal_of(state, id, stranded, now) == refused
+fn World.put_road(edit self, from: Text, to: Text) {
+  road = Road { minutes: 30 * (1 + @rng.below(4)), max_trailers: 1 + @rng.below(4) }
+  var after = copy @state
+  too_long = after.schedule.apply_limit(road_key(from, to), road.max_trailers, @now)
+  after.network.roads.put(road_key(from, to), road)
+  expect too_long.size == @upcoming_sizes(from, to).count(size => size > road.max_trailers)
+  expect (broken_rule(@state, after, @now) is none) == too_long.is_empty()
+  if not too_long.is_empty() {
+    @tally.roads_refused += 1
     return
   }
 
-  var after = copy state
-  expect cancellation.cancel(edit after.schedule, id, stranded, now) == stranded
+  expect trips_of(after) == trips_of(@state)
+  for ends in [(from, to), (to, from)] { @roads[ends] = road }
+  @state = after
+}
+
+fn World.close_road(edit self, from: Text, to: Text) {
+  var after = copy @state
+  after.network.roads.remove(road_key(from, to))
+  is_unused = @upcoming_sizes(from, to).is_empty()
+  expect (broken_rule(@state, after, @now) is none) == is_unused
+  if not is_unused { return }
+
+  for ends in [(from, to), (to, from)] { _ = @roads.swap_remove(ends) }
+  @state = after
+}
+
+// ## Canceling
+
+fn World.refusal_of(self, id: Text, agreed: [Text]) -> Refused? {
+  var discarded = copy @state.schedule
+  _ = cancellation.cancel(edit discarded, id, agreed, @now) catch refused { return refused }
+  none
+}
+
+fn World.cancel(edit self) {
+  open = @state.schedule.bookings.all()
+    .to_list()
+    .filter(((_, booking)) => { not booking.is_canceled and booking.load.departs > @now })
+
+  (id, _) = @rng.choice(open) else return
+  (stranded, left) = model_cancel(@state, id, @now)
+  is_any_under_way = stranded.any(other => @state.schedule.booking(other).load.departs <= @now)
+  refused = Refused { stranded, is_any_under_way }
+  if not stranded.is_empty() { expect @refusal_of(id, stranded[1..]) == refused }
+  if is_any_under_way {
+    expect @refusal_of(id, stranded) == refused
+    return
+  }
+
+  var after = copy @state
+  expect cancellation.cancel(edit after.schedule, id, stranded, @now) == stranded
   expect trips_of(after) == left
-  expect broken_rule(state, after, now, :clerk) is none
-  expect stranded.all(other => lacks_a_piece(state, other, trips_of(after)))
-  for (other, booking) in state.schedule.bookings.all().to_list() {
+  expect broken_rule(@state, after, @now, :clerk) is none
+  expect stranded.all(other => lacks_a_piece(@state, other, left))
+  for (other, booking) in @state.schedule.bookings.all().to_list() {
     if other != id and not stranded.has(other) { expect after.schedule.booking(other) == booking }
   }
 
   // Canceling any other later booking as well is one too many.
-  for (other, booking) in after.schedule.bookings.all().to_list() {
-    if other < id or booking.is_canceled or booking.load.departs <= now { continue }
+  for (other, _) in open {
+    if other <= id or stranded.has(other) { continue }
     var too_many = copy after
-    _ = cancellation.cancel(edit too_many.schedule, other, [], now) catch _ { continue }
-    expect broken_rule(state, too_many, now, :clerk) is not none
+    _ = cancellation.cancel(edit too_many.schedule, other, [], @now) catch _ { continue }
+    expect broken_rule(@state, too_many, @now, :clerk) is not none
   }
 
-  tally.stranded += stranded.size
-  state = after
+  @tally.stranded += stranded.size
+  @state = after
 }
 
-fn try_book(
-  edit state: State,
-  id: Text,
-  edit rng: random.Rng,
-  limits: [Limit],
-  now: Int,
-  edit tally: Tally,
-) {
-  from = rng.below(limits.size + 1)
-  to = (from + 1 + rng.below(limits.size)) % (limits.size + 1)
-  (departs, trailers) = (now + 1 + rng.below(12), rng.below(5))
-  samples.book(
-    edit state,
-    id,
-    depot(from),
-    depot(to),
-    departs,
-    trailers,
-    hour(now),
-  ) catch Shortage(_) {
+// ## Booking
+
+fn World.book(edit self, id: Text) {
+  (from, to) = @two_depots()
+  departs = @now + 30m * (1 + @rng.below(24))
+  load = Load { customer: "Someone", from, to, departs, trailers: @rng.below(5) }
+  found = @state.network.quickest_route(from, to)
+  expect found.map(hops => hops.sum(hop => hop.road.minutes)) == least_minutes(@roads, from, to)
+  route = found else return
+
+  var after = copy @state
+  booking = planner.book(edit after.schedule, id, load, route, @now) catch Shortage(_) {
     // A depot that has the pieces is all that a load needs.
-    places = replay(state, trips_of(state)).places
+    places = replay(@state, trips_of(@state)).places
     spare = places.filter_map((code, (at, since)) => {
-      if at == depot(from) and since <= hour(departs) { kind_of(code) } else { none }
+      if at == from and since <= departs { kind_of(code) } else { none }
     })
 
     has_pieces = spare.has(:truck)
-      and spare.count(kind => kind == :trailer) >= trailers
-      and spare.count(kind => kind == :dolly) >= trailers - 1
+      and spare.count(kind => kind == :trailer) >= load.trailers
+      and spare.count(kind => kind == :dolly) >= load.trailers - 1
     expect not has_pieces
     return
   }
 
-  tally.booked += 1
-  if state.schedule.legs.count_by(it => it.fetches_for, id) > 0 { tally.with_empties += 1 }
-  if state.schedule.booking(id).run_ids.size > 1 { tally.split += 1 }
+  expect broken_rule(@state, after, @now, :clerk) is none
+  if after.schedule.legs.count_by(it => it.fetches_for, id) > 0 { @tally.with_empties += 1 }
+  if booking.run_ids.size > 1 { @tally.split += 1 }
+  @state = after
 }
 
-fn run_steps(seed: u64, edit tally: Tally) {
-  var rng = random.new(seed), now = 0
-  limits = List<Limit>.filled_by(3, _ => 1 + rng.below(4))
-  var fleet = List.filled(4, Text())
-  for (letter, count) in [("K", 6), ("T", 12), ("D", 8)] {
-    for i in 0..count { fleet[rng.below(4)].add(" {letter}{i}") }
-  }
-
-  var state = highway(limits, fleet.map(codes => codes[..]))
-  for step in 0..50 {
-    match rng.below(8) {
-      0 => now += 1 + rng.below(3)
-      1 => {
-        open = state.schedule.bookings.all().to_list().filter(((_, booking)) => {
-          not booking.is_canceled and booking.load.departs > hour(now)
-        })
-
-        if rng.choice(open) is some((id, _)) { try_cancel(edit state, id, hour(now), edit tally) }
-      }
-      else => try_book(edit state, "b{step.zero_pad(2)}", edit rng, limits, now, edit tally)
+fn run_steps(seed: u64, take tally: Tally) -> Tally {
+  var world = World(seed, tally)
+  for step in 0..70 {
+    (from, to) = world.two_depots()
+    match world.rng.below(20) {
+      0 | 1 => world.now += 30m * (1 + world.rng.below(6))
+      2 | 3 => world.cancel()
+      4 | 5 => world.put_road(from, to)
+      6 => world.close_road(from, to)
+      else => world.book("b{step.zero_pad(2)}")
     }
 
-    audit(state, limits)
+    world.audit()
   }
+
+  world.tally
 }
 
 test "the schedule agrees with a replay of every trip" (seed: u64) {
   set_time_limit(120s)
-  var tally = Tally {}
-  run_steps(seed, edit tally)
+  _ = run_steps(seed, Tally {})
 }
 
-test "the random steps reach empty trailers, split loads and stranded bookings" {
+test "the random steps reach the cases that matter" {
   set_time_limit(120s)
   var tally = Tally {}
-  for seed in 0..20 { run_steps(u64(seed), edit tally) }
+  for seed in 0..20 { tally = run_steps(u64(seed), tally) }
   expect tally.with_empties >= 20 and tally.split >= 20 and tally.stranded >= 20
+  expect tally.roads_refused >= 5
 }

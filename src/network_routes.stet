@@ -8,7 +8,7 @@ import ./network { Depot, DepotName, Limit, Minutes, Road, road_key }
 import ./paging { Listing, Wanted, listing }
 import ./refusal
 import ./roles { Clerk, Manager }
-import ./schedule { Leg, Schedule }
+import ./schedule { Leg }
 import ./state { database }
 
 pub fn add_routes(edit router: http.Router<Text>) {
@@ -64,7 +64,7 @@ fn put_road(manager: Manager, request: Request, from: Code, to: Code, form: Road
     state.network.check_depot(to)
     ends = road_key(from, to)
     road = Road { minutes: form.minutes, max_trailers: form.max_trailers }
-    too_long = apply_limit(edit state.schedule, ends, road.max_trailers, tx.now)
+    too_long = state.schedule.apply_limit(ends, road.max_trailers, tx.now)
     if not too_long.is_empty() {
       message = "these bookings have trailers in trains that would be too long"
       return refusal.naming(state.schedule, bookings_on(too_long), "trains_too_long", message)
@@ -73,25 +73,6 @@ fn put_road(manager: Manager, request: Request, from: Code, to: Code, form: Road
     state.network.roads.put(ends, road)
     http.json_of(200, road_view(ends, road))
   })
-}
-
-// Gives the road's upcoming trains its new limit, and returns the legs that are too long for it.
-fn apply_limit(
-  edit schedule: Schedule,
-  ends: (Text, Text),
-  limit: Limit,
-  now: Moment,
-) -> List<Leg> {
-  var too_long = List<Leg>()
-  for (key, leg) in schedule.upcoming_on(ends, now) {
-    if leg.train.limit == limit { continue }
-    match leg.train.with_limit(limit) {
-      some(train) => schedule.legs.put(key, Leg { ..leg, train })
-      none => too_long.push(leg)
-    }
-  }
-
-  too_long
 }
 
 // The bookings that these legs are for, and those whose empty trailers they pull.

@@ -1,6 +1,6 @@
 // The fleet, and the trips that it makes. Nothing stores where a piece is, since its trips say so.
 import server/store
-import ./network { road_key }
+import ./network { Limit, road_key }
 import ./piece { Piece }
 import ./train { Train }
 
@@ -243,4 +243,18 @@ pub fn Schedule.driver_runs(
 // The legs on a road that haven't left yet.
 pub fn Schedule.upcoming_on(self, ends: (Text, Text), now: Moment) -> List<(LegKey, Leg)> {
   @legs.all_by(it => it.road).under(ends).after((ends.0, ends.1, now)).to_list()
+}
+
+// Gives the road's upcoming trains its new limit, and returns the legs that are too long for it.
+pub fn Schedule.apply_limit(edit self, ends: (Text, Text), limit: Limit, now: Moment) -> List<Leg> {
+  var too_long = List<Leg>()
+  for (key, leg) in @upcoming_on(ends, now) {
+    if leg.train.limit == limit { continue }
+    match leg.train.with_limit(limit) {
+      some(train) => @legs.put(key, Leg { ..leg, train })
+      none => too_long.push(leg)
+    }
+  }
+
+  too_long
 }

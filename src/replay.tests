@@ -1,0 +1,131 @@
+// A slow model of the schedule, which replays every trip from the start. It's written from the spec
+// and the notes, and calls nothing that it checks.
+import ./network { Road }
+import ./samples { hour }
+import ./state { State }
+
+// Each road is here twice, once from each end.
+pub type Roads = Map<(Text, Text), Road>
+
+// A trailer, the dolly in front of it, and the booking that it's fetched for if it's empty.
+pub data Towed { trailer: Text, dolly: Text?, empty_for: Text? }
+
+pub data Trip {
+  booking: Text,
+  from: Text,
+  to: Text,
+  departs: Moment,
+  arrives: Moment,
+  truck: Text,
+  towed: List<Towed>,
+}
+
+pub fn trips_of(state: State) -> List<Trip> {
+  trips = state.schedule.legs.all().values().map(leg => {
+    train = leg.train
+    expect train.dollies.size == max(train.trailers.size - 1, 0)
+    towed = List.filled_by(train.trailers.size, i => Towed {
+      trailer: train.trailers[i].code,
+      dolly: train.dollies.get(i - 1),
+      empty_for: if train.trailers[i].cargo is :empty(id) { id } else { none },
+    })
+
+    Trip {
+      booking: leg.booking,
+      from: leg.from,
+      to: leg.to,
+      departs: leg.departs,
+      arrives: leg.arrives,
+      truck: train.truck,
+      towed,
+    }
+  })
+
+  trips.sorted_by(trip => (trip.departs, trip.truck[..]))
+}
+
+// Each piece from front to back, with the booking that it travels for.
+pub fn Trip.users(self) -> List<(Text, Text)> {
+  var users: List<(Text, Text)> = [(@truck, @booking)]
+  for towed in @towed {
+    user = towed.empty_for else @booking
+    if towed.dolly is some(dolly) { users.push((dolly, user)) }
+    users.push((towed.trailer, user))
+  }
+
+  users
+}
+
+// A piece that wasn't there for `trips[trip]`.
+pub data Miss is Ordered { user: Text, departs: Moment, position: Int, piece: Text, trip: Int }
+
+// Where each piece is last left, and when.
+pub data Replay { places: Map<Text, (Text, Moment)>, misses: List<Miss> }
+
+pub fn replay(state: State, trips: [Trip]) -> Replay {
+  fleet = state.schedule.pieces.all().to_list()
+  var places = Map.of(fleet, ((code, piece)) => (code, (piece.first_depot, hour(0))))
+  var misses = List<Miss>()
+  for i, trip in trips {
+    for position, (piece, user) in trip.users() {
+      (at, since) = places.get(piece) else panic("it's in the fleet")
+      if at != trip.from or since > trip.departs {
+        misses.push(Miss { user, departs: trip.departs, position, piece, trip: i })
+      }
+
+      places[piece] = (trip.to, trip.arrives)
+    }
+  }
+
+  Replay { places, misses }
+}
+
+fn uncouple(edit trip: Trip, should_go: fn(Towed) -> Bool) {
+  trip.towed.retain(towed => not should_go(towed))
+  if not trip.towed.is_empty() { trip.towed[0].dolly = none }
+}
+
+fn withdraw(edit trips: List<Trip>, id: Text, now: Moment) {
+  trips.retain(trip => trip.booking != id or trip.departs <= now)
+  for edit trip in trips {
+    if trip.departs > now { uncouple(edit trip, towed => towed.empty_for == id) }
+  }
+}
+
+// Returns the stranded bookings, and the trips that are left. Earlier bookings are settled first.
+pub fn model_cancel(state: State, id: Text, now: Moment) -> (List<Text>, List<Trip>) {
+  var trips = trips_of(state), stranded = List<Text>()
+  withdraw(edit trips, id, now)
+  while replay(state, trips).misses.min() is some(Miss { piece, trip: i, .. }) {
+    missing = trips[i].towed.first_where(towed => towed.trailer == piece or towed.dolly == piece)
+    if missing?.empty_for is not none {
+      uncouple(edit trips[i], towed => towed.trailer == piece or towed.dolly == piece)
+    } else {
+      stranded.push(trips[i].booking)
+      withdraw(edit trips, stranded[stranded.size - 1], now)
+    }
+  }
+
+  (stranded, trips)
+}
+
+// Whether the booking's own trains would lack a piece, if it were put back among `left`. Unlike
+// `model_cancel`, this takes nothing in any order.
+pub fn lacks_a_piece(state: State, id: Text, left: [Trip]) -> Bool {
+  var own = trips_of(state).filter(trip => trip.booking == id)
+  for edit trip in own { uncouple(edit trip, towed => towed.empty_for is not none) }
+  replay(state, (own + left).sorted_by(trip => trip.departs)).misses.any(miss => miss.user == id)
+}
+
+// The least driving time from one depot to another, in minutes.
+pub fn least_minutes(roads: Roads, from: Text, to: Text) -> Int? {
+  var least = Map.of_pairs([(from, 0)])
+  for _ in 0..roads.size {
+    for (start, end), road in roads {
+      minutes = (least.get(start) else continue) + road.minutes
+      least[end] = min(least.get(end) else minutes, minutes)
+    }
+  }
+
+  least.get(to)
+}
