@@ -45,6 +45,8 @@
 - It keeps one dolly all the way, which has to be spare where it starts. Or else it has none, and
   goes all the way straight behind trucks that were running light.
 - A dolly is fetched under an empty trailer. Whichever of the two isn't needed stays at that depot.
+- They're fetched one at a time, and none is rearranged for the next. So a load may be refused that
+  some other choice of runs would have allowed.
 - Nothing is added behind a first trailer that's an empty for another booking.
 
 **Canceling**

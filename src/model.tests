@@ -3,15 +3,24 @@ import random
 import ./cancellation { Refused }
 import ./network { Road, road_key }
 import ./planner { Shortage }
-import ./replay { Roads, lacks_a_piece, least_minutes, model_cancel, replay, trips_of }
-import ./samples { broken_rule, depot, highway, hour, kind_of }
+import ./replay {
+  Roads, Trip, Wish, can_fetch, lacks_a_piece, least_minutes, model_cancel, replay, trips_of,
+  uncouple,
+}
+import ./samples { broken_rule, depot, highway, hour }
 import ./schedule { Load }
 import ./state { State }
 
 const depots = 5
 
 // How often a run of steps reached the cases that matter.
-data Tally { with_empties: Int = 0, split: Int = 0, stranded: Int = 0, roads_refused: Int = 0 }
+data Tally {
+  with_empties: Int = 0,
+  split: Int = 0,
+  stranded: Int = 0,
+  roads_refused: Int = 0,
+  short_trains: Int = 0,
+}
 
 type World { state: State, rng: random.Rng, roads: Roads = Map(), now: Moment, tally: Tally }
 
@@ -147,24 +156,115 @@ fn World.book(edit self, id: Text) {
   route = found else return
 
   var after = copy @state
-  booking = planner.book(edit after.schedule, id, load, route, @now) catch Shortage(_) {
-    // A depot that has the pieces is all that a load needs.
-    places = replay(@state, trips_of(@state)).places
-    spare = places.filter_map((code, (at, since)) => {
-      if at == from and since <= departs { kind_of(code) } else { none }
-    })
-
-    has_pieces = spare.has(:truck)
-      and spare.count(kind => kind == :trailer) >= load.trailers
-      and spare.count(kind => kind == :dolly) >= load.trailers - 1
-    expect not has_pieces
-    return
+  booking = planner.book(edit after.schedule, id, load, route, @now) catch Shortage(shortage) {
+    return @check_shortage(after, id, load, route[0].road.max_trailers, shortage)
   }
 
   expect broken_rule(@state, after, @now, :clerk) is none
-  if after.schedule.legs.count_by(it => it.fetches_for, id) > 0 { @tally.with_empties += 1 }
+  @check_others(after, id)
+  trips = trips_of(after)
+  own = trips.filter(trip => trip.booking == id)
+  for trip in own {
+    expect @roads.get((trip.from, trip.to)) is some(road)
+      and trip.arrives == trip.departs + 1m * road.minutes
+  }
+
+  for trailer in booking.trailers {
+    driven = own.filter(trip => trip.loaded().has(trailer)).map(trip => (trip.from, trip.to))
+    expect driven == route.map(hop => (hop.from, hop.to))
+  }
+
+  @check_empties(trips, id, load, booking.trailers)
+  if after.schedule.legs.count_by(it => it.fetches_for, id) > 0 {
+    @tally.with_empties += 1
+  } else {
+    @check_short_trains(own, id, load)
+  }
+
   if booking.run_ids.size > 1 { @tally.split += 1 }
   @state = after
+}
+
+// A load is only refused for a piece that its first depot lacks, and that can't be fetched.
+// `given_up` has the empty trailers that had been added by then.
+fn World.check_shortage(
+  self,
+  given_up: State,
+  id: Text,
+  load: Load,
+  limit: Int,
+  shortage: Shortage,
+) {
+  Shortage { kind, depot: short_at, needed_at } = shortage
+  expect short_at == load.from
+    and (needed_at == load.departs or (kind == :dolly and needed_at > load.departs))
+
+  trips = trips_of(given_up)
+  needed = match kind {
+    :truck => 1
+    :trailer => load.trailers
+    :dolly => min(load.trailers, limit) - 1
+  }
+
+  expect replay(given_up, trips).spare(kind, short_at, needed_at).size < needed
+
+  // A depot that has the pieces is all that a load needs.
+  before = replay(@state, trips_of(@state))
+  expect before.spare(:truck, load.from, load.departs).is_empty()
+    or before.spare(:trailer, load.from, load.departs).size < load.trailers
+    or before.spare(:dolly, load.from, load.departs).size < load.trailers - 1
+  if kind == :truck { return }
+
+  taken = trips.filter(trip => trip.booking == id).flat_map(trip => trip.loaded())
+  wish = Wish { booking: id, kind, depot: short_at, by: needed_at, taken }
+  expect not can_fetch(given_up, @roads, wish, @now)
+}
+
+// All that a new booking does to the others is to add empty trailers to trains that haven't left.
+fn World.check_others(self, after: State, id: Text) {
+  var others = trips_of(after).filter(trip => trip.booking != id)
+  for edit trip in others {
+    if trip.departs > @now { uncouple(edit trip, towed => towed.empty_for == id) }
+  }
+
+  expect others == trips_of(@state)
+  expect after.schedule.runs.all().to_list().filter(((_, run)) => run.booking != id)
+    == @state.schedule.runs.all().to_list()
+  expect after.schedule.bookings.all().to_list().filter(((other, _)) => other != id)
+    == @state.schedule.bookings.all().to_list()
+}
+
+// Just the trailers that the depot lacks are fetched, and no empty rides for nothing.
+fn World.check_empties(self, trips: [Trip], id: Text, load: Load, trailers: [Text]) {
+  spare = replay(@state, trips_of(@state)).spare(:trailer, load.from, load.departs)
+  expect trailers.count(trailer => spare.has(trailer)) == min(spare.size, load.trailers)
+
+  loaded = trips
+    .filter(trip => trip.booking == id)
+    .flat_map(trip => trip.towed.filter(towed => towed.empty_for is none))
+  for empty in trips.flat_map(trip => trip.towed.filter(towed => towed.empty_for == id)) {
+    expect loaded.any(towed => {
+      towed.trailer == empty.trailer or (empty.dolly is not none and towed.dolly == empty.dolly)
+    })
+  }
+}
+
+// Where a load's train is made up shorter than it could be, no dolly was spare or could be fetched.
+fn World.check_short_trains(edit self, own: [Trip], id: Text, load: Load) {
+  taken = own.flat_map(trip => trip.users()).map(((piece, _)) => piece)
+  for trip in own {
+    if trip.loaded().is_empty() { continue }
+    limit = @roads.get((trip.from, trip.to))?.max_trailers else panic("it has just been booked")
+    gone = own.filter(other => other.from == trip.from and other.departs <= trip.departs)
+    is_short = trip.towed.size < limit and gone.sum(other => other.loaded().size) < load.trailers
+    is_carrying_on = own.any(other => other.arrives == trip.departs and other.towed == trip.towed)
+    if not is_short or is_carrying_on { continue }
+
+    @tally.short_trains += 1
+    spare = replay(@state, trips_of(@state)).spare(:dolly, trip.from, trip.departs)
+    wish = Wish { booking: id, kind: :dolly, depot: trip.from, by: trip.departs, taken }
+    expect spare.all(dolly => taken.has(dolly)) and not can_fetch(@state, @roads, wish, @now)
+  }
 }
 
 fn run_steps(seed: u64, take tally: Tally) -> Tally {
@@ -193,7 +293,7 @@ test "the schedule agrees with a replay of every trip" (seed: u64) {
 test "the random steps reach the cases that matter" {
   set_time_limit(120s)
   var tally = Tally {}
-  for seed in 0..20 { tally = run_steps(u64(seed), tally) }
-  expect tally.with_empties >= 20 and tally.split >= 20 and tally.stranded >= 20
-  expect tally.roads_refused >= 5
+  for seed in 0..100 { tally = run_steps(u64(seed), tally) }
+  expect tally.with_empties >= 100 and tally.split >= 100 and tally.stranded >= 100
+  expect tally.roads_refused >= 20 and tally.short_trains >= 5
 }

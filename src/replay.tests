@@ -1,7 +1,8 @@
 // A slow model of the schedule, which replays every trip from the start. It's written from the spec
 // and the notes, and calls nothing that it checks.
 import ./network { Road }
-import ./samples { hour }
+import ./piece { Kind }
+import ./samples { hour, kind_of }
 import ./state { State }
 
 // Each road is here twice, once from each end.
@@ -80,7 +81,14 @@ pub fn replay(state: State, trips: [Trip]) -> Replay {
   Replay { places, misses }
 }
 
-fn uncouple(edit trip: Trip, should_go: fn(Towed) -> Bool) {
+// The pieces of this kind that will have finished all their trips at the depot by then.
+pub fn Replay.spare(self, kind: Kind, depot: Text, moment: Moment) -> List<Text> {
+  @places.filter_map((code, (at, since)) => {
+    if kind_of(code) == kind and at == depot and since <= moment { code } else { none }
+  })
+}
+
+pub fn uncouple(edit trip: Trip, should_go: fn(Towed) -> Bool) {
   trip.towed.retain(towed => not should_go(towed))
   if not trip.towed.is_empty() { trip.towed[0].dolly = none }
 }
@@ -128,4 +136,46 @@ pub fn least_minutes(roads: Roads, from: Text, to: Text) -> Int? {
   }
 
   least.get(to)
+}
+
+// A booking's wish for one more piece, where it can't have any of those in `taken`.
+pub data Wish { booking: Text, kind: Kind, depot: Text, by: Moment, taken: List<Text> }
+
+// Whether the notes let an empty trailer bring that piece. This tries every way from every depot.
+pub fn can_fetch(state: State, roads: Roads, wish: Wish, now: Moment) -> Bool {
+  trips = trips_of(state)
+  replayed = replay(state, trips)
+  for with_dolly in [true, false] {
+    if wish.kind == :dolly and not with_dolly { continue }
+    rides = trips.filter(trip => trip.departs > now and has_room(trip, roads, wish, with_dolly))
+    for first in rides {
+      kinds: List<Kind> = if with_dolly { [:trailer, :dolly] } else { [:trailer] }
+      are_spare = kinds.all(kind => {
+        replayed.spare(kind, first.from, first.departs).any(code => not wish.taken.has(code))
+      })
+
+      if are_spare and first.from != wish.depot and leads_there(rides, first, wish) { return true }
+    }
+  }
+
+  false
+}
+
+fn has_room(trip: Trip, roads: Roads, wish: Wish, with_dolly: Bool) -> Bool {
+  first = trip.towed.first() else return not with_dolly
+  road = roads.get((trip.from, trip.to)) else panic("a road that's to be driven is open")
+  with_dolly
+    and trip.towed.size < road.max_trailers
+    and (first.empty_for else wish.booking) == wish.booking
+}
+
+fn leads_there(rides: [Trip], ride: Trip, wish: Wish) -> Bool {
+  if ride.arrives > wish.by { return false }
+  ride.to == wish.depot or rides.any(next => {
+    next.from == ride.to and next.departs >= ride.arrives and leads_there(rides, next, wish)
+  })
+}
+
+pub fn Trip.loaded(self) -> List<Text> {
+  @towed.filter(towed => towed.empty_for is none).map(towed => towed.trailer)
 }
