@@ -20,7 +20,8 @@
 4. Every trailer of a booked load gets to the load's destination.
 5. Canceling a run names every later booking that it would strand and no other, and no booking is
    canceled unless the clerk named it.
-6. Once a train has left, its coupling list doesn't change.
+6. Once a train has left, its coupling list doesn't change. Picking up and dropping as the list says
+   gives each leg's train.
 7. Only the fleet manager changes depots, roads and equipment, and drivers change no booking.
 8. Until it's canceled, a booking keeps its runs, with their roads, times, trucks and loads.
 9. A driver never has two runs at once.
@@ -48,6 +49,12 @@
 - They're fetched one at a time, and none is rearranged for the next. So a load may be refused that
   some other choice of runs would have allowed.
 - Nothing is added behind a first trailer that's an empty for another booking.
+
+**Coupling lists**
+- A leg's `drop` may change until it arrives, since empty trailers may still be put on or taken off
+  the next leg.
+- A truck that waits at a depot drops its empty trailers there, and any dolly that another run needs
+  meanwhile, even if it then picks them up again.
 
 **Canceling**
 - Canceling a run cancels its whole booking, and takes off the empty trailers that were added for

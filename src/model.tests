@@ -1,6 +1,7 @@
 // Books, cancels and changes roads at random, and compares the schedule with replay.tests.
 import random
 import ./cancellation { Refused }
+import ./driving { Step, drive, steps_of }
 import ./network { Road, road_key }
 import ./planner { Shortage }
 import ./replay {
@@ -22,7 +23,14 @@ data Tally {
   short_trains: Int = 0,
 }
 
-type World { state: State, rng: random.Rng, roads: Roads = Map(), now: Moment, tally: Tally }
+type World {
+  state: State,
+  rng: random.Rng,
+  roads: Roads = Map(),
+  now: Moment,
+  done: List<Step> = [],
+  tally: Tally,
+}
 
 // A highway, on which each road has its own time and limit. Shortcuts come and go later.
 fn World.new(seed: u64, take tally: Tally) -> World {
@@ -61,6 +69,14 @@ fn World.audit(self) {
       expect delivered == booking.load.trailers and not arriving.is_empty()
     }
   }
+}
+
+// The lists can be followed, and still say what drivers have already done.
+fn World.audit_coupling_lists(edit self) {
+  steps = steps_of(@state)
+  drive(@state, steps)
+  expect steps.first_items(@done.size) == @done
+  @done = steps.filter(step => step.at <= @now)
 }
 
 // ## Roads
@@ -280,6 +296,7 @@ fn run_steps(seed: u64, take tally: Tally) -> Tally {
     }
 
     world.audit()
+    world.audit_coupling_lists()
   }
 
   world.tally

@@ -71,6 +71,9 @@ pub fn Train.pieces(self) -> List<Text> {
   @couplings().map(coupling => coupling.piece)
 }
 
+// Its trailers and dollies, from front to back.
+pub fn Train.towed(self) -> List<Text> { @pieces()[1..] }
+
 // The pieces that its booking can't go without: the truck, the loaded trailers and their dollies.
 pub fn Train.own_pieces(self) -> List<Text> {
   var pieces: List<Text> = [@truck]
@@ -132,14 +135,6 @@ pub fn Train.without(self, codes: [Text]) -> Train {
   }
 
   Train { truck: @truck, trailers, dollies, limit: @limit }
-}
-
-// The trailers and dollies that aren't in the other train, from front to back. Against the train
-// before, they're the ones to pick up, and against the train after, they're the ones to drop.
-pub fn Train.towed_but_not_by(self, other: Train?) -> List<Text> {
-  towed = @pieces()[1..]
-  shared = other.map(train => train.pieces()) else []
-  towed.filter(piece => not shared.has(piece))
 }
 
 // The same train under a road's new limit, or none if it's too long for that.

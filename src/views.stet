@@ -73,26 +73,47 @@ fn status(booking: Booking, now: Moment) -> Status {
 pub fn run(schedule: Schedule, id: Str) -> RunView {
   Run { booking: booking_id, truck, driver, .. } = schedule.run(id)
   legs = schedule.legs_of(id)
-  RunView {
-    id,
-    booking: booking_id,
-    truck,
-    driver,
-    legs: List.filled_by(legs.size, i => leg_view(legs, i)),
+  var views = List<LegView>(), arrives_with = List<Text>()
+  for i, leg in legs {
+    goes_on: List<Text> = if legs.get(i + 1) is some(next) {
+      stays_coupled(schedule, leg, next)
+    } else {
+      []
+    }
+
+    views.push(leg_view(leg, arrives_with, goes_on))
+    arrives_with = goes_on
   }
+
+  RunView { id, booking: booking_id, truck, driver, legs: views }
 }
 
-fn leg_view(legs: [Leg], position: Size) -> LegView {
-  leg = legs[position]
+// The pieces that stay on the truck from one leg to the next. While it waits, another run may need
+// one, or a later booking may put one on its next leg. So it then keeps only those of its own that
+// go nowhere else meanwhile.
+fn stays_coupled(schedule: Schedule, leg: Leg, next: Leg) -> List<Text> {
+  next_towed = next.train.towed()
+  on_both = leg.train.towed().filter(piece => next_towed.has(piece))
+  if next.departs == leg.arrives { return on_both }
+
+  on_both.filter(piece => {
+    leg.train.fetched_for(piece) is none
+      and next.train.fetched_for(piece) is none
+      and schedule.last_trip_before(piece, next.departs)?.departs == leg.departs
+  })
+}
+
+fn leg_view(leg: Leg, already_on: [Text], staying_on: [Text]) -> LegView {
+  towed = leg.train.towed()
   LegView {
     from: leg.from,
     to: leg.to,
     departs: leg.departs,
     arrives: leg.arrives,
     max_trailers: leg.train.limit,
-    pick_up: leg.train.towed_but_not_by(legs.get(position - 1)?.train),
+    pick_up: towed.filter(piece => not already_on.has(piece)),
     train: leg.train.couplings().map(coupling => coupling_view(leg, coupling)),
-    drop: leg.train.towed_but_not_by(legs.get(position + 1)?.train),
+    drop: towed.filter(piece => not staying_on.has(piece)),
   }
 }
 

@@ -1,0 +1,35 @@
+import ./network { Road }
+import ./piece { Piece }
+import ./samples { book, highway, hour, legs }
+import ./state { State }
+
+fn steps(state: State, run_id: Str) -> List<Text> {
+  run(state.schedule, run_id).legs.map(leg => "+{leg.pick_up.join(" ")} -{leg.drop.join(" ")}")
+}
+
+// K1 waits at B from 2:00 to 4:00 for the rest of its load. It brings D3 and T4 there, as an empty.
+fn with_a_wait() -> State {
+  var state = highway([2, 4], ["K1 T1 T2 T3 T4 D1 D3", "K2 D2"])
+  book(edit state, "1", "B", "A", 2, 0)
+  book(edit state, "2", "A", "C", 1, 3)
+  state.network.roads.put(("A", "B"), Road { minutes: 60, max_trailers: 3 })
+  expect state.schedule.apply_limit(("A", "B"), 3, hour(0)).is_empty()
+  state.schedule.pieces.put("K3", Piece { kind: :truck, first_depot: "B" })
+  book(edit state, "3", "B", "A", 2, 1)
+  state
+}
+
+test "an empty trailer is dropped if it makes other trips while its truck waits" {
+  var state = with_a_wait()
+  book(edit state, "4", "A", "B", 3, 1)
+  book(edit state, "5", "C", "B", 5, 4)
+  expect legs(state, "2")[..2] == ["1 A>B K1 T1 D1 T2 D3 T4", "4 B>C K1 T1 D1 T2 D2 T3 D3 T4"]
+  expect steps(state, "2-1") == ["+T1 D1 T2 D3 T4 -D3 T4", "+D2 T3 D3 T4 -T1 D1 T2 D2 T3 D3 T4"]
+}
+
+test "a dolly that has been dropped is picked up again for a later booking" {
+  var state = with_a_wait()
+  state.schedule.pieces.put("T5", Piece { kind: :trailer, first_depot: "B" })
+  book(edit state, "4", "C", "B", 5, 4, now: hour(3))
+  expect steps(state, "2-1") == ["+T1 D1 T2 D3 T4 -D3 T4", "+D2 T3 D3 T5 -T1 D1 T2 D2 T3 D3 T5"]
+}
