@@ -70,11 +70,47 @@ fn status(booking: Booking, now: Moment) -> Status {
   }
 }
 
+spec fn LegView.codes(self) -> [Text] { @train.map(coupling => coupling.code) }
+
+// Whether the leg's list has this piece somewhere behind the truck.
+spec fn LegView.tows(self, piece: Text) -> Bool {
+  any i in 1..@train.size { @train[i].code == piece }
+}
+
+// Whether the piece is still on the truck when it's ready for leg `i`, or has done them all.
+spec fn is_still_on(legs: [LegView], i: Int, piece: Text) -> Bool {
+  legs.get(i - 1) is some(last) and last.tows(piece) and not last.drop.has(piece)
+}
+
+// A driver picks up just what the train still lacks, and only drops what's on it.
+spec fn can_follow(legs: [LegView], i: Int) -> Bool {
+  legs.get(i) is some(leg) and every piece: Text {
+    leg.tows(piece) == (is_still_on(legs, i, piece) or leg.pick_up.has(piece))
+      and not (is_still_on(legs, i, piece) and leg.pick_up.has(piece))
+      and if leg.drop.has(piece) { leg.tows(piece) }
+  }
+}
+
 pub fn run(schedule: Schedule, id: Str) -> RunView {
+  // It lists each leg's train as that's saved.
+  claim result.legs.size == schedule.legs_of(id).size
+  claim every i, leg in schedule.legs_of(id) { result.legs[i].codes() == leg.train.pieces() }
+
+  // Picking up and dropping as told gives each leg's train, and leaves the truck bare at the end.
+  claim every i in 0..result.legs.size { can_follow(result.legs, i) }
+  claim every piece: Text { not is_still_on(result.legs, result.legs.size, piece) }
+
   Run { booking: booking_id, truck, driver, .. } = schedule.run(id)
   legs = schedule.legs_of(id)
   var views = List<LegView>(), arrives_with = List<Text>()
   for i, leg in legs {
+    invariant views.size == i and every j in 0..i { can_follow(views, j) }
+    invariant every j in 0..i { views[j].codes() == legs[j].train.pieces() }
+    invariant every piece: Text { arrives_with.has(piece) == is_still_on(views, i, piece) }
+    invariant every piece in arrives_with {
+      legs.get(i) is some(next) and next.train.towed().has(piece)
+    }
+
     goes_on: List<Text> = if legs.get(i + 1) is some(next) {
       stays_coupled(schedule, leg, next)
     } else {
@@ -92,6 +128,10 @@ pub fn run(schedule: Schedule, id: Str) -> RunView {
 // one, or a later booking may put one on its next leg. So it then keeps only those of its own that
 // go nowhere else meanwhile.
 fn stays_coupled(schedule: Schedule, leg: Leg, next: Leg) -> List<Text> {
+  claim every piece in result {
+    leg.train.towed().has(piece) and next.train.towed().has(piece)
+  }
+
   next_towed = next.train.towed()
   on_both = leg.train.towed().filter(piece => next_towed.has(piece))
   if next.departs == leg.arrives { return on_both }
@@ -104,6 +144,13 @@ fn stays_coupled(schedule: Schedule, leg: Leg, next: Leg) -> List<Text> {
 }
 
 fn leg_view(leg: Leg, already_on: [Text], staying_on: [Text]) -> LegView {
+  claim result.codes() == leg.train.pieces()
+  claim every piece: Text {
+    result.tows(piece) == leg.train.towed().has(piece)
+      and result.pick_up.has(piece) == (result.tows(piece) and not already_on.has(piece))
+      and result.drop.has(piece) == (result.tows(piece) and not staying_on.has(piece))
+  }
+
   towed = leg.train.towed()
   LegView {
     from: leg.from,
