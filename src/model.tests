@@ -3,14 +3,16 @@ import random
 import ./cancellation { Refused }
 import ./driving { Step, drive, steps_of }
 import ./network { Road, road_key }
+import ./piece { Piece }
 import ./planner { Shortage }
 import ./replay {
-  Roads, Trip, Wish, can_fetch, lacks_a_piece, least_minutes, model_cancel, replay, trips_of,
-  uncouple,
+  Roads, Trip, Wish, are_loads_left_alone, can_fetch, lacks_a_piece, least_minutes, model_cancel,
+  replay, trips_of, uncouple,
 }
 import ./samples { broken_rule, depot, highway, hour }
-import ./schedule { Load }
+import ./schedule { Booking, Leg, Load }
 import ./state { State }
+import ./train { Trailer, Train }
 
 const depots = 5
 
@@ -21,6 +23,7 @@ data Tally {
   stranded: Int = 0,
   roads_refused: Int = 0,
   short_trains: Int = 0,
+  loads_borrowed: Int = 0,
 }
 
 type World {
@@ -52,7 +55,7 @@ fn World.two_depots(edit self) -> (Text, Text) {
 
 fn World.audit(self) {
   trips = trips_of(@state)
-  expect replay(@state, trips).misses.is_empty()
+  expect replay(@state, trips).misses.is_empty() and are_loads_left_alone(@state, trips)
   for trip in trips {
     if trip.departs <= @now { continue }
     expect @roads.get((trip.from, trip.to)) is some(road) and trip.towed.size <= road.max_trailers
@@ -283,6 +286,55 @@ fn World.check_short_trains(edit self, own: [Trip], id: Text, load: Load) {
   }
 }
 
+// ## A route with a bug
+
+// Sends a trailer along a road, and perhaps back, at about the end of one of its trips. The rules
+// only look next to those legs, but have to give the same verdict as a replay of them all.
+fn World.tamper(edit self) {
+  trips = trips_of(@state)
+  near = @rng.choice(trips) else return
+  trailer = @rng.choice(near.towed)?.trailer else return
+  (at, moment) = if @rng.below(2) == 0 {
+    (near.to, near.arrives)
+  } else {
+    (near.from, near.departs)
+  }
+
+  roads_out = @roads.filter_map(((from, to), road) => if from == at { (to, road) } else { none })
+  (to, road) = @rng.choice(roads_out) else return
+  departs = moment + 10m * (@rng.below(9) - 4)
+  if departs <= @now { return }
+
+  var before = copy @state
+  before.schedule.pieces.put("KX", Piece { kind: :truck, first_depot: at })
+  var after = copy before
+  train = Train("KX", [Trailer { code: trailer, cargo: :empty("x") }], [], road.max_trailers)
+  var leg = Leg { booking: "x", from: at, to, departs, arrives: departs + 10m, train }
+  after.schedule.add_leg("x-1", leg)
+  if @rng.below(4) > 0 {
+    leg = Leg { ..leg, from: to, to: at, departs: leg.arrives, arrives: leg.arrives + 10m }
+    after.schedule.add_leg("x-1", leg)
+  }
+
+  load = Load { customer: "Someone", from: at, to: leg.to, departs, trailers: 0 }
+  after.schedule.bookings.put("x", Booking {
+    load,
+    trailers: [],
+    arrives: leg.arrives,
+    run_ids: ["x-1"],
+  })
+
+  broken = broken_rule(before, after, @now)
+  if not replay(after, trips_of(after)).misses.is_empty() {
+    expect broken == "every piece starts a trip where its previous trip ended"
+  } else if not are_loads_left_alone(after, trips_of(after)) {
+    expect broken == "every trailer of a load gets to its destination"
+    @tally.loads_borrowed += 1
+  } else {
+    expect broken is none
+  }
+}
+
 fn run_steps(seed: u64, take tally: Tally) -> Tally {
   var world = World(seed, tally)
   for step in 0..70 {
@@ -295,6 +347,7 @@ fn run_steps(seed: u64, take tally: Tally) -> Tally {
       else => world.book("b{step.zero_pad(2)}")
     }
 
+    world.tamper()
     world.audit()
     world.audit_coupling_lists()
   }
@@ -312,5 +365,5 @@ test "the random steps reach the cases that matter" {
   var tally = Tally {}
   for seed in 0..100 { tally = run_steps(u64(seed), tally) }
   expect tally.with_empties >= 100 and tally.split >= 100 and tally.stranded >= 100
-  expect tally.roads_refused >= 20 and tally.short_trains >= 5
+  expect tally.roads_refused >= 20 and tally.short_trains >= 5 and tally.loads_borrowed >= 20
 }

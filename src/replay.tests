@@ -179,3 +179,19 @@ fn leads_there(rides: [Trip], ride: Trip, wish: Wish) -> Bool {
 pub fn Trip.loaded(self) -> List<Text> {
   @towed.filter(towed => towed.empty_for is none).map(towed => towed.trailer)
 }
+
+// Whether each load's trailers are at its depot in time, and do nothing else until they're
+// delivered.
+pub fn are_loads_left_alone(state: State, trips: [Trip]) -> Bool {
+  state.schedule.bookings.all().to_list().all(((id, booking)) => {
+    booking.trailers.all(trailer => {
+      made = trips.filter(trip => trip.towed.any(towed => towed.trailer == trailer))
+      last =
+        made.last_where(trip => trip.booking == id and trip.loaded().has(trailer)) else return false
+      last.to == booking.load.to and made.all(trip => {
+        is_meanwhile = trip.arrives > booking.load.departs and trip.departs <= last.departs
+        not is_meanwhile or (trip.booking == id and trip.loaded().has(trailer))
+      })
+    })
+  })
+}
