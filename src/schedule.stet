@@ -218,9 +218,9 @@ pub fn Schedule.legs_of(self, run_id: Str) -> List<Leg> { @legs.all().under(run_
 
 // Adds a leg to the end of a run, or begins the run with it.
 pub fn Schedule.add_leg(edit self, run_id: Str, take leg: Leg) {
-  require @runs.get(run_id)?.driver is none  // A longer run might overlap the driver's next.
-
-  departs = @runs.get(run_id)?.departs else leg.departs
+  so_far = @runs.get(run_id)
+  if so_far?.driver is not none { panic("a run is planned before it's given a driver") }
+  departs = so_far?.departs else leg.departs
   @runs.put(run_id, Run {
     booking: leg.booking,
     truck: leg.train.truck,
