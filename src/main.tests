@@ -271,6 +271,25 @@ test "canceling a run names what it would strand, and goes ahead once the clerk 
   })
 }
 
+// Canceling settles bookings in the order of their ids.
+test "a later booking's id sorts after an earlier one's, even across a restart" {
+  with_server(() => {
+    clerk = open_for_business()
+    var ids = List<Text>()
+    for i in 0..8 {
+      if i == 4 {
+        kill()
+        start([])
+      }
+
+      (from, to) = if i % 2 == 0 { ("DRW", "ASP") } else { ("ASP", "DRW") }
+      ids.push(book(clerk, from, to, 2 + i, 1).text_at("id"))
+    }
+
+    expect ids.is_sorted()
+  })
+}
+
 test "naming a booking that isn't stranded doesn't cancel it" {
   with_server(() => {
     clerk = open_for_business()
@@ -348,6 +367,7 @@ test "a driver gets the coupling lists of their own unfinished runs" {
 
     expect dot.get("/runs/{run_id}").json_at("legs") == mine.json_at("items.0.legs")
     expect dan.get("/runs/{run_id}").status() == 404
+    expect dan.get("/runs/{run_id}").body == dan.get("/runs/nothing").body
     expect dan.get("/my/runs").int_at("items.size") == 0
 
     wait(day * 3)
