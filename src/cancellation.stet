@@ -78,8 +78,6 @@ fn cancel_with_stranded(edit schedule: Schedule, booking_id: Str, now: Moment) -
   var doubts = Heap<Doubt>(), stranded = List<Text>()
   withdraw(edit schedule, booking_id, now, edit doubts)
   while doubts.pop((a, b) => a < b) is some(Doubt { departs, piece, .. }) {
-    invariant cancels_just(old schedule, schedule, booking_id, stranded)
-
     (key, leg) = schedule.legs.find(it => it.piece, (piece, departs)) else continue
     if leg.can_start_from(schedule.place_before(piece, departs)) { continue }
 

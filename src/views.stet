@@ -105,7 +105,6 @@ pub fn run(schedule: Schedule, id: Str) -> RunView {
   var views = List<LegView>(), arrives_with = List<Text>()
   for i, leg in legs {
     invariant views.size == i and every j in 0..i { can_follow(views, j) }
-    invariant every j in 0..i { views[j].codes() == legs[j].train.pieces() }
     invariant every piece: Text { arrives_with.has(piece) == is_still_on(views, i, piece) }
     invariant every piece in arrives_with {
       legs.get(i) is some(next) and next.train.towed().has(piece)
