@@ -55,6 +55,32 @@ spec fn are_in_a_row(schedule: Schedule, piece: Text, previous: Leg, leg: Leg) -
   }
 }
 
+// The harm that the rule is to prevent: a piece that's booked on two trains at once.
+pub proof fn trips_never_overlap(
+  schedule: Schedule,
+  piece: Text,
+  key: LegKey,
+  later_key: LegKey,
+  leg: Leg,
+  later: Leg,
+) {
+  require all_trips_join_up(schedule), key != later_key, leg.departs <= later.departs
+  require schedule.trip(key, piece) == leg, schedule.trip(later_key, piece) == later
+  claim leg.arrives <= later.departs
+  decreases (later.departs - leg.departs).micros()
+
+  prove every other: LegKey {
+    if schedule.trip(other, piece) is some(between)
+        and leg.departs < between.departs < later.departs {
+      leg.arrives <= between.departs
+    }
+  } by {
+    if schedule.trip(other, piece) is some(trip) {
+      trips_never_overlap(schedule, piece, key, other, leg, trip)
+    }
+  }
+}
+
 // A piece that has trips hasn't been entered again somewhere else.
 pub spec fn keeps_first_depots(before: Schedule, after: Schedule) -> Bool {
   every piece: Text {
