@@ -77,17 +77,17 @@ an `idempotency-key` header is done only once.
   cover its legs is checked on every change, and that a free driver is accepted is only tested.
 - **Trips** (src/joins.stet). Every piece starts a trip where its previous trip ended, once it has
   got there, and so is never on two trains at once. This is checked on every change, but only next
-  to the legs that changed. What's proved is that this is enough: if the whole schedule kept the rule
-  before, it still does. The proof takes for granted that the index of trips finds a piece's trips on
-  each side of a moment, which is tested against a full scan. That bookings and cancellations pass
-  the check is only tested.
+  to the legs that changed. What's proved is that this is enough: if the whole schedule kept the
+  rule before, it still does. The proof takes for granted that the index of trips finds a piece's
+  trips on each side of a moment, which is tested against a full scan. That bookings and
+  cancellations pass the check is only tested.
 - **Canceling** (src/cancellation.stet). A cancellation changes no other booking's record unless the
-  clerk named it, and never cancels one along the way that has left. It gives the ids of just those
+  clerk named it, and never takes with it a booking that has left. It gives the ids of just those
   that it cancels, or in a refusal those that it would have. It's refused over them only if one is
   unnamed or has left. That they're the stranded ones is checked on every change, and putting them
   in the reply is only tested.
-- **Coupling lists** (src/views.stet). Each leg's `train` is the saved truck and then every trailer in
-  order, with a dolly between each two. Picking up and dropping as told gives just that train's
+- **Coupling lists** (src/views.stet). Each leg's `train` is the saved truck and then every trailer
+  in order, with a dolly between each two. Picking up and dropping as told gives just that train's
   pieces, and leaves the truck bare at the end. That a piece is standing in the yard when it's to be
   picked up is only tested, as is sending the list.
 
@@ -95,9 +95,10 @@ an `idempotency-key` header is done only once.
 - Trips join up, and a booking keeps its runs, with their roads, times, trucks and loads, until it's
   canceled. So a cancellation can't leave a stranded booking unnamed.
 - Of the bookings that a change cancels, all but one would lack a piece if they were kept.
-- Every trailer of a load gets to its destination, and does nothing else on the way. That it's enough
-  to look at the loads next to a changed leg is only tested.
-- A train is made of different pieces of the fleet, each of the right kind, and has its road's limit.
+- Every trailer of a load gets to its destination, and does nothing else on the way. That it's
+  enough to look at the loads next to a changed leg is only tested.
+- A train is made of different pieces of the fleet, each of the right kind, and has its road's
+  limit.
 - A train that has left doesn't change.
 - Each leg is within one of its booking's runs, and a driver never has two runs at once.
 - Only the fleet manager changes depots, roads and equipment, and drivers don't change bookings.
