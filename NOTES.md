@@ -81,5 +81,6 @@
 - A code has 1 to 20 capital letters, digits or dashes. A load has up to 20 trailers, and departs
   within ten years. A road allows 1 to 10 trailers, and takes up to a week.
 - There may be 5,000 roads and 10,000 pieces, counting retired ones.
-- A booking of thousands of legs, or a cancellation that strands tens of thousands of bookings, runs
-  out of time, gets 422 and changes nothing. Cancel such a chain in parts, from its end.
+- A booking of thousands of legs, or a cancellation that strands some 15,000 long trains or more
+  short ones, runs out of time, gets 422 and changes nothing. Cancel such a chain in parts, from its
+  end.
