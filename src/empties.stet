@@ -1,7 +1,8 @@
 // Brings a depot the trailers and dollies that it lacks, by adding empty trailers to runs that are
 // going there anyway.
 import ./piece { Kind }
-import ./schedule { LegKey, Schedule }
+import ./rides { Ride, is_later, last_rides_into }
+import ./schedule { Schedule }
 import ./yards { Parked, Yards }
 
 // A piece that a booking needs, and that its depot won't have.
@@ -18,9 +19,6 @@ pub fn fetch(edit schedule: Schedule, edit yards: Yards, need: Need, now: Moment
       or fetch_trailer(edit schedule, edit yards, need, now, with_dolly: false)
   }
 }
-
-// One leg of an empty trailer's way to the depot that needs it.
-data Ride { leg: LegKey, from: Text, to: Text, departs: Moment, arrives: Moment }
 
 fn fetch_trailer(
   edit schedule: Schedule,
@@ -58,28 +56,18 @@ fn find_rides(
   with_dolly: Bool,
 ) -> List<Ride>? {
   var ride_from = Map<Text, Ride>()
-  for row in schedule.legs.all_by(it => it.departs).after(now).before(need.needed_at).reversed() {
-    leg = row.value()
-    if leg.from == need.depot or ride_from.has(leg.from) { continue }
-    deadline = if leg.to == need.depot {
-      need.needed_at
-    } else {
-      ride_from.get(leg.to)?.departs else continue
+  last_rides = last_rides_into(schedule, need.depot, need.booking_id, now, need.needed_at)
+  var candidates = Heap.of(last_rides, is_later)
+  while candidates.pop(is_later) is some(ride) {
+    if ride.from == need.depot or ride_from.has(ride.from) { continue }
+    if with_dolly != (ride.room == :behind_trailer) { continue }
+
+    ride_from[ride.from] = ride
+    has_dolly = not with_dolly or yards.has(ride.from, :dolly, ride.departs)
+    if has_dolly and yards.has(ride.from, :trailer, ride.departs) { return follow(ride_from, ride) }
+    for earlier in last_rides_into(schedule, ride.from, need.booking_id, now, ride.departs) {
+      candidates.push(earlier, is_later)
     }
-
-    if leg.arrives > deadline or not leg.train.has_room(with_dolly, need.booking_id) { continue }
-
-    ride = Ride {
-      leg: row.key(),
-      from: leg.from,
-      to: leg.to,
-      departs: leg.departs,
-      arrives: leg.arrives,
-    }
-
-    ride_from[leg.from] = ride
-    has_dolly = not with_dolly or yards.has(leg.from, :dolly, leg.departs)
-    if has_dolly and yards.has(leg.from, :trailer, leg.departs) { return follow(ride_from, ride) }
   }
 
   none

@@ -55,20 +55,25 @@ pub type LegKey = (Text, Int)
 pub fn Leg.has_left(self, now: Moment) -> Bool { @departs <= now }
 
 pub data LegIndexes {
-  departs: store.Index<Moment>,
   road: store.Index<(Text, Text, Moment)>,
   piece: store.Index<(Text, Moment)>,
   fetches_for: store.Index<Text>,  // the bookings whose empty trailers it pulls
+
+  // Only legs with room, by the booking that it's kept for or "", `to`, `from`, Room and `departs`.
+  room: store.Index<(Text, Text, Text, Text, Moment)>,
 }
 
 pub LegIndexes is store.Indexes<LegKey, Leg> {
   fn add_keys(edit self, _key: LegKey, leg: Leg) {
-    @departs.add(leg.departs)
     (one_end, other_end) = road_key(leg.from, leg.to)
     @road.add((one_end, other_end, leg.departs))
     for piece in leg.train.pieces() { @piece.add_unique((piece, leg.departs)) }
     for trailer in leg.train.trailers {
       if trailer.cargo is :empty(booking_id) { @fetches_for.add(booking_id) }
+    }
+
+    if leg.train.room() is some(room) {
+      @room.add((leg.train.room_kept_for() else "", leg.to, leg.from, room.name, leg.departs))
     }
   }
 }

@@ -90,16 +90,23 @@ pub fn Train.has_loaded(self, code: Str) -> Bool {
   @trailers.any(trailer => trailer.code == code and trailer.cargo == :loaded)
 }
 
-// Whether a booking can add an empty trailer, with or without a dolly. Nothing goes behind another
+// Where one more trailer would go.
+pub type Room = behind_truck | behind_trailer
+
+pub fn Train.room(self) -> Room? {
+  if @trailers.size == @limit { return none }
+  if @trailers.is_empty() { :behind_truck } else { :behind_trailer }
+}
+
+// The only booking that may add empty trailers, or none if any may. Nothing goes behind another
 // booking's empty first trailer, since that could be taken off again and leave a dolly too many.
-pub fn Train.has_room(self, with_dolly: Bool, booking_id: Text) -> Bool {
-  first = @trailers.first() else return not with_dolly
-  can_follow = first.cargo == :loaded or first.cargo == :empty(booking_id)
-  with_dolly and can_follow and @trailers.size < @limit
+pub fn Train.room_kept_for(self) -> Text? {
+  if @trailers.first()?.cargo is some(:empty(booking_id)) { booking_id } else { none }
 }
 
 pub fn Train.add_empty(edit self, trailer: Text, dolly: Text?, booking_id: Text) {
-  require @has_room(dolly is not none, booking_id)
+  require @trailers.size < @limit, (dolly is none) == @trailers.is_empty()
+  require (@room_kept_for() else booking_id) == booking_id
   claim @truck == old @truck and @limit == old @limit
   claim @trailers == old @trailers + [Trailer { code: trailer, cargo: :empty(booking_id) }]
 
