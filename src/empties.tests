@@ -64,3 +64,29 @@ test "no trailer is added without a dolly to couple it" {
   book(edit state, "host", "A", "B", 1, 1)
   expect book(edit state, "double", "B", "A", 2, 2) fails Shortage { kind: :trailer, .. }
 }
+
+test "a dolly is fetched behind a truck that runs light, between two empty trailers" {
+  var state = highway([2], ["K1 T1 T2 D1", "T3 T4"])
+  book(edit state, "light", "A", "B", 1, 0)
+  book(edit state, "double", "B", "A", 2, 2)
+  expect legs(state, "light") == ["1 A>B K1 T1 D1 T2"]
+}
+
+test "an empty trailer leaves its dolly when it changes to a truck that runs light" {
+  var state = highway([2, 2], ["K1 T1 T2 D1", "K2"])
+  book(edit state, "light", "B", "C", 2, 0)
+  book(edit state, "loaded", "A", "B", 1, 1)
+  book(edit state, "back", "B", "A", 2, 1)
+  book(edit state, "single", "C", "B", 3, 1)
+  expect legs(state, "loaded") == ["1 A>B K1 T1 D1 T2"]
+  expect legs(state, "light") == ["2 B>C K2 T2"]
+}
+
+test "an empty trailer picks up a dolly when it changes to a run with a load" {
+  var state = highway([2, 2], ["K1 T1", "K2 T2 D1"])
+  book(edit state, "loaded", "B", "C", 2, 1)
+  book(edit state, "light", "A", "B", 1, 0)
+  book(edit state, "double", "C", "B", 3, 2)
+  expect legs(state, "light") == ["1 A>B K1 T1"]
+  expect legs(state, "loaded") == ["2 B>C K2 T2 D1 T1"]
+}
