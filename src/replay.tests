@@ -1,5 +1,6 @@
 // A slow model of the schedule, which replays every trip from the start. It's written from the spec
 // and the notes, and calls nothing that it checks.
+import arrays
 import ./network { Road }
 import ./piece { Kind }
 import ./samples { hour, kind_of }
@@ -141,39 +142,42 @@ pub fn least_minutes(roads: Roads, from: Text, to: Text) -> Int? {
 // A booking's wish for one more piece, where it can't have any of those in `taken`.
 pub data Wish { booking: Text, kind: Kind, depot: Text, by: Moment, taken: List<Text> }
 
-// Whether the notes let an empty trailer bring that piece. This tries every way from every depot.
+// Empty trailers, and their dollies, that could be brought to a depot.
+data Brought { depot: Text, since: Moment, trailers: Int, dollies: Int }
+
+// Whether empty trailers could bring that piece. This goes forward through every trip, and puts on
+// each all that could be there for it.
 pub fn can_fetch(state: State, roads: Roads, wish: Wish, now: Moment) -> Bool {
   trips = trips_of(state)
   replayed = replay(state, trips)
-  for with_dolly in [true, false] {
-    if wish.kind == :dolly and not with_dolly { continue }
-    rides = trips.filter(trip => trip.departs > now and has_room(trip, roads, wish, with_dolly))
-    for first in rides {
-      kinds: List<Kind> = if with_dolly { [:trailer, :dolly] } else { [:trailer] }
-      are_spare = kinds.all(kind => {
-        replayed.spare(kind, first.from, first.departs).any(code => not wish.taken.has(code))
+  var possible = List<Brought>()
+  for trip in trips {
+    if trip.departs <= now or trip.arrives > wish.by or trip.from == wish.depot { continue }
+    spare = arrays.map([Kind.trailer, Kind.dolly], kind => {
+      replayed.spare(kind, trip.from, trip.departs).count(code => not wish.taken.has(code))
+    })
+
+    waiting = possible.filter(other => other.depot == trip.from and other.since <= trip.departs)
+    at_hand = [(0, 0)] + waiting.map(other => (other.trailers, other.dollies))
+    for trailers in 1..=2 {
+      dollies = trip.towed.size + trailers - 1 - max(trip.towed.size - 1, 0)
+      are_there = at_hand.any(((with_trailers, with_dollies)) => {
+        max(with_trailers, spare[0]) >= trailers and max(with_dollies, spare[1]) >= dollies
       })
 
-      if are_spare and first.from != wish.depot and leads_there(rides, first, wish) { return true }
+      if dollies <= 1 and are_there and has_room(trip, roads, wish.booking, trailers) {
+        possible.push(Brought { depot: trip.to, since: trip.arrives, trailers, dollies })
+      }
     }
   }
 
-  false
+  possible.any(it => it.depot == wish.depot and (wish.kind == :trailer or it.dollies > 0))
 }
 
-fn has_room(trip: Trip, roads: Roads, wish: Wish, with_dolly: Bool) -> Bool {
-  first = trip.towed.first() else return not with_dolly
+fn has_room(trip: Trip, roads: Roads, booking: Text, trailers: Int) -> Bool {
   road = roads.get((trip.from, trip.to)) else panic("a road that's to be driven is open")
-  with_dolly
-    and trip.towed.size < road.max_trailers
-    and (first.empty_for else wish.booking) == wish.booking
-}
-
-fn leads_there(rides: [Trip], ride: Trip, wish: Wish) -> Bool {
-  if ride.arrives > wish.by { return false }
-  ride.to == wish.depot or rides.any(next => {
-    next.from == ride.to and next.departs >= ride.arrives and leads_there(rides, next, wish)
-  })
+  trip.towed.size + trailers <= road.max_trailers
+    and (trip.towed.first()?.empty_for else booking) == booking
 }
 
 pub fn Trip.loaded(self) -> List<Text> {
