@@ -43,9 +43,12 @@
 - One is added only when a depot will be short of a trailer or a dolly, only to legs that have room
   and haven't left, and never changes a run's times. It takes the latest runs that will do, and may
   change from one to another.
-- It keeps one dolly all the way, which has to be spare where it starts. Or else it has none, and
-  goes all the way straight behind trucks that were running light.
-- A dolly is fetched under an empty trailer. Whichever of the two isn't needed stays at that depot.
+- It needs a dolly unless it's straight behind a truck that was running light. It keeps the one that
+  it has, picks up a spare on its way, or leaves one, as each leg needs. A way on which it brings a
+  dolly with it is preferred.
+- A dolly is fetched under an empty trailer, or between two behind a truck that was running light.
+  Those two either arrive together or are both spare at the depot that they leave. What isn't needed
+  any further stays where it's dropped.
 - They're fetched one at a time, and none is rearranged for the next. So a load may be refused that
   some other choice of runs would have allowed.
 - Nothing is added behind a first trailer that's an empty for another booking.
@@ -81,6 +84,6 @@
 - A code has 1 to 20 capital letters, digits or dashes. A load has up to 20 trailers, and departs
   within ten years. A road allows 1 to 10 trailers, and takes up to a week.
 - There may be 5,000 roads and 10,000 pieces, counting retired ones.
-- A booking of thousands of legs, or a cancellation that strands some 15,000 long trains or more
-  short ones, runs out of time, gets 422 and changes nothing. Cancel such a chain in parts, from its
-  end.
+- A booking of tens of thousands of legs, or one that searches thousands of busy roads for dollies
+  at several depots, runs out of time, gets 422 and changes nothing. So does a cancellation that
+  strands some 15,000 long trains or more short ones. Cancel such a chain in parts, from its end.

@@ -90,3 +90,13 @@ test "an empty trailer picks up a dolly when it changes to a run with a load" {
   expect legs(state, "light") == ["1 A>B K1 T1"]
   expect legs(state, "loaded") == ["2 B>C K2 T2 D1 T1"]
 }
+
+// T1 could go to A and come back with D1, but there would be no second trailer to take D1 on to C.
+test "a trailer that goes for a dolly isn't also counted as staying behind" {
+  var state = highway([2, 2], ["T2 D1", "K1 K2 T1", "T3 T4"])
+  book(edit state, "1", "B", "A", 1, 0)
+  book(edit state, "2", "A", "B", 2, 1)
+  book(edit state, "3", "B", "A", 3, 1)
+  book(edit state, "4", "B", "C", 3, 0)
+  expect book(edit state, "5", "C", "B", 4, 2) fails Shortage { kind: :dolly, .. }
+}

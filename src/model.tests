@@ -258,13 +258,15 @@ fn World.check_empties(self, trips: [Trip], id: Text, load: Load, trailers: [Tex
   spare = replay(@state, trips_of(@state)).spare(:trailer, load.from, load.departs)
   expect trailers.count(trailer => spare.has(trailer)) == min(spare.size, load.trailers)
 
-  loaded = trips
-    .filter(trip => trip.booking == id)
-    .flat_map(trip => trip.towed.filter(towed => towed.empty_for is none))
-  for empty in trips.flat_map(trip => trip.towed.filter(towed => towed.empty_for == id)) {
-    expect loaded.any(towed => {
-      towed.trailer == empty.trailer or (empty.dolly is not none and towed.dolly == empty.dolly)
-    })
+  // Each empty goes on for this booking, or else holds a dolly that does.
+  for trip in trips {
+    later = trips.filter(other => other.departs >= trip.arrives)
+    for i, empty in trip.towed {
+      if empty.empty_for != id { continue }
+      dolly = if i == 0 { trip.towed.get(1)?.dolly } else { empty.dolly }
+      expect later.any(other => other.users()
+        .any(((piece, user)) => { user == id and (piece == empty.trailer or piece == dolly) }))
+    }
   }
 }
 

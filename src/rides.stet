@@ -5,10 +5,6 @@ import ./train { Room }
 // A leg with room.
 pub data Ride { leg: LegKey, from: Text, to: Text, departs: Moment, arrives: Moment, room: Room }
 
-pub fn is_later(ride: Ride, other: Ride) -> Bool {
-  ride.departs > other.departs or (ride.departs == other.departs and ride.leg > other.leg)
-}
-
 // For each road into the depot and each kind of room, the last ride that gets there by `deadline`.
 // An earlier one is never better, since a spare piece stays where it is.
 pub fn last_rides_into(

@@ -90,12 +90,13 @@ pub fn Train.has_loaded(self, code: Str) -> Bool {
   @trailers.any(trailer => trailer.code == code and trailer.cargo == :loaded)
 }
 
-// Where one more trailer would go.
-pub type Room = behind_truck | behind_trailer
+// Where more trailers would go.
+pub type Room = behind_trailer | one_behind_truck | two_behind_truck
 
 pub fn Train.room(self) -> Room? {
   if @trailers.size == @limit { return none }
-  if @trailers.is_empty() { :behind_truck } else { :behind_trailer }
+  if not @trailers.is_empty() { return :behind_trailer }
+  if @limit == 1 { :one_behind_truck } else { :two_behind_truck }
 }
 
 // The only booking that may add empty trailers, or none if any may. Nothing goes behind another

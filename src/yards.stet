@@ -26,8 +26,9 @@ pub fn Yards.first_free(self, depot: Text, kind: Kind) -> Moment? {
   yard.filter_map(parked => if parked.kind == kind { parked.since } else { none }).min()
 }
 
-pub fn Yards.has(self, depot: Text, kind: Kind, needed_at: Moment) -> Bool {
-  @first_free(depot, kind) is some(since) and since <= needed_at
+pub fn Yards.has(self, depot: Text, kind: Kind, needed_at: Moment, count: Size = 1) -> Bool {
+  yard = @by_depot.get(depot) else return false
+  yard.count(parked => parked.kind == kind and parked.since <= needed_at) >= count
 }
 
 // Removes a piece that will be at the depot in time, and returns its code.
