@@ -141,8 +141,8 @@ pub fn legs_belong_to_runs(before: Schedule, after: Schedule) -> Bool {
   })
 }
 
-// Whether a booking that isn't canceled still has all its runs, with the same roads, times, trucks
-// and loads. Their drivers, limits and empty trailers may change.
+// Whether a booking that isn't canceled has just the runs that it had, with the same roads, times,
+// trucks and loads. Their drivers, limits and empty trailers may change.
 pub fn bookings_keep_their_runs(before: Schedule, after: Schedule) -> Bool {
   keeps_list = after.bookings.all_changes(before.bookings, (_, old_booking, new_booking) => {
     was = old_booking else return true
@@ -151,13 +151,13 @@ pub fn bookings_keep_their_runs(before: Schedule, after: Schedule) -> Bool {
   })
 
   keeps_runs = after.runs.all_changes(before.runs, (_, old_run, new_run) => {
-    was = old_run else return true
+    was = old_run else return new_run is some(added) and not before.bookings.has(added.booking)
     run = new_run else return after.is_canceled(was.booking)
     run == Run { ..was, driver: run.driver }
   })
 
   keeps_legs = after.legs.all_changes(before.legs, (_, old_leg, new_leg) => {
-    was = old_leg else return true
+    was = old_leg else return new_leg is some(added) and not before.bookings.has(added.booking)
     leg = new_leg else return after.is_canceled(was.booking)
     leg == Leg { ..was, train: leg.train } and leg.train.own_pieces() == was.train.own_pieces()
   })

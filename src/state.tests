@@ -208,6 +208,7 @@ test "a booking keeps its runs until it's canceled" {
   rule = "a booking keeps its runs until it's canceled"
   expect broken_by_rebooking(it => it.legs.remove(("c-1", 0))) == rule
   expect broken_by_rebooking(it => it.runs.remove("c-1")) == rule
+  expect broken_by_rebooking(it => it.runs.put("c-2", it.run("c-1"))) == rule
   expect broken_by_rebooking(it => { _ = it.runs.update("c-1", run => run.arrives += 1s) }) == rule
   expect broken_by_rebooking(it => { _ = it.runs.update("c-1", run => run.driver = "dot") }) is none
   expect rule
@@ -217,6 +218,20 @@ test "a booking keeps its runs until it's canceled" {
   expect broken_by_editing_leg("b-1", it => it = Leg { ..it, arrives: it.arrives - 1s }) == rule
   expect rule
     == broken_by_editing_leg("b-1", it => { it.train = Train("K1", it.train.trailers, ["D2"], 2) })
+}
+
+test "a booked run can't be given a detour while its truck waits" {
+  var before = highway([1, 3], ["K1 K2 T1 T2 T3", "D1 D2"])
+  samples.book(edit before, "b", "A", "C", 1, 3)
+  expect samples.legs(before, "b")[3..] == ["1 A>B K2 T2", "4 B>C K2 T1 D1 T2 D2 T3"]
+
+  var after = copy before
+  train = Train("K2", [], [], 1)
+  out = Leg { booking: "b", from: "B", to: "A", departs: hour(2), arrives: hour(3), train }
+  back = Leg { ..out, from: "A", to: "B", departs: hour(3), arrives: hour(4) }
+  after.schedule.legs.insert(("b-2", 2), out)
+  after.schedule.legs.insert(("b-2", 3), back)
+  expect broken_rule(before, after) == "a booking keeps its runs until it's canceled"
 }
 
 fn broken_by_canceling(before: State, ids: [Str]) -> Text? {
