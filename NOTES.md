@@ -11,6 +11,19 @@
 3. **May a piece be swapped once it's booked?** No. So a piece is offered to a new booking only
    after its last booked trip, even if it stands idle before that.
 4. **Is the longest combination in metres or trailers?** Trailers.
+5. **May a load be refused that some other choice of empties would have allowed?** Yes. They're
+   fetched one at a time, and none is rearranged for the next. So if the first takes the only run
+   that the second could have caught, the load is refused. The alternative is to plan them together.
+6. **Does a split load have to arrive as soon, or with as little driving, as it can?** No. A train
+   waits for all the trailers that its road allows, even if it then leaves some for want of a dolly,
+   which can cost a day. And a truck that can be back in time returns for more trailers, even if
+   another is standing at that depot by then.
+7. **What if a road closes, or its limit drops, ahead of a load that has left?** The change is
+   refused until that load has set out on the road, and the load can't be canceled or rerouted. The
+   alternative is to plan the rest of its journey again.
+8. **Who resets a forgotten password, or dismisses a fleet manager?** Nobody. Staff can be dismissed
+   and hired again, but only under another name. Starting the server with a new `MANAGER_NAME` adds
+   a manager, and the old one keeps their access.
 
 ## Rules that must always hold
 
@@ -20,8 +33,8 @@
 4. Every trailer of a booked load gets to the load's destination.
 5. Canceling a run names every later booking that it would strand and no other, and no booking is
    canceled unless the clerk named it.
-6. Once a train has left, its coupling list doesn't change. Picking up and dropping as the list says
-   gives each leg's train.
+6. Once a train has left, it doesn't change, and nor does a pick-up or a drop that has been made.
+   Picking up and dropping as the coupling list says gives each leg's train.
 7. Only the fleet manager changes depots, roads and equipment, and drivers change no booking.
 8. Until it's canceled, a booking keeps its runs, with their roads, times, trucks and loads.
 9. A driver never has two runs at once.
@@ -35,7 +48,7 @@
 - Trains are as long as each road allows. A load that's longer than that goes in several, and
   they're joined up again where the limit grows.
 - A load is refused if its first depot lacks the dollies for full trains. Further on, a missing
-  dolly only means shorter trains.
+  dolly means shorter trains.
 - A truck is never fetched. To move one, book a load of 0 trailers.
 - Of the pieces that will do, a booking keeps its own, and otherwise takes the last to arrive.
 
@@ -49,8 +62,6 @@
 - A dolly is fetched under an empty trailer, or between two behind a truck that was running light.
   Those two either arrive together or are both spare at the depot that they leave. What isn't needed
   any further stays where it's dropped.
-- They're fetched one at a time, and none is rearranged for the next. So a load may be refused that
-  some other choice of runs would have allowed.
 - Nothing is added behind a first trailer that's an empty for another booking.
 
 **Coupling lists**
@@ -87,3 +98,5 @@
 - A booking of tens of thousands of legs, or one that searches thousands of busy roads for dollies
   at several depots, runs out of time, gets 422 and changes nothing. So does a cancellation that
   strands some 15,000 long trains or more short ones. Cancel such a chain in parts, from its end.
+- Other writes wait for a long cancellation, or for a new limit on a road with many trains ahead.
+  Either can take up to ten seconds.

@@ -82,18 +82,19 @@ an `idempotency-key` header is done only once.
   trips on each side of a moment, which is tested against a full scan. That bookings and
   cancellations pass the check is only tested.
 - **Canceling** (src/cancellation.stet). A cancellation changes no other booking's record unless the
-  clerk named it, and never takes with it a booking that has left. It gives the ids of just those
-  that it cancels, or in a refusal those that it would have. It's refused over them only if one is
-  unnamed or has left. That they're the stranded ones is checked on every change, and putting them
-  in the reply is only tested.
+  clerk named it, and never takes with it a booking that has left. It gives the ids of all that it
+  cancels, or in a refusal all that it would have, and of no booking that goes ahead. It's refused
+  over them only if one is unnamed or has left. That they're the stranded ones is checked when it
+  goes ahead. That it holds for a refusal, that none is listed twice or was already canceled, and
+  putting them in the reply are only tested.
 - **Coupling lists** (src/views.stet). Each leg's `train` is the saved truck and then every trailer
   in order, with a dolly between each two. Picking up and dropping as told gives just that train's
-  pieces, and leaves the truck bare at the end. That a piece is standing in the yard when it's to be
-  picked up is only tested, as is sending the list.
+  pieces, and leaves the truck bare at the end. Finding a run's legs, saying which trailers are
+  loaded, sending the list, and that a piece is in the yard to be picked up are only tested.
 
 **Checked on every change,** which isn't saved if it breaks one of these (src/state.stet):
-- Trips join up, and a booking keeps its runs, with their roads, times, trucks and loads, until it's
-  canceled. So a cancellation can't leave a stranded booking unnamed.
+- Trips join up, and a booking keeps just its runs, with their roads, times, trucks and loads, until
+  it's canceled. So a cancellation can't leave a stranded booking unnamed.
 - Of the bookings that a change cancels, all but one would lack a piece if they were kept.
 - Every trailer of a load gets to its destination, and does nothing else on the way. That it's
   enough to look at the loads next to a changed leg is only tested.
@@ -113,3 +114,4 @@ change (src/model.tests):
 - The checks on trips and deliveries refuse a bad trip, and accept a good one.
 
 Examples test the choice among pieces and runs that will do, who sees what, races and crashes.
+src/cost.tests and test/busy.stet test that a booking stays quick however many others there are.
