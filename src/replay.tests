@@ -1,6 +1,5 @@
 // A slow model of the schedule, which replays every trip from the start. It's written from the spec
 // and the notes, and calls nothing that it checks.
-import arrays
 import ./network { Road }
 import ./piece { Kind }
 import ./samples { hour, kind_of }
@@ -153,7 +152,7 @@ pub fn can_fetch(state: State, roads: Roads, wish: Wish, now: Moment) -> Bool {
   var possible = List<Brought>()
   for trip in trips {
     if trip.departs <= now or trip.arrives > wish.by or trip.from == wish.depot { continue }
-    spare = arrays.map([Kind.trailer, Kind.dolly], kind => {
+    spare = [Kind.trailer, Kind.dolly].map(kind => {
       replayed.spare(kind, trip.from, trip.departs).count(code => not wish.taken.has(code))
     })
 
