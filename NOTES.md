@@ -2,28 +2,7 @@
 
 ## Open questions about the spec
 
-1. **What becomes of a loaded trailer that's dropped where the limit shrinks?** It's still
-   delivered, under the same booking. A spare truck at that depot takes it on, or the booking's own
-   truck comes back for it, whichever can leave first.
-2. **Does a cancellation that would strand other bookings go ahead?** Not at once, since their
-   pieces would no longer start where they ended. It's refused with their names, and goes ahead,
-   taking them with it, when the clerk sends those names back.
-3. **May a piece be swapped once it's booked?** No. So a piece is offered to a new booking only
-   after its last booked trip, even if it stands idle before that.
-4. **Is the longest combination in metres or trailers?** Trailers.
-5. **May a load be refused that some other choice of empties would have allowed?** Yes. They're
-   fetched one at a time, and none is rearranged for the next. So if the first takes the only run
-   that the second could have caught, the load is refused. The alternative is to plan them together.
-6. **Does a split load have to arrive as soon, or with as little driving, as it can?** No. A train
-   waits for all the trailers that its road allows, even if it then leaves some for want of a dolly,
-   which can cost a day. And a truck that can be back in time returns for more trailers, even if
-   another is standing at that depot by then.
-7. **What if a road closes, or its limit drops, ahead of a load that has left?** The change is
-   refused until that load has set out on the road, and the load can't be canceled or rerouted. The
-   alternative is to plan the rest of its journey again.
-8. **Who resets a forgotten password, or dismisses a fleet manager?** Nobody. Staff can be dismissed
-   and hired again, but only under another name. Starting the server with a new `MANAGER_NAME` adds
-   a manager, and the old one keeps their access.
+None.
 
 ## Rules that must always hold
 
@@ -38,6 +17,12 @@
 7. Only the fleet manager changes depots, roads and equipment, and drivers change no booking.
 8. Until it's canceled, a booking keeps its runs, with their roads, times, trucks and loads.
 9. A driver never has two runs at once.
+10. As it's booked, every train leaves at the load's departure time, or else at the moment that the
+    last of its own truck, loaded trailers and dollies gets to the depot.
+11. No truck is booked to drive back for trailers that a spare truck at their depot could take as
+    soon.
+12. Only a fleet manager can set another person's password, and nobody can dismiss the newest fleet
+    manager.
 
 ## Other rules
 
@@ -49,6 +34,11 @@
   they're joined up again where the limit grows.
 - A load is refused if its first depot lacks the dollies for full trains. Further on, a missing
   dolly means shorter trains.
+- A loaded trailer that's dropped where the limit shrinks is still delivered, under the same
+  booking. A spare truck at that depot takes it on, unless one of the booking's own can drive back
+  and get it away strictly sooner. A truck that has finished its part of the load there is spare.
+- A piece is never swapped once it's booked. So it's spare only after its last booked trip, even if
+  it stands idle before that.
 - A truck is never fetched. To move one, book a load of 0 trailers.
 - Of the pieces that will do, a booking keeps its own, and otherwise takes the last to arrive.
 
@@ -56,9 +46,11 @@
 - One is added only when a depot will be short of a trailer or a dolly, only to legs that have room
   and haven't left, and never changes a run's times. It takes the latest runs that will do, and may
   change from one to another.
-- It needs a dolly unless it's straight behind a truck that was running light. It keeps the one that
-  it has, picks up a spare on its way, or leaves one, as each leg needs. A way on which it brings a
-  dolly with it is preferred.
+- Empties are fetched one at a time, and none is rearranged for the next. So if the first takes the
+  only run that the second could have caught, the load is refused.
+- An empty needs a dolly unless it's straight behind a truck that was running light. It keeps the
+  one that it has, picks up a spare on its way, or leaves one, as each leg needs. A way on which it
+  brings a dolly with it is preferred.
 - A dolly is fetched under an empty trailer, or between two behind a truck that was running light.
   Those two either arrive together or are both spare at the depot that they leave. What isn't needed
   any further stays where it's dropped.
@@ -73,6 +65,8 @@
 **Canceling**
 - Canceling a run cancels its whole booking, and takes off the empty trailers that were added for
   it and haven't left. The booking stays on the list, and its runs are removed.
+- A cancellation that would strand other bookings is refused with their names. It goes ahead, taking
+  them with it, when the clerk sends those names back.
 - A booking is stranded if one of its own trains would lack a piece, even if another could stand in.
   That's judged with all the stranded bookings gone, so one whose piece then never leaves is kept.
 - A run that only loses an empty trailer goes without it. If that was its first, the next goes
@@ -81,9 +75,11 @@
 - An id in `also_cancel` that isn't stranded is ignored.
 
 **Roads and equipment**
-- A road goes both ways, and two depots have at most one between them.
+- A road goes both ways, and two depots have at most one between them. Its limit is in trailers.
 - A road can't be closed, or have its limit lowered, while that would break a train that has yet to
   drive it. A new time or a higher limit doesn't rearrange what's booked.
+- A load that has left can't be rerouted, so such a change ahead of it is refused until it has set
+  out on that road.
 - A piece can be retired once its trips are over. Its code can be used again only if it never moved.
 
 **Staff**
