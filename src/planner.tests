@@ -1,4 +1,7 @@
-import ./samples { highway, hour, legs }
+import ./network { Limit }
+import ./samples { highway, hour, legs, put_road }
+import ./schedule { LoadSize }
+import ./state { State }
 
 test "a train is made of the pieces at its depot" {
   var state = highway([3, 3], ["K1 T1 T2 T3 D1 D2", "K2 T4 D3"])
@@ -69,4 +72,25 @@ test "a load of no trailers moves a truck" {
   var state = highway([1, 2], ["K1 T1"])
   samples.book(edit state, "a", "A", "C", 1, 0)
   expect legs(state, "a") == ["1 A>B K1", "2 B>C K1"]
+}
+
+// Road A–B takes ten hours and allows one trailer. So if K1 is the only truck at A, a load that
+// departs at hour 0 gets to B at hours 10, 30, 50 and so on.
+fn behind_a_bottleneck(hours_to_c: Int, limit_to_c: Limit, fleet: [Str]) -> State {
+  var state = highway([1, limit_to_c], fleet)
+  put_road(edit state, "A", "B", 10, 1)
+  put_road(edit state, "B", "C", hours_to_c, limit_to_c)
+  state
+}
+
+// Books that load, and returns the legs that it has beyond road A–B.
+fn book_past_b(edit state: State, trailers: LoadSize, to: Str = "C") -> List<Text> {
+  samples.book(edit state, "load", "A", to, 0, trailers, now: hour(-1))
+  legs(state, "load").filter(leg => not leg.contains("A"))
+}
+
+test "a truck doesn't drive back for a trailer that the truck that brings it can take on" {
+  var state = behind_a_bottleneck(2, 2, ["K1 T1 T2 T3", "K2 D1"])
+  expect book_past_b(edit state, 3) == ["50 B>C K1 T3", "30 B>C K2 T1 D1 T2"]
+  expect state.schedule.booking("load").arrives == hour(52)
 }

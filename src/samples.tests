@@ -31,6 +31,10 @@ pub fn highway(limits: [Limit], fleet: [Str]) -> State {
   state
 }
 
+pub fn put_road(edit state: State, from: Str, to: Str, hours: Int, max_trailers: Limit) {
+  state.network.roads.put(road_key(from, to), Road { minutes: 60 * hours, max_trailers })
+}
+
 pub fn depot(position: Int) -> Text { "{Char(u8(65 + position))}" }
 
 pub fn kind_of(code: Str) -> Kind {
