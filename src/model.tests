@@ -1,6 +1,7 @@
 // Books, cancels and changes roads at random, and compares the schedule with replay.tests.
 import random
 import ./cancellation { Refused }
+import ./departures { Departures }
 import ./driving { Step, drive, steps_of }
 import ./network { Road, road_key }
 import ./piece { Piece }
@@ -9,7 +10,7 @@ import ./replay {
   Roads, Trip, Wish, are_loads_left_alone, can_fetch, lacks_a_piece, least_minutes, model_cancel,
   replay, trips_of, uncouple,
 }
-import ./samples { broken_rule, depot, highway, hour }
+import ./samples { broken_rule, depot, highway, hour, kind_of }
 import ./schedule { Booking, Leg, Load }
 import ./state { State }
 import ./train { Trailer, Train }
@@ -24,6 +25,7 @@ data Tally {
   roads_refused: Int = 0,
   short_trains: Int = 0,
   loads_borrowed: Int = 0,
+  drives_back: Int = 0,
 }
 
 type World {
@@ -166,10 +168,14 @@ fn World.cancel(edit self) {
 
 // ## Booking
 
-fn World.book(edit self, id: Text) {
+fn World.any_load(edit self) -> Load {
   (from, to) = @two_depots()
   departs = @now + 30m * (1 + @rng.below(24))
-  load = Load { customer: "Someone", from, to, departs, trailers: @rng.below(5) }
+  Load { customer: "Someone", from, to, departs, trailers: @rng.below(5) }
+}
+
+fn World.book(edit self, id: Text, load: Load) {
+  Load { from, to, .. } = load
   found = @state.network.quickest_route(from, to)
   expect found.map(hops => hops.sum(hop => hop.road.minutes)) == least_minutes(@roads, from, to)
   route = found else return
@@ -192,6 +198,10 @@ fn World.book(edit self, id: Text) {
     driven = own.filter(trip => trip.loaded().has(trailer)).map(trip => (trip.from, trip.to))
     expect driven == route.map(hop => (hop.from, hop.to))
   }
+
+  leaving = Departures(after, trips, id, load)
+  leaving.check_drives_back()
+  @tally.drives_back += leaving.all.count(train => train.has_driven_back)
 
   @check_empties(trips, id, load, booking.trailers)
   if after.schedule.legs.count_by(it => it.fetches_for, id) > 0 {
@@ -346,7 +356,7 @@ fn run_steps(seed: u64, take tally: Tally) -> Tally {
       2 | 3 => world.cancel()
       4 | 5 => world.put_road(from, to)
       6 => world.close_road(from, to)
-      else => world.book("b{step.zero_pad(2)}")
+      else => world.book("b{step.zero_pad(2)}", world.any_load())
     }
 
     world.tamper()
@@ -368,4 +378,45 @@ test "the random steps reach the cases that matter" {
   for seed in 0..100 { tally = run_steps(u64(seed), tally) }
   expect tally.with_empties >= 100 and tally.split >= 100 and tally.stranded >= 100
   expect tally.roads_refused >= 20 and tally.short_trains >= 5 and tally.loads_borrowed >= 20
+}
+
+// ## Split loads
+
+// Books a few loads, so that trucks and dollies come free at odd times. Then a long one comes onto
+// the highway a trailer at a time, from depot Z.
+fn run_split_load(seed: u64, take tally: Tally) -> Tally {
+  var world = World(seed, tally)
+  for step in 0..world.rng.below(20) { world.book("b{step.zero_pad(2)}", world.any_load()) }
+
+  road = Road { minutes: 30 * (1 + world.rng.below(6)), max_trailers: 1 }
+  world.state.network.roads.put(road_key("Z", "A"), road)
+  for ends in [("Z", "A"), ("A", "Z")] { world.roads[ends] = road }
+
+  trailers = 2 + world.rng.below(9)
+  for (letter, count) in [("K", 1 + world.rng.below(2)), ("T", trailers)] {
+    for i in 0..count {
+      world.state.schedule.pieces.put("{letter}Z{i}", Piece {
+        kind: kind_of(letter),
+        first_depot: "Z",
+      })
+    }
+  }
+
+  world.book("split", Load { customer: "Someone", from: "Z", to: "E", departs: hour(1), trailers })
+  world.audit()
+  world.audit_coupling_lists()
+  world.cancel()
+  world.tally
+}
+
+test "a long load that's split up agrees with the replay" (seed: u64) {
+  set_time_limit(120s)
+  _ = run_split_load(seed, Tally {})
+}
+
+test "the split loads reach the cases that matter" {
+  set_time_limit(120s)
+  var tally = Tally {}
+  for seed in 0..1_000 { tally = run_split_load(u64(seed), tally) }
+  expect tally.drives_back >= 100 and tally.short_trains >= 100
 }

@@ -165,6 +165,36 @@ pub fn bookings_keep_their_runs(before: Schedule, after: Schedule) -> Bool {
   keeps_list and keeps_runs and keeps_legs
 }
 
+// Whether each truck that's newly booked to drive back for trailers has left with them before their
+// depot has a truck to spare.
+pub fn drives_back_are_needed(before: Schedule, after: Schedule) -> Bool {
+  var last_leaves = Map<Text, Moment>()  // by depot
+  _ = after.runs.all_changes(before.runs, (run_id, old_run, _) => {
+    if old_run is not none { return true }
+    var was_loaded = true
+    for row in after.legs.all().under(run_id) {
+      is_loaded = row.read(leg => leg.train.is_loaded())
+      if is_loaded and not was_loaded {
+        Leg { from, departs, .. } = row.value()
+        last_leaves[from] = max(departs, last_leaves.get(from) else departs)
+      }
+
+      was_loaded = is_loaded
+    }
+
+    true
+  })
+
+  if last_leaves.is_empty() { return true }
+  for row in after.pieces.all() {
+    if row.read(piece => piece.kind != :truck or piece.is_retired) { continue }
+    place = after.final_place(row.key())
+    if last_leaves.get(place.depot) is some(departs) and place.since <= departs { return false }
+  }
+
+  true
+}
+
 // Whether all but one of the bookings that the change cancels are stranded by it.
 pub fn cancels_only_the_stranded(before: Schedule, after: Schedule) -> Bool {
   var not_stranded = 0

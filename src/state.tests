@@ -234,6 +234,21 @@ test "a booked run can't be given a detour while its truck waits" {
   expect broken_rule(before, after) == "a booking keeps its runs until it's canceled"
 }
 
+// K1 drives back to B, and leaves again with T2 at 5:00. The same change brings K2 there.
+fn broken_by_a_spare_truck(arrives: Moment) -> Text? {
+  before = highway([2, 1], ["K1 T1 T2 D1", "", "K2 T3"])
+  var after = copy before
+  samples.book(edit after, "b", "A", "C", 2, 2)
+  add_booking(edit after, [leg("C", "B", arrives - 1h, "K2", "T3", limit: 1)])
+  broken_rule(before, after)
+}
+
+test "no truck drives back for trailers that a spare one could take as soon" {
+  expect broken_by_a_spare_truck(hour(5) + 1s) is none
+  expect broken_by_a_spare_truck(hour(each(2, 5)))
+    == "no truck drives back for trailers that a spare one could take as soon"
+}
+
 fn broken_by_canceling(before: State, ids: [Str]) -> Text? {
   var after = copy before
   for id in ids {

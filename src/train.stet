@@ -86,6 +86,8 @@ pub fn Train.own_pieces(self) -> List<Text> {
   pieces
 }
 
+pub fn Train.is_loaded(self) -> Bool { @trailers.any(trailer => trailer.cargo == :loaded) }
+
 pub fn Train.has_loaded(self, code: Str) -> Bool {
   @trailers.any(trailer => trailer.code == code and trailer.cargo == :loaded)
 }
