@@ -103,7 +103,7 @@ fn Planner.cross(
 }
 
 // Returns the truck that can leave soonest with trailers that are ready at `ready`, and when.
-// That's one at the depot, or the first of `trucks_across`, which then drives back for them.
+// That's one at the depot, unless the first of `trucks_across` can drive back and leave sooner.
 fn Planner.next_truck(
   edit self,
   edit schedule: Schedule,
@@ -115,7 +115,7 @@ fn Planner.next_truck(
 
   spare_at = @yards.first_free(stretch.from(), :truck).map(since => max(since, ready))
   back_at = trucks_across.first().map(truck => truck.at + stretch.duration())
-  if spare_at is some(at) and (back_at is not some(back) or at <= back) {
+  if spare_at is some(at) and (back_at is not some(back) or at <= max(back, ready)) {
     return Ready { code: @gather(edit schedule, :truck, 1, stretch.from(), at)[0], at }
   }
 
