@@ -1,5 +1,6 @@
 import ./network { Limit }
-import ./samples { highway, hour, legs, put_road }
+import ./piece { Piece }
+import ./samples { highway, hour, kind_of, legs, put_road }
 import ./schedule { LoadSize }
 import ./state { State }
 
@@ -93,4 +94,39 @@ test "a truck doesn't drive back for a trailer that the truck that brings it can
   var state = behind_a_bottleneck(2, 2, ["K1 T1 T2 T3", "K2 D1"])
   expect book_past_b(edit state, 3) == ["50 B>C K1 T3", "30 B>C K2 T1 D1 T2"]
   expect state.schedule.booking("load").arrives == hour(52)
+}
+
+test "trailers that can only go on singly don't wait for one another" {
+  var state = behind_a_bottleneck(10, 3, ["K1 T1 T2 T3", "K2"])
+  expect book_past_b(edit state, 3) == ["50 B>C K1 T3", "10 B>C K2 T1", "20 C>B K2", "30 B>C K2 T2"]
+  expect state.schedule.booking("load").arrives == hour(60)
+}
+
+test "a train that's a dolly short leaves with the trailers that came first" {
+  var state = behind_a_bottleneck(10, 3, ["K1 T1 T2 T3", "K2 D1"])
+  expect book_past_b(edit state, 3) == ["50 B>C K1 T3", "30 B>C K2 T1 D1 T2"]
+  expect state.schedule.booking("load").arrives == hour(60)
+}
+
+test "a train that has all its dollies waits for all its trailers" {
+  var state = behind_a_bottleneck(10, 3, ["K1 T1 T2 T3", "K2 D1 D2"])
+  expect book_past_b(edit state, 3) == ["50 B>C K1 T1 D1 T2 D2 T3"]
+  expect state.schedule.booking("load").arrives == hour(60)
+}
+
+// Books a double from E, which leaves K3, two trailers and D1 at B at that hour.
+fn bring_a_dolly(edit state: State, arrives: Int) {
+  put_road(edit state, "E", "B", 1, 2)
+  for code in "K3 T8 T9 D1".words() {
+    state.schedule.pieces.put(code, Piece { kind: kind_of(code), first_depot: "E" })
+  }
+
+  samples.book(edit state, "double", "E", "B", arrives - 1, 2)
+}
+
+test "a short train waits for its own dolly, and no longer" {
+  var state = behind_a_bottleneck(10, 3, ["K1 T1 T2 T3", "K2"])
+  bring_a_dolly(edit state, 35)
+  expect book_past_b(edit state, 3) == ["50 B>C K1 T3", "35 B>C K3 T1 D1 T2"]
+  expect state.schedule.booking("load").arrives == hour(60)
 }
