@@ -3,7 +3,7 @@ import random
 import ./cancellation { Refused }
 import ./departures { Departures }
 import ./driving { Step, drive, steps_of }
-import ./network { Road, road_key }
+import ./network { Limit, Road, road_key }
 import ./piece { Piece }
 import ./planner { Shortage }
 import ./replay {
@@ -26,6 +26,7 @@ data Tally {
   short_trains: Int = 0,
   loads_borrowed: Int = 0,
   drives_back: Int = 0,
+  trains_passed: Int = 0,
 }
 
 type World {
@@ -201,13 +202,16 @@ fn World.book(edit self, id: Text, load: Load) {
 
   leaving = Departures(after, trips, id, load)
   leaving.check_drives_back()
+  leaving.check_waits()
+  leaving.check_order()
   @tally.drives_back += leaving.all.count(train => train.has_driven_back)
+  @tally.trains_passed += leaving.count_passed()
 
   @check_empties(trips, id, load, booking.trailers)
   if after.schedule.legs.count_by(it => it.fetches_for, id) > 0 {
     @tally.with_empties += 1
   } else {
-    @check_short_trains(own, id, load)
+    @check_short_trains(own, id, leaving)
   }
 
   if booking.run_ids.size > 1 { @tally.split += 1 }
@@ -280,20 +284,22 @@ fn World.check_empties(self, trips: [Trip], id: Text, load: Load, trailers: [Tex
   }
 }
 
-// Where a load's train is made up shorter than it could be, no dolly was spare or could be fetched.
-fn World.check_short_trains(edit self, own: [Trip], id: Text, load: Load) {
+// Where a load's train is made up shorter than it could be, no dolly was spare or could be fetched
+// by the time that the full train could have left.
+fn World.check_short_trains(edit self, own: [Trip], id: Text, leaving: Departures) {
   taken = own.flat_map(trip => trip.users()).map(((piece, _)) => piece)
-  for trip in own {
-    if trip.loaded().is_empty() { continue }
+  for position, train in leaving.all {
+    trip = train.trip
     limit = @roads.get((trip.from, trip.to))?.max_trailers else panic("it has just been booked")
-    gone = own.filter(other => other.from == trip.from and other.departs <= trip.departs)
-    is_short = trip.towed.size < limit and gone.sum(other => other.loaded().size) < load.trailers
+    full = leaving.still_to_go(position).first_items(limit)
+    is_short = trip.towed.size < full.size
     is_carrying_on = own.any(other => other.arrives == trip.departs and other.towed == trip.towed)
     if not is_short or is_carrying_on { continue }
 
     @tally.short_trains += 1
-    spare = replay(@state, trips_of(@state)).spare(:dolly, trip.from, trip.departs)
-    wish = Wish { booking: id, kind: :dolly, depot: trip.from, by: trip.departs, taken }
+    full_at = max(trip.departs, full[full.size - 1])
+    spare = replay(@state, trips_of(@state)).spare(:dolly, trip.from, full_at)
+    wish = Wish { booking: id, kind: :dolly, depot: trip.from, by: full_at, taken }
     expect spare.all(dolly => taken.has(dolly)) and not can_fetch(@state, @roads, wish, @now)
   }
 }
@@ -382,26 +388,37 @@ test "the random steps reach the cases that matter" {
 
 // ## Split loads
 
-// Books a few loads, so that trucks and dollies come free at odd times. Then a long one comes onto
-// the highway a trailer at a time, from depot Z.
+fn World.build_road(edit self, from: Text, to: Text, max_trailers: Limit) {
+  road = Road { minutes: 30 * (1 + @rng.below(6)), max_trailers }
+  @state.network.roads.put(road_key(from, to), road)
+  for ends in [(from, to), (to, from)] { @roads[ends] = road }
+}
+
+fn World.buy(edit self, at: Text, trucks: Int, trailers: Int, dollies: Int) {
+  for (letter, count) in [("K", trucks), ("T", trailers), ("D", dollies)] {
+    piece = Piece { kind: kind_of(letter), first_depot: at }
+    for i in 0..count { @state.schedule.pieces.put("{letter}{at}{i}", piece) }
+  }
+}
+
+// A long load comes onto the highway a trailer at a time, from depot Z. Dollies are scarce, and
+// other loads leave them and their trucks along its way at odd times.
 fn run_split_load(seed: u64, take tally: Tally) -> Tally {
   var world = World(seed, tally)
-  for step in 0..world.rng.below(20) { world.book("b{step.zero_pad(2)}", world.any_load()) }
+  for i in world.rng.below(8)..10 { world.state.schedule.pieces.remove("D{i}") }
+  world.build_road("A", "B", 2 + world.rng.below(5))
+  for step in 0..world.rng.below(12) { world.book("b{step.zero_pad(2)}", world.any_load()) }
 
-  road = Road { minutes: 30 * (1 + world.rng.below(6)), max_trailers: 1 }
-  world.state.network.roads.put(road_key("Z", "A"), road)
-  for ends in [("Z", "A"), ("A", "Z")] { world.roads[ends] = road }
-
-  trailers = 2 + world.rng.below(9)
-  for (letter, count) in [("K", 1 + world.rng.below(2)), ("T", trailers)] {
-    for i in 0..count {
-      world.state.schedule.pieces.put("{letter}Z{i}", Piece {
-        kind: kind_of(letter),
-        first_depot: "Z",
-      })
-    }
+  for from in ["W", "X", "Y"] {
+    (to, departs) = (depot(world.rng.below(3)), hour(1 + world.rng.below(20)))
+    world.build_road(from, to, 2)
+    world.buy(from, trucks: 1, trailers: 2, dollies: 1)
+    world.book("from {from}", Load { customer: "Someone", from, to, departs, trailers: 2 })
   }
 
+  trailers = 2 + world.rng.below(9)
+  world.build_road("Z", "A", 1)
+  world.buy("Z", trucks: 1 + world.rng.below(2), trailers: trailers, dollies: 0)
   world.book("split", Load { customer: "Someone", from: "Z", to: "E", departs: hour(1), trailers })
   world.audit()
   world.audit_coupling_lists()
@@ -417,6 +434,6 @@ test "a long load that's split up agrees with the replay" (seed: u64) {
 test "the split loads reach the cases that matter" {
   set_time_limit(120s)
   var tally = Tally {}
-  for seed in 0..1_000 { tally = run_split_load(u64(seed), tally) }
-  expect tally.drives_back >= 100 and tally.short_trains >= 100
+  for seed in 0..500 { tally = run_split_load(u64(seed), tally) }
+  expect tally.drives_back >= 100 and tally.short_trains >= 100 and tally.trains_passed >= 10
 }

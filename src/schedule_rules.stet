@@ -165,6 +165,18 @@ pub fn bookings_keep_their_runs(before: Schedule, after: Schedule) -> Bool {
   keeps_list and keeps_runs and keeps_legs
 }
 
+// Whether each new train leaves at its load's departure time, or just as one of its own pieces gets
+// to the depot. That piece is the last, since trips join up.
+pub fn trains_leave_when_ready(before: Schedule, after: Schedule) -> Bool {
+  after.legs.all_changes(before.legs, (_, old_leg, new_leg) => {
+    leg = new_leg else return true
+    old_leg is not none
+      or leg.train.own_pieces()
+        .any(piece => after.place_before(piece, leg.departs).since == leg.departs)
+      or after.bookings.get(leg.booking)?.load.departs == leg.departs
+  })
+}
+
 // Whether each truck that's newly booked to drive back for trailers has left with them before their
 // depot has a truck to spare.
 pub fn drives_back_are_needed(before: Schedule, after: Schedule) -> Bool {

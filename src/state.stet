@@ -103,6 +103,11 @@ fn guard_schedule(before: State, after: State, edit tx: Tx) {
   )
 
   tx.guard_rule(
+    "a train is booked to leave as soon as it has its own pieces",
+    schedule_rules.trains_leave_when_ready(before.schedule, after.schedule),
+  )
+
+  tx.guard_rule(
     "no truck drives back for trailers that a spare one could take as soon",
     schedule_rules.drives_back_are_needed(before.schedule, after.schedule),
   )

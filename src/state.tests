@@ -234,6 +234,36 @@ test "a booked run can't be given a detour while its truck waits" {
   expect broken_rule(before, after) == "a booking keeps its runs until it's canceled"
 }
 
+// K2 takes T2 to B, where it arrives at 2:00, and goes on to C.
+fn broken_by_going_on(departs: Moment) -> Text? {
+  broken_by(state => add_booking(edit state, [
+    leg("A", "B", hour(1), "K2", "T2"),
+    leg("B", "C", departs, "K2", "T2"),
+  ]))
+}
+
+test "a train is booked to leave as soon as it has its own pieces" {
+  expect broken_by_going_on(hour(2)) is none
+  expect broken_by_going_on(hour(2) + 1s)
+    == "a train is booked to leave as soon as it has its own pieces"
+}
+
+test "a saved run may still wait for nothing, or drive back past a spare truck" {
+  var before = highway([2], ["K1 T1 T2 K2"])
+  train = Train("K1", [Trailer { code: "T2", cargo: :loaded }], [], 2)
+  add_booking(edit before, [
+    leg("A", "B", hour(1)),
+    leg("B", "A", hour(2)),
+    Leg { ..leg("A", "B", hour(9)), train },
+  ])
+
+  var after = copy before
+  _ = after.schedule.runs.update("s-1", run => run.driver = "dot")
+  after.network.roads.put(("A", "B"), Road { minutes: 60, max_trailers: 3 })
+  expect after.schedule.apply_limit(("A", "B"), 3, hour(0)).is_empty()
+  expect broken_rule(before, after) is none
+}
+
 // K1 drives back to B, and leaves again with T2 at 5:00. The same change brings K2 there.
 fn broken_by_a_spare_truck(arrives: Moment) -> Text? {
   before = highway([2, 1], ["K1 T1 T2 D1", "", "K2 T3"])
