@@ -2,7 +2,12 @@
 
 ## Open questions about the spec
 
-None.
+1. **May a truck drive back just to bring a dolly?** No. It drives back only if its train then
+   leaves before any spare truck could. So a train is cut short where its only dolly would have come
+   behind such a truck, and that can make the load later.
+2. **Is a truck spare while its train waits for a dolly?** No. Trains get their trucks in the order
+   that their trailers came. So another truck may drive back for the next train, where swapping the
+   trucks around would have saved the drive.
 
 ## Rules that must always hold
 
@@ -32,8 +37,10 @@ None.
 - A road's `minutes` include coupling, loading and rest, so a piece may leave the moment it arrives.
 - Trains are as long as each road allows. A load that's longer than that goes in several, and
   they're joined up again where the limit grows.
-- A load is refused if its first depot lacks the dollies for full trains. Further on, a missing
-  dolly means shorter trains.
+- A load is refused if its first depot lacks the dollies for full trains. Further on, a train has
+  the dollies that are there, or can be fetched, by the time that it could leave in full.
+- A train that's cut short takes the trailers that came first, and leaves as soon as they, its
+  dollies and a truck are there. While it waits for a dolly, the next train may pass it.
 - A loaded trailer that's dropped where the limit shrinks is still delivered, under the same
   booking. A spare truck at that depot takes it on, unless one of the booking's own can drive back
   and get it away strictly sooner. A truck that has finished its part of the load there is spare.

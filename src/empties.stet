@@ -119,7 +119,8 @@ fn send(edit schedule: Schedule, edit yards: Yards, way: [Step], booking_id: Tex
 // Takes spare pieces from where the ride begins, until there are `count`.
 fn pick_up(edit codes: List<Text>, edit yards: Yards, kind: Kind, count: Size, ride: Ride) {
   while codes.size < count {
-    codes.push(yards.pick(ride.from, kind, ride.departs) else panic("the way counts on a spare"))
+    spare = yards.pick(ride.from, kind, ride.departs) else panic("the way counts on a spare")
+    codes.push(spare.code)
   }
 }
 

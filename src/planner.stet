@@ -23,6 +23,8 @@ type Planner {
 // A piece, and when it's ready at a depot.
 data Ready { code: Text, at: Moment }
 
+fn codes(pieces: [Ready]) -> List<Text> { pieces.map(piece => piece.code) }
+
 // If this fails, the caller has to discard `schedule`, as a failed change does. Canceling relies on
 // `id` sorting after those of earlier bookings, as one from `tx.new_id()` does.
 pub fn book(edit schedule: Schedule, id: Str, load: Load, route: [Hop], now: Moment) -> Booking {
@@ -33,7 +35,7 @@ pub fn book(edit schedule: Schedule, id: Str, load: Load, route: [Hop], now: Mom
     fail Shortage { kind: :truck, depot: load.from, needed_at: load.departs }
   }
 
-  trailers = planner.gather(edit schedule, :trailer, load.trailers, load.from, load.departs)
+  trailers = codes(planner.gather(edit schedule, :trailer, load.trailers, load.from, load.departs))
   if trailers.size < load.trailers {
     fail Shortage { kind: :trailer, depot: load.from, needed_at: load.departs }
   }
@@ -42,7 +44,7 @@ pub fn book(edit schedule: Schedule, id: Str, load: Load, route: [Hop], now: Mom
   for stretch in divide(route, load.trailers) {
     if trailers.is_empty() {
       truck = planner.gather(edit schedule, :truck, 1, stretch.from(), load.departs)[0]
-      _ = planner.drive(edit schedule, stretch, truck, [], [], load.departs)
+      _ = planner.drive(edit schedule, stretch, truck.code, [], [], load.departs)
     } else {
       waiting = planner.cross(edit schedule, stretch, waiting)
     }
@@ -78,50 +80,89 @@ fn Planner.cross(
 ) -> List<Ready> {
   claim schedule.gives_drivers_no_work(old schedule)
 
-  var delivered = List<Ready>(), trucks_across = Deque<Ready>()
+  var delivered = List<Ready>(), trucks_across = List<Ready>()
   while delivered.size < waiting.size {
     longest = waiting[delivered.size..].first_items(stretch.train_size)
-    truck = @next_truck(edit schedule, stretch, longest[longest.size - 1].at, edit trucks_across)
-    dollies = @gather(edit schedule, :dolly, longest.size - 1, stretch.from(), truck.at)
+    (truck, dollies) = @equip(edit schedule, stretch, longest, edit trucks_across)
+    departs = max(truck.at, ready_at(longest, dollies))
 
     // A load only sets out in full trains. On its way it makes do with the dollies that there are.
     if dollies.size < longest.size - 1 and stretch.from() == @origin {
-      fail Shortage { kind: :dolly, depot: @origin, needed_at: truck.at }
+      fail Shortage { kind: :dolly, depot: @origin, needed_at: departs }
     }
 
     group = longest[..dollies.size + 1]
     trailers = group.map(trailer => Trailer { code: trailer.code, cargo: :loaded })
-    arrives = @drive(edit schedule, stretch, truck.code, trailers, dollies, truck.at)
+    arrives = @drive(edit schedule, stretch, truck.code, trailers, codes(dollies), departs)
 
-    trucks_across.push_back(Ready { code: truck.code, at: arrives })
-    for dolly in dollies { @leave(stretch.to(), dolly, :dolly, arrives) }
+    // A train may get across before one that was made up earlier, and is waiting for a dolly.
+    trucks_across.push(Ready { code: truck.code, at: arrives })
+    trucks_across.sort_by(it => it.at)
+    for dolly in dollies { @leave(stretch.to(), dolly.code, :dolly, arrives) }
     for trailer in group { delivered.push(Ready { code: trailer.code, at: arrives }) }
   }
 
   for truck in trucks_across { @leave(stretch.to(), truck.code, :truck, truck.at) }
-  delivered
+  delivered.sorted_by(trailer => trailer.at)
 }
 
-// Returns the truck that can leave soonest with trailers that are ready at `ready`, and when.
-// That's one at the depot, unless the first of `trucks_across` can drive back and leave sooner.
-fn Planner.next_truck(
+// When the depot has these dollies, and as many of the trailers as they can join.
+fn ready_at(trailers: [Ready], dollies: [Ready]) -> Moment {
+  var ready = trailers[dollies.size].at
+  for dolly in dollies { ready = max(ready, dolly.at) }
+  ready
+}
+
+// Returns the next train's truck and dollies. It has the dollies that can be there by the time that
+// it could leave with all of `longest`, but a truck for the time that it's ready with just those.
+fn Planner.equip(
+  edit self,
+  edit schedule: Schedule,
+  stretch: Stretch,
+  longest: [Ready],
+  edit trucks_across: List<Ready>,
+) -> (Ready, List<Ready>) {
+  claim schedule.gives_drivers_no_work(old schedule)
+
+  (depot, wanted) = (stretch.from(), longest.size - 1)
+  all_there = longest[wanted].at
+
+  // A truck is sent back before the dollies are gathered, since they may be fetched behind it.
+  if @send_back(edit schedule, stretch, all_there, edit trucks_across) is some(truck) {
+    return (truck, @gather(edit schedule, :dolly, wanted, depot, max(all_there, truck.at)))
+  }
+
+  spare_at = @yards.first_free(depot, :truck) else panic("a truck brought the load here")
+  dollies = @gather(edit schedule, :dolly, wanted, depot, max(all_there, spare_at))
+  ready = ready_at(longest, dollies)
+
+  // A short train may be ready before the spare truck is. The one that drives back for it then only
+  // brings dollies for trailers that are too, or it would have come for nothing.
+  if @send_back(edit schedule, stretch, ready, edit trucks_across) is some(truck) {
+    more = longest[dollies.size + 1..].count(trailer => trailer.at < spare_at)
+    return (truck, dollies + @gather(edit schedule, :dolly, more, depot, truck.at))
+  }
+
+  (@gather(edit schedule, :truck, 1, depot, max(ready, spare_at))[0], dollies)
+}
+
+// Has the first of `trucks_across` drive back for a train that's ready at `ready`, but only if that
+// gets it away sooner than any spare truck could.
+fn Planner.send_back(
   edit self,
   edit schedule: Schedule,
   stretch: Stretch,
   ready: Moment,
-  edit trucks_across: Deque<Ready>,
-) -> Ready {
+  edit trucks_across: List<Ready>,
+) -> Ready? {
   claim schedule.gives_drivers_no_work(old schedule)
 
-  spare_at = @yards.first_free(stretch.from(), :truck).map(since => max(since, ready))
-  back_at = trucks_across.first().map(truck => truck.at + stretch.duration())
-  if spare_at is some(at) and (back_at is not some(back) or at <= max(back, ready)) {
-    return Ready { code: @gather(edit schedule, :truck, 1, stretch.from(), at)[0], at }
-  }
+  back_at = (try trucks_across.first()).at + stretch.duration()
+  if @yards.has(stretch.from(), :truck, max(back_at, ready)) { return none }
 
-  truck = trucks_across.pop_front() else panic("a truck brought the load here")
-  back = @drive(edit schedule, stretch.reversed(), truck.code, [], [], truck.at)
-  Ready { code: truck.code, at: max(back, ready) }
+  truck = trucks_across.remove(0)
+  at = @drive(edit schedule, stretch.reversed(), truck.code, [], [], truck.at)
+  Ready { code: truck.code, at }
 }
 
 // Takes as many of the pieces as it can out of the depot's yard, sending for any that won't be
@@ -133,20 +174,21 @@ fn Planner.gather(
   count: Size,
   depot: Text,
   needed_at: Moment,
-) -> List<Text> {
+) -> List<Ready> {
   claim result.size <= count
   claim identical(schedule.runs, old schedule.runs)
 
   need = Need { booking_id: @booking_id, kind, depot, needed_at }
-  var codes = List<Text>()
-  while codes.size < count {
+  var gathered = List<Ready>()
+  while gathered.size < count {
     is_there =
       @yards.has(depot, kind, needed_at) or empties.fetch(edit schedule, edit @yards, need, @now)
     if not is_there { break }
-    codes.push(@yards.pick(depot, kind, needed_at) else panic("the yard has one by now"))
+    parked = @yards.pick(depot, kind, needed_at) else panic("the yard has one by now")
+    gathered.push(Ready { code: parked.code, at: parked.since })
   }
 
-  codes
+  gathered
 }
 
 fn Planner.leave(edit self, depot: Text, code: Text, kind: Kind, since: Moment) {

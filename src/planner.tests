@@ -130,3 +130,42 @@ test "a short train waits for its own dolly, and no longer" {
   expect book_past_b(edit state, 3) == ["50 B>C K1 T3", "35 B>C K3 T1 D1 T2"]
   expect state.schedule.booking("load").arrives == hour(60)
 }
+
+test "a train counts on a dolly that comes by the time that it could leave in full" {
+  var state = behind_a_bottleneck(10, 3, ["K1 T1 T2 T3", "K2"])
+  arrives = each(50, 51)
+  bring_a_dolly(edit state, arrives)
+  first = if arrives == 50 { "50 B>C K1 T1 D1 T2" } else { "10 B>C K2 T1" }
+  expect book_past_b(edit state, 3).has(first)
+}
+
+test "a trailer that passes a train that's waiting for its dolly is the first to go on" {
+  var state = behind_a_bottleneck(10, 4, ["K1 T1 T2 T3 T4", "K2"])
+  put_road(edit state, "C", "D", 1, 1)
+  bring_a_dolly(edit state, 65)
+  expect book_past_b(edit state, 4, to: "D").sorted() == [
+    "50 B>C K2 T3",
+    "60 C>D K2 T3",
+    "61 D>C K2",
+    "65 B>C K3 T1 D1 T2",
+    "70 B>C K1 T4",
+    "75 C>D K2 T2",
+    "75 C>D K3 T1",
+    "80 C>D K1 T4",
+  ]
+}
+
+test "a truck that drives back brings the dolly for its next train" {
+  var state = highway([2], ["K1 T1 T2 T3 T4 D1", "T8 T9"])
+  samples.book(edit state, "a", "A", "B", 1, 4)
+  expect legs(state, "a") == ["1 A>B K1 T1 D1 T2", "2 B>A K1 T8 D1 T9", "3 A>B K1 T3 D1 T4"]
+}
+
+test "a truck that drives back for a short train brings a dolly, if it still leaves sooner" {
+  var five = behind_a_bottleneck(10, 3, ["K1 T1 T2 T3 T4 T5", "K2 D1", "T8 T9"])
+  var four = copy five
+  expect book_past_b(edit five, 5)
+    == ["90 B>C K1 T5", "30 B>C K2 T1 D1 T2", "40 C>B K2 T8 D1 T9", "70 B>C K2 T3 D1 T4"]
+  expect book_past_b(edit four, 4)
+    == ["70 B>C K1 T4", "30 B>C K2 T1 D1 T2", "40 C>B K2", "50 B>C K2 T3"]
+}

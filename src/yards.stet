@@ -31,14 +31,14 @@ pub fn Yards.has(self, depot: Text, kind: Kind, needed_at: Moment, count: Size =
   yard.count(parked => parked.kind == kind and parked.since <= needed_at) >= count
 }
 
-// Removes a piece that will be at the depot in time, and returns its code.
-pub fn Yards.pick(edit self, depot: Text, kind: Kind, needed_at: Moment) -> Text? {
+// Removes a piece that will be at the depot in time, and returns it.
+pub fn Yards.pick(edit self, depot: Text, kind: Kind, needed_at: Moment) -> Parked? {
   spec before = (old self).parked_at(depot)
   claim (result is none)
     == not before.any(parked => parked.kind == kind and parked.since <= needed_at)
-  claim if result is some(code) {
+  claim if result is some(picked) {
     any i in 0..before.size {
-      before[i].code == code
+      before[i] == picked
         and before[i].kind == kind
         and before[i].since <= needed_at
         and @parked_at(depot) == before[..i] + before[i + 1..]
@@ -46,7 +46,7 @@ pub fn Yards.pick(edit self, depot: Text, kind: Kind, needed_at: Moment) -> Text
   }
 
   edit yard = try @by_depot.get(depot)
-  yard.remove(try best(yard, kind, needed_at)).code
+  yard.remove(try best(yard, kind, needed_at))
 }
 
 fn best(yard: [Parked], kind: Kind, needed_at: Moment) -> Size? {

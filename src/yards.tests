@@ -12,8 +12,8 @@ fn yards_with(pieces: [(Str, Int)]) -> Yards {
 test "the last piece to arrive in time is picked first, and each only once" {
   var yards = yards_with([("T1", 1), ("K1", 5), ("T2", 5), ("T3", 6)])
   expect yards.pick("B", :trailer, hour(5)) is none
-  expect yards.pick("A", :trailer, hour(5)) == "T2"
-  expect yards.pick("A", :trailer, hour(5)) == "T1"
+  expect yards.pick("A", :trailer, hour(5))?.code == "T2"
+  expect yards.pick("A", :trailer, hour(5))?.code == "T1"
   expect yards.pick("A", :trailer, hour(5)) is none
   expect yards.first_free("A", :trailer) == hour(6)
   expect yards.has("A", :trailer, hour(6)) and not yards.has("A", :trailer, hour(5))
@@ -25,5 +25,5 @@ test "a booking keeps its own pieces, in order" {
     yards.park("A", Parked { code, kind: :dolly, since: hour(2), is_in_use: true })
   }
 
-  for code in ["D3", "D2", "D1"] { expect yards.pick("A", :dolly, hour(3)) == code }
+  for code in ["D3", "D2", "D1"] { expect yards.pick("A", :dolly, hour(3))?.code == code }
 }
