@@ -92,7 +92,10 @@
 **Staff**
 - A driver may set out on one run at the moment that another ends, and can be changed until the run
   is over. Dismissing a driver leaves their unfinished runs with none.
-- The fleet manager chooses each person's first password, and so knows it until they change it.
+- A fleet manager chooses a clerk's or a driver's first password, and any that replaces a forgotten
+  one, and so knows it until they change it. Their name, id, role and runs stay.
+- Setting a password gets 400 if hiring would refuse it, then 404 for an unknown or dismissed id,
+  and then 403 for a fleet manager's id, even the caller's own.
 
 **Sizes**
 - A code has 1 to 20 capital letters, digits or dashes. A load has up to 20 trailers, and departs

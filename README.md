@@ -61,6 +61,7 @@ road. Each role may also do what the roles above it in this table may.
 | | `PUT /roads/:from/:to`, `DELETE /roads/:from/:to` | `minutes`, `max_trailers` |
 | | `POST /equipment`, `DELETE /equipment/:code` | `code`, `kind` (truck, trailer or dolly), `depot` |
 | | `POST /staff`, `DELETE /staff/:id` | `name`, `password`, `role` (clerk or driver) |
+| | `PUT /staff/:id/password` | `password`, for a clerk or a driver. It ends all their sessions |
 
 Lists other than the staff's take `?limit=` and `?cursor=`, and give `items` and the `next` cursor.
 A refusal has an `error` code and a `message`. `no_equipment` also has the `kind`, `depot` and

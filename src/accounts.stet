@@ -1,4 +1,5 @@
 // Staff accounts. Nobody can sign up: main adds the fleet manager, who adds clerks and drivers.
+import error
 import json { Json }
 import server/account { Password }
 import server/http { Anyone, Created, NoLimit, Reply, Request, Response, SignedIn }
@@ -17,6 +18,7 @@ pub fn add_routes(edit router: http.Router<Text>) {
     group.write("POST /login", log_in)
     group.write("POST /password", change_password)
     group.write("POST /staff", hire)
+    group.write("PUT /staff/:id/password", reset_password)
   })
 }
 
@@ -66,6 +68,19 @@ fn hire(manager: Manager, request: Request, form: StaffForm) -> Response {
     added = members.add_account(edit tx, form.name, password, database)
     members.set_role(edit tx, added.id, form.role.rank, members.as_staff(manager), database)
     Created(StaffView { id: added.id, name: added.name, role: form.role }).respond()
+  })
+}
+
+data ResetForm is Json { password: Text }
+
+fn reset_password(manager: Manager, request: Request, id: Str, form: ResetForm) -> Response {
+  password = members.hash_password(form.password, database)
+  database.write(request, manager, (_, tx) => {
+    if error.found(tx.members.get(id)).disabled { fail error.not_found() }
+
+    // This ends their sessions too. `as_staff` refuses any fleet manager's id.
+    members.set_password(edit tx, id, password, members.as_staff(manager), database)
+    http.empty(204)
   })
 }
 

@@ -413,6 +413,74 @@ test "when clerks race to give one driver runs that overlap, just one does" {
   })
 }
 
+fn try_password(name: Str, password: Str) -> Reply {
+  anonymous().post("/login", json.object().put("name", name).put("password", password).finish())
+}
+
+fn set_password(caller: TestClient, id: Str, password: Str = "a brand new password") -> Reply {
+  caller.put("/staff/{id}/password", json.object().put("password", password).finish())
+}
+
+test "the fleet manager gives a driver a new password, and he keeps his run" {
+  with_server(() => {
+    (clerk, manager) = (open_for_business(), log_in("meg"))
+    dan_id = hire(manager, "dan", "driver").text_at("id")
+    run_id = book(clerk, "DRW", "ASP", 2, 1).text_at("runs.0")
+    expect assign(clerk, run_id, dan_id).status() == 200
+    (dan, other_session) = (log_in("dan"), log_in("dan"))
+    staff = manager.get("/staff").body
+
+    for caller in [clerk, dan] { expect set_password(caller, dan_id).status() == 403 }
+    expect set_password(manager, dan_id, "short").status() == 400
+    expect dan.get("/my/runs").status() == 200
+      and try_password("dan", "dan password").status() == 200
+
+    expect set_password(manager, dan_id).status() == 204
+    for session in [dan, other_session] { expect session.get("/my/runs").status() == 401 }
+    expect try_password("dan", "dan password").status() == 401
+    back_in = as_user("dan").with_login(try_password("dan", "a brand new password"))
+    expect back_in.get("/my/runs").text_at("items.0.id") == run_id
+    expect clerk.get("/staff").body == staff
+
+    expect manager.delete("/staff/{dan_id}").status() == 204
+    expect set_password(manager, dan_id).status() == 404
+    expect set_password(manager, "nobody").status() == 404
+  })
+}
+
+test "a new password is refused just as it would be in hiring" {
+  with_server(() => {
+    manager = log_in("meg")
+    col_id = hire(manager, "col", "clerk").text_at("id")
+    for password in [Text(), "short", "password", "x".repeat(5_000)] {
+      form = json.object().put("name", "dan").put("password", password).put("role", "driver")
+      refused = set_password(manager, col_id, password)
+      expect refused.status() == 400 and refused.body == manager.post("/staff", form.finish()).body
+    }
+  })
+}
+
+test "someone with the old password can't keep a way in by racing the new one" {
+  with_server(() => {
+    manager = log_in("meg")
+    col_id = hire(manager, "col", "clerk").text_at("id")
+    thief = log_in("col")
+    replies = simulate(only: [], () => tasks.map_index(3, i => match i {
+      0 => set_password(manager, col_id)
+      1 => try_password("col", "col password")
+      else =>
+        thief.post("/password", `{"old_password":"col password","new_password":"something else"}`)
+    }))
+
+    expect replies[0].status() == 204
+    for reply in replies[1..] {
+      if reply.status() == 200 { expect thief.with_login(reply).get("/staff").status() == 401 }
+    }
+
+    expect try_password("col", "a brand new password").text_at("role") == "clerk"
+  })
+}
+
 test "a road's limit can't go below a train that's booked on it" {
   with_server(() => {
     (clerk, manager) = (open_for_business(), log_in("meg"))
@@ -495,6 +563,7 @@ fn set_up_team(name: Str) -> Customer {
   expect hire(manager, "{name}clerk", "clerk").status() == 201
   driver_id = hire(manager, "{name}driver", "driver").text_at("id")
   password = "{name}driver password"
+  expect set_password(manager, driver_id, password).status() == 204
   form = json.object().put("old_password", password).put("new_password", password).finish()
   expect log_in("{name}driver").post("/password", form).status() == 200
 
