@@ -96,6 +96,10 @@
   one, and so knows it until they change it. Their name, id, role and runs stay.
 - Setting a password gets 400 if hiring would refuse it, then 404 for an unknown or dismissed id,
   and then 403 for a fleet manager's id, even the caller's own.
+- A fleet manager can dismiss only the fleet managers who were added before them. Any who were saved
+  before the service recorded that order come first, by the clock's time when each was added.
+- A dismissed fleet manager's login gets 401, and a dismissed clerk's or driver's gets 403. Their
+  names can't be used again.
 
 **Sizes**
 - A code has 1 to 20 capital letters, digits or dashes. A load has up to 20 trailers, and departs

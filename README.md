@@ -39,6 +39,17 @@ Those two settings create the fleet manager's account. It listens on `HOST` and 
     api POST /runs/$run/cancel '{}'
     api POST /runs/$run/cancel '{"also_cancel":["'$back'"]}'
 
+### Replacing a fleet manager
+
+If one has left, or has forgotten their password:
+
+1. Start the server again with a new `MANAGER_NAME` and its `MANAGER_PASSWORD`. The name has to be
+   one that no member of staff has ever had, or nobody is added and no password changes.
+2. Sign in as the new manager, and find the old one's id in `GET /staff`.
+3. Send `DELETE /staff/:id`. Until then, the old password and sessions still work.
+
+A fleet manager can only dismiss an earlier one, so nobody can lock out their successor.
+
 ## Routes
 
 A *booking* is one load. A *run* is all that one truck does for it, and a *leg* is one train on one

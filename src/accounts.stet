@@ -1,4 +1,4 @@
-// Staff accounts. Nobody can sign up: main adds the fleet manager, who adds clerks and drivers.
+// Staff accounts. Nobody can sign up: main adds the fleet managers, who add clerks and drivers.
 import error
 import json { Json }
 import server/account { Password }
@@ -88,7 +88,17 @@ fn reset_password(manager: Manager, request: Request, id: Str, form: ResetForm) 
 // unfinished runs are left with no driver.
 fn dismiss(manager: Manager, request: Request, id: Str) -> Response {
   database.write(request, manager, (state, tx) => {
-    members.disable(edit tx, id, members.as_staff(manager), database)
+    managers = roles.managers_in_order(tx.members.list().items, state.manager_ids)
+    if roles.came_before(managers, id, tx.user_id) {
+      // With no password, their login gets 401. One that's only disabled gets 403.
+      permission = members.allowed_by_app()
+      members.set_password(edit tx, id, members.no_password(), permission, database)
+      members.disable(edit tx, id, permission, database)
+    } else {
+      // `as_staff` refuses any other fleet manager's id.
+      members.disable(edit tx, id, members.as_staff(manager), database)
+    }
+
     for run_id in state.schedule.driver_runs(id, tx.now).keys() {
       _ = state.schedule.runs.update(run_id, run => { run.driver = none })
     }

@@ -45,11 +45,12 @@ fn main() {
   // Check the settings first, since opening the data may upgrade it, and that can't be undone.
   http_config.validate(host)
   with saved_state.Store = database.open() {
-    members.add_admin_from_env(
+    members.add_admin_from_env_with(
       "MANAGER_NAME",
       "MANAGER_PASSWORD",
       database,
       role: Role.manager.rank,
+      (draft, manager) => draft.state.manager_ids.push(manager.id),
     )
     cores.each(config.core_count(port), _ => {
       http.serve(

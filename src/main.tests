@@ -4,7 +4,9 @@ import json
 import tasks
 import server/access_test { Customer }
 import server/request_search
-import server/scenarios { Reply, TestClient, anonymous, as_user, day, kill, start, wait }
+import server/scenarios {
+  Reply, TestClient, anonymous, as_user, day, kill, move_clock, start, wait,
+}
 import ./samples { kind_of }
 
 with scenarios
@@ -478,6 +480,77 @@ test "someone with the old password can't keep a way in by racing the new one" {
     }
 
     expect try_password("col", "a brand new password").text_at("role") == "clerk"
+  })
+}
+
+fn start_with_manager(name: Str) {
+  start(["MANAGER_NAME={name}", "MANAGER_PASSWORD={name} password"])
+}
+
+fn id_of(name: Str) -> Text { try_password(name, "{name} password").text_at("id") }
+
+fn staff_names(clerk: TestClient) -> List<Text> {
+  list = clerk.get("/staff")
+  List.filled_by(list.int_at("staff.size"), i => list.text_at("staff.{i}.name"))
+}
+
+test "a fleet manager dismisses an earlier one, who stays out" {
+  with_server(() => {
+    start_with_manager("max")
+    (meg, successor, meg_id, max_id) = (log_in("meg"), log_in("max"), id_of("meg"), id_of("max"))
+    for caller in [meg, successor] {
+      expect caller.delete("/staff/{max_id}").status() == 403
+      for id in [meg_id, max_id] { expect set_password(caller, id).status() == 403 }
+    }
+
+    expect staff_names(meg) == ["meg", "max"]
+    expect successor.delete("/staff/{meg_id}").status() == 204
+    expect set_password(successor, meg_id).status() == 404
+    for has_restarted in [false, true] {
+      if has_restarted { start_with_manager("meg") }
+      expect meg.get("/staff").status() == 401
+        and try_password("meg", "meg password").status() == 401
+      expect staff_names(log_in("max")) == ["max"]
+    }
+  })
+}
+
+test "later staff can't dismiss a fleet manager, and any fleet manager can dismiss them" {
+  with_server(() => {
+    (meg, meg_id) = (log_in("meg"), id_of("meg"))
+    col_id = hire(meg, "col", "clerk").text_at("id")
+    start_with_manager("col")  // The name is taken, so this adds nobody.
+    expect log_in("col").delete("/staff/{meg_id}").status() == 403
+
+    start_with_manager("max")
+    manager = log_in(each("meg", "max"))
+    expect manager.delete("/staff/nobody").status() == 404
+    expect manager.delete("/staff/{col_id}").status() == 204
+    expect try_password("col", "col password").status() == 403
+  })
+}
+
+test "a fleet manager who's added after the clock is set back is still the later one" {
+  with_server(() => {
+    meg_id = id_of("meg")
+    kill()
+    move_clock(-48h)
+    start_with_manager("max")
+    expect log_in("meg").delete("/staff/{id_of("max")}").status() == 403
+    expect log_in("max").delete("/staff/{meg_id}").status() == 204
+  })
+}
+
+test "when fleet managers all dismiss one another at once, just the newest is left" {
+  with_server(() => {
+    names = ["meg", "max", "abe"]
+    for name in names[1..] { start_with_manager(name) }
+    (managers, ids) = (names.map(name => log_in(name)), names.map(name => id_of(name)))
+    _ = simulate(
+      only: [],
+      () => tasks.map_index(9, i => managers[i / 3].delete("/staff/{ids[i % 3]}")),
+    )
+    expect staff_names(managers[2]) == ["abe"]
   })
 }
 

@@ -20,3 +20,25 @@ pub fn role_of(member: members.Member) -> Role {
 
 pub type Clerk = verbs.HasRole<Text, 1>
 pub type Manager = http.Staff<Text>
+
+// Every fleet manager's id, from the first that was added. Those from before their order was
+// recorded come first, in the order of `staff`.
+pub fn managers_in_order(staff: [members.Member], recorded: [Text]) -> List<Text> {
+  unrecorded = staff.filter(member => role_of(member) == :manager and not recorded.has(member.id))
+  unrecorded.map(member => member.id) + recorded
+}
+
+// Whether both are fleet managers, and `id` was added first.
+pub fn came_before(managers: [Text], id: Text, other_id: Text) -> Bool {
+  claim if result {
+    any i in 0..managers.size { managers[i] == other_id and managers[..i].has(id) }
+  }
+
+  // So the newest can dismiss any other, and can't be locked out by anyone.
+  claim if managers.last() == other_id { result == (managers.has(id) and id != other_id) }
+  claim if managers.last() == id or id == other_id { not result }
+
+  position = managers.find_last_where(manager => manager == id) else return false
+  other_position = managers.find_last_where(manager => manager == other_id) else return false
+  position < other_position
+}

@@ -8,7 +8,15 @@ import ./roles { Role }
 import ./schedule { Schedule, max_pieces }
 import ./schedule_rules
 
-pub data State { network: Network = Network {}, schedule: Schedule = Schedule {} }
+pub data State {
+  network: Network = Network {},
+  schedule: Schedule = Schedule {},
+
+  // In the order that they were added. The list of members goes by the clock, which can be set
+  // back.
+  manager_ids: List<Text> = [],
+}
+
 pub State is store.Tables
 
 pub const database = saved_state.Database<State>.new()
@@ -20,7 +28,8 @@ pub State is saved_state.Stored {
   fn rules(before: State, after: State, edit tx: Tx) {
     claim if tx.broken_rule is none { keeps_trips_joined(before.schedule, after.schedule) }
 
-    State { network, schedule } = after  // A new table won't compile until it's listed here.
+    // A new table won't compile until it's listed here.
+    State { network, schedule, manager_ids } = after
 
     same_fleet = schedule.pieces.all_changes(before.schedule.pieces, (_, _, _) => false)
     by_manager =
@@ -29,6 +38,9 @@ pub State is saved_state.Stored {
 
     by_clerk = tx.role >= Role.clerk.rank or schedule.has_same_bookings(before.schedule)
     tx.guard_rule("drivers don't change bookings", by_clerk)
+
+    keeps_order = manager_ids.first_items(before.manager_ids.size) == before.manager_ids
+    tx.guard_rule("fleet managers stay in the order that they were added", keeps_order)
 
     tx.guard_rule(
       "the roads and the fleet are within their quotas",

@@ -170,6 +170,20 @@ test "drivers don't change bookings" {
     == "drivers don't change bookings"
 }
 
+fn broken_by_listing(manager_ids: [Text]) -> Text? {
+  before = State { manager_ids: ["meg", "max"] }
+  var after = copy before
+  after.manager_ids = manager_ids
+  broken_rule(before, after)
+}
+
+test "fleet managers stay in the order that they were added" {
+  rule = "fleet managers stay in the order that they were added"
+  expect broken_by_listing(["meg", "max", "abe"]) is none
+  expect broken_by_listing(["max", "meg"]) == rule
+  expect broken_by_listing(["meg"]) == rule
+}
+
 // Adds booking s, with a leg from C at 6:00, and then makes another edit in the same change.
 fn broken_by_adding_and(make_edit: fn(edit Schedule)) -> Text? {
   broken_by(state => {
