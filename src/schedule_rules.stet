@@ -168,21 +168,36 @@ pub fn bookings_keep_their_runs(before: Schedule, after: Schedule) -> Bool {
 // Whether each new train leaves at its load's departure time, or just as one of its own pieces gets
 // to the depot. That piece is the last, since trips join up.
 pub fn trains_leave_when_ready(before: Schedule, after: Schedule) -> Bool {
-  after.legs.all_changes(before.legs, (_, old_leg, new_leg) => {
-    leg = new_leg else return true
-    old_leg is not none
-      or leg.train.own_pieces()
-        .any(piece => after.place_before(piece, leg.departs).since == leg.departs)
-      or after.bookings.get(leg.booking)?.load.departs == leg.departs
-  })
+  for run_id in new_run_ids(before, after) {
+    var truck_at: Moment? = none
+    for row in after.legs.all().under(run_id) {
+      (departs, arrives) = row.read(leg => (leg.departs, leg.arrives))
+
+      // Most legs carry straight on from the one before, and so need no lookup.
+      if truck_at != departs and not leaves_when_ready(after, row.value()) { return false }
+      truck_at = arrives
+    }
+  }
+
+  true
+}
+
+fn leaves_when_ready(schedule: Schedule, leg: Leg) -> Bool {
+  schedule.bookings.get(leg.booking)?.load.departs == leg.departs
+    or leg.train.own_pieces()
+      .any(piece => schedule.place_before(piece, leg.departs).since == leg.departs)
+}
+
+// These have all the new legs, since a booking keeps its runs.
+fn new_run_ids(before: Schedule, after: Schedule) -> List<Text> {
+  changed_keys(before.runs, after.runs).keys().filter(id => not before.runs.has(id))
 }
 
 // Whether each truck that's newly booked to drive back for trailers has left with them before their
 // depot has a truck to spare.
 pub fn drives_back_are_needed(before: Schedule, after: Schedule) -> Bool {
   var last_leaves = Map<Text, Moment>()  // by depot
-  _ = after.runs.all_changes(before.runs, (run_id, old_run, _) => {
-    if old_run is not none { return true }
+  for run_id in new_run_ids(before, after) {
     var was_loaded = true
     for row in after.legs.all().under(run_id) {
       is_loaded = row.read(leg => leg.train.is_loaded())
@@ -193,9 +208,7 @@ pub fn drives_back_are_needed(before: Schedule, after: Schedule) -> Bool {
 
       was_loaded = is_loaded
     }
-
-    true
-  })
+  }
 
   if last_leaves.is_empty() { return true }
   for row in after.pieces.all() {
