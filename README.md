@@ -103,6 +103,9 @@ an `idempotency-key` header is done only once.
   in order, with a dolly between each two. Picking up and dropping as told gives just that train's
   pieces, and leaves the truck bare at the end. Finding a run's legs, saying which trailers are
   loaded, sending the list, and that a piece is in the yard to be picked up are only tested.
+- **Fleet managers** (src/roles.stet). Given the list of managers in order, the check on dismissals
+  lets one dismiss only an earlier one. It lets the newest dismiss any other, and nobody dismiss the
+  newest. Making that list, and that the route obeys the check, are only tested.
 
 **Checked on every change,** which isn't saved if it breaks one of these (src/state.stet):
 - Trips join up, and a booking keeps just its runs, with their roads, times, trucks and loads, until
@@ -113,17 +116,25 @@ an `idempotency-key` header is done only once.
 - A train is made of different pieces of the fleet, each of the right kind, and has its road's
   limit.
 - A train that has left doesn't change.
+- A train is booked to leave at its load's departure time, or else just as the last of its own
+  truck, loaded trailers and dollies gets to the depot.
+- No truck is booked to drive back for trailers if a truck with no more trips is at their depot by
+  the time that they leave.
 - Each leg is within one of its booking's runs, and a driver never has two runs at once.
 - Only the fleet manager changes depots, roads and equipment, and drivers don't change bookings.
+- The saved order of fleet managers only grows at its end.
 
 **Only tested,** against a model that replays every trip, on five depots whose roads open, close and
 change (src/model.tests):
 - A load takes the quickest route, and does nothing to other runs but add its empty trailers.
 - A load is refused, or runs a short train, only for a piece that's missing and can't be fetched. A
   short train is only looked at if its booking fetched nothing.
+- A train takes the trailers that came first, and doesn't wait for a truck while another is spare.
+  Nor does a truck drive back past one that only goes on with later trailers.
 - A cancellation goes ahead when it should, and takes off the right empty trailers.
 - Drivers can follow their coupling lists, which never change what's been done.
 - The checks on trips and deliveries refuse a bad trip, and accept a good one.
 
-Examples test the choice among pieces and runs that will do, who sees what, races and crashes.
+Examples test the choice among pieces and runs that will do, who sees what, who may set a password,
+that old passwords and sessions stop working, races and crashes.
 src/cost.tests and test/busy.stet test that a booking stays quick however many others there are.
