@@ -2,12 +2,9 @@
 
 ## Open questions about the spec
 
-1. **May a truck drive back just to bring a dolly?** No. It drives back only if its train then
-   leaves before any spare truck could. So a train is cut short where its only dolly would have come
-   behind such a truck, and that can make the load later.
-2. **Is a truck spare while its train waits for a dolly?** No. Trains get their trucks in the order
-   that their trailers came. So another truck may drive back for the next train, where swapping the
-   trucks around would have saved the drive.
+1. **Has a loaded trailer set out while it waits at its first depot for a later train?** No, even if
+   the rest of its load has left. So if it's taken out of service, it's replaced by a spare that was
+   there by the load's `departs`. With none, the answer is 409 `would_strand_under_way`.
 
 ## Rules that must always hold
 
@@ -20,7 +17,9 @@
 6. Once a train has left, it doesn't change, and nor does a pick-up or a drop that has been made.
    Picking up and dropping as the coupling list says gives each leg's train.
 7. Only the fleet manager changes depots, roads and equipment, and drivers change no booking.
-8. Until it's canceled, a booking keeps its runs, with their roads, times, trucks and loads.
+8. Until it's canceled, a booking keeps its runs, with their ids, roads, times and numbers of loaded
+   trailers. A stand-in changes only which pieces go, and no driver. A load never changes trailers
+   on its way.
 9. A driver never has two runs at once.
 10. As it's booked, every train leaves at the load's departure time, or else at the moment that the
     last of its own truck, loaded trailers and dollies gets to the depot.
@@ -28,6 +27,10 @@
     soon.
 12. Only a fleet manager can set another person's password, and nobody can dismiss the newest fleet
     manager.
+13. No booking is canceled as stranded if the spares that are left afterwards could have stood in for
+    all that it lacked.
+14. A piece that's out of service is given no trip, and makes none beyond the job that it had set out
+    on.
 
 ## Other rules
 
@@ -44,8 +47,12 @@
 - A loaded trailer that's dropped where the limit shrinks is still delivered, under the same
   booking. A spare truck at that depot takes it on, unless one of the booking's own can drive back
   and get it away strictly sooner. A truck that has finished its part of the load there is spare.
-- A piece is never swapped once it's booked. So it's spare only after its last booked trip, even if
-  it stands idle before that.
+- A truck doesn't drive back just to bring a dolly. So a train is cut short where its only dolly
+  would have come behind such a truck, and that can make the load later.
+- Trains get their trucks in the order that their trailers came, and a truck isn't spare while its
+  train waits for a dolly. So another may drive back for the next train.
+- No piece is swapped to make room for a new booking. So it's spare only after its last booked trip,
+  even if it stands idle before that.
 - A truck is never fetched. To move one, book a load of 0 trailers.
 - Of the pieces that will do, a booking keeps its own, and otherwise takes the last to arrive.
 
@@ -74,12 +81,35 @@
   it and haven't left. The booking stays on the list, and its runs are removed.
 - A cancellation that would strand other bookings is refused with their names. It goes ahead, taking
   them with it, when the clerk sends those names back.
-- A booking is stranded if one of its own trains would lack a piece, even if another could stand in.
+- A booking is stranded if one of its own trains would lack a piece that no spare can stand in for.
   That's judged with all the stranded bookings gone, so one whose piece then never leaves is kept.
-- A run that only loses an empty trailer goes without it. If that was its first, the next goes
-  straight behind the truck, and leaves its dolly.
+- A run goes without an empty trailer if there's no spare for it or for its dolly. If that was its
+  first, the next goes straight behind the truck, and leaves its dolly.
 - A booking that has left can't be canceled, and nor can one that would strand it.
 - An id in `also_cancel` that isn't stranded is ignored.
+
+**Stand-ins**
+- A spare is in service, and at the depot in time with no more trips booked. The last to arrive
+  stands in, and then the code that sorts first. It also makes the missing piece's later trips.
+  Nothing is fetched, and no train is delayed.
+- A piece that can't make its next trip counts as spare, since it loses that trip either way.
+- A stand-in for a loaded trailer has to be there by the load's `departs`, even for a later train.
+- The booking that was made first gets a spare, and an empty trailer counts for the booking that it's
+  fetched for. A stranded booking holds on to no spare, and frees its own pieces. If two could each
+  go only with the other's pieces, the first is kept.
+- A booking that would otherwise be stranded may go without all its empty trailers, or move one of
+  its pieces to an earlier train. Where bookings hang on one another in a circle, rule 13 comes
+  before the order of booking.
+- `changed` has the kept bookings in whose runs a piece was replaced, in order of departure. For an
+  empty trailer, that's the booking whose run pulls it. Only losing an empty doesn't count.
+
+**Repairs**
+- A piece that's taken out of service finishes the job that it has set out on: a truck its run, a
+  loaded trailer its journey, and any other its legs until the coupling list drops it. It gives up
+  its other trips, and stand-ins, stranded bookings and refusals follow as for a cancellation.
+- It's never spare until it's put back, and nothing is swapped back then. It can still be retired.
+- Taking it out again, or putting it back again, succeeds and changes nothing. An unknown or retired
+  code gets 404.
 
 **Roads and equipment**
 - A road goes both ways, and two depots have at most one between them. Its limit is in trailers.
