@@ -219,6 +219,10 @@ pub fn Schedule.run(self, id: Str) -> Run {
   @runs.get(id) else panic("a booking lists its own runs")
 }
 
+pub fn Schedule.leg(self, key: LegKey) -> Leg {
+  @legs.get(key) else panic("the key came from this schedule")
+}
+
 pub fn Schedule.legs_of(self, run_id: Str) -> List<Leg> { @legs.all().under(run_id).values() }
 
 // Adds a leg to the end of a run, or begins the run with it.

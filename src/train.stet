@@ -147,6 +147,16 @@ pub fn Train.without(self, codes: [Text]) -> Train {
   Train { truck: @truck, trailers, dollies, limit: @limit }
 }
 
+// The same train, with each piece that's a key of `codes` replaced by its value.
+pub fn Train.with_codes(self, codes: Map<Text, Text>) -> Train {
+  Train {
+    truck: codes.get(@truck) else @truck,
+    trailers: @trailers.map(it => Trailer { ..it, code: codes.get(it.code) else it.code }),
+    dollies: @dollies.map(code => codes.get(code) else code),
+    limit: @limit,
+  }
+}
+
 // The same train under a road's new limit, or none if it's too long for that.
 pub fn Train.with_limit(self, limit: Limit) -> Train? {
   claim (result is none) == (@trailers.size > limit)

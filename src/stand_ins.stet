@@ -1,0 +1,77 @@
+// The stand-ins that have been chosen so far. Until they're applied, trips keep the codes that they
+// were booked with, so it costs little to take one back however many trips it has taken over.
+import ./schedule { LegKey, Schedule }
+
+// A time that a piece spends at a depot. `code` is the one that the trip there was booked with.
+pub data Stay { code: Text, depot: Text, since: Moment }
+
+// The piece in `spare` makes another's trips that depart at `from` or later.
+data Handover { from: Moment, spare: Stay }
+
+// Each missing piece's handovers are in order of time.
+pub type StandIns { handovers: Map<Text, List<Handover>> = Map() }
+
+pub fn StandIns.new() -> StandIns { StandIns {} }
+
+fn count_before(handovers: [Handover], moment: Moment) -> Size {
+  handovers.partition_point(handover => handover.from < moment)
+}
+
+pub fn StandIns.add(edit self, missing: Text, from: Moment, spare: Stay) {
+  edit handovers = @handovers.get_or_insert(missing, [])
+  handovers.insert(count_before(handovers, from), Handover { from, spare })
+}
+
+// The piece that will really be there.
+pub fn StandIns.piece_in(self, take stay: Stay) -> Text {
+  loop {
+    handovers = @handovers.get(stay.code) else return stay.code
+    last = handovers[..count_before(handovers, stay.since)].last() else return stay.code
+    stay = last.spare
+  }
+}
+
+// Puts the stand-ins in their trains, runs and bookings. Returns the bookings whose runs that
+// changes, in order of departure.
+pub fn StandIns.apply(self, edit schedule: Schedule) -> List<Text> {
+  var loaded_codes = Map<Text, Map<Text, Text>>()  // by booking
+  for key, codes in @new_codes(schedule) {
+    var leg = schedule.leg(key)
+    edit loaded = loaded_codes.get_or_insert(leg.booking, Map())
+    for missing, code in codes {
+      if leg.train.has_loaded(missing) { loaded[missing] = code }
+    }
+
+    if codes.get(leg.train.truck) is some(truck) {
+      _ = schedule.runs.update(key.0, run => run.truck = truck)
+    }
+
+    leg.train = leg.train.with_codes(codes)
+    schedule.legs.put(key, leg)
+  }
+
+  for id, codes in loaded_codes {
+    _ = schedule.bookings.update(id, booking => {
+      booking.trailers = booking.trailers.map(code => codes.get(code) else code)
+    })
+  }
+
+  by_departure = loaded_codes.map((id, _) => (schedule.booking(id).load.departs, id)).sorted()
+  by_departure.map(((_, id)) => id)
+}
+
+// For each leg that changes, the pieces that it loses and those that replace them.
+fn StandIns.new_codes(self, schedule: Schedule) -> Map<LegKey, Map<Text, Text>> {
+  var by_leg = Map<LegKey, Map<Text, Text>>()
+  for missing, handovers in @handovers {
+    for i, handover in handovers {
+      code = @piece_in(handover.spare)
+      if code == missing { continue }
+      var trips = schedule.trips_from(missing, handover.from)
+      if handovers.get(i + 1) is some(next) { trips = trips.before((missing, next.from)) }
+      for key in trips.keys() { by_leg.get_or_insert(key, Map())[missing] = code }
+    }
+  }
+
+  by_leg
+}
