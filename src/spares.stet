@@ -1,0 +1,40 @@
+// The pieces that might stand in, by depot. Trips come and go while bookings are settled, so
+// whoever wants one checks that it's still spare, and sets it aside if it isn't.
+import ./piece { Kind }
+import ./stand_ins { Stay }
+
+pub data Spare { kind: Kind, stay: Stay }
+
+// Each yard is in order of choice: the last to arrive, and then the code that sorts first.
+pub type Spares { yards: Map<(Text, Kind), List<Stay>> = Map(), aside: List<Spare> = [] }
+
+pub fn Spares.new() -> Spares { Spares {} }
+
+fn position_in(yard: [Stay], stay: Stay) -> Size {
+  yard.partition_point(
+    it => it.since > stay.since or (it.since == stay.since and it.code < stay.code)
+  )
+}
+
+pub fn Spares.add(edit self, spare: Spare) {
+  edit yard = @yards.get_or_insert((spare.stay.depot, spare.kind), [])
+  position = position_in(yard, spare.stay)
+  if yard.get(position) != spare.stay { yard.insert(position, spare.stay) }
+}
+
+pub fn Spares.best(self, depot: Text, kind: Kind, needed_at: Moment) -> Spare? {
+  yard = try @yards.get((depot, kind))
+  Spare { kind, stay: try yard.get(yard.partition_point(stay => stay.since > needed_at)) }
+}
+
+// Keeps it out of its yard until it's added again, or until the next `restock`.
+pub fn Spares.set_aside(edit self, spare: Spare) {
+  @aside.push(spare)
+  edit yard = @yards.get((spare.stay.depot, spare.kind)) else return
+  position = position_in(yard, spare.stay)
+  if yard.get(position) == spare.stay { _ = yard.remove(position) }
+}
+
+pub fn Spares.restock(edit self) {
+  for spare in replace(edit @aside, []) { @add(spare) }
+}
