@@ -141,9 +141,17 @@ pub fn legs_belong_to_runs(before: Schedule, after: Schedule) -> Bool {
   })
 }
 
-// Whether a booking that isn't canceled has just the runs that it had, with the same roads, times,
-// trucks and loads. Their drivers, limits and empty trailers may change.
+fn newly_canceled(before: Schedule, after: Schedule) -> List<Text> {
+  changed_keys(before.bookings, after.bookings).keys().filter(id => {
+    before.bookings.get(id)?.is_canceled == false and after.is_canceled(id)
+  })
+}
+
+// Whether a booking that isn't canceled has just the runs that it had, with the same roads, times
+// and numbers of loaded trailers. Their drivers, limits and empty trailers may change. Their own
+// pieces change only if there's cause for a stand-in, and then no driver does.
 pub fn bookings_keep_their_runs(before: Schedule, after: Schedule) -> Bool {
+  may_stand_in = not newly_canceled(before, after).is_empty()
   keeps_list = after.bookings.all_changes(before.bookings, (_, old_booking, new_booking) => {
     was = old_booking else return true
     booking = new_booking else return false
@@ -153,13 +161,21 @@ pub fn bookings_keep_their_runs(before: Schedule, after: Schedule) -> Bool {
   keeps_runs = after.runs.all_changes(before.runs, (_, old_run, new_run) => {
     was = old_run else return new_run is some(added) and not before.bookings.has(added.booking)
     run = new_run else return after.is_canceled(was.booking)
-    run == Run { ..was, driver: run.driver }
+    run
+      == if may_stand_in {
+        Run { ..was, truck: run.truck }
+      } else {
+        Run { ..was, driver: run.driver }
+      }
   })
 
   keeps_legs = after.legs.all_changes(before.legs, (_, old_leg, new_leg) => {
     was = old_leg else return new_leg is some(added) and not before.bookings.has(added.booking)
     leg = new_leg else return after.is_canceled(was.booking)
-    leg == Leg { ..was, train: leg.train } and leg.train.own_pieces() == was.train.own_pieces()
+    (pieces, had) = (leg.train.own_pieces(), was.train.own_pieces())
+    leg == Leg { ..was, train: leg.train }
+      and pieces.size == had.size
+      and (may_stand_in or pieces == had)
   })
 
   keeps_list and keeps_runs and keeps_legs

@@ -4,7 +4,7 @@ import ./cancellation
 import ./network { Limit, Road }
 import ./piece { Piece }
 import ./samples { broken_rule, highway, hour }
-import ./schedule { Booking, Leg, Load, Schedule }
+import ./schedule { Booking, Leg, Load, Run, Schedule }
 import ./train { Train, Trailer }
 
 // A leg of booking s that takes an hour, whose truck pulls one empty trailer.
@@ -232,6 +232,26 @@ test "a booking keeps its runs until it's canceled" {
   expect broken_by_editing_leg("b-1", it => it = Leg { ..it, arrives: it.arrives - 1s }) == rule
   expect rule
     == broken_by_editing_leg("b-1", it => { it.train = Train("K1", it.train.trailers, ["D2"], 2) })
+}
+
+// Gives booking b another truck and dolly, in the change that cancels c.
+fn broken_by_standing_in(make_edit: fn(edit Run)) -> Text? {
+  broken_by_rebooking(it => {
+    _ = cancellation.cancel(edit it, "c", [], hour(0))
+    _ = it.legs.update(("b-1", 0), was => {
+      was.train = Train("K2", was.train.trailers, ["D2"], 2)
+    })
+
+    _ = it.runs.update("b-1", run => run.truck = "K2")
+    _ = it.runs.update("b-1", make_edit)
+  })
+}
+
+test "a stand-in changes only which pieces go" {
+  rule = "a booking keeps its runs until it's canceled"
+  expect broken_by_standing_in(_ => {}) is none
+  expect broken_by_standing_in(run => run.driver = "dot") == rule
+  expect broken_by_standing_in(run => run.arrives += 1s) == rule
 }
 
 test "a booked run can't be given a detour while its truck waits" {
