@@ -21,7 +21,7 @@ pub fn add_routes(edit router: http.Router<Text>) {
 // The stranded bookings that the clerk agrees to cancel too.
 data CancelForm is Json { also_cancel: List<Text> = [] }
 
-data Canceled is Json { canceled: Text, stranded: List<Text> }
+data Canceled is Json { canceled: Text, stranded: List<Text>, changed: List<Text> }
 
 fn cancel_booking(clerk: Clerk, request: Request, id: Str, form: CancelForm) -> Response {
   database.write(request, clerk.caller, (state, tx) => {
@@ -38,7 +38,7 @@ fn cancel_run(clerk: Clerk, request: Request, id: Str, form: CancelForm) -> Resp
 
 // The store discards the edits of a change that returns a refusal.
 fn cancel(edit schedule: Schedule, id: Str, agreed: [Text], now: Moment) -> Response {
-  // Any other booking that the clerk didn't name is left alone, or else the answer is a refusal.
+  // Any other booking that the clerk didn't name is kept, or else the answer is a refusal.
   claim if succeeds and result.status != 409 {
     every other: Text {
       other == id or agreed.has(other) or schedule.has_same_booking(old schedule, other)
@@ -54,11 +54,11 @@ fn cancel(edit schedule: Schedule, id: Str, agreed: [Text], now: Moment) -> Resp
     fail error.conflict("it has already left", code: "already_left")
   }
 
-  stranded = cancellation.cancel(edit schedule, id, agreed, now) catch Refused(refused) {
+  outcome = cancellation.cancel(edit schedule, id, agreed, now) catch Refused(refused) {
     return refuse(schedule, refused)
   }
 
-  http.json_of(200, Canceled { canceled: id, stranded })
+  http.json_of(200, Canceled { canceled: id, stranded: outcome.stranded, changed: outcome.changed })
 }
 
 fn refuse(schedule: Schedule, refused: Refused) -> Response {

@@ -3,7 +3,7 @@ import ./state { State }
 
 fn canceled(edit state: State, id: Str, now: Moment = hour(0)) -> List<Text> {
   before = copy state
-  stranded = cancel(edit state.schedule, id, before.schedule.bookings.all().keys(), now)
+  stranded = cancel(edit state.schedule, id, before.schedule.bookings.all().keys(), now).stranded
   expect broken_rule(before, state, now, :clerk) is none
   stranded
 }
@@ -21,9 +21,9 @@ test "bookings are stranded by one another, and others are left alone" {
   book(edit state, "a", "A", "B", 1, 1)
   book(edit state, "b", "B", "C", 2, 1)
   book(edit state, "c", "C", "D", 3, 1)
-  book(edit state, "other", "A", "B", 1, 1)
+  book(edit state, "other", "A", "B", 2, 1)
   expect canceled(edit state, "a") == ["b", "c"]
-  expect legs(state, "other") == ["1 A>B K2 T2"]
+  expect legs(state, "other") == ["2 A>B K2 T2"]
 }
 
 test "a booking isn't stranded if its pieces never leave its depot" {

@@ -7,11 +7,12 @@ import ./network { Limit, Road, road_key }
 import ./piece { Piece }
 import ./planner { Shortage }
 import ./replay {
-  Roads, Trip, Wish, are_loads_left_alone, can_fetch, lacks_a_piece, least_minutes, model_cancel,
-  replay, trips_of, uncouple,
+  Roads, Trip, Wish, are_loads_left_alone, can_fetch, counts_on, lacks_a_piece, least_minutes,
+  model_cancel, replay, trips_of, uncouple,
 }
 import ./samples { broken_rule, depot, highway, hour, kind_of }
 import ./schedule { Booking, Leg, Load }
+import ./settling { model_settle }
 import ./state { State }
 import ./train { Trailer, Train }
 
@@ -22,6 +23,7 @@ data Tally {
   with_empties: Int = 0,
   split: Int = 0,
   stranded: Int = 0,
+  changed: Int = 0,
   roads_refused: Int = 0,
   short_trains: Int = 0,
   loads_borrowed: Int = 0,
@@ -137,7 +139,9 @@ fn World.cancel(edit self) {
     .filter(((_, booking)) => { not booking.is_canceled and booking.load.departs > @now })
 
   (id, _) = @rng.choice(open) else return
-  (stranded, left) = model_cancel(@state, id, @now)
+  stranded = @refusal_of(id, [])?.stranded else []
+  without_spares = model_cancel(@state, id, @now)
+  if without_spares is some((expected, _)) { expect stranded == expected }
   is_any_under_way = stranded.any(other => @state.schedule.booking(other).load.departs <= @now)
   refused = Refused { stranded, is_any_under_way }
   if not stranded.is_empty() { expect @refusal_of(id, stranded[1..]) == refused }
@@ -147,19 +151,33 @@ fn World.cancel(edit self) {
   }
 
   var after = copy @state
-  expect cancellation.cancel(edit after.schedule, id, stranded, @now) == stranded
-  expect trips_of(after) == left
+  outcome = cancellation.cancel(edit after.schedule, id, stranded, @now)
+  left = trips_of(after)
+  expect outcome.stranded == stranded
+  if without_spares is some((_, expected)) { expect left == expected }
+  if model_settle(@state, [id] + stranded, @now) is some(model) {
+    expect left == model.trips
+    expect outcome.changed == model.changed
+    @tally.changed += outcome.changed.size
+  }
+
   expect broken_rule(@state, after, @now, :clerk) is none
   expect stranded.all(other => lacks_a_piece(@state, other, left))
   for (other, booking) in @state.schedule.bookings.all().to_list() {
-    if other != id and not stranded.has(other) { expect after.schedule.booking(other) == booking }
+    if other != id and not stranded.has(other) {
+      kept = after.schedule.booking(other)
+      trailers = if outcome.changed.has(other) { kept.trailers } else { booking.trailers }
+      expect kept == Booking { ..booking, trailers }
+    }
   }
 
-  // Canceling any other later booking as well is one too many.
+  // Canceling any other later booking as well is one too many. The rule doesn't count spares yet.
   for (other, _) in open {
-    if other <= id or stranded.has(other) { continue }
+    if other <= id or stranded.has(other) or without_spares is none { continue }
+    if counts_on(@state, id, stranded + [other], @now) { continue }
     var too_many = copy after
-    _ = cancellation.cancel(edit too_many.schedule, other, [], @now) catch _ { continue }
+    extra = cancellation.cancel(edit too_many.schedule, other, [], @now) catch _ { continue }
+    if not extra.changed.is_empty() { continue }  // Its pieces may now stand in for others.
     expect broken_rule(@state, too_many, @now, :clerk) is not none
   }
 
@@ -383,6 +401,7 @@ test "the random steps reach the cases that matter" {
   var tally = Tally {}
   for seed in 0..100 { tally = run_steps(u64(seed), tally) }
   expect tally.with_empties >= 100 and tally.split >= 100 and tally.stranded >= 100
+  expect tally.changed >= 50
   expect tally.roads_refused >= 20 and tally.short_trains >= 5 and tally.loads_borrowed >= 20
 }
 

@@ -93,28 +93,48 @@ pub fn uncouple(edit trip: Trip, should_go: fn(Towed) -> Bool) {
   if not trip.towed.is_empty() { trip.towed[0].dolly = none }
 }
 
-fn withdraw(edit trips: List<Trip>, id: Text, now: Moment) {
+pub fn withdraw(edit trips: List<Trip>, id: Text, now: Moment) {
   trips.retain(trip => trip.booking != id or trip.departs <= now)
   for edit trip in trips {
     if trip.departs > now { uncouple(edit trip, towed => towed.empty_for == id) }
   }
 }
 
-// Returns the stranded bookings, and the trips that are left. Earlier bookings are settled first.
-pub fn model_cancel(state: State, id: Text, now: Moment) -> (List<Text>, List<Trip>) {
-  var trips = trips_of(state), stranded = List<Text>()
+// The empty trailer that this piece is, or that it's the dolly of.
+pub fn Trip.empty_with(self, piece: Text) -> Text? {
+  towed = try @towed.first_where(it => it.trailer == piece or it.dolly == piece)
+  if towed.empty_for is none { none } else { towed.trailer }
+}
+
+// Returns the stranded bookings, and the trips that are left, where no spare can stand in. Earlier
+// bookings are settled first. It's none if there's a spare, or a booking counts on a later one.
+pub fn model_cancel(state: State, id: Text, now: Moment) -> (List<Text>, List<Trip>)? {
+  var trips = trips_of(state), stranded = List<Text>(), wanted = List<(Miss, Text)>()
   withdraw(edit trips, id, now)
-  while replay(state, trips).misses.min() is some(Miss { piece, trip: i, .. }) {
-    missing = trips[i].towed.first_where(towed => towed.trailer == piece or towed.dolly == piece)
-    if missing?.empty_for is not none {
-      uncouple(edit trips[i], towed => towed.trailer == piece or towed.dolly == piece)
+  loop {
+    replayed = replay(state, trips)
+    next = replayed.misses.min()
+    if next is some(miss) { wanted.push((miss, trips[miss.trip].from)) }
+    for (miss, depot) in wanted {
+      if not replayed.spare(kind_of(miss.piece), depot, miss.departs).is_empty() { return none }
+    }
+
+    Miss { user, piece, trip: i, .. } = next else return (stranded, trips)
+    if wanted.any(((miss, _)) => miss.user > user) { return none }
+    if trips[i].empty_with(piece) is some(trailer) {
+      uncouple(edit trips[i], towed => towed.trailer == trailer)
     } else {
-      stranded.push(trips[i].booking)
-      withdraw(edit trips, stranded[stranded.size - 1], now)
+      stranded.push(user)
+      withdraw(edit trips, user, now)
     }
   }
+}
 
-  (stranded, trips)
+// Whether the booking would miss a piece without these others.
+pub fn counts_on(state: State, id: Text, others: [Text], now: Moment) -> Bool {
+  var trips = trips_of(state)
+  for other in others { withdraw(edit trips, other, now) }
+  replay(state, trips).misses.any(miss => miss.user == id)
 }
 
 // Whether the booking's own trains would lack a piece, if it were put back among `left`. Unlike

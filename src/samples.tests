@@ -31,6 +31,29 @@ pub fn highway(limits: [Limit], fleet: [Str]) -> State {
   state
 }
 
+// Roads A-B and B-C each take ten hours, and allow three trailers.
+pub fn long_roads(fleet: [Str]) -> State {
+  var state = highway([3, 3], fleet)
+  for (from, to) in [("A", "B"), ("B", "C")] { put_road(edit state, from, to, 10, 3) }
+  state
+}
+
+// K1 and T1 take load X from A to B, then Y on to C, and then Z back to B.
+pub fn three_loads(at_a: Str, at_b: Str = "", at_c: Str = "") -> State {
+  var state = long_roads(["K1 T1 {at_a}", at_b, at_c])
+  book(edit state, "X", "A", "B", 1, 1)
+  book(edit state, "Y", "B", "C", 20, 1)
+  book(edit state, "Z", "C", "B", 40, 1)
+  state
+}
+
+// K1, T1, D1 and T2 take load X from A to B.
+pub fn after_a_double(at_b: Str, at_c: Str = "") -> State {
+  var state = long_roads(["K1 T1 T2 D1", at_b, at_c])
+  book(edit state, "X", "A", "B", 1, 2)
+  state
+}
+
 pub fn put_road(edit state: State, from: Str, to: Str, hours: Int, max_trailers: Limit) {
   state.network.roads.put(road_key(from, to), Road { minutes: 60 * hours, max_trailers })
 }

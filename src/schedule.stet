@@ -54,6 +54,9 @@ pub type LegKey = (Text, Int)
 
 pub fn Leg.has_left(self, now: Moment) -> Bool { @departs <= now }
 
+// The booking that one of its pieces makes this trip for.
+pub fn Leg.booking_for(self, piece: Str) -> Text { @train.fetched_for(piece) else @booking }
+
 pub data LegIndexes {
   road: store.Index<(Text, Text, Moment)>,
   piece: store.Index<(Text, Moment)>,
@@ -101,15 +104,24 @@ pub spec fn Schedule.is_edit_of(self, before: Schedule) -> Bool {
     and @legs.has_same_origin(before.legs)
 }
 
-// Whether each run that has a driver is as it was.
+// Whether each run that has a driver is as it was, but perhaps for its truck.
 pub spec fn Schedule.gives_drivers_no_work(self, before: Schedule) -> Bool {
   every id: Text {
-    if @runs.row(id) is some(run) and run.driver is not none { before.runs.row(id) == run }
+    if @runs.row(id) is some(run) and run.driver is not none {
+      before.runs.row(id) is some(was) and run == Run { ..was, truck: run.truck }
+    }
   }
 }
 
+// Whether the booking is as it was, but perhaps for which trailers carry its load.
 pub spec fn Schedule.has_same_booking(self, before: Schedule, id: Text) -> Bool {
-  identical(@bookings.row(id), before.bookings.row(id))
+  if before.bookings.row(id) is some(was) {
+    @bookings.row(id) is some(booking)
+      and identical(booking, Booking { ..was, trailers: booking.trailers })
+      and booking.trailers.size == was.trailers.size
+  } else {
+    @bookings.row(id) is none
+  }
 }
 
 // Where a piece stands, and when it gets there.
@@ -144,6 +156,11 @@ pub fn Schedule.next_trips(self, code: Str, moment: Moment) -> List<Leg> {
   @trips_from(code, moment).limit(2).values()
 }
 
+pub fn Schedule.next_trip(self, code: Str, moment: Moment) -> Leg? {
+  for trip in @trips_from(code, moment) { return trip.value() }
+  none
+}
+
 pub fn Schedule.has_trips(self, code: Str) -> Bool {
   @legs.all_by(it => it.piece).under(code).count() > 0
 }
@@ -153,7 +170,7 @@ pub spec fn Schedule.trip(self, key: LegKey, code: Text) -> Leg? {
   if @legs.row(key) is some(leg) and leg.train.has(code) { leg } else { none }
 }
 
-// Whether the three lookups above give what their names say. The prover can't follow a walk of this
+// Whether these three lookups give what their names say. The prover can't follow a walk of this
 // index, so proofs take this for granted, and schedule.tests compares the lookups with a full scan.
 pub spec fn Schedule.finds_trips(self) -> Bool {
   every code: Text {
@@ -252,6 +269,19 @@ pub fn Schedule.driver_runs(
 // The legs on a road that haven't left yet.
 pub fn Schedule.upcoming_on(self, ends: (Text, Text), now: Moment) -> List<(LegKey, Leg)> {
   @legs.all_by(it => it.road).under(ends).after((ends.0, ends.1, now)).to_list()
+}
+
+// The booking's legs, and those that pull its empty trailers, that haven't left yet. They're in
+// order of departure.
+pub fn Schedule.upcoming_for(self, id: Text, now: Moment) -> List<(LegKey, Leg)> {
+  var legs = @booking(id).run_ids.flat_map(run_id => @legs.all().under(run_id).to_list())
+  for (key, leg) in @legs.all_with_key(it => it.fetches_for, id).to_list() {
+    if leg.booking != id { legs.push((key, leg)) }
+  }
+
+  legs.retain(((_, leg)) => not leg.has_left(now))
+  legs.sort_by(((_, leg)) => leg.departs)
+  legs
 }
 
 // Gives the road's upcoming trains its new limit, and returns the legs that are too long for it.

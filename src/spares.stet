@@ -1,7 +1,7 @@
 // The pieces that might stand in, by depot. Trips come and go while bookings are settled, so
 // whoever wants one checks that it's still spare, and sets it aside if it isn't.
 import ./piece { Kind }
-import ./stand_ins { Stay }
+import ./stand_ins { StandIns, Stay }
 
 pub data Spare { kind: Kind, stay: Stay }
 
@@ -22,9 +22,21 @@ pub fn Spares.add(edit self, spare: Spare) {
   if yard.get(position) != spare.stay { yard.insert(position, spare.stay) }
 }
 
-pub fn Spares.best(self, depot: Text, kind: Kind, needed_at: Moment) -> Spare? {
+pub fn Spares.best(
+  self,
+  depot: Text,
+  kind: Kind,
+  needed_at: Moment,
+  stand_ins: StandIns,
+) -> Spare? {
   yard = try @yards.get((depot, kind))
-  Spare { kind, stay: try yard.get(yard.partition_point(stay => stay.since > needed_at)) }
+  in_time = yard[yard.partition_point(stay => stay.since > needed_at)..]
+  first = try in_time.first()
+  if first.since == Moment.epoch() { return Spare { kind, stay: first } }
+
+  // Those that have made a trip may be stand-ins, whose own codes sort in another order.
+  tied = in_time[..in_time.partition_point(stay => stay.since == first.since)]
+  Spare { kind, stay: try tied.min_by(stay => stand_ins.piece_in(stay)) }
 }
 
 // Keeps it out of its yard until it's added again, or until the next `restock`.

@@ -1,9 +1,13 @@
 // The stand-ins that have been chosen so far. Until they're applied, trips keep the codes that they
 // were booked with, so it costs little to take one back however many trips it has taken over.
-import ./schedule { LegKey, Schedule }
+import ./schedule { LegKey, Place, Schedule }
 
 // A time that a piece spends at a depot. `code` is the one that the trip there was booked with.
 pub data Stay { code: Text, depot: Text, since: Moment }
+
+pub fn Stay.new(code: Text, place: Place) -> Stay {
+  Stay { code, depot: place.depot, since: place.since }
+}
 
 // The piece in `spare` makes another's trips that depart at `from` or later.
 data Handover { from: Moment, spare: Stay }
@@ -20,6 +24,11 @@ fn count_before(handovers: [Handover], moment: Moment) -> Size {
 pub fn StandIns.add(edit self, missing: Text, from: Moment, spare: Stay) {
   edit handovers = @handovers.get_or_insert(missing, [])
   handovers.insert(count_before(handovers, from), Handover { from, spare })
+}
+
+pub fn StandIns.remove(edit self, missing: Text, from: Moment) {
+  edit handovers = @handovers.get(missing) else panic("only one that was added is removed")
+  _ = handovers.remove(count_before(handovers, from))
 }
 
 // The piece that will really be there.

@@ -1,0 +1,70 @@
+// A slow model of stand-ins, written from the ticket. It goes once through the missing pieces, and
+// replays every trip after each step.
+import ./piece { Kind }
+import ./replay { Miss, Replay, Trip, replay, trips_of, uncouple, withdraw }
+import ./samples { kind_of }
+import ./state { State }
+
+pub data Settled { trips: List<Trip>, changed: List<Text> }
+
+// What's left without the bookings in `gone`. It's none if another would be stranded, or if the
+// order of the steps matters, as when one frees a piece where an earlier one looked for a spare.
+pub fn model_settle(state: State, gone: [Text], now: Moment) -> Settled? {
+  var trips = trips_of(state), searched = Set<(Kind, Text)>()
+  for id in gone { withdraw(edit trips, id, now) }
+
+  var as_booked = copy trips
+  loop {
+    var before = replay(state, trips)
+    miss = before.misses.min() else break
+    (kind, depot) = (kind_of(miss.piece), trips[miss.trip].from)
+    if before.misses.any(other => is_tied(trips, miss, other)) { return none }
+
+    searched.add((kind, depot))
+    if choose(before, kind, depot, miss.departs) is some(spare) {
+      for edit trip in trips[miss.trip..] { swap_piece(edit trip, miss.piece, spare) }
+      _ = before.places.swap_remove(spare)
+    } else {
+      trailer = try trips[miss.trip].empty_with(miss.piece)
+      uncouple(edit trips[miss.trip], towed => towed.trailer == trailer)
+      booked = as_booked[miss.trip].towed[miss.position / 2]
+      uncouple(edit as_booked[miss.trip], towed => towed == booked)
+    }
+
+    if stock(replay(state, trips), searched) != stock(before, searched) { return none }
+  }
+
+  changed = Set.of(trips.filter(trip => not as_booked.has(trip)).map(trip => trip.booking))
+  in_order = changed.keys().sorted().sorted_by(id => state.schedule.booking(id).load.departs)
+  Settled { trips: trips.sorted_by(trip => (trip.departs, trip.truck[..])), changed: in_order }
+}
+
+// The ticket doesn't say which of a booking's trains chooses first, if they leave together.
+fn is_tied(trips: [Trip], miss: Miss, other: Miss) -> Bool {
+  other.trip != miss.trip
+    and (other.user, other.departs) == (miss.user, miss.departs)
+    and trips[other.trip].from == trips[miss.trip].from
+}
+
+fn choose(replayed: Replay, kind: Kind, depot: Text, moment: Moment) -> Text? {
+  spares = replayed.spare(kind, depot, moment)
+  last = try spares.filter_map(code => replayed.places.get(code)?.1).max()
+  spares.filter(code => replayed.places.get(code)?.1 == last).sorted().first()
+}
+
+fn swap_piece(edit trip: Trip, missing: Text, spare: Text) {
+  if trip.truck == missing { trip.truck = spare }
+  for edit towed in trip.towed {
+    if towed.trailer == missing { towed.trailer = spare }
+    if towed.dolly == missing { towed.dolly = spare }
+  }
+}
+
+// The spares of these kinds at these depots, whatever their codes.
+fn stock(replayed: Replay, yards: Set<(Kind, Text)>) -> List<(Int, Text, Moment)> {
+  found = replayed.places.filter_map((code, (depot, since)) => {
+    if yards.has((kind_of(code), depot)) { (Int(kind_of(code)), depot, since) } else { none }
+  })
+
+  found.sorted()
+}
