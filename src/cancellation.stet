@@ -74,8 +74,9 @@ fn cancel_with_stranded(edit schedule: Schedule, booking_id: Str, now: Moment) -
   claim cancels_just(old schedule, schedule, booking_id, result.stranded)
   claim schedule.gives_drivers_no_work(old schedule)
 
-  var settlement = Settlement(now)
-  settlement.withdraw(edit schedule, booking_id)
+  booked = copy schedule
+  var settlement = Settlement(booked, now)
+  settlement.cancel(edit schedule, booking_id)
   close(edit schedule, booking_id)
 
   stranded = settlement.settle(edit schedule)

@@ -142,6 +142,10 @@ fn World.cancel(edit self) {
   stranded = @refusal_of(id, [])?.stranded else []
   without_spares = model_cancel(@state, id, @now)
   if without_spares is some((expected, _)) { expect stranded == expected }
+  for kept in stranded {
+    expect model_settle(@state, [id] + stranded.filter(other => other != kept), @now) is none
+  }
+
   is_any_under_way = stranded.any(other => @state.schedule.booking(other).load.departs <= @now)
   refused = Refused { stranded, is_any_under_way }
   if not stranded.is_empty() { expect @refusal_of(id, stranded[1..]) == refused }

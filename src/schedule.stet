@@ -54,6 +54,10 @@ pub type LegKey = (Text, Int)
 
 pub fn Leg.has_left(self, now: Moment) -> Bool { @departs <= now }
 
+pub fn Leg.without(self, trailers: [Text]) -> Leg {
+  Leg { ..self, train: @train.without(trailers) }
+}
+
 // The booking that one of its pieces makes this trip for.
 pub fn Leg.booking_for(self, piece: Str) -> Text { @train.fetched_for(piece) else @booking }
 

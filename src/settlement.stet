@@ -5,15 +5,22 @@
 // their ids. Going by time wouldn't do: a booking that's stranded late leaves its pieces where they
 // began, and that may be just where an earlier trip needs them.
 //
-// A spare may be brought by a later booking, whose turn is still to come. So the turns are taken
-// again, with every spare given back, until a whole round changes no train.
+// A spare may be brought or freed by a later booking, whose turn is still to come. So the turns are
+// taken again, with every spare given back and the stranded bookings trying again, until a whole
+// round changes no train.
 import ./schedule { Leg, LegKey, Schedule }
 import ./spares { Spare, Spares }
 import ./stand_ins { StandIns, Stay }
 import ./train { Coupling }
 
+// Bookings can hang on one another in a circle, so that each round undoes the last. After this
+// many, what's been given up stays given up, and so the rounds come to an end.
+const open_rounds = 12
+
 pub type Settlement {
+  booked: read Schedule,  // as it was before anything was withdrawn
   now: Moment,
+  round: Int = 0,
   in_doubt: Set<Text> = Set(),
   turns: Heap<Text> = Heap(),
   stranded: Set<Text> = Set(),
@@ -21,12 +28,23 @@ pub type Settlement {
   pub readonly stand_ins: StandIns = StandIns(),
   picks: List<Pick> = [],           // this round's, in order
   takers: Map<Stay, Text> = Map(),  // the booking that made each of those picks
+
+  // The bookings that have taken back a piece that was picked while they were stranded. Each may do
+  // that once. If it's then stranded again, it can't go without the booking that needs the piece.
+  have_reclaimed: Set<Text> = Set(),
+  is_reclaiming: Bool = false,
 }
 
 // A spare, and the trip from which it stands in.
 data Pick { spare: Spare, missing: Text, from: Moment }
 
-pub fn Settlement.new(now: Moment) -> Settlement { Settlement { now } }
+pub fn Settlement.new(booked: Schedule, now: Moment) -> Settlement { Settlement { booked, now } }
+
+// Takes a booking's trips out of `schedule` for good.
+pub fn Settlement.cancel(edit self, edit schedule: Schedule, id: Text) {
+  _ = @withdraw(edit schedule, id)
+  @in_doubt.swap_remove(id)
+}
 
 // Takes the trips that can't be made out of `schedule`, and returns the stranded bookings. The
 // trips that are left join up once `stand_ins` has been applied.
@@ -37,7 +55,7 @@ pub fn Settlement.settle(edit self, edit schedule: Schedule) -> List<Text> {
     @spares.add(Spare { kind: piece.kind, stay: Stay(code, schedule.final_place(code)) })
   }
 
-  while @take_turns(edit schedule) {}
+  while @take_turns(edit schedule) { @round += 1 }
   @stranded.keys().sorted()
 }
 
@@ -58,16 +76,46 @@ fn Settlement.take_turns(edit self, edit schedule: Schedule) -> Bool {
   has_changed
 }
 
-// Returns whether any train has changed.
+// Returns whether it has changed anything that an earlier turn may have counted on.
 fn Settlement.take_turn(edit self, edit schedule: Schedule, id: Text) -> Bool {
-  if @stranded.has(id) { return false }
+  (is_open, was_stranded) = (@round < open_rounds, @stranded.has(id))
+  if was_stranded and not (is_open and @might_go(schedule, id)) { return false }
+
   had = schedule.upcoming_for(id, @now)
-  if not @equip(edit schedule, id) {
-    @stranded.add(id)
-    @withdraw(edit schedule, id)
+  if is_open { @restore(edit schedule, id) }
+  @is_reclaiming = false
+  if @equip(edit schedule, id) {
+    @stranded.swap_remove(id)
+    if @is_reclaiming { @have_reclaimed.add(id) }
+    return @is_reclaiming or schedule.upcoming_for(id, @now) != had
   }
 
-  schedule.upcoming_for(id, @now) != had
+  freed = @withdraw(edit schedule, id)
+  if was_stranded { return false }
+
+  // What it frees waits for the next round, so that the earliest booking gets the first choice.
+  for spare in freed { @spares.set_aside(spare) }
+  @stranded.add(id)
+  true
+}
+
+// A quick look at a stranded booking's first train, which saves putting back most of them.
+fn Settlement.might_go(edit self, schedule: Schedule, id: Text) -> Bool {
+  var has_empties = false
+  for (key, leg) in @booked.upcoming_for(id, @now) {
+    if leg.booking != id {
+      has_empties = has_empties or schedule.legs.has(key)
+      continue
+    }
+
+    earlier_picks = @picks.size
+    pieces: List<Text> = if has_empties { [leg.train.truck] } else { leg.train.own_pieces() }
+    is_supplied = @supply(schedule, id, leg, pieces)
+    @give_back(earlier_picks)
+    return is_supplied
+  }
+
+  panic("a booking is only stranded by a train that hasn't left")
 }
 
 // ## Stand-ins
@@ -86,8 +134,8 @@ fn Settlement.equip(edit self, edit schedule: Schedule, id: Text) -> Bool {
     for trailer in leg.train.empties_for(id) {
       pieces = going.train.towed().filter(it => going.train.empty_trailer_with(it)?.code == trailer)
       if @supply(schedule, id, going, pieces) { continue }
-      going.train = going.train.without([trailer])
-      @put_leg(edit schedule, key, copy going)
+      going = going.without([trailer])
+      _ = @put_leg(edit schedule, key, copy going)
     }
   }
 
@@ -99,7 +147,7 @@ fn Settlement.supply(edit self, schedule: Schedule, id: Text, leg: Leg, pieces: 
   earlier_picks = @picks.size
   for coupling in leg.train.couplings() {
     missing = coupling.piece
-    if not pieces.has(missing) or @is_there(schedule, leg, missing) { continue }
+    if not pieces.has(missing) or @keep(schedule, id, leg, missing) { continue }
     spare = @find_spare(schedule, leg, coupling) else {
       @give_back(earlier_picks)
       return false
@@ -113,18 +161,24 @@ fn Settlement.supply(edit self, schedule: Schedule, id: Text, leg: Leg, pieces: 
   true
 }
 
-// Undoes all but the first `keep` picks.
-fn Settlement.give_back(edit self, keep: Size) {
-  for Pick { spare, missing, from } in @picks.split_off(keep) {
+// Undoes all but the first `count` picks.
+fn Settlement.give_back(edit self, count: Size) {
+  for Pick { spare, missing, from } in @picks.split_off(count) {
     @stand_ins.remove(missing, from)
     _ = @takers.swap_remove(spare.stay)
     @spares.add(spare)
   }
 }
 
-fn Settlement.is_there(self, schedule: Schedule, leg: Leg, code: Text) -> Bool {
+// Returns whether the leg can keep the piece that it was booked with.
+fn Settlement.keep(edit self, schedule: Schedule, id: Text, leg: Leg, code: Text) -> Bool {
   place = schedule.place_before(code, leg.departs)
-  leg.can_start_from(place) and not @takers.has(Stay(code, place))
+  if not leg.can_start_from(place) { return false }
+
+  taker = @takers.get(Stay(code, place)) else return true
+  if taker == id or @have_reclaimed.has(id) or @round >= open_rounds { return false }
+  @is_reclaiming = true
+  true
 }
 
 fn Settlement.find_spare(edit self, schedule: Schedule, leg: Leg, missing: Coupling) -> Spare? {
@@ -153,28 +207,57 @@ fn Settlement.is_spare(self, schedule: Schedule, stay: Stay) -> Bool {
 // ## Trips
 
 // Removes the booking's legs, and the empty trailers that were added for it, unless they've left.
-pub fn Settlement.withdraw(edit self, edit schedule: Schedule, id: Text) {
+// Returns the pieces that this may have freed.
+fn Settlement.withdraw(edit self, edit schedule: Schedule, id: Text) -> List<Spare> {
+  var freed = List<Spare>()
   for (key, leg) in schedule.upcoming_for(id, @now) {
-    rest = Leg { ..leg, train: leg.train.without(leg.train.empties_for(id)) }
-    @put_leg(edit schedule, key, if leg.booking == id { none } else { rest })
+    rest: Leg? = if leg.booking == id { none } else { leg.without(leg.train.empties_for(id)) }
+    freed += @put_leg(edit schedule, key, rest)
+  }
+
+  freed
+}
+
+// Puts back the booking's legs, and its empty trailers on the trains that are going.
+fn Settlement.restore(edit self, edit schedule: Schedule, id: Text) {
+  for (key, leg) in @booked.upcoming_for(id, @now) {
+    going = schedule.legs.get(key)
+    if going is none and leg.booking != id { continue }
+    left_off = leg.train.trailers.filter(trailer => {
+      leg.booking_for(trailer.code) != id and going?.train.trailers.has(trailer) != true
+    })
+
+    restored = leg.without(left_off.map(trailer => trailer.code))
+    if going != restored { _ = @put_leg(edit schedule, key, restored) }
   }
 }
 
-// Replaces or removes a leg. A piece that it loses may be spare, or be missed at its next trip.
-fn Settlement.put_leg(edit self, edit schedule: Schedule, key: LegKey, new_leg: Leg?) {
-  was = schedule.leg(key)
+// Adds, replaces or removes a leg. Each piece that it gains or loses may be missed at its next
+// trip, or be spare in one of the stays that this returns.
+fn Settlement.put_leg(
+  edit self,
+  edit schedule: Schedule,
+  key: LegKey,
+  new_leg: Leg?,
+) -> List<Spare> {
+  had = schedule.legs.get(key)?.train.pieces() else []
+  has = new_leg?.train.pieces() else []
   if new_leg is some(leg) { schedule.legs.put(key, leg) } else { schedule.legs.remove(key) }
 
-  kept = new_leg?.train.pieces() else []
-  for Coupling { piece, kind, .. } in was.train.couplings() {
-    if kept.has(piece) { continue }
-    @spares.add(Spare { kind, stay: Stay(piece, schedule.place_before(piece, was.departs)) })
-    @doubt_next_trip(schedule, piece, was.arrives)
+  leg = @booked.leg(key)
+  var found = List<Spare>()
+  for Coupling { piece, kind, .. } in leg.train.couplings() {
+    if had.has(piece) == has.has(piece) { continue }
+    found.push(Spare { kind, stay: Stay(piece, schedule.place_before(piece, leg.departs)) })
+    if has.has(piece) { found.push(Spare { kind, stay: Stay(piece, leg.end()) }) }
+    if schedule.next_trip(piece, leg.arrives) is some(next) { @doubt(next.booking_for(piece)) }
+    if new_leg is none and leg.booking_for(piece) != leg.booking { @doubt(leg.booking_for(piece)) }
   }
+
+  for spare in found { @spares.add(spare) }
+  found
 }
 
-fn Settlement.doubt_next_trip(edit self, schedule: Schedule, code: Text, moment: Moment) {
-  leg = schedule.next_trip(code, moment) else return
-  id = leg.booking_for(code)
+fn Settlement.doubt(edit self, id: Text) {
   if @in_doubt.add(id) { @turns.push(id, (a, b) => a < b) }
 }

@@ -1,5 +1,5 @@
 import ./cancellation { Outcome }
-import ./samples { after_a_double, book, broken_rule, hour, legs, three_loads }
+import ./samples { after_a_double, book, broken_rule, hour, legs, long_roads, three_loads }
 import ./state { State }
 
 // Returns the stranded bookings and then the changed ones, as in "Y; Z".
@@ -53,4 +53,48 @@ test "a booking is stranded if a later one no longer brings its stand-in" {
   book(edit state, "later", "A", "B", 2, 1)
   expect cancel(edit state, "X") == "; Y Z"
   expect cancel(edit state, "later") == "Y Z; "
+}
+
+// Y needs T3, which Z frees if it can't go.
+fn with_a_double_to_follow(at_b: Str, at_c: Str = "") -> State {
+  var state = after_a_double(at_b, at_c)
+  book(edit state, "Y", "B", "C", 20, 1)
+  book(edit state, "Z", "B", "C", 30, 2)
+  expect legs(state, "Z") == ["30 B>C K2 T2 D1 T3"]
+  state
+}
+
+test "a stranded booking frees a piece for an earlier one, and for those that follow it" {
+  var state = with_a_double_to_follow("K2 K3 T3", "K0 T0")
+  book(edit state, "back", "C", "B", 35, 1)
+  expect cancel(edit state, "X") == "Z; Y back"
+  expect legs(state, "Y") + legs(state, "back") == ["20 B>C K2 T3", "35 C>B K2 T3"]
+}
+
+test "of two bookings that each need the other's piece, the first is kept" {
+  // Y has a trailer but no truck, and Z a truck but no trailer.
+  var state = long_roads(["K1 T1", "K2", "K3 T3"])
+  book(edit state, "W", "C", "B", 2, 1)
+  book(edit state, "W2", "B", "C", 12, 0)
+  book(edit state, "X", "A", "B", 1, 1)
+  for id in ["Y", "Z"] { book(edit state, id, "B", "A", 20, 1) }
+  expect legs(state, "Y") + legs(state, "Z") == ["20 B>A K1 T3", "20 B>A K2 T1"]
+  expect cancel(edit state, "X") == "Z; Y"
+}
+
+test "a piece isn't spare if its own booking can go" {
+  var state = with_a_double_to_follow("K2 K3 T3", "K4 T4 T5 D2")
+  book(edit state, "relief", "C", "B", 15, 2)
+  expect cancel(edit state, "X") == "Y; Z"
+  expect legs(state, "Z") == ["30 B>C K2 T4 D2 T3"]
+}
+
+test "a booking takes a piece from one that couldn't go without it" {
+  var state = long_roads(["K1 T1", "K2 T2 D1"])
+  book(edit state, "X", "A", "B", 1, 1)
+  book(edit state, "Y", "B", "C", 20, 1)
+  book(edit state, "Z", "C", "B", 40, 2)
+  expect legs(state, "Y") == ["20 B>C K1 T1 D1 T2"]
+  expect cancel(edit state, "X") == "Z; Y"
+  expect legs(state, "Y") == ["20 B>C K2 T2"]
 }
