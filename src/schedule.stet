@@ -155,6 +155,13 @@ pub fn Schedule.last_trip_before(self, code: Str, moment: Moment) -> Leg? {
   none
 }
 
+// The last trip that the piece has set out on by `now`.
+pub fn Schedule.latest_trip(self, code: Str, now: Moment) -> (LegKey, Leg)? {
+  begun = @legs.all_by(it => it.piece).under(code).through((code, now))
+  for trip in begun.reversed() { return (trip.key(), trip.value()) }
+  none
+}
+
 // The piece's first two trips that depart at `moment` or later, or as many as it has.
 pub fn Schedule.next_trips(self, code: Str, moment: Moment) -> List<Leg> {
   @trips_from(code, moment).limit(2).values()

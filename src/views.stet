@@ -126,7 +126,7 @@ pub fn run(schedule: Schedule, id: Str) -> RunView {
 // The pieces that stay on the truck from one leg to the next. While it waits, another run may need
 // one, or a later booking may put one on its next leg. So it then keeps only those of its own that
 // go nowhere else meanwhile.
-fn stays_coupled(schedule: Schedule, leg: Leg, next: Leg) -> List<Text> {
+pub fn stays_coupled(schedule: Schedule, leg: Leg, next: Leg) -> List<Text> {
   claim every piece in result {
     leg.train.towed().has(piece) and next.train.towed().has(piece)
   }
