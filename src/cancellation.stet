@@ -77,15 +77,15 @@ fn cancel_with_stranded(edit schedule: Schedule, booking_id: Str, now: Moment) -
   booked = copy schedule
   var settlement = Settlement(booked, now)
   settlement.cancel(edit schedule, booking_id)
-  close(edit schedule, booking_id)
+  close(edit schedule, booking_id, is_stranded: false)
 
   stranded = settlement.settle(edit schedule)
-  for id in stranded { close(edit schedule, id) }
+  for id in stranded { close(edit schedule, id, is_stranded: true) }
   Outcome { stranded, changed: settlement.stand_ins.apply(edit schedule) }
 }
 
 // Cancels a booking whose trips have been withdrawn.
-fn close(edit schedule: Schedule, booking_id: Str) {
+fn close(edit schedule: Schedule, booking_id: Str, is_stranded: Bool) {
   claim schedule.bookings.differs_only_at(old schedule.bookings, booking_id)
   claim schedule.bookings.row(booking_id)?.is_canceled == true
   claim schedule.gives_drivers_no_work(old schedule)
@@ -93,6 +93,7 @@ fn close(edit schedule: Schedule, booking_id: Str) {
   var booking = schedule.booking(booking_id)
   for run_id in booking.run_ids { schedule.runs.remove(run_id) }
   booking.is_canceled = true
+  booking.is_stranded = is_stranded
   booking.run_ids = []
   booking.trailers = []
   schedule.bookings.put(booking_id, booking)

@@ -7,12 +7,12 @@ import ./network { Limit, Road, road_key }
 import ./piece { Piece }
 import ./planner { Shortage }
 import ./replay {
-  Roads, Trip, Wish, are_loads_left_alone, can_fetch, counts_on, lacks_a_piece, least_minutes,
-  model_cancel, replay, trips_of, uncouple,
+  Roads, Trip, Wish, are_loads_left_alone, can_fetch, lacks_a_piece, least_minutes, model_cancel,
+  replay, trips_of, uncouple,
 }
 import ./samples { broken_rule, depot, highway, hour, kind_of }
 import ./schedule { Booking, Leg, Load }
-import ./settling { model_settle }
+import ./settling { could_have_gone, model_settle }
 import ./state { State }
 import ./train { Trailer, Train }
 
@@ -167,6 +167,7 @@ fn World.cancel(edit self) {
 
   expect broken_rule(@state, after, @now, :clerk) is none
   expect stranded.all(other => lacks_a_piece(@state, other, left))
+  expect not stranded.any(other => could_have_gone(@state, after, other))
   for (other, booking) in @state.schedule.bookings.all().to_list() {
     if other != id and not stranded.has(other) {
       kept = after.schedule.booking(other)
@@ -175,13 +176,16 @@ fn World.cancel(edit self) {
     }
   }
 
-  // Canceling any other later booking as well is one too many. The rule doesn't count spares yet.
+  // Canceling any other later booking as well is one too many.
   for (other, _) in open {
-    if other <= id or stranded.has(other) or without_spares is none { continue }
-    if counts_on(@state, id, stranded + [other], @now) { continue }
+    if other <= id or stranded.has(other) { continue }
     var too_many = copy after
-    extra = cancellation.cancel(edit too_many.schedule, other, [], @now) catch _ { continue }
-    if not extra.changed.is_empty() { continue }  // Its pieces may now stand in for others.
+    _ = cancellation.cancel(edit too_many.schedule, other, [], @now) catch _ { continue }
+    expect broken_rule(@state, too_many, @now, :clerk) is not none
+
+    // Nor can it pass for stranded, if its pieces or others are left spare.
+    if not could_have_gone(@state, too_many, other) { continue }
+    _ = too_many.schedule.bookings.update(other, booking => booking.is_stranded = true)
     expect broken_rule(@state, too_many, @now, :clerk) is not none
   }
 
@@ -459,4 +463,35 @@ test "the split loads reach the cases that matter" {
   var tally = Tally {}
   for seed in 0..500 { tally = run_split_load(u64(seed), tally) }
   expect tally.drives_back >= 100 and tally.short_trains >= 100 and tally.trains_passed >= 10
+}
+
+// ## Stand-ins
+
+// The bookings are made first, and then canceled one after another, so that many have had
+// stand-ins.
+fn run_cancellations(seed: u64, take tally: Tally) -> Tally {
+  var world = World(seed, tally)
+  for step in 0..60 {
+    load = world.any_load()
+    world.book("b{step.zero_pad(2)}", Load { ..load, departs: load.departs + 20m * step })
+  }
+
+  for step in 0..12 {
+    for letter in ["K", "T", "D"] {
+      piece = Piece { kind: kind_of(letter), first_depot: depot(world.rng.below(depots)) }
+      if world.rng.below(2) == 0 { world.state.schedule.pieces.put("{letter}N{step}", piece) }
+    }
+
+    world.now += 30m * world.rng.below(4)
+    world.audit_coupling_lists()
+    world.cancel()
+    world.audit()
+  }
+
+  world.tally
+}
+
+test "one cancellation after another agrees with the replay" (seed: u64) {
+  set_time_limit(120s)
+  _ = run_cancellations(seed, Tally {})
 }

@@ -130,19 +130,21 @@ pub fn model_cancel(state: State, id: Text, now: Moment) -> (List<Text>, List<Tr
   }
 }
 
-// Whether the booking would miss a piece without these others.
-pub fn counts_on(state: State, id: Text, others: [Text], now: Moment) -> Bool {
-  var trips = trips_of(state)
-  for other in others { withdraw(edit trips, other, now) }
-  replay(state, trips).misses.any(miss => miss.user == id)
-}
-
 // Whether the booking's own trains would lack a piece, if it were put back among `left`. Unlike
 // `model_cancel`, this takes nothing in any order.
 pub fn lacks_a_piece(state: State, id: Text, left: [Trip]) -> Bool {
   var own = trips_of(state).filter(trip => trip.booking == id)
   for edit trip in own { uncouple(edit trip, towed => towed.empty_for is not none) }
-  replay(state, (own + left).sorted_by(trip => trip.departs)).misses.any(miss => miss.user == id)
+  trips = (own + left).sorted_by(trip => trip.departs)
+
+  // It also lacks one that now stands in for another, or that isn't there in time to be loaded.
+  (booking, as_booked) = (state.schedule.booking(id), trips_of(state))
+  replay(state, trips).misses.any(miss => miss.user == id or not as_booked.has(trips[miss.trip]))
+    or left.any(trip => {
+      trip.arrives > booking.load.departs and trip.towed.any(towed => {
+        own.any(later => later.departs > trip.departs and later.loaded().has(towed.trailer))
+      })
+    })
 }
 
 // The least driving time from one depot to another, in minutes.

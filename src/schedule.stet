@@ -2,7 +2,7 @@
 import server/store
 import ./network { Limit, road_key }
 import ./piece { Piece }
-import ./train { Train }
+import ./train { Coupling, Train }
 
 // Every booking looks up where each piece will be, so this quota keeps booking quick.
 pub const max_pieces = 10_000
@@ -24,6 +24,7 @@ pub data Booking {
   arrives: Moment,
   run_ids: List<Text>,
   is_canceled: Bool = false,
+  is_stranded: Bool = false,  // whether that's why it was canceled
 }
 
 pub fn Booking.has_left(self, now: Moment) -> Bool { @load.departs <= now }
@@ -60,6 +61,10 @@ pub fn Leg.without(self, trailers: [Text]) -> Leg {
 
 // The booking that one of its pieces makes this trip for.
 pub fn Leg.booking_for(self, piece: Str) -> Text { @train.fetched_for(piece) else @booking }
+
+pub fn Leg.couplings_for(self, booking_id: Text) -> List<Coupling> {
+  @train.couplings().filter(coupling => @booking_for(coupling.piece) == booking_id)
+}
 
 pub data LegIndexes {
   road: store.Index<(Text, Text, Moment)>,

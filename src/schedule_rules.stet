@@ -3,7 +3,7 @@
 import ./changes { changed_keys }
 import ./joins
 import ./network { Network, road_key }
-import ./piece { Piece }
+import ./piece { Kind, Piece }
 import ./schedule { Leg, Load, Place, Run, Schedule }
 
 // Whether every train is made of different pieces from the fleet, each doing its own kind's job.
@@ -236,51 +236,65 @@ pub fn drives_back_are_needed(before: Schedule, after: Schedule) -> Bool {
   true
 }
 
-// Whether all but one of the bookings that the change cancels are stranded by it.
-pub fn cancels_only_the_stranded(before: Schedule, after: Schedule) -> Bool {
-  var not_stranded = 0
-  _ = after.bookings.all_changes(before.bookings, (id, old_booking, new_booking) => {
-    is_newly_canceled = old_booking?.is_canceled == false and new_booking?.is_canceled == true
-    if is_newly_canceled and could_still_go(before, after, id) { not_stranded += 1 }
-    true
-  })
+// For each depot and kind of piece, when each one is spare there, or else when each is needed.
+type Times = Map<(Text, Kind), List<Moment>>
 
-  not_stranded <= 1
+// Whether all but one of the bookings that the change cancels are stranded by it. One isn't if the
+// spares that are left would do for all its trains, either with its empty trailers or with none.
+pub fn cancels_only_the_stranded(before: Schedule, after: Schedule, now: Moment) -> Bool {
+  canceled = newly_canceled(before, after)
+  stranded = canceled.filter(id => after.booking(id).is_stranded)
+  if canceled.size - stranded.size != min(canceled.size, 1) { return false }
+  if stranded.is_empty() { return true }
+
+  spares = spares_of(after)
+  not stranded.any(id => {
+    legs = before.upcoming_for(id, now)
+      .filter_map(((key, leg)) => if leg.booking == id or after.legs.has(key) { leg } else { none })
+    load = before.booking(id).load
+    [true, false].any(with_empties => are_enough(spares, needs_of(id, load, legs, with_empties)))
+  })
 }
 
-// Whether a canceled booking's own trains would have had all their pieces, had it been kept. This
-// drives its legs from where the others now leave those pieces, with any empty trailers that can
-// go.
-fn could_still_go(before: Schedule, after: Schedule, id: Text) -> Bool {
-  var legs = before.booking(id).run_ids.flat_map(run_id => before.legs_of(run_id))
-  for (key, leg) in before.legs.all_with_key(it => it.fetches_for, id).to_list() {
-    if leg.booking != id and after.legs.has(key) { legs.push(leg) }
+// Each list is in order.
+fn spares_of(schedule: Schedule) -> Times {
+  var spares: Times = Map()
+  for (code, piece) in schedule.pieces.all().to_list() {
+    if piece.is_retired { continue }
+    place = schedule.final_place(code)
+    spares.get_or_insert((place.depot, piece.kind), []).push(place.since)
   }
 
-  legs.sort_by(leg => leg.departs)
-  var moved = Map<Text, Place>()
+  for _, edit times in spares { times.sort() }
+  spares
+}
+
+// The pieces that a booking needs on these legs, and that the legs don't bring it themselves.
+fn needs_of(id: Text, load: Load, legs: [Leg], with_empties: Bool) -> Times {
+  var needs: Times = Map(), moved = Map<Text, Place>()
   for leg in legs {
-    var going: List<Text> = if leg.booking == id { leg.train.own_pieces() } else { [] }
-    if not are_there(after, moved, leg, going) { return false }
+    for coupling in leg.couplings_for(id) {
+      if not with_empties and leg.train.fetched_for(coupling.piece) is not none { continue }
+      if moved.get(coupling.piece) is not some(place) or not leg.can_start_from(place) {
+        is_for_loading = coupling.kind == :trailer and leg.from == load.from
+        needed_at = if is_for_loading { min(leg.departs, load.departs) } else { leg.departs }
+        needs.get_or_insert((leg.from, coupling.kind), []).push(needed_at)
+      }
 
-    var is_first = leg.train.trailers.first()?.cargo == :empty(id)
-    for i, trailer in leg.train.trailers {
-      if trailer.cargo != :empty(id) { continue }
-      var pieces: List<Text> = [trailer.code]
-      if not is_first { pieces.push(leg.train.dollies[i - 1]) }
-      if not are_there(after, moved, leg, pieces) { continue }
-      going += pieces
-      is_first = false
+      moved[coupling.piece] = leg.end()
     }
+  }
 
-    for piece in going { moved[piece] = leg.end() }
+  needs
+}
+
+fn are_enough(spares: Times, needs: Times) -> Bool {
+  for yard, needed in needs {
+    there = spares.get(yard) else return false
+    for i, needed_at in needed.sorted() {
+      if there.get(i) is not some(since) or since > needed_at { return false }
+    }
   }
 
   true
-}
-
-fn are_there(schedule: Schedule, moved: Map<Text, Place>, leg: Leg, pieces: [Text]) -> Bool {
-  pieces.all(piece => {
-    leg.can_start_from(moved.get(piece) else schedule.place_before(piece, leg.departs))
-  })
 }

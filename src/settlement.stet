@@ -8,19 +8,23 @@
 // A spare may be brought or freed by a later booking, whose turn is still to come. So the turns are
 // taken again, with every spare given back and the stranded bookings trying again, until a whole
 // round changes no train.
+import ./jobs
 import ./schedule { Leg, LegKey, Schedule }
 import ./spares { Spare, Spares }
 import ./stand_ins { StandIns, Stay }
 import ./train { Coupling }
 
-// Bookings can hang on one another in a circle, so that each round undoes the last. After this
-// many, what's been given up stays given up, and so the rounds come to an end.
+// Bookings can hang on one another in a circle, so that each round undoes the last. So after the
+// open rounds, what's been given up stays given up, until the rounds come to an end. Whoever is
+// then stranded gets a last chance, with just the spares that are left.
+type Phase = open | closed | last_chance
+
 const open_rounds = 12
 
 pub type Settlement {
   booked: read Schedule,  // as it was before anything was withdrawn
   now: Moment,
-  round: Int = 0,
+  phase: Phase = :open,
   in_doubt: Set<Text> = Set(),
   turns: Heap<Text> = Heap(),
   stranded: Set<Text> = Set(),
@@ -55,7 +59,14 @@ pub fn Settlement.settle(edit self, edit schedule: Schedule) -> List<Text> {
     @spares.add(Spare { kind: piece.kind, stay: Stay(code, schedule.final_place(code)) })
   }
 
-  while @take_turns(edit schedule) { @round += 1 }
+  var rounds = 0
+  while @take_turns(edit schedule) {
+    rounds += 1
+    if rounds == open_rounds { @phase = :closed }
+  }
+
+  @phase = :last_chance
+  while @give_last_chances(edit schedule) {}
   @stranded.keys().sorted()
 }
 
@@ -78,11 +89,11 @@ fn Settlement.take_turns(edit self, edit schedule: Schedule) -> Bool {
 
 // Returns whether it has changed anything that an earlier turn may have counted on.
 fn Settlement.take_turn(edit self, edit schedule: Schedule, id: Text) -> Bool {
-  (is_open, was_stranded) = (@round < open_rounds, @stranded.has(id))
+  (is_open, was_stranded) = (@phase == :open, @stranded.has(id))
   if was_stranded and not (is_open and @might_go(schedule, id)) { return false }
 
   had = schedule.upcoming_for(id, @now)
-  if is_open { @restore(edit schedule, id) }
+  if is_open { @restore(edit schedule, id, with_empties: true) }
   @is_reclaiming = false
   if @equip(edit schedule, id) {
     @stranded.swap_remove(id)
@@ -97,6 +108,45 @@ fn Settlement.take_turn(edit self, edit schedule: Schedule, id: Text) -> Bool {
   for spare in freed { @spares.set_aside(spare) }
   @stranded.add(id)
   true
+}
+
+// Returns whether any booking was saved, and so may bring a spare for another.
+fn Settlement.give_last_chances(edit self, edit schedule: Schedule) -> Bool {
+  @spares.restock()
+  ids = @stranded.keys().sorted()
+  for id in ids {
+    if not @might_go(schedule, id) { continue }
+    @pin_later_trips(schedule, id)
+
+    // Its empty trailers may take away a piece that one of its own trains needs.
+    has_empties = @booked.legs.count_by(it => it.fetches_for, id) > 0
+    is_saved = @put_back(edit schedule, id, with_empties: true)
+      or (has_empties and @put_back(edit schedule, id, with_empties: false))
+    if is_saved { @stranded.swap_remove(id) }
+  }
+
+  @stranded.size < ids.size
+}
+
+// Has the trips that follow a stranded booking's keep the pieces that they now have, even if it
+// goes.
+fn Settlement.pin_later_trips(edit self, schedule: Schedule, id: Text) {
+  for (_, leg) in @booked.upcoming_for(id, @now) {
+    for Coupling { piece, kind, .. } in leg.couplings_for(id) {
+      next = schedule.next_trip(piece, leg.arrives) else continue
+      if @stand_ins.has(piece, next.departs) { continue }
+      spare = Spare { kind, stay: Stay(piece, schedule.place_before(piece, next.departs)) }
+      @pick(next.booking_for(piece), Pick { spare, missing: piece, from: next.departs })
+    }
+  }
+}
+
+// Returns whether the stranded booking could go. If not, it's withdrawn again.
+fn Settlement.put_back(edit self, edit schedule: Schedule, id: Text, with_empties: Bool) -> Bool {
+  @restore(edit schedule, id, with_empties)
+  can_go = @equip(edit schedule, id)
+  if not can_go { _ = @withdraw(edit schedule, id) }
+  can_go
 }
 
 // A quick look at a stranded booking's first train, which saves putting back most of them.
@@ -153,12 +203,16 @@ fn Settlement.supply(edit self, schedule: Schedule, id: Text, leg: Leg, pieces: 
       return false
     }
 
-    @stand_ins.add(missing, leg.departs, spare.stay)
-    @takers[spare.stay] = id
-    @picks.push(Pick { spare, missing, from: leg.departs })
+    @pick(id, Pick { spare, missing, from: leg.departs })
   }
 
   true
+}
+
+fn Settlement.pick(edit self, id: Text, take pick: Pick) {
+  @stand_ins.add(pick.missing, pick.from, pick.spare.stay)
+  @takers[pick.spare.stay] = id
+  @picks.push(pick)
 }
 
 // Undoes all but the first `count` picks.
@@ -176,7 +230,7 @@ fn Settlement.keep(edit self, schedule: Schedule, id: Text, leg: Leg, code: Text
   if not leg.can_start_from(place) { return false }
 
   taker = @takers.get(Stay(code, place)) else return true
-  if taker == id or @have_reclaimed.has(id) or @round >= open_rounds { return false }
+  if taker == id or @have_reclaimed.has(id) or @phase != :open { return false }
   @is_reclaiming = true
   true
 }
@@ -189,19 +243,42 @@ fn Settlement.find_spare(edit self, schedule: Schedule, leg: Leg, missing: Coupl
     leg.departs
   }
 
-  loop {
-    spare = try @spares.best(leg.from, missing.kind, needed_at, @stand_ins)
+  while @spares.best(leg.from, missing.kind, needed_at, @stand_ins) is some(spare) {
     if @is_spare(schedule, spare.stay) { return spare }
     @spares.set_aside(spare)
   }
+
+  // A piece that's waiting for one of its later trains would be spare if the booking were stranded.
+  if @phase != :last_chance { return none }
+  id = leg.booking_for(missing.piece)
+  for (_, later) in schedule.upcoming_for(id, leg.departs) {
+    for Coupling { piece, kind, .. } in later.couplings_for(id) {
+      if kind != missing.kind or later.from != leg.from { continue }
+      stay = Stay(piece, schedule.place_before(piece, later.departs))
+      if stay.depot == leg.from and stay.since <= needed_at and @is_unclaimed(stay) {
+        return Spare { kind, stay }
+      }
+    }
+  }
+
+  none
 }
 
 fn Settlement.is_spare(self, schedule: Schedule, stay: Stay) -> Bool {
   is_brought = stay == Stay(stay.code, schedule.place_before(stay.code, stay.since))
-  if not is_brought or @takers.has(stay) { return false }
+  if not is_brought or not @is_unclaimed(stay) { return false }
 
   // A piece that can't make its next trip loses it, whether or not another stands in.
-  schedule.next_trip(stay.code, stay.since)?.from != stay.depot
+  next = schedule.next_trip(stay.code, stay.since) else return true
+  next.from != stay.depot or @stand_ins.has(stay.code, next.departs)
+}
+
+// Whether the piece hasn't been picked, and isn't partway through a job that a load needs done.
+fn Settlement.is_unclaimed(self, stay: Stay) -> Bool {
+  if @takers.has(stay) { return false }
+  brought_by = @booked.last_trip_before(stay.code, stay.since) else return true
+  next = jobs.next_leg(@booked, stay.code, brought_by.departs) else return true
+  next.train.fetched_for(stay.code) is not none
 }
 
 // ## Trips
@@ -218,13 +295,14 @@ fn Settlement.withdraw(edit self, edit schedule: Schedule, id: Text) -> List<Spa
   freed
 }
 
-// Puts back the booking's legs, and its empty trailers on the trains that are going.
-fn Settlement.restore(edit self, edit schedule: Schedule, id: Text) {
+// Puts back the booking's legs, and perhaps its empty trailers on the trains that are going.
+fn Settlement.restore(edit self, edit schedule: Schedule, id: Text, with_empties: Bool) {
   for (key, leg) in @booked.upcoming_for(id, @now) {
     going = schedule.legs.get(key)
     if going is none and leg.booking != id { continue }
     left_off = leg.train.trailers.filter(trailer => {
-      leg.booking_for(trailer.code) != id and going?.train.trailers.has(trailer) != true
+      is_wanted = trailer.cargo == :loaded or (with_empties and trailer.cargo == :empty(id))
+      not is_wanted and going?.train.trailers.has(trailer) != true
     })
 
     restored = leg.without(left_off.map(trailer => trailer.code))

@@ -98,3 +98,18 @@ test "a booking takes a piece from one that couldn't go without it" {
   expect cancel(edit state, "X") == "Z; Y"
   expect legs(state, "Y") == ["20 B>C K2 T2"]
 }
+
+// Y can only have T2 if Z is stranded, and Z is only stranded if Y is. Stranding either would leave
+// spares that it could have gone with.
+test "bookings that hang on one another in a circle are kept if the spares will do" {
+  var state = long_roads(["K1 T1 K4 T4", "K2 K3 T2", "D1"])
+  book(edit state, "X", "A", "B", 1, 1)
+  book(edit state, "Y", "B", "C", 20, 1)
+  book(edit state, "Y2", "B", "C", 30, 0)
+  book(edit state, "Y3", "C", "B", 40, 0)
+  book(edit state, "Z", "C", "B", 50, 2)
+  book(edit state, "relief", "A", "B", 15, 1)
+  expect legs(state, "Y2") == ["30 B>C K2 T2"]
+  expect cancel(edit state, "X") == "; Y Y2 Z"
+  expect legs(state, "Y") + legs(state, "Z") == ["20 B>C K3 T2", "50 C>B K3 T2 D1 T4"]
+}

@@ -21,7 +21,7 @@ pub fn model_settle(state: State, gone: [Text], now: Moment) -> Settled? {
     if before.misses.any(other => is_tied(trips, miss, other)) { return none }
 
     searched.add((kind, depot))
-    if choose(before, kind, depot, miss.departs) is some(spare) {
+    if choose(before, kind, depot, needed_at(state, trips[miss.trip], miss.piece)) is some(spare) {
       for edit trip in trips[miss.trip..] { swap_piece(edit trip, miss.piece, spare) }
       _ = before.places.swap_remove(spare)
     } else {
@@ -67,4 +67,31 @@ fn stock(replayed: Replay, yards: Set<(Kind, Text)>) -> List<(Int, Text, Moment)
   })
 
   found.sorted()
+}
+
+// Whether the spares that are left in `after` could make all of the booking's own trains.
+pub fn could_have_gone(before: State, after: State, id: Text) -> Bool {
+  var left = replay(after, trips_of(after)), places = Map<Text, Text>()
+  var own = trips_of(before).filter(trip => trip.booking == id)
+  for edit trip in own {
+    uncouple(edit trip, towed => towed.empty_for is not none)
+    for (piece, _) in trip.users() {
+      if places.get(piece) != trip.from {
+        spare = choose(left, kind_of(piece), trip.from, needed_at(before, trip, piece))
+        _ = left.places.swap_remove(spare else return false)
+      }
+
+      places[piece] = trip.to
+    }
+  }
+
+  true
+}
+
+fn needed_at(state: State, trip: Trip, piece: Text) -> Moment {
+  if trip.loaded().has(piece) {
+    state.schedule.booking(trip.booking).load.departs
+  } else {
+    trip.departs
+  }
 }

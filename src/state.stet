@@ -126,6 +126,6 @@ fn guard_schedule(before: State, after: State, edit tx: Tx) {
 
   tx.guard_rule(
     "only stranded bookings are canceled along with another",
-    schedule_rules.cancels_only_the_stranded(before.schedule, after.schedule),
+    schedule_rules.cancels_only_the_stranded(before.schedule, after.schedule, tx.now),
   )
 }

@@ -313,10 +313,12 @@ test "no truck drives back for trailers that a spare one could take as soon" {
     == "no truck drives back for trailers that a spare one could take as soon"
 }
 
+// All but the last are said to be stranded.
 fn broken_by_canceling(before: State, ids: [Str]) -> Text? {
   var after = copy before
   for id in ids {
     _ = cancellation.cancel(edit after.schedule, id, [], hour(0))
+    _ = after.schedule.bookings.update(id, booking => booking.is_stranded = ids.last() != id)
   }
 
   broken_rule(before, after)
@@ -325,6 +327,10 @@ fn broken_by_canceling(before: State, ids: [Str]) -> Text? {
 test "only stranded bookings are canceled along with another" {
   rule = "only stranded bookings are canceled along with another"
   expect broken_by_canceling(with_two_legs(), ["c", "b"]) is none
+
+  var both = with_two_legs()
+  for id in ["c", "b"] { drop_leg(edit both, id) }
+  expect broken_rule(with_two_legs(), both) == rule
 
   // Without b and c, the truck and trailer are still at A for d.
   var shuttle = highway([1], ["K1 T1"])
@@ -340,6 +346,17 @@ test "only stranded bookings are canceled along with another" {
   samples.book(edit fetching, "d", "B", "A", 5, 1)
   expect broken_by_canceling(fetching, ["d", "b"]) is none
   expect broken_by_canceling(fetching, ["d", "c"]) == rule
+}
+
+test "no booking is canceled as stranded if the spares that are left would have done" {
+  var state = with_two_legs()
+  state.schedule.pieces.put("K3", Piece { kind: :truck, first_depot: "B" })
+  expect broken_by_canceling(state, ["c", "b"]) is none
+
+  // Booking c leaves B at 5:00, and this brings a trailer there.
+  departs = each(4, 5)
+  samples.book(edit state, "d", "A", "B", departs, 1)
+  expect (broken_by_canceling(state, ["c", "b"]) is none) == (departs == 5)
 }
 
 // Dot has a run from 2:00 to 4:00, and is then given one that takes an hour.
