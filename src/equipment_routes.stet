@@ -20,12 +20,18 @@ pub fn add_routes(edit router: http.Router<Text>) {
 data PieceForm is Json { code: Code, kind: Kind, depot: Code }
 
 // `depot` is where its last booked trip leaves it, and `free_from` is when, if it has had a trip.
-data PieceView is Json { code: Text, kind: Kind, depot: Text, free_from: Moment? }
+data PieceView is Json { code: Text, kind: Kind, depot: Text, free_from: Moment?, in_service: Bool }
 
 fn view(schedule: Schedule, code: Str, piece: Piece) -> PieceView {
   place = schedule.final_place(code)
   free_from: Moment? = if schedule.has_trips(code) { place.since } else { none }
-  PieceView { code, kind: piece.kind, depot: place.depot, free_from }
+  PieceView {
+    code,
+    kind: piece.kind,
+    depot: place.depot,
+    free_from,
+    in_service: piece.is_in_service,
+  }
 }
 
 fn list(_: Clerk, request: Request, wanted: Wanted) -> Listing<PieceView> {

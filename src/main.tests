@@ -592,7 +592,7 @@ test "the equipment list says where each piece will be left" {
     clerk = open_for_business()
     expect book(clerk, "DRW", "ADL", 2, 3).status() == 201
     expect clerk.get("/equipment").json_at("items.1")
-      == `{"code":"D2","kind":"dolly","depot":"PUG","free_from":"2027-03-03T14:00:00.000Z"}`
+      == `{"code":"D2","kind":"dolly","depot":"PUG","free_from":"2027-03-03T14:00:00.000Z","in_service":true}`
 
     trips = clerk.get("/equipment/D2/trips")
     expect trips.int_at("items.size") == 2 and trips.text_at("items.0.to") == "PUG"

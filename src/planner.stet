@@ -62,7 +62,7 @@ fn yards_of(schedule: Schedule) -> Yards {
   var yards = Yards()
   for row in schedule.pieces.all() {
     (code, piece) = (row.key(), row.value())
-    if piece.is_retired { continue }
+    if not piece.can_be_spare() { continue }
     place = schedule.final_place(code)
     yards.park(place.depot, Parked { code, kind: piece.kind, since: place.since })
   }

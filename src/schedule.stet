@@ -248,6 +248,10 @@ pub fn Schedule.booking(self, id: Str) -> Booking {
 
 pub fn Schedule.is_canceled(self, id: Str) -> Bool { @bookings.get(id)?.is_canceled == true }
 
+pub fn Schedule.is_out_of_service(self, code: Str) -> Bool {
+  @pieces.read(code, piece => piece.is_in_service) == false
+}
+
 pub fn Schedule.run(self, id: Str) -> Run {
   @runs.get(id) else panic("a booking lists its own runs")
 }

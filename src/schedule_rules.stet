@@ -1,6 +1,7 @@
 // The tests that `State.rules` makes of a change to the schedule. Each looks only at the rows that
 // changed and their neighbors, so its cost doesn't grow with the schedule's history.
 import ./changes { changed_keys }
+import ./jobs
 import ./joins
 import ./network { Network, road_key }
 import ./piece { Kind, Piece }
@@ -22,7 +23,7 @@ pub fn trains_use_the_fleet(before: Schedule, after: Schedule) -> Bool {
   )
 }
 
-// Whether a piece that has trips is at most retired, and that only once they're over.
+// Whether a piece that has trips only goes in or out of service, or is retired once they're over.
 pub fn fleet_keeps_its_pieces(before: Schedule, after: Schedule, now: Moment) -> Bool {
   claim if result and after.pieces.has_same_origin(before.pieces) and after.finds_trips() {
     joins.keeps_first_depots(before, after)
@@ -31,8 +32,30 @@ pub fn fleet_keeps_its_pieces(before: Schedule, after: Schedule, now: Moment) ->
   changed_keys(before.pieces, after.pieces).all(code => {
     if not after.has_trips(code) { return true }
     piece = before.pieces.get(code) else return false
-    after.pieces.get(code) == Piece { ..piece, is_retired: true }
-      and after.final_place(code).since <= now
+    edited = after.pieces.get(code) else return false
+    edited == Piece { ..piece, is_in_service: edited.is_in_service }
+      or (edited == Piece { ..piece, is_retired: true } and after.final_place(code).since <= now)
+  })
+}
+
+fn newly_out_of_service(before: Schedule, after: Schedule) -> List<Text> {
+  changed_keys(before.pieces, after.pieces).keys().filter(code => {
+    before.pieces.get(code)?.is_in_service == true and after.is_out_of_service(code)
+  })
+}
+
+// Whether no train gains a piece that's out of service, and one that's taken out keeps just its
+// job.
+pub fn out_of_service_pieces_rest(before: Schedule, after: Schedule, now: Moment) -> Bool {
+  gains_none = after.legs.all_changes(before.legs, (_, old_leg, new_leg) => {
+    leg = new_leg else return true
+    leg.train.pieces().all(code => {
+      not after.is_out_of_service(code) or old_leg?.train.pieces().has(code) == true
+    })
+  })
+
+  gains_none and newly_out_of_service(before, after).all(code => {
+    after.final_place(code).since <= jobs.job_end(before, code, now)
   })
 }
 
@@ -228,7 +251,7 @@ pub fn drives_back_are_needed(before: Schedule, after: Schedule) -> Bool {
 
   if last_leaves.is_empty() { return true }
   for row in after.pieces.all() {
-    if row.read(piece => piece.kind != :truck or piece.is_retired) { continue }
+    if row.read(piece => piece.kind != :truck or not piece.can_be_spare()) { continue }
     place = after.final_place(row.key())
     if last_leaves.get(place.depot) is some(departs) and place.since <= departs { return false }
   }
@@ -260,7 +283,7 @@ pub fn cancels_only_the_stranded(before: Schedule, after: Schedule, now: Moment)
 fn spares_of(schedule: Schedule) -> Times {
   var spares: Times = Map()
   for (code, piece) in schedule.pieces.all().to_list() {
-    if piece.is_retired { continue }
+    if not piece.can_be_spare() { continue }
     place = schedule.final_place(code)
     spares.get_or_insert((place.depot, piece.kind), []).push(place.since)
   }

@@ -125,6 +125,11 @@ fn guard_schedule(before: State, after: State, edit tx: Tx) {
   )
 
   tx.guard_rule(
+    "a piece that's out of service only finishes its job",
+    schedule_rules.out_of_service_pieces_rest(before.schedule, after.schedule, tx.now),
+  )
+
+  tx.guard_rule(
     "only stranded bookings are canceled along with another",
     schedule_rules.cancels_only_the_stranded(before.schedule, after.schedule, tx.now),
   )
