@@ -54,7 +54,7 @@ fn cancel(edit schedule: Schedule, id: Str, agreed: [Text], now: Moment) -> Resp
     fail error.conflict("it has already left", code: "already_left")
   }
 
-  outcome = cancellation.cancel(edit schedule, id, agreed, now) catch Refused(refused) {
+  outcome = cancellation.cancel(edit schedule, :booking(id), agreed, now) catch Refused(refused) {
     return refuse(schedule, refused)
   }
 

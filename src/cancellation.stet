@@ -1,6 +1,9 @@
-// Cancels a booking, along with those that can't go without it even with stand-ins.
+// Cancels a booking or a piece's trips, along with the bookings that no stand-ins can then save.
 import ./schedule { Schedule }
 import ./settlement { Settlement }
+
+// A booking that's canceled, or a piece that's taken out of service.
+pub type Loss = booking(Text) | piece(Text)
 
 // `changed` has the kept bookings in whose runs a piece was replaced.
 pub data Outcome { stranded: List<Text>, changed: List<Text> }
@@ -8,25 +11,21 @@ pub data Outcome { stranded: List<Text>, changed: List<Text> }
 // A cancellation that can't go ahead, because of the bookings that it would strand.
 pub data Refused { stranded: List<Text>, is_any_under_way: Bool }
 
-// Cancels the booking along with those that it strands. If this fails, the
+// Carries out the loss, and cancels the bookings that it strands. If this fails, the
 // caller has to discard `schedule`, as a failed change does.
-pub fn cancel(edit schedule: Schedule, booking_id: Str, agreed: [Text], now: Moment) -> Outcome {
+pub fn cancel(edit schedule: Schedule, loss: Loss, agreed: [Text], now: Moment) -> Outcome {
   // No other booking is canceled, or changed but for its trailers' codes, unless the clerk agreed
   // to it.
   claim if succeeds {
     every id: Text {
-      id == booking_id or agreed.has(id) or schedule.has_same_booking(old schedule, id)
+      loss == :booking(id) or agreed.has(id) or schedule.has_same_booking(old schedule, id)
     }
   }
 
   // The answer names all the others that it cancels, and a refusal all that it would have.
-  claim if succeeds {
-    cancels_just(old schedule, schedule, booking_id, result.stranded)
-  }
+  claim if succeeds { cancels_just(old schedule, schedule, loss, result.stranded) }
 
-  claim if fails refused {
-    cancels_just(old schedule, schedule, booking_id, refused.stranded)
-  }
+  claim if fails refused { cancels_just(old schedule, schedule, loss, refused.stranded) }
 
   // A booking that has left is never stranded, and only that or a missing name stops it.
   claim if succeeds {
@@ -39,7 +38,7 @@ pub fn cancel(edit schedule: Schedule, booking_id: Str, agreed: [Text], now: Mom
 
   claim schedule.gives_drivers_no_work(old schedule)
 
-  outcome = cancel_with_stranded(edit schedule, booking_id, now)
+  outcome = cancel_with_stranded(edit schedule, loss, now)
   stranded = outcome.stranded
   is_any_under_way = stranded.any(id => schedule.booking(id).has_left(now))
   if is_any_under_way or not names_all(agreed, stranded) {
@@ -49,9 +48,9 @@ pub fn cancel(edit schedule: Schedule, booking_id: Str, agreed: [Text], now: Mom
   outcome
 }
 
-spec fn cancels_just(before: Schedule, after: Schedule, booking_id: Str, others: [Text]) -> Bool {
+spec fn cancels_just(before: Schedule, after: Schedule, loss: Loss, others: [Text]) -> Bool {
   every id: Text {
-    if id == booking_id or others.has(id) {
+    if loss == :booking(id) or others.has(id) {
       after.bookings.row(id)?.is_canceled == true
     } else {
       after.has_same_booking(before, id)
@@ -70,14 +69,22 @@ fn names_all(agreed: [Text], stranded: [Text]) -> Bool {
   stranded.all(id => named.has(id))
 }
 
-fn cancel_with_stranded(edit schedule: Schedule, booking_id: Str, now: Moment) -> Outcome {
-  claim cancels_just(old schedule, schedule, booking_id, result.stranded)
+fn cancel_with_stranded(edit schedule: Schedule, loss: Loss, now: Moment) -> Outcome {
+  claim cancels_just(old schedule, schedule, loss, result.stranded)
   claim schedule.gives_drivers_no_work(old schedule)
 
   booked = copy schedule
   var settlement = Settlement(booked, now)
-  settlement.cancel(edit schedule, booking_id)
-  close(edit schedule, booking_id, is_stranded: false)
+  match loss {
+    :booking(id) => {
+      settlement.cancel(edit schedule, id)
+      close(edit schedule, id, is_stranded: false)
+    }
+    :piece(code) => {
+      _ = schedule.pieces.update(code, piece => piece.is_in_service = false)
+      settlement.relieve(code)
+    }
+  }
 
   stranded = settlement.settle(edit schedule)
   for id in stranded { close(edit schedule, id, is_stranded: true) }

@@ -3,7 +3,8 @@ import ./state { State }
 
 fn canceled(edit state: State, id: Str, now: Moment = hour(0)) -> List<Text> {
   before = copy state
-  stranded = cancel(edit state.schedule, id, before.schedule.bookings.all().keys(), now).stranded
+  stranded =
+    cancel(edit state.schedule, :booking(id), before.schedule.bookings.all().keys(), now).stranded
   expect broken_rule(before, state, now, :clerk) is none
   stranded
 }

@@ -23,7 +23,8 @@ fn stays_of(state: State, trips: [Trip]) -> List<Stay> {
     }
   }
 
-  ended + current.values()
+  ended
+    + current.values().filter(stay => state.schedule.pieces.get(stay.piece)?.is_in_service == true)
 }
 
 fn stay_before(stays: [Stay], trip: Trip, piece: Text) -> Stay {

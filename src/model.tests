@@ -1,6 +1,6 @@
 // Books, cancels and changes roads at random, and compares the schedule with replay.tests.
 import random
-import ./cancellation { Refused }
+import ./cancellation { Loss, Refused }
 import ./departures { Departures }
 import ./driving { Step, drive, steps_of }
 import ./network { Limit, Road, road_key }
@@ -12,7 +12,7 @@ import ./replay {
 }
 import ./samples { broken_rule, depot, highway, hour, kind_of }
 import ./schedule { Booking, Leg, Load }
-import ./settling { could_have_gone, model_settle }
+import ./settling { could_have_gone, given_up, model_job_end, model_settle }
 import ./state { State }
 import ./train { Trailer, Train }
 
@@ -24,6 +24,7 @@ data Tally {
   split: Int = 0,
   stranded: Int = 0,
   changed: Int = 0,
+  jobs_finished: Int = 0,
   roads_refused: Int = 0,
   short_trains: Int = 0,
   loads_borrowed: Int = 0,
@@ -37,6 +38,7 @@ type World {
   roads: Roads = Map(),
   now: Moment,
   done: List<Step> = [],
+  stops: Map<Text, Moment> = Map(),  // when each piece that's out of service finishes its job
   tally: Tally,
 }
 
@@ -61,6 +63,7 @@ fn World.two_depots(edit self) -> (Text, Text) {
 fn World.audit(self) {
   trips = trips_of(@state)
   expect replay(@state, trips).misses.is_empty() and are_loads_left_alone(@state, trips)
+  expect given_up(trips, @stops).is_empty()
   for trip in trips {
     if trip.departs <= @now { continue }
     expect @roads.get((trip.from, trip.to)) is some(road) and trip.towed.size <= road.max_trailers
@@ -127,70 +130,110 @@ fn World.close_road(edit self, from: Text, to: Text) {
 
 // ## Canceling
 
-fn World.refusal_of(self, id: Text, agreed: [Text]) -> Refused? {
+fn World.refusal_of(self, loss: Loss, agreed: [Text]) -> Refused? {
   var discarded = copy @state.schedule
-  _ = cancellation.cancel(edit discarded, id, agreed, @now) catch refused { return refused }
+  _ = cancellation.cancel(edit discarded, loss, agreed, @now) catch refused { return refused }
   none
 }
 
-fn World.cancel(edit self) {
-  open = @state.schedule.bookings.all()
-    .to_list()
-    .filter(((_, booking)) => { not booking.is_canceled and booking.load.departs > @now })
+fn World.open_bookings(self) -> List<Text> {
+  @state.schedule.bookings.all().to_list().filter_map(((id, booking)) => {
+    if not booking.is_canceled and booking.load.departs > @now { id } else { none }
+  })
+}
 
-  (id, _) = @rng.choice(open) else return
-  stranded = @refusal_of(id, [])?.stranded else []
+fn World.cancel(edit self) {
+  open = @open_bookings()
+  id = @rng.choice(open) else return
   without_spares = model_cancel(@state, id, @now)
+  stranded = @refusal_of(:booking(id), [])?.stranded else []
   if without_spares is some((expected, _)) { expect stranded == expected }
+
+  before = copy @state
+  if not @lose(:booking(id), [id], before) { return }
+  left = trips_of(@state)
+  if without_spares is some((_, expected)) { expect left == expected }
+  expect stranded.all(other => lacks_a_piece(before, other, left))
+
+  // Canceling any other later booking as well is one too many.
+  for other in open {
+    if other <= id or stranded.has(other) { continue }
+    var too_many = copy @state
+    _ = cancellation.cancel(edit too_many.schedule, :booking(other), [], @now) catch _ { continue }
+    expect broken_rule(before, too_many, @now, :clerk) is not none
+
+    // Nor can it pass for stranded, if its pieces or others are left spare.
+    if not could_have_gone(before, too_many, other) { continue }
+    _ = too_many.schedule.bookings.update(other, booking => booking.is_stranded = true)
+    expect broken_rule(before, too_many, @now, :clerk) is not none
+  }
+}
+
+// Takes a piece out of service, or puts one back.
+fn World.repair(edit self) {
+  codes = @state.schedule.pieces.all().keys()
+  code = @rng.choice(codes) else panic("there's a fleet")
+  var toggled = copy @state
+  _ = toggled.schedule.pieces.update(code, piece => piece.is_in_service = not piece.is_in_service)
+  if @stops.swap_remove(code) is not none {
+    expect broken_rule(@state, toggled, @now) is none
+    @state = toggled
+    return
+  }
+
+  stop = model_job_end(@state, code, @now)
+  @stops[code] = stop
+  job = trips_of(@state).filter(trip => {
+    @now < trip.departs < stop
+      and trip.users().has((code, trip.booking))
+      and trip.empty_with(code) is none
+  })
+
+  if not @lose(:piece(code), [], toggled) {
+    _ = @stops.swap_remove(code)
+  } else if job.last() is some(trip) {
+    expect @state.schedule.final_place(code).since >= trip.arrives
+    @tally.jobs_finished += 1
+  }
+}
+
+// Returns whether it went ahead. The model starts from `start`, without the bookings in `gone`.
+fn World.lose(edit self, loss: Loss, gone: [Text], start: State) -> Bool {
+  stranded = @refusal_of(loss, [])?.stranded else []
   for kept in stranded {
-    expect model_settle(@state, [id] + stranded.filter(other => other != kept), @now) is none
+    expect model_settle(start, gone + stranded.filter(other => other != kept), @stops, @now) is none
   }
 
   is_any_under_way = stranded.any(other => @state.schedule.booking(other).load.departs <= @now)
   refused = Refused { stranded, is_any_under_way }
-  if not stranded.is_empty() { expect @refusal_of(id, stranded[1..]) == refused }
+  if not stranded.is_empty() { expect @refusal_of(loss, stranded[1..]) == refused }
   if is_any_under_way {
-    expect @refusal_of(id, stranded) == refused
-    return
+    expect @refusal_of(loss, stranded) == refused
+    return false
   }
 
   var after = copy @state
-  outcome = cancellation.cancel(edit after.schedule, id, stranded, @now)
+  outcome = cancellation.cancel(edit after.schedule, loss, stranded, @now)
   left = trips_of(after)
   expect outcome.stranded == stranded
-  if without_spares is some((_, expected)) { expect left == expected }
-  if model_settle(@state, [id] + stranded, @now) is some(model) {
+  if model_settle(start, gone + stranded, @stops, @now) is some(model) {
     expect left == model.trips
     expect outcome.changed == model.changed
     @tally.changed += outcome.changed.size
   }
 
-  expect broken_rule(@state, after, @now, :clerk) is none
-  expect stranded.all(other => lacks_a_piece(@state, other, left))
+  expect broken_rule(@state, after, @now, if loss is :piece(_) { :manager } else { :clerk }) is none
   expect not stranded.any(other => could_have_gone(@state, after, other))
   for (other, booking) in @state.schedule.bookings.all().to_list() {
-    if other != id and not stranded.has(other) {
-      kept = after.schedule.booking(other)
-      trailers = if outcome.changed.has(other) { kept.trailers } else { booking.trailers }
-      expect kept == Booking { ..booking, trailers }
-    }
-  }
-
-  // Canceling any other later booking as well is one too many.
-  for (other, _) in open {
-    if other <= id or stranded.has(other) { continue }
-    var too_many = copy after
-    _ = cancellation.cancel(edit too_many.schedule, other, [], @now) catch _ { continue }
-    expect broken_rule(@state, too_many, @now, :clerk) is not none
-
-    // Nor can it pass for stranded, if its pieces or others are left spare.
-    if not could_have_gone(@state, too_many, other) { continue }
-    _ = too_many.schedule.bookings.update(other, booking => booking.is_stranded = true)
-    expect broken_rule(@state, too_many, @now, :clerk) is not none
+    if gone.has(other) or stranded.has(other) { continue }
+    kept = after.schedule.booking(other)
+    trailers = if outcome.changed.has(other) { kept.trailers } else { booking.trailers }
+    expect kept == Booking { ..booking, trailers }
   }
 
   @tally.stranded += stranded.size
   @state = after
+  true
 }
 
 // ## Booking
@@ -467,8 +510,8 @@ test "the split loads reach the cases that matter" {
 
 // ## Stand-ins
 
-// The bookings are made first, and then canceled one after another, so that many have had
-// stand-ins.
+// The bookings are made first, and then lose one booking or piece after another, so that many have
+// had stand-ins.
 fn run_cancellations(seed: u64, take tally: Tally) -> Tally {
   var world = World(seed, tally)
   for step in 0..60 {
@@ -476,7 +519,7 @@ fn run_cancellations(seed: u64, take tally: Tally) -> Tally {
     world.book("b{step.zero_pad(2)}", Load { ..load, departs: load.departs + 20m * step })
   }
 
-  for step in 0..12 {
+  for step in 0..20 {
     for letter in ["K", "T", "D"] {
       piece = Piece { kind: kind_of(letter), first_depot: depot(world.rng.below(depots)) }
       if world.rng.below(2) == 0 { world.state.schedule.pieces.put("{letter}N{step}", piece) }
@@ -484,14 +527,23 @@ fn run_cancellations(seed: u64, take tally: Tally) -> Tally {
 
     world.now += 30m * world.rng.below(4)
     world.audit_coupling_lists()
-    world.cancel()
+    if world.rng.below(2) == 0 { world.cancel() } else { world.repair() }
+    world.book("c{step.zero_pad(2)}", world.any_load())
     world.audit()
   }
 
+  world.audit_coupling_lists()
   world.tally
 }
 
-test "one cancellation after another agrees with the replay" (seed: u64) {
+test "one cancellation or repair after another agrees with the replay" (seed: u64) {
   set_time_limit(120s)
   _ = run_cancellations(seed, Tally {})
+}
+
+test "the cancellations and repairs reach the cases that matter" {
+  set_time_limit(120s)
+  var tally = Tally {}
+  for seed in 0..50 { tally = run_cancellations(u64(seed), tally) }
+  expect tally.changed >= 200 and tally.stranded >= 200 and tally.jobs_finished >= 10
 }

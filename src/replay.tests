@@ -60,7 +60,7 @@ pub fn Trip.users(self) -> List<(Text, Text)> {
 // A piece that wasn't there for `trips[trip]`.
 pub data Miss is Ordered { user: Text, departs: Moment, position: Int, piece: Text, trip: Int }
 
-// Where each piece is last left, and when.
+// Where each piece that's in service is last left, and when.
 pub data Replay { places: Map<Text, (Text, Moment)>, misses: List<Miss> }
 
 pub fn replay(state: State, trips: [Trip]) -> Replay {
@@ -76,6 +76,10 @@ pub fn replay(state: State, trips: [Trip]) -> Replay {
 
       places[piece] = (trip.to, trip.arrives)
     }
+  }
+
+  for (code, piece) in fleet {
+    if not piece.is_in_service { _ = places.swap_remove(code) }
   }
 
   Replay { places, misses }

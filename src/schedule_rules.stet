@@ -170,11 +170,17 @@ fn newly_canceled(before: Schedule, after: Schedule) -> List<Text> {
   })
 }
 
+// How many pieces the change takes out of service, and bookings it cancels for their own sake.
+fn count_losses(before: Schedule, after: Schedule) -> Int {
+  newly_out_of_service(before, after).size
+    + newly_canceled(before, after).count(id => not after.booking(id).is_stranded)
+}
+
 // Whether a booking that isn't canceled has just the runs that it had, with the same roads, times
 // and numbers of loaded trailers. Their drivers, limits and empty trailers may change. Their own
 // pieces change only if there's cause for a stand-in, and then no driver does.
 pub fn bookings_keep_their_runs(before: Schedule, after: Schedule) -> Bool {
-  may_stand_in = not newly_canceled(before, after).is_empty()
+  may_stand_in = count_losses(before, after) > 0
   keeps_list = after.bookings.all_changes(before.bookings, (_, old_booking, new_booking) => {
     was = old_booking else return true
     booking = new_booking else return false
@@ -262,13 +268,14 @@ pub fn drives_back_are_needed(before: Schedule, after: Schedule) -> Bool {
 // For each depot and kind of piece, when each one is spare there, or else when each is needed.
 type Times = Map<(Text, Kind), List<Moment>>
 
-// Whether all but one of the bookings that the change cancels are stranded by it. One isn't if the
-// spares that are left would do for all its trains, either with its empty trailers or with none.
+// Whether the change has one loss at most, and cancels only the bookings that it strands. None is
+// stranded if the spares that are left would do for all its trains, either with its empty trailers
+// or with none.
 pub fn cancels_only_the_stranded(before: Schedule, after: Schedule, now: Moment) -> Bool {
-  canceled = newly_canceled(before, after)
-  stranded = canceled.filter(id => after.booking(id).is_stranded)
-  if canceled.size - stranded.size != min(canceled.size, 1) { return false }
-  if stranded.is_empty() { return true }
+  stranded = newly_canceled(before, after).filter(id => after.booking(id).is_stranded)
+  losses = count_losses(before, after)
+  if stranded.is_empty() { return losses <= 1 }
+  if losses != 1 { return false }
 
   spares = spares_of(after)
   not stranded.any(id => {

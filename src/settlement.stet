@@ -25,6 +25,7 @@ pub type Settlement {
   booked: read Schedule,  // as it was before anything was withdrawn
   now: Moment,
   phase: Phase = :open,
+  stops_at: Map<Text, Moment> = Map(),  // when each piece that's out of service finishes its job
   in_doubt: Set<Text> = Set(),
   turns: Heap<Text> = Heap(),
   stranded: Set<Text> = Set(),
@@ -50,12 +51,19 @@ pub fn Settlement.cancel(edit self, edit schedule: Schedule, id: Text) {
   @in_doubt.swap_remove(id)
 }
 
+// Has a piece that's now out of service give up the trips that follow its job.
+pub fn Settlement.relieve(edit self, code: Text) {
+  next = @booked.next_trip(code, jobs.job_end(@booked, code, @now)) else return
+  @doubt(next.booking_for(code))
+}
+
 // Takes the trips that can't be made out of `schedule`, and returns the stranded bookings. The
 // trips that are left join up once `stand_ins` has been applied.
 pub fn Settlement.settle(edit self, edit schedule: Schedule) -> List<Text> {
   if @in_doubt.is_empty() { return [] }
   for (code, piece) in schedule.pieces.all().to_list() {
     if piece.is_retired { continue }
+    if not piece.is_in_service { @stops_at[code] = jobs.job_end(@booked, code, @now) }
     @spares.add(Spare { kind: piece.kind, stay: Stay(code, schedule.final_place(code)) })
   }
 
@@ -227,12 +235,20 @@ fn Settlement.give_back(edit self, count: Size) {
 // Returns whether the leg can keep the piece that it was booked with.
 fn Settlement.keep(edit self, schedule: Schedule, id: Text, leg: Leg, code: Text) -> Bool {
   place = schedule.place_before(code, leg.departs)
+  stay = Stay(code, place)
   if not leg.can_start_from(place) { return false }
+  if @stop_time(stay) is some(stops) and stops <= leg.departs { return false }
 
-  taker = @takers.get(Stay(code, place)) else return true
+  taker = @takers.get(stay) else return true
   if taker == id or @have_reclaimed.has(id) or @phase != :open { return false }
   @is_reclaiming = true
   true
+}
+
+// When the piece has to stop, if it's out of service. After that, its trips are another's.
+fn Settlement.stop_time(self, stay: Stay) -> Moment? {
+  stops = try @stops_at.get(stay.code)
+  if stay.since <= stops and @stand_ins.piece_in(stay) == stay.code { stops } else { none }
 }
 
 fn Settlement.find_spare(edit self, schedule: Schedule, leg: Leg, missing: Coupling) -> Spare? {
@@ -255,7 +271,7 @@ fn Settlement.find_spare(edit self, schedule: Schedule, leg: Leg, missing: Coupl
     for Coupling { piece, kind, .. } in later.couplings_for(id) {
       if kind != missing.kind or later.from != leg.from { continue }
       stay = Stay(piece, schedule.place_before(piece, later.departs))
-      if stay.depot == leg.from and stay.since <= needed_at and @is_unclaimed(stay) {
+      if stay.depot == leg.from and stay.since <= needed_at and @is_available(stay) {
         return Spare { kind, stay }
       }
     }
@@ -266,16 +282,17 @@ fn Settlement.find_spare(edit self, schedule: Schedule, leg: Leg, missing: Coupl
 
 fn Settlement.is_spare(self, schedule: Schedule, stay: Stay) -> Bool {
   is_brought = stay == Stay(stay.code, schedule.place_before(stay.code, stay.since))
-  if not is_brought or not @is_unclaimed(stay) { return false }
+  if not is_brought or not @is_available(stay) { return false }
 
   // A piece that can't make its next trip loses it, whether or not another stands in.
   next = schedule.next_trip(stay.code, stay.since) else return true
   next.from != stay.depot or @stand_ins.has(stay.code, next.departs)
 }
 
-// Whether the piece hasn't been picked, and isn't partway through a job that a load needs done.
-fn Settlement.is_unclaimed(self, stay: Stay) -> Bool {
-  if @takers.has(stay) { return false }
+// Whether the piece is in service, hasn't been picked, and isn't partway through a job that a load
+// needs done.
+fn Settlement.is_available(self, stay: Stay) -> Bool {
+  if @takers.has(stay) or @stop_time(stay) is not none { return false }
   brought_by = @booked.last_trip_before(stay.code, stay.since) else return true
   next = jobs.next_leg(@booked, stay.code, brought_by.departs) else return true
   next.train.fetched_for(stay.code) is not none

@@ -5,7 +5,12 @@ import ./state { State }
 // Returns the stranded bookings and then the changed ones, as in "Y; Z".
 fn cancel(edit state: State, id: Str, now: Moment = hour(0)) -> Text {
   before = copy state
-  outcome = cancellation.cancel(edit state.schedule, id, before.schedule.bookings.all().keys(), now)
+  outcome = cancellation.cancel(
+    edit state.schedule,
+    :booking(id),
+    before.schedule.bookings.all().keys(),
+    now,
+  )
   expect broken_rule(before, state, now, :clerk) is none
   "{outcome.stranded.join(" ")}; {outcome.changed.join(" ")}"
 }

@@ -1,5 +1,6 @@
 // A slow model of stand-ins, written from the ticket. It goes once through the missing pieces, and
 // replays every trip after each step.
+import ./driving { steps_of }
 import ./piece { Kind }
 import ./replay { Miss, Replay, Trip, replay, trips_of, uncouple, withdraw }
 import ./samples { kind_of }
@@ -7,15 +8,17 @@ import ./state { State }
 
 pub data Settled { trips: List<Trip>, changed: List<Text> }
 
-// What's left without the bookings in `gone`. It's none if another would be stranded, or if the
-// order of the steps matters, as when one frees a piece where an earlier one looked for a spare.
-pub fn model_settle(state: State, gone: [Text], now: Moment) -> Settled? {
+// What's left without the bookings in `gone`, and with no piece making a trip from its time in
+// `stops` on. It's none if another would be stranded, or if the order of the steps matters, as when
+// one frees a piece where an earlier one looked for a spare.
+pub fn model_settle(state: State, gone: [Text], stops: Map<Text, Moment>, now: Moment) -> Settled? {
   var trips = trips_of(state), searched = Set<(Kind, Text)>()
   for id in gone { withdraw(edit trips, id, now) }
 
   var as_booked = copy trips
   loop {
     var before = replay(state, trips)
+    before.misses += given_up(trips, stops)
     miss = before.misses.min() else break
     (kind, depot) = (kind_of(miss.piece), trips[miss.trip].from)
     if before.misses.any(other => is_tied(trips, miss, other)) { return none }
@@ -37,6 +40,35 @@ pub fn model_settle(state: State, gone: [Text], now: Moment) -> Settled? {
   changed = Set.of(trips.filter(trip => not as_booked.has(trip)).map(trip => trip.booking))
   in_order = changed.keys().sorted().sorted_by(id => state.schedule.booking(id).load.departs)
   Settled { trips: trips.sorted_by(trip => (trip.departs, trip.truck[..])), changed: in_order }
+}
+
+pub fn given_up(trips: [Trip], stops: Map<Text, Moment>) -> List<Miss> {
+  var misses = List<Miss>()
+  for i, trip in trips {
+    for position, (piece, user) in trip.users() {
+      if stops.get(piece) is not some(stop) or trip.departs < stop { continue }
+      misses.push(Miss { user, departs: trip.departs, position, piece, trip: i })
+    }
+  }
+
+  misses
+}
+
+// When the piece finishes the job that it has set out on, going by what its driver is told.
+pub fn model_job_end(state: State, code: Text, now: Moment) -> Moment {
+  trips = trips_of(state).filter(trip => trip.users().any(((piece, _)) => piece == code))
+  begun = trips.last_where(trip => trip.departs <= now) else return now
+  ends = if begun.truck == code {
+    runs = state.schedule.runs.all().values()
+    runs.filter(run => run.truck == code and run.departs <= now).map(run => run.arrives).max()
+  } else if begun.loaded().has(code) {
+    trips.last_where(trip => trip.booking == begun.booking and trip.loaded().has(code))?.arrives
+  } else {
+    drops = steps_of(state).filter(step => not step.is_leaving and step.pieces.has(code))
+    drops.first_where(step => step.at > begun.departs)?.at
+  }
+
+  ends else panic("every job ends")
 }
 
 // The ticket doesn't say which of a booking's trains chooses first, if they leave together.

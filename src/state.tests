@@ -260,7 +260,7 @@ test "a booking keeps its runs until it's canceled" {
 // Gives booking b another truck and dolly, in the change that cancels c.
 fn broken_by_standing_in(make_edit: fn(edit Run)) -> Text? {
   broken_by_rebooking(it => {
-    _ = cancellation.cancel(edit it, "c", [], hour(0))
+    _ = cancellation.cancel(edit it, :booking("c"), [], hour(0))
     _ = it.legs.update(("b-1", 0), was => {
       was.train = Train("K2", was.train.trailers, ["D2"], 2)
     })
@@ -340,7 +340,7 @@ test "no truck drives back for trailers that a spare one could take as soon" {
 fn broken_by_canceling(before: State, ids: [Str]) -> Text? {
   var after = copy before
   for id in ids {
-    _ = cancellation.cancel(edit after.schedule, id, [], hour(0))
+    _ = cancellation.cancel(edit after.schedule, :booking(id), [], hour(0))
     _ = after.schedule.bookings.update(id, booking => booking.is_stranded = ids.last() != id)
   }
 
