@@ -1,12 +1,14 @@
-// The routes by which clerks cancel. A load can't be left partway, so canceling one of a booking's
-// runs cancels the booking.
+// The routes by which clerks cancel, and fleet managers take pieces off the road. A load can't be
+// left partway, so canceling one of a booking's runs cancels the booking.
 import error
 import json { Json }
 import server/http { Request, Response }
 import server/verbs { Verbs }
-import ./cancellation { Refused }
+import ./cancellation { Outcome, Refused }
+import ./code { Code }
+import ./piece { Piece }
 import ./refusal
-import ./roles { Clerk }
+import ./roles { Clerk, Manager }
 import ./schedule { Schedule }
 import ./state { database }
 
@@ -15,7 +17,10 @@ pub fn add_routes(edit router: http.Router<Text>) {
   router.with(http.Options { max_body: 2_000_000, cpu: 10s }, group => {
     group.write("POST /bookings/:id/cancel", cancel_booking)
     group.write("POST /runs/:id/cancel", cancel_run)
+    group.write("POST /equipment/:code/out-of-service", take_out_of_service)
   })
+
+  router.write("DELETE /equipment/:code/out-of-service", put_back_in_service)
 }
 
 // The stranded bookings that the clerk agrees to cancel too.
@@ -59,6 +64,46 @@ fn cancel(edit schedule: Schedule, id: Str, agreed: [Text], now: Moment) -> Resp
   }
 
   http.json_of(200, Canceled { canceled: id, stranded: outcome.stranded, changed: outcome.changed })
+}
+
+fn find_piece(schedule: Schedule, code: Str) -> Piece {
+  piece = schedule.pieces.get(code)
+  error.found(if piece?.is_retired == true { none } else { piece })
+}
+
+fn take_out_of_service(
+  manager: Manager,
+  request: Request,
+  code: Code,
+  form: CancelForm,
+) -> Response {
+  database.write(request, manager, (state, tx) => {
+    if not find_piece(state.schedule, code).is_in_service {
+      return http.json_of(200, Outcome { stranded: [], changed: [] })
+    }
+
+    outcome = cancellation.cancel(
+      edit state.schedule,
+      :piece(code),
+      form.also_cancel,
+      tx.now,
+    ) catch Refused(refused) {
+      return refuse(state.schedule, refused)
+    }
+
+    http.json_of(200, outcome)
+  })
+}
+
+fn put_back_in_service(manager: Manager, request: Request, code: Code) -> Response {
+  database.write(request, manager, (state, _) => {
+    state.schedule.pieces.put(code, Piece {
+      ..find_piece(state.schedule, code),
+      is_in_service: true,
+    })
+
+    http.empty(204)
+  })
 }
 
 fn refuse(schedule: Schedule, refused: Refused) -> Response {

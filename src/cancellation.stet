@@ -1,4 +1,5 @@
 // Cancels a booking or a piece's trips, along with the bookings that no stand-ins can then save.
+import json { Json }
 import ./schedule { Schedule }
 import ./settlement { Settlement }
 
@@ -6,7 +7,7 @@ import ./settlement { Settlement }
 pub type Loss = booking(Text) | piece(Text)
 
 // `changed` has the kept bookings in whose runs a piece was replaced.
-pub data Outcome { stranded: List<Text>, changed: List<Text> }
+pub data Outcome is Json { stranded: List<Text>, changed: List<Text> }
 
 // A cancellation that can't go ahead, because of the bookings that it would strand.
 pub data Refused { stranded: List<Text>, is_any_under_way: Bool }

@@ -618,6 +618,154 @@ test "a piece is retired once its trips are over, and is then never booked" {
   })
 }
 
+// Books K1 and T1 from A to B, on to C and back to B, a day apart. Returns a clerk, and the three
+// ids.
+fn book_three_loads(at_a: Str, at_b: Str = "", at_c: Str = "") -> (TestClient, List<Text>) {
+  manager = log_in("meg")
+  for (depot, codes) in [("A", "K1 T1 {at_a}"), ("B", "{at_b}"), ("C", "{at_c}")] {
+    expect manager.put("/depots/{depot}", `{"name":"A depot"}`).status() == 200
+    for code in codes.words() {
+      expect add_piece(manager, code, kind_of(code).name, depot).status() == 201
+    }
+  }
+
+  for end in ["A", "C"] { expect put_road(manager, "B", end, 600, 3).status() == 200 }
+  expect hire(manager, "col", "clerk").status() == 201
+  clerk = log_in("col")
+  loads = [("A", "B", 2), ("B", "C", 3), ("C", "B", 4)]
+  ids = loads.map(
+    ((from, to, day_of_month)) => book(clerk, from, to, day_of_month, 1).text_at("id")
+  )
+  (clerk, ids)
+}
+
+fn run_of(clerk: TestClient, id: Str) -> Reply {
+  clerk.get("/runs/{clerk.get("/bookings/{id}").text_at("runs.0")}")
+}
+
+// Each booking's truck and trailer, which its coupling list has to agree with.
+fn trains_of(clerk: TestClient, ids: [Text]) -> List<Text> {
+  ids.map(id => {
+    (run, trailer) = (run_of(clerk, id), clerk.get("/bookings/{id}").text_at("trailers.0"))
+    expect run.text_at("legs.0.train.0.code") == run.text_at("truck")
+    expect run.text_at("legs.0.pick_up.0") == trailer
+    "{run.text_at("truck")} {trailer}"
+  })
+}
+
+fn count_trips(clerk: TestClient, code: Str) -> Int {
+  clerk.get("/equipment/{code}/trips").int_at("items.size")
+}
+
+fn expect_outcome(reply: Reply, stranded: [Text], changed: [Text]) {
+  expect reply.status() == 200
+  expect reply.json_at("stranded") == json.encode(stranded)
+  expect reply.json_at("changed") == json.encode(changed)
+}
+
+fn expect_to_strand(reply: Reply, id: Str) {
+  expect reply.status() == 409 and reply.text_at("error") == "would_strand"
+  expect reply.int_at("bookings.size") == 1 and reply.text_at("bookings.0.id") == id
+}
+
+test "spares stand in after a cancellation, and the runs keep their ids, times and drivers" {
+  with_server(() => {
+    (clerk, ids) = book_three_loads("", "K2 T2")
+    dot_id = hire(log_in("meg"), "dot", "driver").text_at("id")
+    expect assign(clerk, run_of(clerk, ids[1]).text_at("id"), dot_id).status() == 200
+    runs = ids[1..].map(id => run_of(clerk, id).body)
+
+    path = each("/bookings/{ids[0]}", "/runs/{run_of(clerk, ids[0]).text_at("id")}")
+    expect_outcome(clerk.post("{path}/cancel", "\{}"), [], ids[1..])
+    expect ids[1..].map(id => run_of(clerk, id).body)
+      == runs.map(run => run.replace(`"K1"`, `"K2"`).replace(`"T1"`, `"T2"`))
+    expect ["K1", "T1", "K2", "T2"].map(code => count_trips(clerk, code)) == [0, 0, 2, 2]
+
+    fleet = clerk.get("/equipment")
+    expect List.filled_by(4, i => fleet.text_at("items.{i}.depot")) == ["A", "B", "A", "B"]
+    expect fleet.text_at("items.1.free_from") == "2027-03-04T16:00:00.000Z"
+  })
+}
+
+test "a refused cancellation gives nobody a stand-in" {
+  with_server(() => {
+    (clerk, ids) = book_three_loads("", "K2", "K3 T3")
+    expect_to_strand(cancel(clerk, "/bookings/{ids[0]}"), ids[1])
+    expect trains_of(clerk, ids) == ["K1 T1", "K1 T1", "K1 T1"]
+
+    expect_outcome(cancel(clerk, "/bookings/{ids[0]}", [ids[1]]), [ids[1]], [ids[2]])
+    expect trains_of(clerk, [ids[2]]) == ["K3 T3"] and count_trips(clerk, "K2") == 0
+  })
+}
+
+fn take_out(caller: TestClient, code: Str, also_cancel: [Text] = []) -> Reply {
+  form = json.object().put("also_cancel", also_cancel)
+  caller.post("/equipment/{code}/out-of-service", form.finish())
+}
+
+test "the fleet manager takes a truck out of service, and puts it back" {
+  with_server(() => {
+    (clerk, ids) = book_three_loads("K2")
+    (manager, path) = (log_in("meg"), "/equipment/K1/out-of-service")
+    expect take_out(clerk, "K1").status() == 403
+    expect_outcome(manager.post(path, "\{}"), [], ids)
+    expect_outcome(take_out(manager, "K1"), [], [])
+
+    kill()
+    start([])
+    expect clerk.get("/equipment").json_at("items.0.in_service") == "false"
+    expect book(clerk, "A", "B", 2, 0).text_at("error") == "no_equipment"
+
+    expect clerk.delete(path).status() == 403
+    for _ in 0..2 { expect manager.delete(path).status() == 204 }
+    expect run_of(clerk, book(clerk, "A", "B", 2, 0).text_at("id")).text_at("truck") == "K1"
+    expect trains_of(clerk, ids) == ["K2 T1", "K2 T1", "K2 T1"]
+  })
+}
+
+test "a trailer stays in service until the bookings that it would strand are named" {
+  with_server(() => {
+    (clerk, ids) = book_three_loads("", "K2 T2")
+    manager = log_in("meg")
+    expect_to_strand(take_out(manager, "T1"), ids[0])
+    expect clerk.get("/equipment").json_at("items.2.in_service") == "true"
+
+    expect_outcome(take_out(manager, "T1", [ids[0]]), [ids[0]], ids[1..])
+    expect trains_of(clerk, ids[1..]) == ["K2 T2", "K2 T2"]
+  })
+}
+
+test "a truck that's on the road finishes its run, and can then be retired" {
+  with_server(() => {
+    (clerk, ids) = book_three_loads("", "K2 T2")
+    manager = log_in("meg")
+    wait(day)
+    expect_outcome(take_out(manager, "K1"), [], ids[1..])
+    expect trains_of(clerk, ids) == ["K1 T1", "K2 T1", "K2 T1"]
+    expect clerk.get("/equipment").text_at("items.0.free_from") == "2027-03-02T16:00:00.000Z"
+    expect manager.delete("/equipment/K1").text_at("error") == "piece_in_use"
+
+    wait(day)
+    expect manager.delete("/equipment/K1").status() == 204
+    for code in ["K1", "K9"] {
+      expect take_out(manager, code).status() == 404
+      expect manager.delete("/equipment/{code}/out-of-service").status() == 404
+    }
+  })
+}
+
+test "when a repair and a new load race for the one spare, just one gets it" {
+  with_server(() => {
+    (clerk, _) = book_three_loads("K2")
+    manager = log_in("meg")
+    statuses = simulate(only: [], () => tasks.map_index(2, i => {
+      if i == 0 { take_out(manager, "K1").status() } else { book(clerk, "A", "B", 2, 0).status() }
+    }))
+
+    expect statuses == [200, 409] or statuses == [409, 201]
+  })
+}
+
 // Everyone works for one company, so this sets up a team with its own depots. The next two tests
 // find each route by themselves, including any that's added.
 fn set_up_team(name: Str) -> Customer {
@@ -644,6 +792,8 @@ fn set_up_team(name: Str) -> Customer {
   expect assign(clerk, book(clerk, north, south, 20, 1).text_at("runs.0"), driver_id).status()
     == 200
   expect book(clerk, south, north, 22, 2).status() == 201
+  expect take_out(manager, "T3-{tag}").status() == 200
+  expect manager.delete("/equipment/T3-{tag}/out-of-service").status() == 204
   expect add_piece(manager, "SOLD-{tag}", "truck", north).status() == 201
   expect manager.delete("/equipment/SOLD-{tag}").status() == 204
 
