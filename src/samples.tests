@@ -23,9 +23,7 @@ pub fn highway(limits: [Limit], fleet: [Str]) -> State {
   }
 
   for i, codes in fleet {
-    for code in codes.words() {
-      state.schedule.pieces.put(code, Piece { kind: kind_of(code), first_depot: depot(i) })
-    }
+    for code in codes.words() { add_piece(edit state, code, depot(i)) }
   }
 
   state
@@ -52,6 +50,10 @@ pub fn after_a_double(at_b: Str, at_c: Str = "") -> State {
   var state = long_roads(["K1 T1 T2 D1", at_b, at_c])
   book(edit state, "X", "A", "B", 1, 2)
   state
+}
+
+pub fn add_piece(edit state: State, code: Str, first_depot: Str) {
+  state.schedule.pieces.put(code, Piece { kind: kind_of(code), first_depot })
 }
 
 pub fn put_road(edit state: State, from: Str, to: Str, hours: Int, max_trailers: Limit) {

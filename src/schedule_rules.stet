@@ -282,8 +282,16 @@ pub fn cancels_only_the_stranded(before: Schedule, after: Schedule, now: Moment)
     legs = before.upcoming_for(id, now)
       .filter_map(((key, leg)) => if leg.booking == id or after.legs.has(key) { leg } else { none })
     load = before.booking(id).load
-    [true, false].any(with_empties => are_enough(spares, needs_of(id, load, legs, with_empties)))
+    are_enough(spares, needs_of(id, load, legs, with_empties: false))
+      or (not legs.any(leg => has_empty_out_of_service(after, leg, id))
+        and are_enough(spares, needs_of(id, load, legs, with_empties: true)))
   })
+}
+
+// Such a piece may be finishing its job, and then no spare can ride in its place.
+fn has_empty_out_of_service(schedule: Schedule, leg: Leg, id: Text) -> Bool {
+  leg.train.towed()
+    .any(code => leg.train.fetched_for(code) == id and schedule.is_out_of_service(code))
 }
 
 // Each list is in order.

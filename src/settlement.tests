@@ -1,18 +1,22 @@
-import ./cancellation { Outcome }
-import ./samples { after_a_double, book, broken_rule, hour, legs, long_roads, three_loads }
+import ./cancellation { Loss }
+import ./samples {
+  add_piece, after_a_double, book, broken_rule, highway, hour, legs, long_roads, three_loads,
+}
 import ./state { State }
 
 // Returns the stranded bookings and then the changed ones, as in "Y; Z".
-fn cancel(edit state: State, id: Str, now: Moment = hour(0)) -> Text {
+fn lose(edit state: State, loss: Loss, now: Moment) -> Text {
   before = copy state
-  outcome = cancellation.cancel(
-    edit state.schedule,
-    :booking(id),
-    before.schedule.bookings.all().keys(),
-    now,
-  )
-  expect broken_rule(before, state, now, :clerk) is none
+  outcome =
+    cancellation.cancel(edit state.schedule, loss, before.schedule.bookings.all().keys(), now)
+  expect broken_rule(before, state, now) is none
   "{outcome.stranded.join(" ")}; {outcome.changed.join(" ")}"
+}
+
+fn cancel(edit state: State, id: Str) -> Text { lose(edit state, :booking(id), hour(0)) }
+
+fn take_out(edit state: State, code: Str, now: Moment = hour(0)) -> Text {
+  lose(edit state, :piece(code), now)
 }
 
 test "spares take over all of the missing pieces' later trips" {
@@ -117,4 +121,12 @@ test "bookings that hang on one another in a circle are kept if the spares will 
   expect legs(state, "Y2") == ["30 B>C K2 T2"]
   expect cancel(edit state, "X") == "; Y Y2 Z"
   expect legs(state, "Y") + legs(state, "Z") == ["20 B>C K3 T2", "50 C>B K3 T2 D1 T4"]
+}
+
+test "an empty trailer that has set out isn't swapped on its way, even to save its booking" {
+  var state = highway([2, 2], ["K1 T1 T2 D1"])
+  book(edit state, "X", "A", "C", 1, 1)
+  book(edit state, "Y", "C", "B", 5, 2)
+  add_piece(edit state, "T3", "B")
+  expect take_out(edit state, "T2", hour(1)) == "Y; "
 }
