@@ -541,6 +541,11 @@ test "one cancellation or repair after another agrees with the replay" (seed: u6
   _ = run_cancellations(seed, Tally {})
 }
 
+test "bookings that once took a piece back and forth agree with the replay" {
+  set_time_limit(120s)
+  _ = run_cancellations(each(537, 1103, 3183), Tally {})
+}
+
 test "the cancellations and repairs reach the cases that matter" {
   set_time_limit(120s)
   var tally = Tally {}

@@ -34,14 +34,18 @@ pub type Settlement {
   picks: List<Pick> = [],           // this round's, in order
   takers: Map<Stay, Text> = Map(),  // the booking that made each of those picks
 
-  // The bookings that have taken back a piece that was picked while they were stranded. Each may do
-  // that once. If it's then stranded again, it can't go without the booking that needs the piece.
+  // A booking may once take back the pieces that were picked while it was stranded. If it's
+  // stranded again, it can't go without the booking that needs them, and so it then concedes them
+  // for good.
   have_reclaimed: Set<Text> = Set(),
   is_reclaiming: Bool = false,
+  conceded: Set<Concession> = Set(),
 }
 
 // A spare, and the trip from which it stands in.
 data Pick { spare: Spare, missing: Text, from: Moment }
+
+data Concession { stay: Stay, owner: Text, taker: Text }
 
 pub fn Settlement.new(booked: Schedule, now: Moment) -> Settlement { Settlement { booked, now } }
 
@@ -240,7 +244,12 @@ fn Settlement.keep(edit self, schedule: Schedule, id: Text, leg: Leg, code: Text
   if @stop_time(stay) is some(stops) and stops <= leg.departs { return false }
 
   taker = @takers.get(stay) else return true
-  if taker == id or @have_reclaimed.has(id) or @phase != :open { return false }
+  if taker == id or @phase != :open { return false }
+  if @have_reclaimed.has(id) {
+    @conceded.add(Concession { stay, owner: id, taker })
+    return false
+  }
+
   @is_reclaiming = true
   true
 }
@@ -252,6 +261,8 @@ fn Settlement.stop_time(self, stay: Stay) -> Moment? {
 }
 
 fn Settlement.find_spare(edit self, schedule: Schedule, leg: Leg, missing: Coupling) -> Spare? {
+  id = leg.booking_for(missing.piece)
+
   // A load's trailers are all loaded by its departure time, even those for a later train.
   needed_at = if missing.cargo == :loaded {
     schedule.booking(leg.booking).load.departs
@@ -260,13 +271,12 @@ fn Settlement.find_spare(edit self, schedule: Schedule, leg: Leg, missing: Coupl
   }
 
   while @spares.best(leg.from, missing.kind, needed_at, @stand_ins) is some(spare) {
-    if @is_spare(schedule, spare.stay) { return spare }
+    if @is_spare_for(schedule, id, spare.stay) { return spare }
     @spares.set_aside(spare)
   }
 
   // A piece that's waiting for one of its later trains would be spare if the booking were stranded.
   if @phase != :last_chance { return none }
-  id = leg.booking_for(missing.piece)
   for (_, later) in schedule.upcoming_for(id, leg.departs) {
     for Coupling { piece, kind, .. } in later.couplings_for(id) {
       if kind != missing.kind or later.from != leg.from { continue }
@@ -280,13 +290,17 @@ fn Settlement.find_spare(edit self, schedule: Schedule, leg: Leg, missing: Coupl
   none
 }
 
-fn Settlement.is_spare(self, schedule: Schedule, stay: Stay) -> Bool {
+fn Settlement.is_spare_for(self, schedule: Schedule, id: Text, stay: Stay) -> Bool {
   is_brought = stay == Stay(stay.code, schedule.place_before(stay.code, stay.since))
   if not is_brought or not @is_available(stay) { return false }
 
   // A piece that can't make its next trip loses it, whether or not another stands in.
   next = schedule.next_trip(stay.code, stay.since) else return true
-  next.from != stay.depot or @stand_ins.has(stay.code, next.departs)
+  if next.from != stay.depot or @stand_ins.has(stay.code, next.departs) { return true }
+
+  // The owner of a conceded piece needs a turn in which to find another.
+  @phase != :last_chance
+    and @conceded.has(Concession { stay, owner: next.booking_for(stay.code), taker: id })
 }
 
 // Whether the piece is in service, hasn't been picked, and isn't partway through a job that a load
