@@ -12,6 +12,7 @@ import ./replay {
 }
 import ./samples { broken_rule, depot, highway, hour, kind_of }
 import ./schedule { Booking, Leg, Load }
+import ./settlement { Settlement }
 import ./settling { could_have_gone, given_up, model_job_end, model_settle }
 import ./state { State }
 import ./train { Trailer, Train }
@@ -25,6 +26,7 @@ data Tally {
   stranded: Int = 0,
   changed: Int = 0,
   jobs_finished: Int = 0,
+  circles: Int = 0,
   roads_refused: Int = 0,
   short_trains: Int = 0,
   loads_borrowed: Int = 0,
@@ -197,13 +199,22 @@ fn World.repair(edit self) {
   }
 }
 
+// Where bookings hang on one another in a circle, there's no one answer to compare with the
+// model's.
+fn World.is_circular(self, loss: Loss, start: State) -> Bool {
+  var discarded = copy start.schedule, settlement = Settlement(start.schedule, @now)
+  match loss {
+    :booking(id) => settlement.cancel(edit discarded, id)
+    :piece(code) => settlement.relieve(code)
+  }
+
+  _ = settlement.settle(edit discarded)
+  settlement.went_in_circles()
+}
+
 // Returns whether it went ahead. The model starts from `start`, without the bookings in `gone`.
 fn World.lose(edit self, loss: Loss, gone: [Text], start: State) -> Bool {
   stranded = @refusal_of(loss, [])?.stranded else []
-  for kept in stranded {
-    expect model_settle(start, gone + stranded.filter(other => other != kept), @stops, @now) is none
-  }
-
   is_any_under_way = stranded.any(other => @state.schedule.booking(other).load.departs <= @now)
   refused = Refused { stranded, is_any_under_way }
   if not stranded.is_empty() { expect @refusal_of(loss, stranded[1..]) == refused }
@@ -216,10 +227,18 @@ fn World.lose(edit self, loss: Loss, gone: [Text], start: State) -> Bool {
   outcome = cancellation.cancel(edit after.schedule, loss, stranded, @now)
   left = trips_of(after)
   expect outcome.stranded == stranded
-  if model_settle(start, gone + stranded, @stops, @now) is some(model) {
-    expect left == model.trips
-    expect outcome.changed == model.changed
-    @tally.changed += outcome.changed.size
+  if @is_circular(loss, start) {
+    @tally.circles += 1
+  } else {
+    for kept in stranded {
+      expect model_settle(start, gone + stranded.filter(it => it != kept), @stops, @now) is none
+    }
+
+    if model_settle(start, gone + stranded, @stops, @now) is some(model) {
+      expect left == model.trips
+      expect outcome.changed == model.changed
+      @tally.changed += outcome.changed.size
+    }
   }
 
   expect broken_rule(@state, after, @now, if loss is :piece(_) { :manager } else { :clerk }) is none
@@ -543,7 +562,7 @@ test "one cancellation or repair after another agrees with the replay" (seed: u6
 
 test "bookings that once took a piece back and forth agree with the replay" {
   set_time_limit(120s)
-  _ = run_cancellations(each(537, 1103, 3183), Tally {})
+  _ = run_cancellations(each(411, 537, 1103, 1172, 2043, 3183, 7197), Tally {})
 }
 
 test "the cancellations and repairs reach the cases that matter" {
@@ -551,4 +570,5 @@ test "the cancellations and repairs reach the cases that matter" {
   var tally = Tally {}
   for seed in 0..50 { tally = run_cancellations(u64(seed), tally) }
   expect tally.changed >= 200 and tally.stranded >= 200 and tally.jobs_finished >= 10
+  expect 1 <= tally.circles <= 5
 }

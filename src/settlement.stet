@@ -11,7 +11,7 @@
 import ./jobs
 import ./schedule { Leg, LegKey, Schedule }
 import ./spares { Spare, Spares }
-import ./stand_ins { StandIns, Stay }
+import ./stand_ins { StandIns, Stay, stay_before }
 import ./train { Coupling }
 
 // Bookings can hang on one another in a circle, so that each round undoes the last. So after the
@@ -25,6 +25,7 @@ pub type Settlement {
   booked: read Schedule,  // as it was before anything was withdrawn
   now: Moment,
   phase: Phase = :open,
+  rounds: Int = 0,
   stops_at: Map<Text, Moment> = Map(),  // when each piece that's out of service finishes its job
   in_doubt: Set<Text> = Set(),
   turns: Heap<Text> = Heap(),
@@ -39,13 +40,14 @@ pub type Settlement {
   // for good.
   have_reclaimed: Set<Text> = Set(),
   is_reclaiming: Bool = false,
-  conceded: Set<Concession> = Set(),
+  conceded: Map<Text, List<Reserved>> = Map(),  // by the booking that may take them
 }
 
 // A spare, and the trip from which it stands in.
 data Pick { spare: Spare, missing: Text, from: Moment }
 
-data Concession { stay: Stay, owner: Text, taker: Text }
+// A piece that's waiting for one of its owner's trains.
+data Reserved { spare: Spare, owner: Text }
 
 pub fn Settlement.new(booked: Schedule, now: Moment) -> Settlement { Settlement { booked, now } }
 
@@ -71,16 +73,17 @@ pub fn Settlement.settle(edit self, edit schedule: Schedule) -> List<Text> {
     @spares.add(Spare { kind: piece.kind, stay: Stay(code, schedule.final_place(code)) })
   }
 
-  var rounds = 0
   while @take_turns(edit schedule) {
-    rounds += 1
-    if rounds == open_rounds { @phase = :closed }
+    @rounds += 1
+    if @rounds == open_rounds { @phase = :closed }
   }
 
   @phase = :last_chance
   while @give_last_chances(edit schedule) {}
   @stranded.keys().sorted()
 }
+
+pub fn Settlement.went_in_circles(self) -> Bool { @rounds >= open_rounds }
 
 // ## Turns
 
@@ -147,7 +150,7 @@ fn Settlement.pin_later_trips(edit self, schedule: Schedule, id: Text) {
     for Coupling { piece, kind, .. } in leg.couplings_for(id) {
       next = schedule.next_trip(piece, leg.arrives) else continue
       if @stand_ins.has(piece, next.departs) { continue }
-      spare = Spare { kind, stay: Stay(piece, schedule.place_before(piece, next.departs)) }
+      spare = Spare { kind, stay: stay_before(schedule, piece, next.departs) }
       @pick(next.booking_for(piece), Pick { spare, missing: piece, from: next.departs })
     }
   }
@@ -209,7 +212,7 @@ fn Settlement.supply(edit self, schedule: Schedule, id: Text, leg: Leg, pieces: 
   earlier_picks = @picks.size
   for coupling in leg.train.couplings() {
     missing = coupling.piece
-    if not pieces.has(missing) or @keep(schedule, id, leg, missing) { continue }
+    if not pieces.has(missing) or @keep(schedule, id, leg, coupling) { continue }
     spare = @find_spare(schedule, leg, coupling) else {
       @give_back(earlier_picks)
       return false
@@ -237,7 +240,8 @@ fn Settlement.give_back(edit self, count: Size) {
 }
 
 // Returns whether the leg can keep the piece that it was booked with.
-fn Settlement.keep(edit self, schedule: Schedule, id: Text, leg: Leg, code: Text) -> Bool {
+fn Settlement.keep(edit self, schedule: Schedule, id: Text, leg: Leg, coupling: Coupling) -> Bool {
+  Coupling { piece: code, kind, .. } = coupling
   place = schedule.place_before(code, leg.departs)
   stay = Stay(code, place)
   if not leg.can_start_from(place) { return false }
@@ -246,7 +250,8 @@ fn Settlement.keep(edit self, schedule: Schedule, id: Text, leg: Leg, code: Text
   taker = @takers.get(stay) else return true
   if taker == id or @phase != :open { return false }
   if @have_reclaimed.has(id) {
-    @conceded.add(Concession { stay, owner: id, taker })
+    reserved = Reserved { spare: Spare { kind, stay }, owner: id }
+    @conceded.get_or_insert(taker, []).push_unique(reserved)
     return false
   }
 
@@ -261,8 +266,6 @@ fn Settlement.stop_time(self, stay: Stay) -> Moment? {
 }
 
 fn Settlement.find_spare(edit self, schedule: Schedule, leg: Leg, missing: Coupling) -> Spare? {
-  id = leg.booking_for(missing.piece)
-
   // A load's trailers are all loaded by its departure time, even those for a later train.
   needed_at = if missing.cargo == :loaded {
     schedule.booking(leg.booking).load.departs
@@ -271,42 +274,53 @@ fn Settlement.find_spare(edit self, schedule: Schedule, leg: Leg, missing: Coupl
   }
 
   while @spares.best(leg.from, missing.kind, needed_at, @stand_ins) is some(spare) {
-    if @is_spare_for(schedule, id, spare.stay) { return spare }
+    if @is_available(schedule, spare.stay) and @owner_of(schedule, spare.stay) is none {
+      return spare
+    }
+
     @spares.set_aside(spare)
   }
 
-  // A piece that's waiting for one of its later trains would be spare if the booking were stranded.
-  if @phase != :last_chance { return none }
-  for (_, later) in schedule.upcoming_for(id, leg.departs) {
-    for Coupling { piece, kind, .. } in later.couplings_for(id) {
-      if kind != missing.kind or later.from != leg.from { continue }
-      stay = Stay(piece, schedule.place_before(piece, later.departs))
-      if stay.depot == leg.from and stay.since <= needed_at and @is_available(stay) {
-        return Spare { kind, stay }
-      }
+  for Reserved { spare, owner } in @last_resorts(schedule, leg, leg.booking_for(missing.piece)) {
+    stay = spare.stay
+    fits = spare.kind == missing.kind and stay.depot == leg.from and stay.since <= needed_at
+    if fits and @is_available(schedule, stay) and @owner_of(schedule, stay) == owner {
+      return spare
     }
   }
 
   none
 }
 
-fn Settlement.is_spare_for(self, schedule: Schedule, id: Text, stay: Stay) -> Bool {
-  is_brought = stay == Stay(stay.code, schedule.place_before(stay.code, stay.since))
-  if not is_brought or not @is_available(stay) { return false }
+// The pieces that the booking may take for this leg if none is spare.
+fn Settlement.last_resorts(self, schedule: Schedule, leg: Leg, id: Text) -> List<Reserved> {
+  // The owner of a conceded piece has a later turn, in which to find another.
+  if @phase != :last_chance { return @conceded.get(id) else [] }
 
-  // A piece that can't make its next trip loses it, whether or not another stands in.
-  next = schedule.next_trip(stay.code, stay.since) else return true
-  if next.from != stay.depot or @stand_ins.has(stay.code, next.departs) { return true }
-
-  // The owner of a conceded piece needs a turn in which to find another.
-  @phase != :last_chance
-    and @conceded.has(Concession { stay, owner: next.booking_for(stay.code), taker: id })
+  // Those for its own later trains would be spare if it were stranded.
+  schedule.upcoming_for(id, leg.departs).flat_map(((_, later)) => {
+    couplings: List<Coupling> = if later.from == leg.from { later.couplings_for(id) } else { [] }
+    couplings.map(coupling => {
+      stay = stay_before(schedule, coupling.piece, later.departs)
+      Reserved { spare: Spare { kind: coupling.kind, stay }, owner: id }
+    })
+  })
 }
 
-// Whether the piece is in service, hasn't been picked, and isn't partway through a job that a load
-// needs done.
-fn Settlement.is_available(self, stay: Stay) -> Bool {
+// The booking that the piece is waiting for. One that can't make its next trip has none, since it
+// loses that trip whether or not another stands in.
+fn Settlement.owner_of(self, schedule: Schedule, stay: Stay) -> Text? {
+  next = try schedule.next_trip(stay.code, stay.since)
+  if next.from != stay.depot or @stand_ins.has(stay.code, next.departs) { return none }
+  next.booking_for(stay.code)
+}
+
+// Whether the piece will be there, in service, not yet picked, and not partway through a load's
+// job.
+fn Settlement.is_available(self, schedule: Schedule, stay: Stay) -> Bool {
+  if stay != stay_before(schedule, stay.code, stay.since) { return false }
   if @takers.has(stay) or @stop_time(stay) is not none { return false }
+
   brought_by = @booked.last_trip_before(stay.code, stay.since) else return true
   next = jobs.next_leg(@booked, stay.code, brought_by.departs) else return true
   next.train.fetched_for(stay.code) is not none
@@ -357,7 +371,7 @@ fn Settlement.put_leg(
   var found = List<Spare>()
   for Coupling { piece, kind, .. } in leg.train.couplings() {
     if had.has(piece) == has.has(piece) { continue }
-    found.push(Spare { kind, stay: Stay(piece, schedule.place_before(piece, leg.departs)) })
+    found.push(Spare { kind, stay: stay_before(schedule, piece, leg.departs) })
     if has.has(piece) { found.push(Spare { kind, stay: Stay(piece, leg.end()) }) }
     if schedule.next_trip(piece, leg.arrives) is some(next) { @doubt(next.booking_for(piece)) }
     if new_leg is none and leg.booking_for(piece) != leg.booking { @doubt(leg.booking_for(piece)) }

@@ -9,6 +9,10 @@ pub fn Stay.new(code: Text, place: Place) -> Stay {
   Stay { code, depot: place.depot, since: place.since }
 }
 
+pub fn stay_before(schedule: Schedule, code: Text, moment: Moment) -> Stay {
+  Stay(code, schedule.place_before(code, moment))
+}
+
 // The piece in `spare` makes another's trips that depart at `from` or later.
 data Handover { from: Moment, spare: Stay }
 
