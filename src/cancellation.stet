@@ -89,7 +89,7 @@ fn cancel_with_stranded(edit schedule: Schedule, loss: Loss, now: Moment) -> Out
 
   stranded = settlement.settle(edit schedule)
   for id in stranded { close(edit schedule, id, is_stranded: true) }
-  Outcome { stranded, changed: settlement.stand_ins.apply(edit schedule) }
+  Outcome { stranded, changed: settlement.stand_ins.apply(edit schedule, now) }
 }
 
 // Cancels a booking whose trips have been withdrawn.

@@ -47,8 +47,15 @@ pub RunIndexes is store.Indexes<Text, Run> {
 }
 
 // One train on one road. It's a trip for each piece of that train.
-pub data Leg { booking: Text, from: Text, to: Text, departs: Moment, arrives: Moment, train: Train }
-  where departs < arrives
+pub data Leg {
+  booking: Text,
+  from: Text,
+  to: Text,
+  departs: Moment,
+  arrives: Moment,
+  train: Train,
+  recoupled: List<Text> = [],  // stand-ins that its truck had already dropped at `from`
+} where departs < arrives
 
 // A run's id, and the leg's position in that run.
 pub type LegKey = (Text, Int)

@@ -202,7 +202,7 @@ pub fn bookings_keep_their_runs(before: Schedule, after: Schedule) -> Bool {
     was = old_leg else return new_leg is some(added) and not before.bookings.has(added.booking)
     leg = new_leg else return after.is_canceled(was.booking)
     (pieces, had) = (leg.train.own_pieces(), was.train.own_pieces())
-    leg == Leg { ..was, train: leg.train }
+    leg == Leg { ..was, train: leg.train, recoupled: leg.recoupled }
       and pieces.size == had.size
       and (may_stand_in or pieces == had)
   })

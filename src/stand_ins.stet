@@ -51,7 +51,7 @@ pub fn StandIns.piece_in(self, take stay: Stay) -> Text {
 
 // Puts the stand-ins in their trains, runs and bookings. Returns the bookings whose runs that
 // changes, in order of departure.
-pub fn StandIns.apply(self, edit schedule: Schedule) -> List<Text> {
+pub fn StandIns.apply(self, edit schedule: Schedule, now: Moment) -> List<Text> {
   var loaded_codes = Map<Text, Map<Text, Text>>()  // by booking
   for key, codes in @new_codes(schedule) {
     var leg = schedule.leg(key)
@@ -62,6 +62,10 @@ pub fn StandIns.apply(self, edit schedule: Schedule) -> List<Text> {
 
     if codes.get(leg.train.truck) is some(truck) {
       _ = schedule.runs.update(key.0, run => run.truck = truck)
+    }
+
+    if schedule.legs.get((key.0, key.1 - 1)) is some(previous) and previous.arrives <= now {
+      leg.recoupled += codes.values().filter(code => previous.train.towed().has(code))
     }
 
     leg.train = leg.train.with_codes(codes)

@@ -14,7 +14,7 @@ test "a stand-in makes the missing piece's trips until another takes over" {
     stand_ins.add(missing, hour(2), stay(spare, "B"))
   }
 
-  expect stand_ins.apply(edit state.schedule) == ["back", "again"]
+  expect stand_ins.apply(edit state.schedule, hour(0)) == ["back", "again"]
   expect legs(state, "out") == ["1 A>B K1 T1 D1 T2"]
   expect legs(state, "back") == ["2 B>A K2 T1 D2 T3"]
   expect legs(state, "again") == ["3 A>B K1 T1 D2 T3"]

@@ -138,6 +138,7 @@ pub fn stays_coupled(schedule: Schedule, leg: Leg, next: Leg) -> List<Text> {
   on_both.filter(piece => {
     leg.train.fetched_for(piece) is none
       and next.train.fetched_for(piece) is none
+      and not next.recoupled.has(piece)
       and schedule.last_trip_before(piece, next.departs)?.departs == leg.departs
   })
 }

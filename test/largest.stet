@@ -1,11 +1,11 @@
-// Cancels a long chain of bookings on the built server, and then books the largest load with the
-// roads and the fleet at their quotas.
+// Gives a long chain of bookings a stand-in on the built server, and cancels it. Then it books the
+// largest load with the roads and the fleet at their quotas.
 import exec
 import json { Json }
 import web
 import ./harness { Booking, add_pieces, book, log_in, put_depot, put_road, start }
 
-data Canceled is Json { stranded: List<Text> }
+data Canceled is Json { stranded: List<Text>, changed: List<Text> }
 
 fn main() {
   server = start()
@@ -31,6 +31,13 @@ fn cancel_long_chain(api: web.Client) {
     later.push(book(api, "D{2 - i % 2}", "D{1 + i % 2}", tomorrow + 1m * i, 10).id)
   }
 
+  add_pieces(api, 1, "dolly", "D1")
+  _ = api.post("/equipment", :json(`{"code":"SPARE","kind":"truck","depot":"D0"}`))
+  if api.post_json<Canceled>("/equipment/D0-TRUCK-0/out-of-service", "\{}").changed
+      != [first.id] + later {
+    panic("the wrong bookings had a stand-in")
+  }
+
   form = json.object().put("also_cancel", later).finish()
   if api.post_json<Canceled>("/bookings/{first.id}/cancel", form).stranded != later {
     panic("the wrong bookings were stranded")
@@ -48,7 +55,7 @@ fn book_at_the_quotas(api: web.Client) {
   }
 
   add_pieces(api, 1, "truck", "D3")
-  add_pieces(api, 9_979, "trailer", "D3")
+  add_pieces(api, 9_977, "trailer", "D3")
   if book(api, "D3", "D100", Clock.now() + 24h, 20).trailers.size != 20 {
     panic("the load is short")
   }
