@@ -62,7 +62,7 @@ pub type LegKey = (Text, Int)
 
 pub fn Leg.has_left(self, now: Moment) -> Bool { @departs <= now }
 
-pub fn Leg.without(self, trailers: [Text]) -> Leg {
+pub fn Leg.without(take self, trailers: [Text]) -> Leg {
   Leg { ..self, train: @train.without(trailers) }
 }
 
@@ -138,6 +138,10 @@ pub spec fn Schedule.has_same_booking(self, before: Schedule, id: Text) -> Bool 
   } else {
     @bookings.row(id) is none
   }
+}
+
+pub spec fn Schedule.keeps_bookings_and_runs(self, before: Schedule) -> Bool {
+  identical(@bookings, before.bookings) and identical(@runs, before.runs)
 }
 
 // Where a piece stands, and when it gets there.

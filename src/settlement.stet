@@ -53,6 +53,8 @@ pub fn Settlement.new(booked: Schedule, now: Moment) -> Settlement { Settlement 
 
 // Takes a booking's trips out of `schedule` for good.
 pub fn Settlement.cancel(edit self, edit schedule: Schedule, id: Text) {
+  claim schedule.keeps_bookings_and_runs(old schedule)
+
   _ = @withdraw(edit schedule, id)
   @in_doubt.swap_remove(id)
 }
@@ -66,6 +68,8 @@ pub fn Settlement.relieve(edit self, code: Text) {
 // Takes the trips that can't be made out of `schedule`, and returns the stranded bookings. The
 // trips that are left join up once `stand_ins` has been applied.
 pub fn Settlement.settle(edit self, edit schedule: Schedule) -> List<Text> {
+  claim schedule.keeps_bookings_and_runs(old schedule)
+
   if @in_doubt.is_empty() { return [] }
   for (code, piece) in schedule.pieces.all().to_list() {
     if piece.is_retired { continue }

@@ -1,6 +1,6 @@
 // The stand-ins that have been chosen so far. Until they're applied, trips keep the codes that they
 // were booked with, so it costs little to take one back however many trips it has taken over.
-import ./schedule { LegKey, Place, Schedule }
+import ./schedule { Leg, LegKey, Place, Run, Schedule }
 
 // A time that a piece spends at a depot. `code` is the one that the trip there was booked with.
 pub data Stay { code: Text, depot: Text, since: Moment }
@@ -49,9 +49,37 @@ pub fn StandIns.piece_in(self, take stay: Stay) -> Text {
   }
 }
 
+spec fn is_same_run(after: Run?, before: Run?) -> Bool {
+  if before is some(was) {
+    after is some(run) and run == Run { ..was, truck: run.truck }
+  } else {
+    after is none
+  }
+}
+
+spec fn is_same_leg(after: Leg?, before: Leg?) -> Bool {
+  if before is some(was) {
+    after is some(leg)
+      and identical(leg, Leg { ..was, train: leg.train, recoupled: leg.recoupled })
+      and leg.train.has_same_loads(was.train)
+  } else {
+    after is none
+  }
+}
+
 // Puts the stand-ins in their trains, runs and bookings. Returns the bookings whose runs that
 // changes, in order of departure.
 pub fn StandIns.apply(self, edit schedule: Schedule, now: Moment) -> List<Text> {
+  // It changes only which pieces go.
+  claim every id: Text { schedule.has_same_booking(old schedule, id) }
+  claim every id: Text {
+    is_same_run(schedule.runs.row(id), (old schedule).runs.row(id))
+  }
+
+  claim every key: LegKey {
+    is_same_leg(schedule.legs.row(key), (old schedule).legs.row(key))
+  }
+
   var loaded_codes = Map<Text, Map<Text, Text>>()  // by booking
   for key, codes in @new_codes(schedule) {
     var leg = schedule.leg(key)

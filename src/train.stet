@@ -152,8 +152,17 @@ pub fn Train.without(self, codes: [Text]) -> Train {
   Train { truck: @truck, trailers, dollies, limit: @limit }
 }
 
+// Whether the two differ in nothing but their pieces' codes.
+pub spec fn Train.has_same_loads(self, other: Train) -> Bool {
+  @limit == other.limit
+    and @trailers.size == other.trailers.size
+    and every i in 0..@trailers.size { @trailers[i].cargo == other.trailers[i].cargo }
+}
+
 // The same train, with each piece that's a key of `codes` replaced by its value.
 pub fn Train.with_codes(self, codes: Map<Text, Text>) -> Train {
+  claim result.has_same_loads(self)
+
   Train {
     truck: codes.get(@truck) else @truck,
     trailers: @trailers.map(it => Trailer { ..it, code: codes.get(it.code) else it.code }),
