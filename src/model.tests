@@ -512,6 +512,14 @@ fn run_split_load(seed: u64, take tally: Tally) -> Tally {
   world.audit()
   world.audit_coupling_lists()
   world.cancel()
+  for _ in 0..3 {
+    world.now += 1h * world.rng.below(12)
+    world.audit_coupling_lists()
+    world.repair()
+  }
+
+  world.audit()
+  world.audit_coupling_lists()
   world.tally
 }
 
