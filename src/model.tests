@@ -199,6 +199,11 @@ fn World.repair(edit self) {
   }
 }
 
+fn uses_before(trips: [Trip], id: Text) -> Set<(Moment, Text, Text)> {
+  used = trips.flat_map(trip => trip.users().map(((piece, user)) => (trip.departs, piece, user)))
+  Set.of(used.filter(it => it.2 < id))
+}
+
 // Where bookings hang on one another in a circle, there's no one answer to compare with the
 // model's.
 fn World.is_circular(self, loss: Loss, start: State) -> Bool {
@@ -230,8 +235,11 @@ fn World.lose(edit self, loss: Loss, gone: [Text], start: State) -> Bool {
   if @is_circular(loss, start) {
     @tally.circles += 1
   } else {
+    // None could have been kept, unless an earlier booking had made do with other pieces.
     for kept in stranded {
-      expect model_settle(start, gone + stranded.filter(it => it != kept), @stops, @now) is none
+      model =
+        model_settle(start, gone + stranded.filter(it => it != kept), @stops, @now) else continue
+      expect uses_before(model.trips, kept) != uses_before(left, kept)
     }
 
     if model_settle(start, gone + stranded, @stops, @now) is some(model) {
@@ -571,6 +579,11 @@ test "one cancellation or repair after another agrees with the replay" (seed: u6
 test "bookings that once took a piece back and forth agree with the replay" {
   set_time_limit(120s)
   _ = run_cancellations(each(411, 537, 1103, 1172, 2043, 3183, 7197), Tally {})
+}
+
+test "a booking that can only go without its empty trailers agrees with the replay" {
+  set_time_limit(120s)
+  _ = run_cancellations(237, Tally {})
 }
 
 test "the cancellations and repairs reach the cases that matter" {
