@@ -93,6 +93,7 @@
   stands in, and then the code that sorts first. It also makes the missing piece's later trips.
   Nothing is fetched, and no train is delayed.
 - A piece that can't make its next trip counts as spare, since it loses that trip either way.
+- A load that has left frees no piece in the middle of a job, even where a refusal names it.
 - A stand-in for a loaded trailer has to be there by the load's `departs`, even for a later train.
 - The booking that was made first gets a spare, and an empty trailer counts for the booking that it's
   fetched for. A stranded booking holds on to no spare, and frees its own pieces. If two could each
@@ -138,5 +139,6 @@
 - A booking of tens of thousands of legs, or one that searches thousands of busy roads for dollies
   at several depots, runs out of time, gets 422 and changes nothing. So does a cancellation that
   strands some 15,000 long trains or more short ones. Cancel such a chain in parts, from its end.
-- Other writes wait for a long cancellation, or for a new limit on a road with many trains ahead.
-  Either can take up to ten seconds.
+- Stand-ins run out of time too, at about 200,000 legs for one piece, or 10,000 whole long trains.
+- Other writes wait for a long cancellation or repair, or for a new limit on a road with many trains
+  ahead. Each can take up to ten seconds.

@@ -3,7 +3,8 @@
 An HTTP service that books trucks, trailers and dollies for one-way freight runs. It makes up each
 train from pieces that will be at the depot, drops trailers where a road's limit shrinks, and adds
 empty trailers to other runs to get them where they're needed. Drivers get their coupling lists, and
-canceling a run names the later bookings that it would strand. [NOTES.md](NOTES.md) has the rules.
+spares stand in for the pieces that a cancellation or a repair takes away. Either one first names the
+bookings that it would still strand. [NOTES.md](NOTES.md) has the rules.
 
 ## Running it
 
@@ -64,13 +65,15 @@ road. Each role may also do what the roles above it in this table may.
 | | `GET /runs/:id` | Each leg's `pick_up`, `train` from front to back, and `drop`. A driver sees only their own |
 | Clerk | `POST /bookings` | `customer`, `from`, `to`, `departs`, `trailers` |
 | | `GET /bookings`, `GET /bookings/:id` | In order of departure, from `?since=` on. `empties_on` lists the runs that fetch for it |
-| | `POST /runs/:id/cancel`, `POST /bookings/:id/cancel` | `{}`, or `also_cancel` with the stranded bookings' ids |
+| | `POST /runs/:id/cancel`, `POST /bookings/:id/cancel` | `{}`, or `also_cancel` with the stranded bookings' ids. It gives `stranded`, and in `changed` those whose runs got a stand-in |
 | | `PUT /runs/:id/driver`, `DELETE /runs/:id/driver` | `driver`, an id from `GET /staff` |
-| | `GET /equipment`, `GET /equipment/:code/trips` | Where each piece will be left, and its trips from the last back |
+| | `GET /equipment`, `GET /equipment/:code/trips` | Where each piece will be left, whether it's `in_service`, and its trips from the last back |
 | | `GET /depots`, `GET /roads`, `GET /staff` | |
 | Fleet manager | `PUT /depots/:code` | `name` |
 | | `PUT /roads/:from/:to`, `DELETE /roads/:from/:to` | `minutes`, `max_trailers` |
 | | `POST /equipment`, `DELETE /equipment/:code` | `code`, `kind` (truck, trailer or dolly), `depot` |
+| | `POST /equipment/:code/out-of-service` | `{}` or `also_cancel`. It gives `stranded` and `changed`, as canceling does |
+| | `DELETE /equipment/:code/out-of-service` | Puts the piece back in service |
 | | `POST /staff`, `DELETE /staff/:id` | `name`, `password`, `role` (clerk or driver) |
 | | `PUT /staff/:id/password` | `password`, for a clerk or a driver. It ends all their sessions |
 
@@ -93,12 +96,15 @@ an `idempotency-key` header is done only once.
   rule before, it still does. The proof takes for granted that the index of trips finds a piece's
   trips on each side of a moment, which is tested against a full scan. That bookings and
   cancellations pass the check is only tested.
-- **Canceling** (src/cancellation.stet). A cancellation changes no other booking's record unless the
-  clerk named it, and never takes with it a booking that has left. It gives the ids of all that it
-  cancels, or in a refusal all that it would have, and of no booking that goes ahead. It's refused
-  over them only if one is unnamed or has left. That they're the stranded ones is checked when it
-  goes ahead. That it holds for a refusal, that none is listed twice or was already canceled, and
-  putting them in the reply are only tested.
+- **Canceling and repairs** (src/cancellation.stet). Neither changes the record of a booking that
+  wasn't named, but for which trailers it has, and neither takes with it a booking that has left. Each
+  gives the ids of all that it cancels, or in a refusal all that it would have, and of no booking
+  that goes ahead. It's refused over them only if one is unnamed or has left. That spares couldn't
+  have saved them is checked when it goes ahead. That it holds for a refusal, that none is listed
+  twice or was already canceled, and putting them in the reply are only tested.
+- **Stand-ins** (src/stand_ins.stet). Putting the chosen stand-ins in their trains changes no run's
+  id, roads, times or driver, and no train's number of loaded or empty trailers. That choosing them
+  leaves a kept booking's legs alone is checked on every change. Which are chosen is only tested.
 - **Coupling lists** (src/views.stet). Each leg's `train` is the saved truck and then every trailer
   in order, with a dolly between each two. Picking up and dropping as told gives just that train's
   pieces, and leaves the truck bare at the end. Finding a run's legs, saying which trailers are
@@ -108,9 +114,14 @@ an `idempotency-key` header is done only once.
   newest. Making that list, and that the route obeys the check, are only tested.
 
 **Checked on every change,** which isn't saved if it breaks one of these (src/state.stet):
-- Trips join up, and a booking keeps just its runs, with their roads, times, trucks and loads, until
-  it's canceled. So a cancellation can't leave a stranded booking unnamed.
-- Of the bookings that a change cancels, all but one would lack a piece if they were kept.
+- Trips join up, and a booking keeps just its runs, with their roads, times and numbers of loaded
+  trailers, until it's canceled. So a cancellation can't leave a stranded booking unnamed. Its own
+  pieces change only with a cancellation or a repair, and then no driver does.
+- A change cancels at most one booking, or takes one piece out of service, besides what that strands.
+  No booking is canceled as stranded if the spares that are left could make up all its trains, either
+  with all the empty trailers that can still ride or with none.
+- No train gains a piece that's out of service, and one that's taken out has no trip after its job.
+  Where that job ends is only tested.
 - Every trailer of a load gets to its destination, and does nothing else on the way. That it's
   enough to look at the loads next to a changed leg is only tested.
 - A train is made of different pieces of the fleet, each of the right kind, and has its road's
@@ -118,8 +129,8 @@ an `idempotency-key` header is done only once.
 - A train that has left doesn't change.
 - A train is booked to leave at its load's departure time, or else just as the last of its own
   truck, loaded trailers and dollies gets to the depot.
-- No truck is booked to drive back for trailers if a truck with no more trips is at their depot by
-  the time that they leave.
+- No truck is booked to drive back for trailers if a truck that's in service, with no more trips, is
+  at their depot by the time that they leave.
 - Each leg is within one of its booking's runs, and a driver never has two runs at once.
 - Only the fleet manager changes depots, roads and equipment, and drivers don't change bookings.
 - The saved order of fleet managers only grows at its end.
@@ -131,7 +142,10 @@ change (src/model.tests):
   short train is only looked at if its booking fetched nothing.
 - A train takes the trailers that came first, and doesn't wait for a truck while another is spare.
   Nor does a truck drive back past one that only goes on with later trailers.
-- A cancellation goes ahead when it should, and takes off the right empty trailers.
+- A cancellation or a repair goes ahead when it should, and takes off the right empty trailers. With
+  no spare to stand in, a cancellation strands just the bookings that lack a piece.
+- The right spares stand in, and `changed` lists the right bookings. The model only judges this where
+  the order of its steps doesn't matter, and bookings don't hang on one another in a circle.
 - Drivers can follow their coupling lists, which never change what's been done.
 - The checks on trips and deliveries refuse a bad trip, and accept a good one.
 
