@@ -97,11 +97,11 @@ an `idempotency-key` header is done only once.
   trips on each side of a moment, which is tested against a full scan. That bookings and
   cancellations pass the check is only tested.
 - **Canceling and repairs** (src/cancellation.stet). Neither changes the record of a booking that
-  wasn't named, but for which trailers it has, and neither takes with it a booking that has left. Each
-  gives the ids of all that it cancels, or in a refusal all that it would have, and of no booking
-  that goes ahead. It's refused over them only if one is unnamed or has left. That spares couldn't
-  have saved them is checked when it goes ahead. That it holds for a refusal, that none is listed
-  twice or was already canceled, and putting them in the reply are only tested.
+  wasn't named, but for which trailers it has, and neither takes with it a booking that has left.
+  Each gives the ids of all that it cancels, or in a refusal all that it would have, and of no
+  booking that goes ahead. It's refused over them only if one is unnamed or has left. That spares
+  couldn't have saved them is checked when it goes ahead. That it holds for a refusal, that none is
+  listed twice or was already canceled, and putting them in the reply are only tested.
 - **Stand-ins** (src/stand_ins.stet). Putting the chosen stand-ins in their trains changes no run's
   id, roads, times or driver, and no train's number of loaded or empty trailers. That choosing them
   leaves a kept booking's legs alone is checked on every change. Which are chosen is only tested.
