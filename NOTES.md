@@ -2,9 +2,10 @@
 
 ## Open questions about the spec
 
-1. **Has a loaded trailer set out while it waits at its first depot for a later train?** No, even if
-   the rest of its load has left. So if it's taken out of service, it's replaced by a spare that was
-   there by the load's `departs`. With none, the answer is 409 `would_strand_under_way`.
+1. **When a clerk chooses a truck, which one makes the old truck's later runs?** The chosen one makes
+   them all, as a stand-in would, since the old one no longer gets to the next (rule 1) and nothing
+   may be canceled (rule 15). That includes a later run whose truck a clerk had chosen, and the answer
+   doesn't list them.
 
 ## Rules that must always hold
 
@@ -31,6 +32,8 @@
     all that it lacked.
 14. A piece that's out of service is given no trip, and makes none beyond the job that it had set out
     on.
+15. Choosing a truck cancels no booking, and changes no run's id, roads, times or driver.
+16. When choosing a truck gets 200, the run has the truck that the clerk chose.
 
 ## Other rules
 
@@ -108,9 +111,25 @@
 - A piece that's taken out of service finishes the job that it has set out on: a truck its run, a
   loaded trailer its journey, and any other its legs until the coupling list drops it. It gives up
   its other trips, and stand-ins, stranded bookings and refusals follow as for a cancellation.
+- A loaded trailer hasn't set out while it waits at its first depot, even if the rest of its load has
+  left. So it's replaced by a spare that was there by the load's `departs`. With none, the answer is
+  409 `would_strand_under_way`.
 - It's never spare until it's put back, and nothing is swapped back then. It can still be retired.
 - Taking it out again, or putting it back again, succeeds and changes nothing. An unknown or retired
   code gets 404.
+
+**Choosing a truck**
+- A clerk or a fleet manager may choose a run's truck until its first train leaves, even if its
+  booking's other runs have left. That truck makes every leg, and the run keeps its trailers and
+  dollies, including any empties.
+- These are judged in order: an unknown run (404), one that has left (409 `already_left`), a code
+  that's unknown, retired or not a truck's (400 `not_a_truck`), the truck that it already has (200),
+  and one that isn't spare where and when the run begins (409 `not_spare`). None changes anything.
+- Any text that's no truck's code gets `not_a_truck`, even `k2`. A body with no text for `truck` gets
+  400 before the run is looked at.
+- The old truck is spare from the end of its trip before that run. Nothing is planned again, so a
+  train keeps its wait and a run its drive back. Rules 10 and 11 are about making a booking.
+- A choice isn't remembered. A cancellation or a repair may replace that truck like any other.
 
 **Roads and equipment**
 - A road goes both ways, and two depots have at most one between them. Its limit is in trailers.
