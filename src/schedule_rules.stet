@@ -178,7 +178,8 @@ fn count_losses(before: Schedule, after: Schedule) -> Int {
 
 // Whether a booking that isn't canceled has just the runs that it had, with the same roads, times
 // and numbers of loaded trailers. Their drivers, limits and empty trailers may change. Their own
-// pieces change only if there's cause for a stand-in, and then no driver does.
+// pieces may change if there's cause for a stand-in, and then no driver does. Without that, a run
+// may only get another truck for all its legs, and then keeps its driver and all that it pulls.
 pub fn bookings_keep_their_runs(before: Schedule, after: Schedule) -> Bool {
   may_stand_in = count_losses(before, after) > 0
   keeps_list = after.bookings.all_changes(before.bookings, (_, old_booking, new_booking) => {
@@ -187,15 +188,15 @@ pub fn bookings_keep_their_runs(before: Schedule, after: Schedule) -> Bool {
     booking.is_canceled or (not was.is_canceled and booking.run_ids == was.run_ids)
   })
 
-  keeps_runs = after.runs.all_changes(before.runs, (_, old_run, new_run) => {
+  keeps_runs = after.runs.all_changes(before.runs, (id, old_run, new_run) => {
     was = old_run else return new_run is some(added) and not before.bookings.has(added.booking)
     run = new_run else return after.is_canceled(was.booking)
-    run
-      == if may_stand_in {
-        Run { ..was, truck: run.truck }
-      } else {
-        Run { ..was, driver: run.driver }
-      }
+    if run.truck == was.truck {
+      return not may_stand_in and run == Run { ..was, driver: run.driver }
+    }
+
+    run == Run { ..was, truck: run.truck }
+      and (may_stand_in or makes_every_leg(after, id, run.truck))
   })
 
   keeps_legs = after.legs.all_changes(before.legs, (_, old_leg, new_leg) => {
@@ -204,10 +205,14 @@ pub fn bookings_keep_their_runs(before: Schedule, after: Schedule) -> Bool {
     (pieces, had) = (leg.train.own_pieces(), was.train.own_pieces())
     leg == Leg { ..was, train: leg.train, recoupled: leg.recoupled }
       and pieces.size == had.size
-      and (may_stand_in or pieces == had)
+      and (may_stand_in or pieces == had or leg.train.pulls_same_as(was.train))
   })
 
   keeps_list and keeps_runs and keeps_legs
+}
+
+fn makes_every_leg(schedule: Schedule, run_id: Str, truck: Str) -> Bool {
+  schedule.legs_of(run_id).all(leg => leg.train.truck == truck)
 }
 
 // Whether each new train leaves at its load's departure time, or just as one of its own pieces gets

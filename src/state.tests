@@ -277,6 +277,38 @@ test "a stand-in changes only which pieces go" {
   expect broken_by_standing_in(run => run.arrives += 1s) == rule
 }
 
+// Gives K2 a double's run from A to C and the first `count` of its legs, and makes another edit.
+fn broken_by_choosing(count: Int, make_edit: fn(edit Schedule)) -> Text? {
+  var before = highway([3, 3], ["K1 K2 T1 T2 D1", "T3 D2"])
+  samples.book(edit before, "b", "A", "C", 2, 2)
+  var after = copy before
+  _ = after.schedule.runs.update("b-1", run => run.truck = "K2")
+  for i in 0..count { replace_piece(edit after.schedule, i, "K1", "K2") }
+  make_edit(edit after.schedule)
+  broken_rule(before, after, role: :clerk)
+}
+
+fn replace_piece(edit schedule: Schedule, position: Int, code: Text, new_code: Text) {
+  expect schedule.legs.update(("b-1", position), was => {
+    was.train = was.train.with_codes(Map.of_pairs([(code, new_code)]))
+  })
+}
+
+test "a chosen truck makes every leg of its run, which is otherwise as it was" {
+  rule = "a booking keeps its runs until it's canceled"
+  expect broken_by_choosing(2, _ => {}) is none
+  expect broken_by_choosing(0, _ => {}) == rule
+  expect broken_by_choosing(1, _ => {}) == "every piece starts a trip where its previous trip ended"
+  expect broken_by_choosing(2, it => replace_piece(edit it, 1, "D1", "D2")) == rule
+  expect broken_by_choosing(2, it => { _ = it.runs.update("b-1", run => run.driver = "dot") })
+    == rule
+  expect broken_by_choosing(2, it => { _ = it.runs.update("b-1", run => run.arrives += 1s) })
+    == rule
+  expect rule == broken_by_choosing(2, it => {
+    _ = it.legs.update(("b-1", 1), was => was.train.add_empty("T3", "D2", "b"))
+  })
+}
+
 test "a booked run can't be given a detour while its truck waits" {
   var before = highway([1, 3], ["K1 K2 T1 T2 T3", "D1 D2"])
   samples.book(edit before, "b", "A", "C", 1, 3)

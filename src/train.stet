@@ -152,6 +152,10 @@ pub fn Train.without(self, codes: [Text]) -> Train {
   Train { truck: @truck, trailers, dollies, limit: @limit }
 }
 
+pub fn Train.pulls_same_as(self, other: Train) -> Bool {
+  @trailers == other.trailers and @dollies == other.dollies
+}
+
 // Whether the two differ in nothing but their pieces' codes.
 pub spec fn Train.has_same_loads(self, other: Train) -> Bool {
   @limit == other.limit
