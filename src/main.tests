@@ -618,11 +618,10 @@ test "a piece is retired once its trips are over, and is then never booked" {
   })
 }
 
-// Books K1 and T1 from A to B, on to C and back to B, a day apart. Returns a clerk, and the three
-// ids.
-fn book_three_loads(at_a: Str, at_b: Str = "", at_c: Str = "") -> (TestClient, List<Text>) {
+// Enters depots A, B and C, ten hours apart, with these pieces. Returns a clerk.
+fn open_three_depots(at_a: Str, at_b: Str, at_c: Str) -> TestClient {
   manager = log_in("meg")
-  for (depot, codes) in [("A", "K1 T1 {at_a}"), ("B", "{at_b}"), ("C", "{at_c}")] {
+  for (depot, codes) in [("A", at_a), ("B", at_b), ("C", at_c)] {
     expect manager.put("/depots/{depot}", `{"name":"A depot"}`).status() == 200
     for code in codes.words() {
       expect add_piece(manager, code, kind_of(code).name, depot).status() == 201
@@ -631,7 +630,13 @@ fn book_three_loads(at_a: Str, at_b: Str = "", at_c: Str = "") -> (TestClient, L
 
   for end in ["A", "C"] { expect put_road(manager, "B", end, 600, 3).status() == 200 }
   expect hire(manager, "col", "clerk").status() == 201
-  clerk = log_in("col")
+  log_in("col")
+}
+
+// Books K1 and T1 from A to B, on to C and back to B, a day apart. Returns a clerk, and the three
+// ids.
+fn book_three_loads(at_a: Str, at_b: Str = "", at_c: Str = "") -> (TestClient, List<Text>) {
+  clerk = open_three_depots("K1 T1 {at_a}", at_b, at_c)
   loads = [("A", "B", 2), ("B", "C", 3), ("C", "B", 4)]
   ids = loads.map(
     ((from, to, day_of_month)) => book(clerk, from, to, day_of_month, 1).text_at("id")
@@ -766,6 +771,175 @@ test "when a repair and a new load race for the one spare, just one gets it" {
   })
 }
 
+// Road A-B allows three trailers, and B-C allows one. Returns a clerk.
+fn open_narrowing(at_a: Str, at_b: Str = "") -> TestClient {
+  clerk = open_three_depots(at_a, at_b, "")
+  expect put_road(log_in("meg"), "B", "C", 600, 1).status() == 200
+  clerk
+}
+
+// Hour 0 is just under 15 hours after a scene starts.
+fn at_hour(hour: Int) -> Text {
+  "2027-03-0{2 + hour / 24}T{(hour % 24).zero_pad(2)}:00:00.000Z"
+}
+
+fn book_at(clerk: TestClient, from: Str, to: Str, hour: Int, trailers: Int) -> Reply {
+  form = json.object().put("customer", "Someone").put("from", from).put("to", to)
+  clerk.post("/bookings", form.put("departs", at_hour(hour)).put("trailers", trailers).finish())
+}
+
+fn choose(caller: TestClient, run_id: Str, truck: Str) -> Reply {
+  caller.put("/runs/{run_id}/truck", json.object().put("truck", truck).finish())
+}
+
+// The answer is the run as it's then shown, and only its truck has changed.
+fn expect_to_choose(clerk: TestClient, run_id: Str, from: Str, to: Str) {
+  before = clerk.get("/runs/{run_id}")
+  expect before.text_at("truck") == from
+  reply = choose(clerk, run_id, to)
+  expect reply.status() == 200 and reply.body == before.body.replace("\"{from}\"", "\"{to}\"")
+  expect clerk.get("/runs/{run_id}").body == reply.body
+}
+
+fn refusal_in(reply: Reply) -> Text { "{reply.status()} {reply.text_at("error")}" }
+
+fn trains_on(clerk: TestClient, run_id: Str) -> List<Text> {
+  run = clerk.get("/runs/{run_id}")
+  List.filled_by(run.int_at("legs.size"), leg => {
+    train = "legs.{leg}.train"
+    List.filled_by(run.int_at("{train}.size"), i => run.text_at("{train}.{i}.code")).join(" ")
+  })
+}
+
+// The piece's `depot` and `free_from` in the equipment list.
+fn end_of(clerk: TestClient, code: Str) -> (Text, Text?) {
+  fleet = json.parse(clerk.get("/equipment").body)
+  for item in fleet.at("items").items() {
+    if item.at("code").text() != code { continue }
+    return (item.at("depot").text(), item.at("free_from").opt_text())
+  }
+
+  panic("there's no piece {code}")
+}
+
+test "a clerk chooses a run's truck, and the old one is free for another load" {
+  with_server(() => {
+    clerk = open_narrowing("K1 K2 T1")
+    run_id = book_at(clerk, "A", "B", 0, 1).text_at("runs.0")
+    dot_id = hire(log_in("meg"), "dot", "driver").text_at("id")
+    expect assign(clerk, run_id, dot_id).status() == 200
+    expect_to_choose(clerk, run_id, "K1", "K2")
+    expect trains_on(clerk, run_id) == ["K2 T1"]
+
+    dot = log_in("dot")
+    mine = dot.get("/my/runs")
+    expect mine.text_at("items.0.truck") == "K2"
+    kill()
+    start([])
+    expect dot.get("/my/runs").body == mine.body
+
+    expect end_of(clerk, "K2") == ("B", at_hour(10)) and count_trips(clerk, "K2") == 1
+    expect end_of(clerk, "K1") == ("A", none) and count_trips(clerk, "K1") == 0
+    expect trains_on(clerk, book_at(clerk, "A", "B", 5, 0).text_at("runs.0")) == ["K1"]
+  })
+}
+
+test "choosing the same truck, or another and then the first, leaves all as it was" {
+  with_server(() => {
+    clerk = open_narrowing("K1 K2 T1")
+    run_id = book_at(clerk, "A", "B", 0, 1).text_at("runs.0")
+    paths = "/runs/{run_id} /bookings /equipment /equipment/K1/trips /equipment/K2/trips"
+    at_first = paths.words().map(path => clerk.get(path).body)
+    expect_to_choose(clerk, run_id, "K1", "K1")
+    expect paths.words().map(path => clerk.get(path).body) == at_first
+
+    expect_to_choose(clerk, run_id, "K1", "K2")
+    expect_to_choose(clerk, run_id, "K2", "K1")
+    expect paths.words().map(path => clerk.get(path).body) == at_first
+  })
+}
+
+test "a choice that's refused leaves the run its truck" {
+  with_server(() => {
+    clerk = open_narrowing("K1 T1", "K2")
+    run_id = book_at(clerk, "A", "B", 0, 1).text_at("runs.0")
+    expect refusal_in(choose(clerk, run_id, "K2")) == "409 not_spare"
+    for code in [Text(), "T1", "K9", "k1", "K".repeat(60_000)] {
+      expect refusal_in(choose(clerk, run_id, code)) == "400 not_a_truck"
+      expect choose(clerk, "nothing", code).status() == 404
+    }
+
+    dot_id = hire(log_in("meg"), "dot", "driver").text_at("id")
+    expect assign(clerk, run_id, dot_id).status() == 200
+    expect choose(log_in("dot"), run_id, "K1").status() == 403
+    expect trains_on(clerk, run_id) == ["K1 T1"]
+  })
+}
+
+test "a truck that's on its way can be chosen if it arrives in time" {
+  with_server(() => {
+    clerk = open_narrowing("K1 T1", "K2 K3")
+    run_id = book_at(clerk, "A", "B", 10, 1).text_at("runs.0")
+    for hour, truck in ["K2", "K3"] {
+      expect trains_on(clerk, book_at(clerk, "B", "A", hour, 0).text_at("runs.0")) == [truck]
+    }
+
+    expect refusal_in(choose(clerk, run_id, "K3")) == "409 not_spare"
+    expect_to_choose(clerk, run_id, "K1", "K2")
+    expect end_of(clerk, "K2") == ("B", at_hour(20)) and count_trips(clerk, "K2") == 2
+  })
+}
+
+test "a run's truck can be chosen after another run of its booking has left" {
+  with_server(() => {
+    clerk = open_narrowing("K1 T1 T2 D1", "K2 K3")
+    booked = book_at(clerk, "A", "C", 0, 2)
+    wait(20h)
+    expect refusal_in(choose(clerk, booked.text_at("runs.0"), "K3")) == "409 already_left"
+    expect_to_choose(clerk, booked.text_at("runs.1"), "K2", "K3")
+    expect end_of(clerk, "K2") == ("B", none) and count_trips(clerk, "K2") == 0
+  })
+}
+
+test "a chosen truck pulls the run's empty trailers" {
+  with_server(() => {
+    clerk = open_narrowing("K1 K2 T1 T2 D1", "K3")
+    run_id = book_at(clerk, "A", "C", 0, 1).text_at("runs.0")
+    other = book_at(clerk, "B", "A", 20, 1)
+    expect_to_choose(clerk, run_id, "K1", "K2")
+    expect trains_on(clerk, run_id) == ["K2 T1 D1 T2", "K2 T1"]
+    expect trains_on(clerk, other.text_at("runs.0")) == ["K3 T2"]
+    expect other.json_at("empties_on") == "[\"{run_id}\"]"
+    expect clerk.get("/bookings/{other.text_at("id")}").body == other.body
+  })
+}
+
+test "the fleet manager chooses a truck, which goes on with the old one's later runs" {
+  with_server(() => {
+    (clerk, ids) = book_three_loads("K2", "K3")
+    expect_to_choose(log_in("meg"), run_of(clerk, ids[0]).text_at("id"), "K1", "K2")
+    expect trains_of(clerk, ids) == ["K2 T1", "K2 T1", "K2 T1"]
+  })
+}
+
+test "when two choices and a new load race for the one spare truck, no truck is given twice" {
+  with_server(() => {
+    clerk = open_narrowing("K1 K2 K3")
+    run_ids = List.filled_by(2, _ => book_at(clerk, "A", "B", 0, 0).text_at("runs.0"))
+    statuses = simulate(only: [], () => tasks.map_index(3, i => {
+      reply = if i < 2 { choose(clerk, run_ids[i], "K3") } else { book_at(clerk, "A", "B", 0, 0) }
+      reply.status()
+    }))
+
+    expect statuses == [200, 409, 201] or statuses == [409, 200, 201] or statuses == [409, 409, 201]
+    for i, run_id in run_ids {
+      expect (trains_on(clerk, run_id) == ["K3"]) == (statuses[i] == 200)
+    }
+
+    expect ["K1", "K2", "K3"].all(code => count_trips(clerk, code) == 1)
+  })
+}
+
 // Everyone works for one company, so this sets up a team with its own depots. The next two tests
 // find each route by themselves, including any that's added.
 fn set_up_team(name: Str) -> Customer {
@@ -777,7 +951,7 @@ fn set_up_team(name: Str) -> Customer {
   }
 
   for code in [south, east] { expect put_road(manager, north, code, 60, 2).status() == 200 }
-  for code in "K1 T1 T2 T3 D1".words() {
+  for code in "K1 K2 T1 T2 T3 D1".words() {
     expect add_piece(manager, "{code}-{tag}", kind_of(code).name, north).status() == 201
   }
 
@@ -789,9 +963,10 @@ fn set_up_team(name: Str) -> Customer {
   expect log_in("{name}driver").post("/password", form).status() == 200
 
   (clerk, driver) = (log_in("{name}clerk"), log_in("{name}driver"))
-  expect assign(clerk, book(clerk, north, south, 20, 1).text_at("runs.0"), driver_id).status()
-    == 200
+  run_id = book(clerk, north, south, 20, 1).text_at("runs.0")
+  expect assign(clerk, run_id, driver_id).status() == 200
   expect book(clerk, south, north, 22, 2).status() == 201
+  expect choose(clerk, run_id, "K2-{tag}").status() == 200
   expect take_out(manager, "T3-{tag}").status() == 200
   expect manager.delete("/equipment/T3-{tag}/out-of-service").status() == 204
   expect add_piece(manager, "SOLD-{tag}", "truck", north).status() == 201

@@ -1,4 +1,4 @@
-// The routes for runs, their drivers and their coupling lists.
+// The routes for runs, their drivers, their trucks and their coupling lists.
 import error
 import json { Json }
 import server/http { Request, Response, SignedIn }
@@ -8,6 +8,7 @@ import ./paging { Listing, Wanted, listing }
 import ./roles { Clerk, Role }
 import ./schedule { Run, Schedule }
 import ./state { database }
+import ./truck_choice { Refused }
 import ./views { RunView }
 
 pub fn add_routes(edit router: http.Router<Text>) {
@@ -15,6 +16,9 @@ pub fn add_routes(edit router: http.Router<Text>) {
   router.read("GET /runs/:id", show)
   router.write("PUT /runs/:id/driver", assign)
   router.write("DELETE /runs/:id/driver", unassign)
+
+  // The chosen truck may take over thousands of later runs.
+  router.with(http.Options { cpu: 10s }, group => group.write("PUT /runs/:id/truck", choose_truck))
 }
 
 fn list_mine(caller: SignedIn<Text>, request: Request, wanted: Wanted) -> Listing<RunView> {
@@ -68,4 +72,26 @@ fn unfinished_run(schedule: Schedule, id: Str, now: Moment) -> Run {
   }
 
   run
+}
+
+// This isn't a Code, since a bad one is only judged after the run is.
+data TruckForm is Json { truck: Text }
+
+fn choose_truck(clerk: Clerk, request: Request, id: Str, form: TruckForm) -> Response {
+  database.write(request, clerk.caller, (state, tx) => {
+    _ = error.found(state.schedule.runs.get(id))
+    truck_choice.choose(edit state.schedule, id, form.truck, tx.now) catch refused {
+      fail error_for(refused)
+    }
+
+    http.json_of(200, views.run(state.schedule, id))
+  })
+}
+
+fn error_for(refused: Refused) -> error.Error {
+  match refused {
+    :already_left => error.conflict("the run has already left", code: "already_left")
+    :not_a_truck => error.bad_request("no current truck has that code", code: "not_a_truck")
+    :not_spare => error.conflict("it isn't spare where and when the run begins", code: "not_spare")
+  }
 }
