@@ -10,12 +10,13 @@ import ./replay {
   Roads, Trip, Wish, are_loads_left_alone, can_fetch, lacks_a_piece, least_minutes, model_cancel,
   replay, trips_of, uncouple,
 }
-import ./samples { broken_rule, depot, highway, hour, kind_of }
-import ./schedule { Booking, Leg, Load }
+import ./samples { add_piece, broken_rule, depot, highway, hour, kind_of }
+import ./schedule { Booking, Leg, Load, Run }
 import ./settlement { Settlement }
 import ./settling { could_have_gone, given_up, model_job_end, model_settle }
 import ./state { State }
 import ./train { Trailer, Train }
+import ./truck_choice
 
 const depots = 5
 
@@ -32,6 +33,9 @@ data Tally {
   loads_borrowed: Int = 0,
   drives_back: Int = 0,
   trains_passed: Int = 0,
+  trucks_chosen: Int = 0,
+  chosen_under_way: Int = 0,
+  later_runs_taken: Int = 0,
 }
 
 type World {
@@ -592,4 +596,95 @@ test "the cancellations and repairs reach the cases that matter" {
   for seed in 0..50 { tally = run_cancellations(u64(seed), tally) }
   expect tally.changed >= 200 and tally.stranded >= 200 and tally.jobs_finished >= 10
   expect 1 <= tally.circles <= 5
+}
+
+// ## Choosing a truck
+
+// Tries every piece on one run, and keeps one of the choices that go ahead.
+fn World.choose_truck(edit self) {
+  (runs, trips) = (@state.schedule.runs.all().to_list(), trips_of(@state))
+  unfinished = runs.filter(((_, it)) => it.arrives > @now)
+  (id, run) = @rng.choice(unfinished) else return
+  first = trips.first_where(trip => (trip.truck, trip.departs) == (run.truck, run.departs))
+    else panic("a run has a leg")
+  spares = replay(@state, trips).spare(:truck, first.from, first.departs)
+  (before, kept) = (copy @state, @rng.choice(spares))
+  for code in before.schedule.pieces.all().keys() {
+    var after = copy before
+    truck_choice.choose(edit after.schedule, id, code, @now) catch refused {
+      expect refused == refusal_for(run, code, spares, @now)
+      expect after.schedule.has_same_bookings(before.schedule)
+      continue
+    }
+
+    expect refusal_for(run, code, spares, @now) is none
+    expect broken_rule(before, after, @now, :clerk) is none
+    check_choice(before, after, id, code)
+    if code != kept { continue }
+
+    @state = after
+    @tally.trucks_chosen += 1
+    if before.schedule.booking(run.booking).load.departs <= @now { @tally.chosen_under_way += 1 }
+    @tally.later_runs_taken += runs.count(
+      ((_, it)) => it.truck == run.truck and it.departs > run.departs
+    )
+  }
+}
+
+fn refusal_for(run: Run, code: Text, spares: [Text], now: Moment) -> truck_choice.Refused? {
+  if run.departs <= now { return :already_left }
+  if kind_of(code) != :truck { return :not_a_truck }
+  if code == run.truck or spares.has(code) { none } else { :not_spare }
+}
+
+// The truck has that run and the old one's later trips, and nothing else has changed.
+fn check_choice(before: State, after: State, id: Text, truck: Text) {
+  Run { truck: old_truck, departs, .. } = before.schedule.run(id)
+  expect after.schedule.legs_of(id).all(leg => leg.train.truck == truck)
+
+  var trips = trips_of(before), runs = before.schedule.runs.all().to_list()
+  for edit trip in trips {
+    if trip.truck == old_truck and trip.departs >= departs { trip.truck = truck }
+  }
+
+  for edit row in runs {
+    if row.1.truck == old_truck and row.1.departs >= departs { row.1.truck = truck }
+  }
+
+  expect trips_of(after) == trips.sorted_by(trip => (trip.departs, trip.truck[..]))
+  expect after.schedule.runs.all().to_list() == runs
+  expect after.schedule.bookings.all().to_list() == before.schedule.bookings.all().to_list()
+}
+
+// Choices come between bookings, cancellations and repairs, so that each meets what the others
+// leave.
+fn run_choices(seed: u64, take tally: Tally) -> Tally {
+  var world = World(seed, tally)
+  for step in 0..90 {
+    match world.rng.below(16) {
+      0 | 1 => world.now += 30m * (1 + world.rng.below(4))
+      2 => world.cancel()
+      3 => world.repair()
+      4 => add_piece(edit world.state, "KN{step}", depot(world.rng.below(depots)))
+      5..=9 => world.choose_truck()
+      else => world.book("b{step.zero_pad(2)}", world.any_load())
+    }
+
+    world.audit()
+    world.audit_coupling_lists()
+  }
+
+  world.tally
+}
+
+test "choosing trucks agrees with the replay" (seed: u64) {
+  set_time_limit(120s)
+  _ = run_choices(seed, Tally {})
+}
+
+test "the choices of trucks reach the cases that matter" {
+  set_time_limit(120s)
+  var tally = Tally {}
+  for seed in 0..100 { tally = run_choices(u64(seed), tally) }
+  expect tally.trucks_chosen >= 100 and tally.later_runs_taken >= 50 and tally.chosen_under_way >= 5
 }
