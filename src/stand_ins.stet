@@ -49,7 +49,7 @@ pub fn StandIns.piece_in(self, take stay: Stay) -> Text {
   }
 }
 
-spec fn is_same_run(after: Run?, before: Run?) -> Bool {
+pub spec fn is_same_run(after: Run?, before: Run?) -> Bool {
   if before is some(was) {
     after is some(run) and run == Run { ..was, truck: run.truck }
   } else {
@@ -57,7 +57,7 @@ spec fn is_same_run(after: Run?, before: Run?) -> Bool {
   }
 }
 
-spec fn is_same_leg(after: Leg?, before: Leg?) -> Bool {
+pub spec fn is_same_leg(after: Leg?, before: Leg?) -> Bool {
   if before is some(was) {
     after is some(leg)
       and identical(leg, Leg { ..was, train: leg.train, recoupled: leg.recoupled })
