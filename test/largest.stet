@@ -1,11 +1,12 @@
-// Gives a long chain of bookings a stand-in on the built server, and cancels it. Then it books the
-// largest load with the roads and the fleet at their quotas.
+// Gives a long chain of bookings a stand-in and then a chosen truck on the built server, and
+// cancels it. Then it books the largest load with the roads and the fleet at their quotas.
 import exec
 import json { Json }
 import web
 import ./harness { Booking, add_pieces, book, log_in, put_depot, put_road, start }
 
 data Canceled is Json { stranded: List<Text>, changed: List<Text> }
+data Run is Json { truck: Text }
 
 fn main() {
   server = start()
@@ -36,6 +37,13 @@ fn cancel_long_chain(api: web.Client) {
   if api.post_json<Canceled>("/equipment/D0-TRUCK-0/out-of-service", "\{}").changed
       != [first.id] + later {
     panic("the wrong bookings had a stand-in")
+  }
+
+  _ = api.request("/equipment/D0-TRUCK-0/out-of-service", web.Request { method: "DELETE" })
+  choice = web.Request { method: "PUT", body: :json(`{"truck":"D0-TRUCK-0"}`) }
+  _ = api.request("/runs/{first.id}-1/truck", choice)
+  if api.get_json<Run>("/runs/{later[later.size - 1]}-1").truck != "D0-TRUCK-0" {
+    panic("the chosen truck didn't take over the last run")
   }
 
   form = json.object().put("also_cancel", later).finish()
