@@ -159,5 +159,6 @@
   at several depots, runs out of time, gets 422 and changes nothing. So does a cancellation that
   strands some 15,000 long trains or more short ones. Cancel such a chain in parts, from its end.
 - Stand-ins run out of time too, at about 200,000 legs for one piece, or 10,000 whole long trains.
-- Other writes wait for a long cancellation or repair, or for a new limit on a road with many trains
-  ahead. Each can take up to ten seconds.
+  So does a chosen truck that takes over as many legs, or some 60,000 with the longest trains.
+- Other writes wait for a long cancellation, repair or choice of truck, or for a new limit on a road
+  with many trains ahead. Each can take up to ten seconds.

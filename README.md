@@ -4,7 +4,8 @@ An HTTP service that books trucks, trailers and dollies for one-way freight runs
 train from pieces that will be at the depot, drops trailers where a road's limit shrinks, and adds
 empty trailers to other runs to get them where they're needed. Drivers get their coupling lists, and
 spares stand in for the pieces that a cancellation or a repair takes away. Either one first names the
-bookings that it would still strand. [NOTES.md](NOTES.md) has the rules.
+bookings that it would still strand. A clerk may choose another truck for a run.
+[NOTES.md](NOTES.md) has the rules.
 
 ## Running it
 
@@ -67,6 +68,7 @@ road. Each role may also do what the roles above it in this table may.
 | | `GET /bookings`, `GET /bookings/:id` | In order of departure, from `?since=` on. `empties_on` lists the runs that fetch for it |
 | | `POST /runs/:id/cancel`, `POST /bookings/:id/cancel` | `{}`, or `also_cancel` with the stranded bookings' ids. It gives `stranded`, and in `changed` those whose runs got a stand-in |
 | | `PUT /runs/:id/driver`, `DELETE /runs/:id/driver` | `driver`, an id from `GET /staff` |
+| | `PUT /runs/:id/truck` | `truck`, the code of one that's spare where and when the run begins. It also takes over the old truck's later runs |
 | | `GET /equipment`, `GET /equipment/:code/trips` | Where each piece will be left, whether it's `in_service`, and its trips from the last back |
 | | `GET /depots`, `GET /roads`, `GET /staff` | |
 | Fleet manager | `PUT /depots/:code` | `name` |
@@ -105,6 +107,10 @@ an `idempotency-key` header is done only once.
 - **Stand-ins** (src/stand_ins.stet). Putting the chosen stand-ins in their trains changes no run's
   id, roads, times or driver, and no train's number of loaded or empty trailers. That choosing them
   leaves a kept booking's legs alone is checked on every change. Which are chosen is only tested.
+- **Choosing a truck** (src/truck_choice.stet). It cancels no booking, and changes no run's id, roads,
+  times or driver. A refusal changes nothing, and nor does choosing the truck that the run has. That
+  the run then has the chosen truck on every leg is checked on every call. Which choices are refused,
+  which later runs change trucks, and the reply are only tested.
 - **Coupling lists** (src/views.stet). Each leg's `train` is the saved truck and then every trailer
   in order, with a dolly between each two. Picking up and dropping as told gives just that train's
   pieces, and leaves the truck bare at the end. Finding a run's legs, saying which trailers are
@@ -116,7 +122,9 @@ an `idempotency-key` header is done only once.
 **Checked on every change,** which isn't saved if it breaks one of these (src/state.stet):
 - Trips join up, and a booking keeps just its runs, with their roads, times and numbers of loaded
   trailers, until it's canceled. So a cancellation can't leave a stranded booking unnamed. Its own
-  pieces change only with a cancellation or a repair, and then no driver does.
+  trailers and dollies change only with a cancellation or a repair, and then no driver does.
+- A run that gets another truck without a cancellation or a repair has it on every leg, and keeps its
+  driver, trailers and dollies.
 - A change cancels at most one booking, or takes one piece out of service, besides what that strands.
   No booking is canceled as stranded if the spares that are left could make up all its trains, either
   with all the empty trailers that can still ride or with none.
@@ -146,6 +154,8 @@ change (src/model.tests):
   no spare to stand in, a cancellation strands just the bookings that lack a piece.
 - The right spares stand in, and `changed` lists the right bookings. The model only judges this where
   the order of its steps doesn't matter, and bookings don't hang on one another in a circle.
+- A choice of truck is refused just when it should be, and takes over just the old truck's trips
+  from that run on.
 - Drivers can follow their coupling lists, which never change what's been done.
 - The checks on trips and deliveries refuse a bad trip, and accept a good one.
 
