@@ -86,38 +86,39 @@ an `idempotency-key` header is done only once.
 
 ## What's proved and what's tested
 
-**Proved.** The proofs take the store's word for what it does with rows.
+**Proved.** The proofs assume that the store saves and finds data correctly.
 - **Trains** (src/train.stet). Every train that any code can make has one dolly for every trailer
   after the first, and no more trailers than the limit that's saved with it. That this is its road's
   limit is checked on every change.
 - **Drivers** (src/drivers.stet). No route can give a driver two runs at once. That a run's times
   cover its legs is checked on every change, and that a free driver is accepted is only tested.
 - **Trips** (src/joins.stet). Every piece starts a trip where its previous trip ended, once it has
-  got there, and so is never on two trains at once. This is checked on every change, but only next
-  to the legs that changed. What's proved is that this is enough: if the whole schedule kept the
-  rule before, it still does. The proof takes for granted that the index of trips finds a piece's
-  trips on each side of a moment, which is tested against a full scan. That bookings and
-  cancellations pass the check is only tested.
-- **Canceling and repairs** (src/cancellation.stet). Neither changes the record of a booking that
-  wasn't named, but for which trailers it has, and neither takes with it a booking that has left.
-  Each gives the ids of all that it cancels, or in a refusal all that it would have, and of no
-  booking that goes ahead. It's refused over them only if one is unnamed or has left. That spares
-  couldn't have saved them is checked when it goes ahead. That it holds for a refusal, that none is
-  listed twice or was already canceled, and putting them in the reply are only tested.
-- **Stand-ins** (src/stand_ins.stet). Putting the chosen stand-ins in their trains changes no run's
-  id, roads, times or driver, and no train's number of loaded or empty trailers. That choosing them
-  leaves a kept booking's legs alone is checked on every change. Which are chosen is only tested.
+  got there, and so is never on two trains at once. This is checked on every change, next to the
+  legs that changed, and it's proved that this keeps the rule for the whole schedule. Finding a
+  piece's trips is only tested, and so is that a good change passes the check.
+- **Canceling and repairs** (src/cancellation.stet). One that goes ahead cancels no other booking
+  unless the caller named it and it hasn't left. It lists exactly the others that it cancels. A
+  refusal lists those that it would have canceled, and at least one of them is unnamed or has left.
+  - It isn't proved that those bookings are really stranded. When one goes ahead, it's checked that
+    the spares that are left couldn't have saved them. For a refusal, that's only tested.
+  - It's only tested that a refusal saves nothing, that a booking can't itself be canceled once it
+    has left, and that the reply has each stranded booking once and none that was already canceled.
+- **Stand-ins** (src/stand_ins.stet). Putting a stand-in in a train changes only which pieces go, and
+  no run's id, roads, times or driver. The cancellation or repair that called for it may still take
+  empty trailers off a kept booking's trains. Which spares stand in, and which empties come off, is
+  only tested.
 - **Choosing a truck** (src/truck_choice.stet). It cancels no booking, and changes no run's id, roads,
   times or driver. A refusal changes nothing, and nor does choosing the truck that the run has. That
-  the run then has the chosen truck on every leg is checked on every call. Which choices are refused,
-  which later runs change trucks, and the reply are only tested.
+  the run then has the chosen truck on every leg, with the same trailers and dollies, is checked on
+  every call. Which choices are refused, which later runs change trucks, and the reply are only
+  tested.
 - **Coupling lists** (src/views.stet). Each leg's `train` is the saved truck and then every trailer
   in order, with a dolly between each two. Picking up and dropping as told gives just that train's
   pieces, and leaves the truck bare at the end. Finding a run's legs, saying which trailers are
   loaded, sending the list, and that a piece is in the yard to be picked up are only tested.
-- **Fleet managers** (src/roles.stet). Given the list of managers in order, the check on dismissals
-  lets one dismiss only an earlier one. It lets the newest dismiss any other, and nobody dismiss the
-  newest. Making that list, and that the route obeys the check, are only tested.
+- **Fleet managers** (src/roles.stet). The check on dismissals lets a manager dismiss only one who
+  was added earlier. The newest may dismiss any other, and nobody may dismiss the newest. Putting
+  the managers in order, and that the route obeys the check, are only tested.
 
 **Checked on every change,** which isn't saved if it breaks one of these (src/state.stet):
 - Trips join up, and a booking keeps just its runs, with their roads, times and numbers of loaded
