@@ -38,18 +38,29 @@ pub fn put_depot(api: web.Client, code: Str) {
   _ = api.request("/depots/{code}", web.Request { method: "PUT", body: :json(`{"name":"Depot"}`) })
 }
 
-// The road takes a minute.
-pub fn put_road(api: web.Client, from: Str, to: Str, max_trailers: Int) {
-  form = json.object().put("minutes", 1).put("max_trailers", max_trailers).finish()
+pub fn put_road(api: web.Client, from: Str, to: Str, max_trailers: Int, minutes: Int = 1) {
+  form = json.object().put("minutes", minutes).put("max_trailers", max_trailers).finish()
   _ = api.request("/roads/{from}/{to}", web.Request { method: "PUT", body: :json(form) })
+}
+
+pub fn add_piece(api: web.Client, code: Str, kind: Str, depot: Str) {
+  form = json.object().put("code", code).put("kind", kind).put("depot", depot).finish()
+  _ = api.post("/equipment", :json(form))
 }
 
 pub fn add_pieces(api: web.Client, count: Int, kind: Str, depot: Str) {
   for i in 0..count {
-    code = "{depot}-{kind.upper_ascii()}-{i}"
-    form = json.object().put("code", code).put("kind", kind).put("depot", depot).finish()
-    _ = api.post("/equipment", :json(form))
+    add_piece(api, "{depot}-{kind.upper_ascii()}-{i}", kind, depot)
   }
+}
+
+// Other writes wait behind this one, so it has to be answered within three seconds.
+pub fn send_in_time(api: web.Client, method: Str, path: Url, form: Str) -> web.Response {
+  sent_at = Clock.monotonic()
+  :response(reply) =
+    api.send(path, web.Request { method, body: :json(form) }) else panic("the server didn't answer")
+  if Clock.monotonic() - sent_at > 3s { panic("the answer took over three seconds") }
+  reply
 }
 
 pub data Booking { id: Text, status: Text, trailers: List<Text> }
