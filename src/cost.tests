@@ -1,12 +1,14 @@
-// A booking has about a second of CPU, so its work mustn't grow with what else is booked. The bytes
+// Other writes wait for a change, so its work mustn't grow faster than what it changes. The bytes
 // that it allocates stand in for that work, since each row that's read is copied.
 import random
 import sim
+import ./cancellation
 import ./network { Limit }
 import ./piece { Piece }
 import ./planner
-import ./samples { book, depot, highway, hour, kind_of }
+import ./samples { book, broken_rule, depot, highway, hour, kind_of }
 import ./schedule { Load }
+import ./truck_choice
 
 // What it takes to book or refuse a random load, after a train has made this many round trips.
 fn cost(seed: u64, round_trips: Int) -> Int {
@@ -44,4 +46,36 @@ const page_splits = 20_000
 test "ten times as many trains on the roads don't make a booking twice the work" (seed: u64) {
   set_time_limit(120s)
   expect cost(seed, 60) < 2 * cost(seed, 6) + page_splits
+}
+
+// What it takes to make and check a change that replaces a piece on all of this many runs. They
+// have no driver, or are shared among a few.
+fn handover_cost(how: Str, drivers: Int, runs: Int) -> Int {
+  var before = highway([2], ["K1 T1 T2 D1", "K2 T3 T4 D2"])
+  for i in 0..=runs {
+    id = i.zero_pad(3)
+    book(edit before, id, depot(i % 2), depot(1 - i % 2), i + 1, 2)
+    if drivers > 0 {
+      _ = before.schedule.runs.update("{id}-1", it => it.driver = "{i % drivers}")
+    }
+  }
+
+  // A repair comes once the first run has left, since the spares are at its far end.
+  now = hour(if how is "choose" | "cancel" { 0 } else { 1 })
+  var after = copy before
+  sim.bytes_allocated(() => {
+    match how {
+      "choose" => truck_choice.choose(edit after.schedule, "001-1", "K2", now)
+      "cancel" => _ = cancellation.cancel(edit after.schedule, :booking("000"), [], now)
+      else => _ = cancellation.cancel(edit after.schedule, :piece(how), [], now)
+    }
+
+    expect broken_rule(before, after, now) is none
+  })
+}
+
+test "a piece takes over ten times as many runs with about ten times the work" {
+  set_time_limit(120s)
+  (how, drivers) = (each("choose", "cancel", "K1", "T1", "D1"), each(0, 1, 2))
+  expect handover_cost(how, drivers, 400) < 12 * handover_cost(how, drivers, 40)
 }
