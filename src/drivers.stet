@@ -57,6 +57,10 @@ pub fn drivers_are_free(before: Schedule, after: Schedule) -> Bool {
   }
 
   changed_keys(before.runs, after.runs).all(id => {
-    after.runs.get(id) is not some(run) or not is_double_booked(after, id, run)
+    run = after.runs.get(id) else return true
+
+    // Thousands of one driver's runs may get another truck at once, and that can't make a conflict.
+    (before.runs.get(id) is some(was) and run == Run { ..was, truck: run.truck })
+      or not is_double_booked(after, id, run)
   })
 }
