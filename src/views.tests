@@ -1,6 +1,6 @@
 import ./network { Road }
 import ./piece { Piece }
-import ./samples { book, highway, hour, legs }
+import ./samples { add_piece, book, highway, hour, legs }
 import ./state { State }
 
 fn steps(state: State, run_id: Str) -> List<Text> {
@@ -32,4 +32,14 @@ test "a dolly that has been dropped is picked up again for a later booking" {
   state.schedule.pieces.put("T5", Piece { kind: :trailer, first_depot: "B" })
   book(edit state, "4", "C", "B", 5, 4, now: hour(3))
   expect steps(state, "2-1") == ["+T1 D1 T2 D3 T4 -D3 T4", "+D2 T3 D3 T5 -T1 D1 T2 D2 T3 D3 T5"]
+}
+
+test "trailers that change places are dropped and picked up again" {
+  var state = highway([2], ["T1 T2 D1", "K1 T3"])
+  book(edit state, "W", "B", "A", 1, 1)
+  book(edit state, "X", "A", "B", 2, 3)
+  add_piece(edit state, "K2", "A")
+  book(edit state, "Y", "A", "B", 6, 2)
+  expect legs(state, "X")[..2] == ["2 A>B K1 T3 D1 T1", "3 B>A K1 T1 D1 T3"]
+  expect steps(state, "X-1")[..2] == ["+T3 D1 T1 -T3 D1 T1", "+T1 D1 T3 -T1 D1 T3"]
 }
