@@ -43,23 +43,27 @@ pub fn steps_of(state: State) -> List<Step> {
 }
 
 // Each piece that's picked up is standing in that yard, and each truck leaves with just its train.
+// The pieces that it still has on are in the order that they came in.
 pub fn drive(state: State, steps: [Step]) {
   var in_yard =
     Map.of(state.schedule.pieces.all().to_list(), ((code, piece)) => (code, piece.first_depot))
-  var towed_by = Map<Text, Set<Text>>()
+  var towed_by = Map<Text, List<Text>>()
   for step in steps {
-    edit towed = towed_by.get_or_insert(step.truck, Set())
+    edit towed = towed_by.get_or_insert(step.truck, [])
     for piece in step.pieces {
       if step.is_leaving {
-        expect in_yard.swap_remove(piece) == step.depot
-        towed.add(piece)
+        expect in_yard.swap_remove(piece) == step.depot and step.train[1..].has(piece)
       } else {
-        expect towed.swap_remove(piece)
+        expect towed.has(piece)
+        towed.retain(it => it != piece)
         in_yard[piece] = step.depot
       }
     }
 
-    if step.is_leaving { expect towed == Set.of(step.train[1..]) }
+    if step.is_leaving {
+      expect towed == step.train[1..].filter(piece => not step.pieces.has(piece))
+      towed = step.train[1..]
+    }
   }
 
   expect towed_by.all((_, towed) => towed.is_empty())

@@ -123,6 +123,15 @@ pub fn run(schedule: Schedule, id: Str) -> RunView {
   RunView { id, booking: booking_id, truck, driver, legs: views }
 }
 
+// Whether each of these pieces is ahead of the next in `towed`.
+pub spec fn is_in_order(pieces: [Text], towed: [Text]) -> Bool {
+  every i in 1..pieces.size {
+    any back in 0..towed.size {
+      towed[back] == pieces[i] and towed[..back].has(pieces[i - 1])
+    }
+  }
+}
+
 // The pieces that stay on the truck from one leg to the next. While it waits, another run may need
 // one, or a later booking may put one on its next leg. So it then keeps only those of its own that
 // go nowhere else meanwhile.
@@ -130,6 +139,9 @@ pub fn stays_coupled(schedule: Schedule, leg: Leg, next: Leg) -> List<Text> {
   claim every piece in result {
     leg.train.towed().has(piece) and next.train.towed().has(piece)
   }
+
+  // They're in the same order in both trains.
+  claim is_in_order(result, leg.train.towed()) and is_in_order(result, next.train.towed())
 
   next_towed = next.train.towed()
   on_both = leg.train.towed().filter(piece => next_towed.has(piece))
