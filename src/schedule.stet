@@ -54,7 +54,7 @@ pub data Leg {
   departs: Moment,
   arrives: Moment,
   train: Train,
-  recoupled: List<Text> = [],  // stand-ins that its truck had already dropped at `from`
+  recoupled: List<Text> = [],  // pieces that its truck had dropped when it got a stand-in
 } where departs < arrives
 
 // A run's id, and the leg's position in that run.

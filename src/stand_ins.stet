@@ -1,6 +1,7 @@
 // The stand-ins that have been chosen so far. Until they're applied, trips keep the codes that they
 // were booked with, so it costs little to take one back however many trips it has taken over.
 import ./schedule { Leg, LegKey, Place, Run, Schedule }
+import ./views { stays_coupled }
 
 // A time that a piece spends at a depot. `code` is the one that the trip there was booked with.
 pub data Stay { code: Text, depot: Text, since: Moment }
@@ -80,8 +81,10 @@ pub fn StandIns.apply(self, edit schedule: Schedule, now: Moment) -> List<Text> 
     is_same_leg(schedule.legs.row(key), (old schedule).legs.row(key))
   }
 
+  new_codes = @new_codes(schedule)
+  dropped = already_dropped(schedule, new_codes.keys(), now)
   var loaded_codes = Map<Text, Map<Text, Text>>()  // by booking
-  for key, codes in @new_codes(schedule) {
+  for key, codes in new_codes {
     var leg = schedule.leg(key)
     edit loaded = loaded_codes.get_or_insert(leg.booking, Map())
     for missing, code in codes {
@@ -92,11 +95,11 @@ pub fn StandIns.apply(self, edit schedule: Schedule, now: Moment) -> List<Text> 
       _ = schedule.runs.update(key.0, run => run.truck = truck)
     }
 
-    if schedule.legs.get((key.0, key.1 - 1)) is some(previous) and previous.arrives <= now {
-      leg.recoupled += codes.values().filter(code => previous.train.towed().has(code))
+    leg.train = leg.train.with_codes(codes)
+    if dropped.get(key) is some(pieces) {
+      leg.recoupled = leg.train.towed().filter(code => pieces.has(code))
     }
 
-    leg.train = leg.train.with_codes(codes)
     schedule.legs.put(key, leg)
   }
 
@@ -108,6 +111,21 @@ pub fn StandIns.apply(self, edit schedule: Schedule, now: Moment) -> List<Text> 
 
   by_departure = loaded_codes.map((id, _) => (schedule.booking(id).load.departs, id)).sorted()
   by_departure.map(((_, id)) => id)
+}
+
+// For each of these legs whose truck is waiting to start it, the pieces that it dropped on
+// arriving. That drop has to stay as it was made, whatever the leg's train becomes.
+fn already_dropped(schedule: Schedule, keys: [LegKey], now: Moment) -> Map<LegKey, List<Text>> {
+  var dropped = Map<LegKey, List<Text>>()
+  for key in keys {
+    previous_key = (key.0, key.1 - 1)
+    if schedule.legs.read(previous_key, leg => leg.arrives <= now) != true { continue }
+    previous = schedule.leg(previous_key)
+    still_on = stays_coupled(schedule, previous, schedule.leg(key))
+    dropped[key] = previous.train.towed().filter(piece => not still_on.has(piece))
+  }
+
+  dropped
 }
 
 // For each leg that changes, the pieces that it loses and those that replace them.

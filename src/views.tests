@@ -1,3 +1,4 @@
+import ./cancellation
 import ./network { Road }
 import ./piece { Piece }
 import ./samples { add_piece, book, highway, hour, legs }
@@ -42,4 +43,14 @@ test "trailers that change places are dropped and picked up again" {
   book(edit state, "Y", "A", "B", 6, 2)
   expect legs(state, "X")[..2] == ["2 A>B K1 T3 D1 T1", "3 B>A K1 T1 D1 T3"]
   expect steps(state, "X-1")[..2] == ["+T3 D1 T1 -T3 D1 T1", "+T1 D1 T3 -T1 D1 T3"]
+}
+
+test "a drop that has been made stays, though a stand-in does away with the change of places" {
+  var state = with_a_wait()
+  swapped = Map<Text, Text>.of_pairs([("D1", "D2"), ("D2", "D1")])
+  expect state.schedule.legs.update(("2-1", 1), leg => leg.train = leg.train.with_codes(swapped))
+  expect steps(state, "2-1") == ["+T1 D1 T2 D3 T4 -D1 T2 D3 T4", "+D2 T2 D1 T3 -T1 D2 T2 D1 T3"]
+
+  _ = cancellation.cancel(edit state.schedule, :piece("D1"), [], hour(3))
+  expect steps(state, "2-1") == ["+T1 D1 T2 D3 T4 -D1 T2 D3 T4", "+D2 T2 D3 T3 -T1 D2 T2 D3 T3"]
 }
