@@ -2,12 +2,13 @@
 // that it allocates stand in for that work, since each row that's read is copied.
 import random
 import sim
-import ./cancellation
+import ./cancellation { Loss }
 import ./network { Limit }
 import ./piece { Piece }
 import ./planner
-import ./samples { book, broken_rule, depot, highway, hour, kind_of }
+import ./samples { book, broken_rule, busy_highway, depot, highway, hour, kind_of }
 import ./schedule { Load }
+import ./state { State }
 import ./truck_choice
 
 // What it takes to book or refuse a random load, after a train has made this many round trips.
@@ -48,17 +49,24 @@ test "ten times as many trains on the roads don't make a booking twice the work"
   expect cost(seed, 60) < 2 * cost(seed, 6) + page_splits
 }
 
-// What it takes to make and check a change that replaces a piece on all of this many runs. They
-// have no driver, or are shared among a few.
-fn handover_cost(how: Str, drivers: Int, runs: Int) -> Int {
-  var before = highway([2], ["K1 T1 T2 D1", "K2 T3 T4 D2"])
+// A double goes to B, where there are spares, and then makes this many more runs. They have no
+// driver, or are shared among a few.
+fn shuttle(runs: Int, drivers: Int) -> State {
+  var state = highway([2], ["K1 T1 T2 D1", "K2 T3 T4 D2"])
   for i in 0..=runs {
     id = i.zero_pad(3)
-    book(edit before, id, depot(i % 2), depot(1 - i % 2), i + 1, 2)
+    book(edit state, id, depot(i % 2), depot(1 - i % 2), i + 1, 2)
     if drivers > 0 {
-      _ = before.schedule.runs.update("{id}-1", it => it.driver = "{i % drivers}")
+      _ = state.schedule.runs.update("{id}-1", it => it.driver = "{i % drivers}")
     }
   }
+
+  state
+}
+
+// What it takes to make and check a change that replaces a piece on all of this many runs.
+fn handover_cost(how: Str, drivers: Int, runs: Int) -> Int {
+  before = shuttle(runs, drivers)
 
   // A repair comes once the first run has left, since the spares are at its far end.
   now = hour(if how is "choose" | "cancel" { 0 } else { 1 })
@@ -78,4 +86,18 @@ test "a piece takes over ten times as many runs with about ten times the work" {
   set_time_limit(120s)
   (how, drivers) = (each("choose", "cancel", "K1", "T1", "D1"), each(0, 1, 2))
   expect handover_cost(how, drivers, 400) < 12 * handover_cost(how, drivers, 40)
+}
+
+test "on a busy schedule, a cancellation or a repair is less work than reading it fifty times" {
+  set_time_limit(120s)
+  state = busy_highway(u64(each(0..4)))
+  reading_cost = sim.bytes_allocated(() => _ = state.schedule.legs.all().values())
+  for loss in [Loss.booking("000"), Loss.booking("001"), Loss.piece("K0"), Loss.piece("T0")] {
+    var after = copy state.schedule
+    loss_cost = sim.bytes_allocated(() => {
+      _ = cancellation.cancel(edit after, loss, [], hour(0)) catch _ { return }
+    })
+
+    expect loss_cost < 50 * reading_cost
+  }
 }

@@ -1,5 +1,6 @@
 // Small fleets and maps for the tests. A piece's first letter gives its kind: K for a truck, T for
 // a trailer and D for a dolly.
+import random
 import server/saved_state
 import ./network { Depot, Limit, Road, road_key }
 import ./piece { Kind, Piece }
@@ -49,6 +50,23 @@ pub fn three_loads(at_a: Str, at_b: Str = "", at_c: Str = "") -> State {
 pub fn after_a_double(at_b: Str, at_c: Str = "") -> State {
   var state = long_roads(["K1 T1 T2 D1", at_b, at_c])
   book(edit state, "X", "A", "B", 1, 2)
+  state
+}
+
+// Loads of every length go all over a highway, so that most of them hang on the first few.
+pub fn busy_highway(seed: u64) -> State {
+  var rng = random.new(seed)
+  var state = highway(List.filled_by(5, _ => 2 + rng.below(2)), [])
+  for (letter, count) in [("K", 24), ("T", 60), ("D", 36)] {
+    for i in 0..count { add_piece(edit state, "{letter}{i}", depot(i % 6)) }
+  }
+
+  for i in 0..400 {
+    from = rng.below(6)
+    to = (from + 1 + rng.below(5)) % 6
+    book(edit state, i.zero_pad(3), depot(from), depot(to), 1 + i / 3, 1 + rng.below(3)) catch _ {}
+  }
+
   state
 }
 
