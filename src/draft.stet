@@ -1,0 +1,270 @@
+// A draft of the schedule, in which it costs little to take a booking or an empty trailer off, put
+// it back, and see where spares would run short. It reads a booking only once a change touches it.
+//
+// Trips keep the codes that they were booked with. Where one doesn't start at the end of the one
+// before, the piece is spare where it was left, and the later trip needs a stand-in.
+part draft/reading, draft/writing
+
+import ./cancellation { Loss }
+import ./piece { Kind }
+import ./schedule { LegKey, Schedule }
+import ./stock { Freed, Need, Shortfall, Stock, toggle }
+
+pub type Draft {
+  booked: read Schedule,
+  now: Moment,
+  loss: Loss,
+  pub readonly canceled: UnitId? = none,
+
+  pub readonly units: List<Unit> = [Unit { booking_id: "", turn: -1 }],
+  pub readonly stints: List<Stint> = [],
+  pieces: List<Itinerary> = [],
+  yards: List<Yard> = [],
+  unit_ids: Map<Text, UnitId> = Map(),
+  piece_ids: Map<Text, PieceId> = Map(),
+  yard_ids: Map<(Text, Kind), YardId> = Map(),
+
+  withheld: List<StintId> = [],
+  maybe_short: Set<YardId> = Set(),
+  pub readonly in_doubt: List<UnitId> = [],  // the bookings that have ever lacked a piece
+  pub readonly flips: List<UnitId> = [],     // in order, so that they can be undone
+}
+
+pub type UnitId = index of Draft.units
+pub type StintId = index of Draft.stints
+pub type PieceId = index of Draft.pieces
+pub type YardId = index of Draft.yards
+
+// What either goes or doesn't: a booking's own trains, or one of its empty trailers on one leg.
+pub data Unit {
+  booking_id: Text,
+  turn: Int,                      // the booking's place in the order of booking
+  empty: (LegKey, Text)? = none,  // the leg and the trailer
+  is_going: Bool = true,
+  stints: List<StintId> = [],  // those that hang on it
+
+  // These are only for a booking.
+  empties: List<UnitId> = [],
+  guests: List<UnitId> = [],  // the bookings whose empty trailers it pulls
+  is_read: Bool = false,
+  is_in_doubt: Bool = false,
+}
+
+// The first unit stands for the trips that have left, and is never taken off.
+const past = UnitId(0)
+
+// A piece's trips in a row in one booking's own trains, or its trip as an empty or an empty's
+// dolly.
+pub data Stint {
+  piece: PieceId,
+  from: YardId,
+  to: YardId,
+  needed_at: Moment,
+  departs: Moment,
+  arrives: Moment,
+
+  // Its neighbors as it was booked, if they've been looked up.
+  previous: StintId? = none,
+  next: StintId? = none,
+  has_neighbors: Bool = false,
+
+  // It's made if these all go. They only differ for an empty trailer or its dolly.
+  booking: UnitId,  // that it's made for
+  host: UnitId,     // whose train it's in
+  unit: UnitId,     // that can't go without it
+
+  // A dolly that has only empty trailers ahead of it also needs one of those to go.
+  behind: List<UnitId> = [],
+
+  is_made: Bool = true,
+  lacks_piece: Bool = false,
+  leaves_spare: Bool = false,
+  is_faulty: Bool = false,    // whether it's made by a piece that's out of service
+  is_withheld: Bool = false,  // whether its piece can't be spare afterwards
+  lends_piece: Bool = false,  // whether it takes a spare even if its own piece is there
+}
+
+// `made` has the stints that have been read and are made, in order of departure. The first stands
+// for all the trips that have left. A piece that's out of service makes none from `stops_at` on.
+data Itinerary { code: Text, made: List<(Moment, StintId)>, free_from: Moment, stops_at: Moment? }
+
+// One kind of piece at one depot.
+data Yard { depot: Text, kind: Kind, stock: Stock = Stock {} }
+
+// It begins with just the loss taken off.
+pub fn Draft.new(booked: Schedule, loss: Loss, now: Moment) -> Draft {
+  var draft = Draft { booked, now, loss }
+  match loss {
+    :booking(id) => {
+      canceled = draft.unit_for(id)
+      draft.canceled = canceled
+      draft.flip(canceled)
+    }
+    :piece(code) => if draft.first_stint_given_up(code) is some(stint) { draft.rejoin(stint) }
+  }
+
+  if not draft.in_doubt.is_empty() { draft.read_fleet() }
+  draft
+}
+
+// In the order of booking.
+pub fn Draft.stranded(self) -> List<UnitId> {
+  @in_doubt.filter(booking => not booking.is_going).sorted_by(booking => booking.turn)
+}
+
+// The bookings and empty trailers that aren't going, in the order of booking.
+pub fn Draft.left_off(self) -> List<UnitId> {
+  units = List.filled_by(@units.size, i => UnitId(i))
+  units.filter(unit => not unit.is_going).sorted_by(unit => unit.turn)
+}
+
+// ## Changes
+
+// Takes the unit off if it's going, and puts it back if it isn't.
+pub fn Draft.flip(edit self, unit: UnitId) {
+  @flips.push(unit)
+  @switch(unit)
+}
+
+// Undoes all but the first `count` flips.
+pub fn Draft.undo(edit self, count: Size) {
+  while @flips.size > count and @flips.pop() is some(unit) { @switch(unit) }
+}
+
+fn Draft.switch(edit self, unit: UnitId) {
+  @read_with_guests(unit)
+  unit.is_going = not unit.is_going
+  for i in 0..unit.stints.size {
+    stint = unit.stints[i]
+    is_made = stint.booking.is_going
+      and stint.host.is_going
+      and stint.unit.is_going
+      and (stint.behind.is_empty() or stint.behind.any(it => it.is_going))
+    if is_made == stint.is_made { continue }
+
+    @read_neighbors(stint)
+    stint.is_made = is_made
+    _ = toggle(edit stint.piece.made, (stint.departs, stint))
+    @rejoin(stint)
+  }
+}
+
+// Keeps the pieces that are waiting for a booking from becoming spare, until they're released.
+pub fn Draft.withhold(edit self, booking: UnitId) {
+  @read_with_guests(booking)
+  for stint in copy booking.stints {
+    if not stint.is_made or stint.lacks_piece { continue }
+    @read_neighbors(stint)
+    before = @made_before(stint)
+    if not before.is_withheld { @withheld.push(before) }
+    before.is_withheld = true
+  }
+}
+
+pub fn Draft.release_withheld(edit self) {
+  for stint in replace(edit @withheld, []) {
+    stint.is_withheld = false
+    if stint.is_made { @join_to_next(stint) }
+  }
+}
+
+pub fn Draft.set_lending(edit self, stint: StintId, lends_piece: Bool) {
+  stint.lends_piece = lends_piece
+  if stint.is_made { @rejoin(stint) }
+}
+
+// Taking a stint off or putting it back only changes the joins on each side of it.
+fn Draft.rejoin(edit self, stint: StintId) {
+  @read_neighbors(stint)
+  @join_to_next(@made_before(stint))
+  if stint.is_made {
+    @join_to_next(stint)
+  } else {
+    @set_lacking(stint, false)
+    @set_spare(stint, false)
+  }
+}
+
+fn Draft.made_before(self, stint: StintId) -> StintId {
+  made = stint.piece.made
+  made[made.partition_point(it => it.0 < stint.departs) - 1].1
+}
+
+fn Draft.made_after(self, stint: StintId) -> StintId? {
+  made = stint.piece.made
+  made.get(made.partition_point(it => it.0 <= stint.departs))?.1
+}
+
+// Works out whether the piece goes on from one stint to the next that's made.
+fn Draft.join_to_next(edit self, before: StintId) {
+  may_be_spare = not before.is_faulty and not before.is_withheld
+  stint = @made_after(before) else return @set_spare(before, may_be_spare)
+  goes_on = before.to == stint.from
+    and not (stint.lends_piece and may_be_spare)
+    and not (before.is_faulty and not @is_last_job(stint.piece, stint.departs))
+  @set_spare(before, may_be_spare and not goes_on)
+  @set_lacking(stint, not goes_on)
+
+  if stint.is_faulty != (goes_on and before.is_faulty) {
+    stint.is_faulty = not stint.is_faulty
+    @read_neighbors(stint)
+
+    // allow(may-not-terminate): each call is a stint further on in one job.
+    @join_to_next(stint)
+  }
+}
+
+// Whether a trip is part of the job that a piece finishes once it's out of service.
+fn Draft.is_last_job(self, piece: PieceId, departs: Moment) -> Bool {
+  piece.stops_at is some(stops) and departs < stops
+}
+
+fn Draft.set_spare(edit self, stint: StintId, leaves_spare: Bool) {
+  if stint.leaves_spare == leaves_spare { return }
+  stint.leaves_spare = leaves_spare
+  stint.to.stock.toggle_spare(Freed { since: stint.arrives, piece: stint.piece })
+  if not leaves_spare { @maybe_short.add(stint.to) }
+}
+
+fn Draft.set_lacking(edit self, stint: StintId, lacks_piece: Bool) {
+  if stint.lacks_piece == lacks_piece { return }
+  stint.lacks_piece = lacks_piece
+  booking = stint.booking
+  is_for_empty = stint.unit != booking
+  stint.from.stock.toggle_need(Need {
+    at: stint.needed_at,
+    turn: booking.turn,
+    is_for_empty,
+    stint,
+  })
+
+  if not lacks_piece { return }
+
+  @maybe_short.add(stint.from)
+  if not booking.is_in_doubt and booking != @canceled { @in_doubt.push(booking) }
+  booking.is_in_doubt = true
+}
+
+// ## Shortages
+
+pub data Shortage { yard: YardId, at: Moment, loser: Need }
+
+// Where the bookings up to `last_turn` lack spares. It only looks where something has changed since
+// the last call, so `recount` any booking whose needs that call left out.
+pub fn Draft.shortages(edit self, last_turn: Int = Int.max_value()) -> List<Shortage> {
+  var found = List<Shortage>()
+  for yard in @maybe_short.keys() {
+    match yard.stock.shortfall(last_turn) {
+      some(Shortfall { at, loser }) => found.push(Shortage { yard, at, loser })
+      none => @maybe_short.swap_remove(yard)
+    }
+  }
+
+  found
+}
+
+pub fn Draft.recount(edit self, booking: UnitId) {
+  for stint in booking.stints {
+    if stint.lacks_piece { @maybe_short.add(stint.from) }
+  }
+}

@@ -1,0 +1,28 @@
+import ./samples { hour, three_loads }
+
+fn Draft.lacking(edit self) -> List<Text> {
+  @shortages().map(it => "{it.loser.stint.booking.booking_id} {it.yard.kind.name}").sorted()
+}
+
+test "a draft says who lacks a spare, as bookings are taken off and put back" {
+  state = three_loads("", "K2")
+  var draft = Draft(state.schedule, :booking("X"), hour(0))
+  expect draft.lacking() == ["Y trailer"]
+
+  earlier_flips = draft.flips.size
+  draft.flip(draft.unit_for("Y"))
+  expect draft.lacking() == ["Z trailer", "Z truck"]
+  draft.flip(draft.unit_for("Z"))
+  expect draft.lacking().is_empty() and draft.shortened_legs().size == 3
+
+  draft.undo(earlier_flips)
+  expect draft.lacking() == ["Y trailer"] and draft.shortened_legs().size == 1
+}
+
+test "a piece that's taken out of service is only missed once it has finished its job" {
+  state = three_loads("")
+  for (now, lacking) in [(0, "X truck"), (1, "Y truck")] {
+    var draft = Draft(state.schedule, :piece("K1"), hour(now))
+    expect draft.lacking() == [lacking]
+  }
+}

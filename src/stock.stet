@@ -1,0 +1,50 @@
+// Counts whether one depot has enough spares of one kind. A spare stays until it's taken, so that
+// doesn't depend on which of them each train gets.
+import ./draft { PieceId, StintId }
+
+pub data Freed is Ordered { since: Moment, piece: PieceId }
+
+// A train's need for a stand-in. `turn` is its booking's place in the order of booking.
+pub data Need is Ordered { at: Moment, turn: Int, is_for_empty: Bool, stint: StintId }
+
+// There are too few spares by `at`, and `loser` is the need that has the least claim to one.
+pub data Shortfall { at: Moment, loser: Need }
+
+// Both lists are in order of time.
+pub data Stock { spares: List<Freed> = [], needs: List<Need> = [] }
+
+pub fn Stock.toggle_spare(edit self, spare: Freed) { _ = toggle(edit @spares, spare) }
+pub fn Stock.toggle_need(edit self, need: Need) { _ = toggle(edit @needs, need) }
+
+// Adds the item to a sorted list, or removes it if it's there. Returns its position.
+pub fn toggle<T: Ordered + Plain>(edit sorted: List<T>, item: T) -> Size {
+  position = sorted.partition_point(other => other < item)
+  if sorted.get(position) == item {
+    _ = sorted.remove(position)
+  } else {
+    sorted.insert(position, item)
+  }
+
+  position
+}
+
+// Only the needs of the bookings up to `last_turn` count.
+pub fn Stock.shortfall(self, last_turn: Int) -> Shortfall? {
+  var taken = 0, weakest: Need? = none, found: Shortfall? = none
+  for need in @needs {
+    if need.turn > last_turn { continue }
+    loser = if weakest is some(other) and other.yields_to(need) { other } else { need }
+    weakest = loser
+    if @spares.get(taken) is some(spare) and spare.since <= need.at {
+      taken += 1
+    } else {
+      found = Shortfall { at: found?.at else need.at, loser }
+    }
+  }
+
+  found
+}
+
+fn Need.yields_to(self, other: Need) -> Bool {
+  (@turn, @is_for_empty, @stint) > (other.turn, other.is_for_empty, other.stint)
+}
