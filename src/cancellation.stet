@@ -1,7 +1,7 @@
 // Cancels a booking or a piece's trips, along with the bookings that no stand-ins can then save.
 import json { Json }
 import ./schedule { Schedule }
-import ./settlement { Settlement }
+import ./settlement
 
 // A booking that's canceled, or a piece that's taken out of service.
 pub type Loss = booking(Text) | piece(Text)
@@ -74,22 +74,16 @@ fn cancel_with_stranded(edit schedule: Schedule, loss: Loss, now: Moment) -> Out
   claim cancels_just(old schedule, schedule, loss, result.stranded)
   claim schedule.gives_drivers_no_work(old schedule)
 
-  booked = copy schedule
-  var settlement = Settlement(booked, now)
+  settled = settlement.settle(schedule, loss, now)
+  settled.withdraw_trips(edit schedule)
   match loss {
-    :booking(id) => {
-      settlement.cancel(edit schedule, id)
-      close(edit schedule, id, is_stranded: false)
-    }
-    :piece(code) => {
-      _ = schedule.pieces.update(code, piece => piece.is_in_service = false)
-      settlement.relieve(code)
-    }
+    :booking(id) => close(edit schedule, id, is_stranded: false)
+    :piece(code) => _ = schedule.pieces.update(code, piece => piece.is_in_service = false)
   }
 
-  stranded = settlement.settle(edit schedule)
+  stranded = settled.stranded
   for id in stranded { close(edit schedule, id, is_stranded: true) }
-  Outcome { stranded, changed: settlement.stand_ins.apply(edit schedule, now) }
+  Outcome { stranded, changed: settled.stand_ins.apply(edit schedule, now) }
 }
 
 // Cancels a booking whose trips have been withdrawn.

@@ -8,6 +8,7 @@ import ./piece { Piece }
 import ./planner
 import ./samples { book, broken_rule, busy_highway, depot, highway, hour, kind_of }
 import ./schedule { Load }
+import ./settlement
 import ./state { State }
 import ./truck_choice
 
@@ -100,4 +101,13 @@ test "on a busy schedule, a cancellation or a repair is less work than reading i
 
     expect loss_cost < 50 * reading_cost
   }
+}
+
+fn late_cancellation_cost(runs: Int) -> Int {
+  (state, loss) = (shuttle(runs, drivers: 0), Loss.booking((runs - 2).zero_pad(3)))
+  sim.bytes_allocated(() => _ = settlement.settle(state.schedule, loss, hour(0)))
+}
+
+test "a cancellation doesn't read the bookings that it leaves alone" {
+  expect late_cancellation_cost(200) < 2 * late_cancellation_cost(20)
 }

@@ -12,7 +12,7 @@ import ./replay {
 }
 import ./samples { add_piece, broken_rule, depot, highway, hour, kind_of }
 import ./schedule { Booking, Leg, Load, Run }
-import ./settlement { Settlement }
+import ./settlement
 import ./settling { could_have_gone, given_up, model_job_end, model_settle }
 import ./state { State }
 import ./train { Trailer, Train }
@@ -208,19 +208,6 @@ fn uses_before(trips: [Trip], id: Text) -> Set<(Moment, Text, Text)> {
   Set.of(used.filter(it => it.2 < id))
 }
 
-// Where bookings hang on one another in a circle, there's no one answer to compare with the
-// model's.
-fn World.is_circular(self, loss: Loss, start: State) -> Bool {
-  var discarded = copy start.schedule, settlement = Settlement(start.schedule, @now)
-  match loss {
-    :booking(id) => settlement.cancel(edit discarded, id)
-    :piece(code) => settlement.relieve(code)
-  }
-
-  _ = settlement.settle(edit discarded)
-  settlement.went_in_circles()
-}
-
 // Returns whether it went ahead. The model starts from `start`, without the bookings in `gone`.
 fn World.lose(edit self, loss: Loss, gone: [Text], start: State) -> Bool {
   stranded = @refusal_of(loss, [])?.stranded else []
@@ -236,7 +223,10 @@ fn World.lose(edit self, loss: Loss, gone: [Text], start: State) -> Bool {
   outcome = cancellation.cancel(edit after.schedule, loss, stranded, @now)
   left = trips_of(after)
   expect outcome.stranded == stranded
-  if @is_circular(loss, start) {
+
+  // Where bookings hang on one another in a circle, there's no one answer to compare with the
+  // model's.
+  if settlement.settle(@state.schedule, loss, @now).went_in_circles {
     @tally.circles += 1
   } else {
     // None could have been kept, unless an earlier booking had made do with other pieces.

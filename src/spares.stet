@@ -1,12 +1,11 @@
-// The pieces that might stand in, by depot. Trips come and go while bookings are settled, so
-// whoever wants one checks that it's still spare, and sets it aside if it isn't.
+// The pieces that may stand in, by depot.
 import ./piece { Kind }
 import ./stand_ins { StandIns, Stay }
 
 pub data Spare { kind: Kind, stay: Stay }
 
 // Each yard is in order of choice: the last to arrive, and then the code that sorts first.
-pub type Spares { yards: Map<(Text, Kind), List<Stay>> = Map(), aside: List<Spare> = [] }
+pub type Spares { yards: Map<(Text, Kind), List<Stay>> = Map() }
 
 pub fn Spares.new() -> Spares { Spares {} }
 
@@ -39,14 +38,7 @@ pub fn Spares.best(
   Spare { kind, stay: try tied.min_by(stay => stand_ins.piece_in(stay)) }
 }
 
-// Keeps it out of its yard until it's added again, or until the next `restock`.
-pub fn Spares.set_aside(edit self, spare: Spare) {
-  @aside.push(spare)
-  edit yard = @yards.get((spare.stay.depot, spare.kind)) else return
-  position = position_in(yard, spare.stay)
-  if yard.get(position) == spare.stay { _ = yard.remove(position) }
-}
-
-pub fn Spares.restock(edit self) {
-  for spare in replace(edit @aside, []) { @add(spare) }
+pub fn Spares.remove(edit self, spare: Spare) {
+  edit yard = @yards.get((spare.stay.depot, spare.kind)) else panic("it was added")
+  _ = yard.remove(position_in(yard, spare.stay))
 }

@@ -7,16 +7,13 @@ test "the last to arrive in time is chosen, and then the code that sorts first" 
   }
 
   expect spares.best("B", :trailer, hour(5), StandIns()) is none
-  for _ in 0..2 {
-    var chosen = List<Text>()
-    while spares.best("A", :trailer, hour(5), StandIns()) is some(spare) {
-      chosen.push(spare.stay.code)
-      spares.set_aside(spare)
-    }
-
-    expect chosen == ["T10", "T2", "T1"]
-    spares.restock()
+  var chosen = List<Text>()
+  while spares.best("A", :trailer, hour(5), StandIns()) is some(spare) {
+    chosen.push(spare.stay.code)
+    spares.remove(spare)
   }
+
+  expect chosen == ["T10", "T2", "T1"]
 }
 
 test "a tie goes by a stand-in's own code" {

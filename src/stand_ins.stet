@@ -31,16 +31,6 @@ pub fn StandIns.add(edit self, missing: Text, from: Moment, spare: Stay) {
   handovers.insert(count_before(handovers, from), Handover { from, spare })
 }
 
-pub fn StandIns.has(self, missing: Text, from: Moment) -> Bool {
-  handovers = @handovers.get(missing) else return false
-  handovers.get(count_before(handovers, from))?.from == from
-}
-
-pub fn StandIns.remove(edit self, missing: Text, from: Moment) {
-  edit handovers = @handovers.get(missing) else panic("only one that was added is removed")
-  _ = handovers.remove(count_before(handovers, from))
-}
-
 // The piece that will really be there.
 pub fn StandIns.piece_in(self, take stay: Stay) -> Text {
   loop {

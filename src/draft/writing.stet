@@ -43,7 +43,7 @@ pub fn Draft.stand_ins(self) -> StandIns {
   for Need { at, stint, .. } in needs.sorted_by(need => (need.turn, need.stint)) {
     spare = spares.best(stint.from.depot, stint.from.kind, at, stand_ins)
       else panic("there's no shortage")
-    spares.set_aside(spare)
+    spares.remove(spare)
     stand_ins.add(stint.piece.code, stint.departs, spare.stay)
   }
 

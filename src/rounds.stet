@@ -1,0 +1,95 @@
+// Shares out the spares, by taking bookings and empty trailers off a draft until none is short.
+//
+// The bookings that lack a piece take turns, in the order that they were booked. Going by time
+// wouldn't do: a booking that's stranded late leaves its pieces where they began, and that may be
+// just where an earlier trip needs them.
+//
+// A spare may be brought or freed by a later booking, whose turn is still to come. So the turns are
+// taken again, with the stranded bookings trying again, until a whole round changes nothing.
+import ./draft { Draft, Shortage, UnitId }
+
+// Bookings can hang on one another in a circle, so that each round undoes the last.
+const max_rounds = 24
+
+type Rounds {
+  // A booking may once take back the pieces that earlier ones took while it was stranded. If it's
+  // stranded again, it can't go without them, and so from then on it looks for spares instead.
+  have_reclaimed: Set<UnitId> = Set(),
+}
+
+// Returns whether the rounds came to rest. The draft has no shortage after any of them.
+pub fn run(edit draft: Draft) -> Bool {
+  var rounds = Rounds {}
+  for _ in 0..max_rounds {
+    before = draft.left_off()
+    rounds.take_turns(edit draft)
+    draft.release_withheld()
+    if draft.left_off() == before { return true }
+  }
+
+  false
+}
+
+fn Rounds.take_turns(edit self, edit draft: Draft) {
+  var waiting = Heap<(Int, UnitId)>(), queued = 0, last_turn = 0
+  loop {
+    for booking in draft.in_doubt[queued..] {
+      waiting.push((booking.turn, booking), (a, b) => a < b)
+    }
+
+    queued = draft.in_doubt.size
+    (turn, booking) = waiting.pop((a, b) => a < b) else return
+    if turn < last_turn { continue }  // It came into doubt after its turn.
+    @take_turn(edit draft, booking)
+    last_turn = turn
+  }
+}
+
+// Puts back the booking and its empty trailers, and then takes off whatever has the least claim to
+// a spare, until the bookings so far have enough.
+fn Rounds.take_turn(edit self, edit draft: Draft, booking: UnitId) {
+  (was_stranded, has_reclaimed) = (not booking.is_going, @have_reclaimed.has(booking))
+  earlier_flips = draft.flips.size
+  for unit in booking.empties + [booking] {
+    if not unit.is_going { draft.flip(unit) }
+  }
+
+  draft.recount(booking)
+  while next_shortage(edit draft, booking.turn) is some(shortage) {
+    loser = shortage.loser.stint.unit
+    if was_stranded and loser.turn < booking.turn {
+      if has_reclaimed and concede(edit draft, booking, shortage) { continue }
+      @have_reclaimed.add(booking)
+    }
+
+    if loser.empty is none {
+      // One that still can't go takes nothing from the others.
+      if loser == booking and was_stranded { return draft.undo(earlier_flips) }
+
+      // What it frees waits for the next round, so that the earliest booking gets the first choice.
+      draft.withhold(loser)
+    }
+
+    draft.flip(loser)
+  }
+}
+
+// The last booking gives way first. Its empties come off from front to back, since one that becomes
+// the first needs no dolly.
+fn next_shortage(edit draft: Draft, last_turn: Int) -> Shortage? {
+  shortages = draft.shortages(last_turn)
+  shortages.max_by(it => (it.loser.turn, it.loser.is_for_empty, -Int(it.loser.stint)))
+}
+
+// Has the booking give up a piece that's waiting for it in that yard. Returns whether it had one.
+fn concede(edit draft: Draft, booking: UnitId, shortage: Shortage) -> Bool {
+  waiting = booking.stints.filter(stint => {
+    stint.from == shortage.yard
+      and stint.is_made
+      and not stint.lacks_piece
+      and not stint.lends_piece
+  })
+
+  draft.set_lending(waiting.last() else return false, true)
+  true
+}
