@@ -175,3 +175,34 @@ test "a piece that's out of service doesn't stand in, and a stand-in can be repl
   expect take_out(edit state, "K3", hour(45)) == "; out"
   expect legs(state, "out") == ["50 B>A K4"]
 }
+
+// An id's digit gives the order of booking.
+test "two bookings that can only go together are both kept" {
+  var state = highway([3], ["K1 K2 T1", "T2"])
+  book(edit state, "1X", "A", "B", 1, 1)
+  book(edit state, "2L", "A", "B", 2, 0)
+  book(edit state, "3Z", "B", "A", 3, 1)
+  book(edit state, "4Y", "B", "A", 2, 1)
+  book(edit state, "5M", "A", "B", 5, 0)
+  book(edit state, "6V", "A", "B", 11, 1)
+  book(edit state, "7W", "B", "A", 7, 1)
+  expect cancel(edit state, "1X") == "4Y; 3Z 5M 7W 6V"
+  expect legs(state, "3Z") == ["3 B>A K2 T2"]
+}
+
+test "a repair strands nothing if the empties that stay behind and the spares will do" {
+  var state = highway([3, 3], ["K1 T1 T2 D1", "K2"])
+  book(edit state, "P", "A", "C", 1, 1)
+  book(edit state, "X", "B", "A", 6, 1)
+  add_piece(edit state, "T3", "B")
+  book(edit state, "Y", "C", "B", 6, 2)
+  for (code, at) in [("T4", "C"), ("D2", "C"), ("T5", "A"), ("D3", "A")] {
+    add_piece(edit state, code, at)
+  }
+
+  book(edit state, "Z", "A", "B", 11, 2)
+  expect take_out(edit state, "T2") == "; X Y Z"
+  expect legs(state, "P") == ["1 A>B K1 T1", "2 B>C K1 T1"]
+  expect ["X", "Y", "Z"].flat_map(id => legs(state, id))
+    == ["6 B>A K2 T3", "6 C>B K1 T1 D2 T4", "11 A>B K2 T3 D3 T5"]
+}
