@@ -206,3 +206,28 @@ test "a repair strands nothing if the empties that stay behind and the spares wi
   expect ["X", "Y", "Z"].flat_map(id => legs(state, id))
     == ["6 B>A K2 T3", "6 C>B K1 T1 D2 T4", "11 A>B K2 T3 D3 T5"]
 }
+
+// X brings a trailer that L takes on empty for Y, and another for Z. B has just one spare trailer.
+fn with_an_empty_or_a_load() -> State {
+  var state = highway([3, 3], ["K1 T1 T2 D1", "K2"])
+  book(edit state, "L", "B", "C", 3, 0)
+  book(edit state, "X", "A", "B", 1, 2)
+  book(edit state, "Y", "C", "B", 6, 1)
+  book(edit state, "Z", "B", "A", 6, 1)
+  for code in ["K3", "T3"] { add_piece(edit state, code, "B") }
+  state
+}
+
+test "a run goes without an empty that isn't needed, if that saves a load" {
+  var state = with_an_empty_or_a_load()
+  add_piece(edit state, "T4", "C")
+  expect cancel(edit state, "X") == "; Y Z"
+  expect ["L", "Y", "Z"].flat_map(id => legs(state, id))
+    == ["3 B>C K2", "6 C>B K2 T4", "6 B>A K3 T3"]
+}
+
+test "an empty that's needed gets the spare before a later booking does" {
+  var state = with_an_empty_or_a_load()
+  expect cancel(edit state, "X") == "Z; L Y"
+  expect legs(state, "L") + legs(state, "Y") == ["3 B>C K2 T3", "6 C>B K2 T3"]
+}
