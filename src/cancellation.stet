@@ -1,5 +1,6 @@
 // Cancels a booking or a piece's trips, along with the bookings that no stand-ins can then save.
 import json { Json }
+import ./rescue
 import ./schedule { Schedule }
 import ./settlement
 
@@ -14,7 +15,13 @@ pub data Refused { stranded: List<Text>, is_any_under_way: Bool }
 
 // Carries out the loss, and cancels the bookings that it strands. If this fails, the
 // caller has to discard `schedule`, as a failed change does.
-pub fn cancel(edit schedule: Schedule, loss: Loss, agreed: [Text], now: Moment) -> Outcome {
+pub fn cancel(
+  edit schedule: Schedule,
+  loss: Loss,
+  agreed: [Text],
+  now: Moment,
+  search_steps: Int = rescue.max_steps,
+) -> Outcome {
   // No other booking is canceled, or changed but for its trailers' codes, unless the clerk agreed
   // to it.
   claim if succeeds {
@@ -39,7 +46,7 @@ pub fn cancel(edit schedule: Schedule, loss: Loss, agreed: [Text], now: Moment) 
 
   claim schedule.gives_drivers_no_work(old schedule)
 
-  outcome = cancel_with_stranded(edit schedule, loss, now)
+  outcome = cancel_with_stranded(edit schedule, loss, now, search_steps)
   stranded = outcome.stranded
   is_any_under_way = stranded.any(id => schedule.booking(id).has_left(now))
   if is_any_under_way or not names_all(agreed, stranded) {
@@ -70,11 +77,16 @@ fn names_all(agreed: [Text], stranded: [Text]) -> Bool {
   stranded.all(id => named.has(id))
 }
 
-fn cancel_with_stranded(edit schedule: Schedule, loss: Loss, now: Moment) -> Outcome {
+fn cancel_with_stranded(
+  edit schedule: Schedule,
+  loss: Loss,
+  now: Moment,
+  search_steps: Int,
+) -> Outcome {
   claim cancels_just(old schedule, schedule, loss, result.stranded)
   claim schedule.gives_drivers_no_work(old schedule)
 
-  settled = settlement.settle(schedule, loss, now)
+  settled = settlement.settle(schedule, loss, now, search_steps)
   settled.withdraw_trips(edit schedule)
   match loss {
     :booking(id) => close(edit schedule, id, is_stranded: false)

@@ -3,7 +3,7 @@
 //
 // Trips keep the codes that they were booked with. Where one doesn't start at the end of the one
 // before, the piece is spare where it was left, and the later trip needs a stand-in.
-part draft/reading, draft/writing
+part draft/reading, draft/remedies, draft/writing
 
 import ./cancellation { Loss }
 import ./piece { Kind }
@@ -28,6 +28,7 @@ pub type Draft {
   maybe_short: Set<YardId> = Set(),
   pub readonly in_doubt: List<UnitId> = [],  // the bookings that have ever lacked a piece
   pub readonly flips: List<UnitId> = [],     // in order, so that they can be undone
+  pub readonly steps: Int = 0,               // the work so far, which is the same on any machine
 }
 
 pub type UnitId = index of Draft.units
@@ -88,8 +89,14 @@ pub data Stint {
 // for all the trips that have left. A piece that's out of service makes none from `stops_at` on.
 data Itinerary { code: Text, made: List<(Moment, StintId)>, free_from: Moment, stops_at: Moment? }
 
-// One kind of piece at one depot.
-data Yard { depot: Text, kind: Kind, stock: Stock = Stock {} }
+// One kind of piece at one depot. `arrivals` has the stints that end here and have been read, made
+// or not, in order of time.
+data Yard {
+  depot: Text,
+  kind: Kind,
+  stock: Stock = Stock {},
+  arrivals: List<(Moment, StintId)> = [],
+}
 
 // It begins with just the loss taken off.
 pub fn Draft.new(booked: Schedule, loss: Loss, now: Moment) -> Draft {
@@ -173,9 +180,13 @@ pub fn Draft.set_lending(edit self, stint: StintId, lends_piece: Bool) {
   if stint.is_made { @rejoin(stint) }
 }
 
+// Looking at one need or one arrival is a step, and this takes about as long as twenty.
+const steps_to_rejoin = 20
+
 // Taking a stint off or putting it back only changes the joins on each side of it.
 fn Draft.rejoin(edit self, stint: StintId) {
   @read_neighbors(stint)
+  @steps += steps_to_rejoin
   @join_to_next(@made_before(stint))
   if stint.is_made {
     @join_to_next(stint)
@@ -254,6 +265,7 @@ pub data Shortage { yard: YardId, at: Moment, loser: Need }
 pub fn Draft.shortages(edit self, last_turn: Int = Int.max_value()) -> List<Shortage> {
   var found = List<Shortage>()
   for yard in @maybe_short.keys() {
+    @steps += 1 + yard.stock.needs.size
     match yard.stock.shortfall(last_turn) {
       some(Shortfall { at, loser }) => found.push(Shortage { yard, at, loser })
       none => @maybe_short.swap_remove(yard)

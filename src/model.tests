@@ -28,6 +28,7 @@ data Tally {
   changed: Int = 0,
   jobs_finished: Int = 0,
   circles: Int = 0,
+  searches_cut: Int = 0,
   roads_refused: Int = 0,
   short_trains: Int = 0,
   loads_borrowed: Int = 0,
@@ -224,25 +225,24 @@ fn World.lose(edit self, loss: Loss, gone: [Text], start: State) -> Bool {
   left = trips_of(after)
   expect outcome.stranded == stranded
 
-  // Where bookings hang on one another in a circle, there's no one answer to compare with the
-  // model's.
-  if settlement.settle(@state.schedule, loss, @now).went_in_circles {
-    @tally.circles += 1
-  } else {
-    // None could have been kept, unless an earlier booking had made do with other pieces.
-    for kept in stranded {
-      model =
-        model_settle(start, gone + stranded.filter(it => it != kept), @stops, @now) else continue
-      expect uses_before(model.trips, kept) != uses_before(left, kept)
-    }
-
-    if model_settle(start, gone + stranded, @stops, @now) is some(model) {
-      expect left == model.trips
-      expect outcome.changed == model.changed
-      @tally.changed += outcome.changed.size
-    }
+  // None could have been kept.
+  for kept in stranded {
+    expect model_settle(start, gone + stranded.filter(it => it != kept), @stops, @now) is none
   }
 
+  // Where bookings hang on one another in a circle, there's no one answer to compare with the
+  // model's.
+  settled = settlement.settle(@state.schedule, loss, @now)
+  if not settled.is_search_complete { @tally.searches_cut += 1 }
+  if settled.went_in_circles {
+    @tally.circles += 1
+  } else if model_settle(start, gone + stranded, @stops, @now) is some(model) {
+    expect left == model.trips
+    expect outcome.changed == model.changed
+    @tally.changed += outcome.changed.size
+  }
+
+  @check_simple_rule(loss)
   expect broken_rule(@state, after, @now, if loss is :piece(_) { :manager } else { :clerk }) is none
   expect not stranded.any(other => could_have_gone(@state, after, other))
   for (other, booking) in @state.schedule.bookings.all().to_list() {
@@ -255,6 +255,20 @@ fn World.lose(edit self, loss: Loss, gone: [Text], start: State) -> Bool {
   @tally.stranded += stranded.size
   @state = after
   true
+}
+
+// The rules hold even if the search is cut short.
+fn World.check_simple_rule(self, loss: Loss) {
+  everyone = @state.schedule.bookings.all().keys()
+  for steps in [0, 1_000] {
+    var after = copy @state
+    outcome = cancellation.cancel(edit after.schedule, loss, everyone, @now, steps) catch _ {
+      continue
+    }
+
+    expect broken_rule(@state, after, @now) is none
+    expect not outcome.stranded.any(other => could_have_gone(@state, after, other))
+  }
 }
 
 // ## Booking
@@ -585,7 +599,7 @@ test "the cancellations and repairs reach the cases that matter" {
   var tally = Tally {}
   for seed in 0..50 { tally = run_cancellations(u64(seed), tally) }
   expect tally.changed >= 200 and tally.stranded >= 200 and tally.jobs_finished >= 10
-  expect 1 <= tally.circles <= 5
+  expect 1 <= tally.circles <= 5 and tally.searches_cut == 0
 }
 
 // ## Choosing a truck

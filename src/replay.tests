@@ -111,7 +111,8 @@ pub fn Trip.empty_with(self, piece: Text) -> Text? {
 }
 
 // Returns the stranded bookings, and the trips that are left, where no spare can stand in. Earlier
-// bookings are settled first. It's none if there's a spare, or a booking counts on a later one.
+// bookings are settled first. It's none if there's a spare, or an empty that might stay behind as
+// one, or if a booking counts on a later one.
 pub fn model_cancel(state: State, id: Text, now: Moment) -> (List<Text>, List<Trip>)? {
   var trips = trips_of(state), stranded = List<Text>(), wanted = List<(Miss, Text)>()
   withdraw(edit trips, id, now)
@@ -123,7 +124,11 @@ pub fn model_cancel(state: State, id: Text, now: Moment) -> (List<Text>, List<Tr
       if not replayed.spare(kind_of(miss.piece), depot, miss.departs).is_empty() { return none }
     }
 
-    Miss { user, piece, trip: i, .. } = next else return (stranded, trips)
+    Miss { user, piece, trip: i, .. } = next else {
+      could_stay = wanted.any(((miss, depot)) => hauls_away(trips, kind_of(miss.piece), depot, now))
+      return if could_stay and not stranded.is_empty() { none } else { (stranded, trips) }
+    }
+
     if wanted.any(((miss, _)) => miss.user > user) { return none }
     if trips[i].empty_with(piece) is some(trailer) {
       uncouple(edit trips[i], towed => towed.trailer == trailer)
@@ -132,6 +137,16 @@ pub fn model_cancel(state: State, id: Text, now: Moment) -> (List<Text>, List<Tr
       withdraw(edit trips, user, now)
     }
   }
+}
+
+// Whether a piece of this kind is yet to leave the depot as an empty trailer, or under one.
+fn hauls_away(trips: [Trip], kind: Kind, depot: Text, now: Moment) -> Bool {
+  trips.any(trip => {
+    trip.from == depot
+      and trip.departs > now
+      and trip.users()
+        .any(((piece, _)) => kind_of(piece) == kind and trip.empty_with(piece) is not none)
+  })
 }
 
 // Whether the booking's own trains would lack a piece, if it were put back among `left`. Unlike

@@ -1,13 +1,22 @@
-// Puts back the stranded bookings that can go with the spares that the rounds have left.
+// Puts back the stranded bookings that can go along with all the kept ones. Taking turns misses
+// those that can only go together, or only if other bookings' empty trailers are rearranged.
 import ./draft { Draft, StintId, UnitId }
+import ./search { Scope, Search }
 
-// The draft has no shortage before or after.
-pub fn run(edit draft: Draft) {
+// README.md gives these limits. They're on steps and not on time, so that the request that sends a
+// refusal's names back finds the same ones.
+pub const max_steps = 40_000_000
+const max_steps_for_booking = 2_000_000
+
+// Returns whether it could try every way within `steps`. The draft has no shortage before or after.
+pub fn run(edit draft: Draft, steps: Int) -> Bool {
   for booking in draft.stranded() { loosen(edit draft, booking) }
+  is_complete = search_for_each(edit draft, draft.steps + steps)
   restore_the_rest(edit draft)
 
   // An empty trailer that rides again may bring a spare, so the last word is the simple rule's.
-  while give_last_chances(edit draft) { restore_the_rest(edit draft) }
+  while not is_complete and give_last_chances(edit draft) { restore_the_rest(edit draft) }
+  is_complete
 }
 
 // Lets a stranded booking come back asking as little as it can. It has no empty trailers, and its
@@ -18,6 +27,33 @@ fn loosen(edit draft: Draft, booking: UnitId) {
     if unit.is_going { draft.flip(unit) }
     if stint.booking == booking { draft.set_lending(stint, true) }
   }
+}
+
+// One pass is enough. If there's no way to add a booking, then there's none that adds it along with
+// a later one, and so it stays fixed.
+fn search_for_each(edit draft: Draft, last_step: Int) -> Bool {
+  stranded = draft.stranded()
+  if stranded.is_empty() { return true }
+  draft.read_empties()
+
+  var search = Search { scope: :all, last_step }, is_complete = true
+  for booking in stranded {
+    search.fixed.add(booking)
+    search.last_step = min(draft.steps + max_steps_for_booking, last_step)
+
+    // Trying it alone first keeps a large search from hiding an easy answer.
+    for scope in [Scope.empties, Scope.all] {
+      if booking.is_going or draft.steps >= search.last_step { break }
+      search.scope = scope
+      earlier_flips = draft.flips.size
+      draft.flip(booking)
+      if not search.run(edit draft) { draft.undo(earlier_flips) }
+    }
+
+    if not booking.is_going and draft.steps >= search.last_step { is_complete = false }
+  }
+
+  is_complete
 }
 
 // The simple rule: a booking goes if the spares will do for it alone, with all its empty trailers

@@ -3,7 +3,8 @@ import random
 import ./cancellation { Loss }
 import ./piece { Kind }
 import ./replay { Trip, trips_of, uncouple, withdraw }
-import ./samples { add_piece, book, broken_rule, depot, highway, hour, kind_of }
+import ./samples { add_piece, book, broken_rule, busy_highway, depot, highway, hour, kind_of }
+import ./settlement
 import ./settling { model_job_end }
 import ./state { State }
 
@@ -82,7 +83,8 @@ fn small_schedule(edit rng: random.Rng) -> State {
   state
 }
 
-fn check_loss(state: State, loss: Loss, now: Moment) {
+// Returns how many bookings only the search saves.
+fn check_loss(state: State, loss: Loss, now: Moment) -> Int {
   var gone = List<Text>(), stops = Map<Text, Moment>()
   match loss {
     :booking(id) => gone.push(id)
@@ -91,14 +93,18 @@ fn check_loss(state: State, loss: Loss, now: Moment) {
 
   var after = copy state
   everyone = state.schedule.bookings.all().keys()
-  outcome = cancellation.cancel(edit after.schedule, loss, everyone, now) catch _ { return }
+  outcome = cancellation.cancel(edit after.schedule, loss, everyone, now) catch _ { return 0 }
   expect broken_rule(state, after, now) is none
   for fewer in subsets(outcome.stranded) {
     expect fewer == outcome.stranded or not can_go_without(state, gone + fewer, stops, now)
   }
+
+  expect settlement.settle(state.schedule, loss, now).is_search_complete
+  settlement.settle(state.schedule, loss, now, search_steps: 0).stranded.size
+    - outcome.stranded.size
 }
 
-fn check_every_loss(seed: u64) {
+fn check_every_loss(seed: u64) -> Int {
   var rng = random.new(seed)
   state = small_schedule(edit rng)
   now = hour(max(rng.below(12) - 6, 0))
@@ -107,15 +113,32 @@ fn check_every_loss(seed: u64) {
     if not booking.has_left(now) { losses.push(:booking(id)) }
   }
 
-  for loss in losses { check_loss(state, loss, now) }
+  var saved = 0
+  for loss in losses { saved += check_loss(state, loss, now) }
+  saved
 }
 
 test "no stranded bookings could go along with all the kept ones" (seed: u64) {
   set_time_limit(120s)
-  check_every_loss(seed)
+  _ = check_every_loss(seed)
 }
 
-test "nor could any on 600 other small schedules" {
+test "the small schedules reach bookings that only a search can save" {
   set_time_limit(120s)
-  for seed in 0..600 { check_every_loss(u64(seed)) }
+  var saved = 0
+  for seed in 0..600 { saved += check_every_loss(u64(seed)) }
+  expect saved >= 30
+}
+
+test "on a busy schedule, the rules hold however soon the search is cut short" {
+  set_time_limit(120s)
+  state = busy_highway(u64(each(0..4)))
+  everyone = state.schedule.bookings.all().keys()
+  for id in everyone[..8] {
+    for steps in [0, 20_000, 100_000] {
+      var after = copy state
+      _ = cancellation.cancel(edit after.schedule, :booking(id), everyone, hour(0), steps)
+      expect broken_rule(state, after) is none
+    }
+  }
 }

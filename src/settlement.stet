@@ -10,18 +10,27 @@ pub data Settlement {
   stranded: List<Text>,
   shortened_legs: Map<LegKey, Leg?>,
   stand_ins: StandIns,
+
+  // Tests go by these to tell which of README.md's limits were reached.
   went_in_circles: Bool,
+  is_search_complete: Bool,
 }
 
-pub fn settle(booked: Schedule, loss: Loss, now: Moment) -> Settlement {
+pub fn settle(
+  booked: Schedule,
+  loss: Loss,
+  now: Moment,
+  search_steps: Int = rescue.max_steps,
+) -> Settlement {
   var draft = Draft(booked, loss, now)
   went_in_circles = not rounds.run(edit draft)
-  rescue.run(edit draft)
+  is_search_complete = rescue.run(edit draft, search_steps)
   Settlement {
     stranded: draft.stranded().map(unit => draft.units[unit].booking_id),
     shortened_legs: draft.shortened_legs(),
     stand_ins: draft.stand_ins(),
     went_in_circles,
+    is_search_complete,
   }
 }
 

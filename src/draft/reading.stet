@@ -12,6 +12,17 @@ pub fn Draft.read_fleet(edit self) {
   }
 }
 
+// Reads every empty trailer that has yet to leave.
+pub fn Draft.read_empties(edit self) {
+  for row in @booked.legs.all_by(it => it.fetches_for) {
+    if row.read(leg => leg.departs) > @now { @read(@unit_for(row.walk_key())) }
+  }
+
+  for i in 0..@stints.size {
+    if @stints[i].unit.empty is not none { @read_neighbors(StintId(i)) }
+  }
+}
+
 pub fn Draft.unit_for(edit self, id: Text) -> UnitId {
   if @unit_ids.get(id) is some(unit) { return unit }
   unit = UnitId(@units.size)
@@ -69,6 +80,7 @@ fn Draft.add(edit self, take stint: Stint) -> StintId {
   }
 
   _ = toggle(edit stint.piece.made, (stint.departs, id))
+  _ = toggle(edit stint.to.arrivals, (stint.arrives, id))
   @stints.push(stint)
   id
 }

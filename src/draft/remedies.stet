@@ -1,0 +1,53 @@
+// Lists what could bring a yard another spare, or leave it one need fewer.
+part of draft
+
+// The units whose flip might ease the shortage. Every way to end it, short of taking a booking off,
+// flips at least one of them, provided that `read_empties` has been called.
+pub fn Draft.remedies(edit self, shortage: Shortage) -> List<UnitId> {
+  var found = List<UnitId>()
+  for need in shortage.yard.stock.needs {
+    if need.at <= shortage.at and need.is_for_empty { @add_ways_to_drop(edit found, need.stint) }
+  }
+
+  for (arrives, stint) in shortage.yard.arrivals {
+    if arrives > shortage.at { break }
+    @steps += 1
+    if not stint.is_made {
+      @add_ways_to_make(edit found, stint)
+    } else if not stint.leaves_spare {
+      @add_ways_to_free(edit found, stint, shortage.at)
+    }
+  }
+
+  found
+}
+
+// A piece that's waiting for its next stint is freed if that's dropped. So it is if a stint in
+// between is put back with a stand-in, which then takes over the later ones.
+fn Draft.add_ways_to_free(self, edit found: List<UnitId>, stint: StintId, needed_at: Moment) {
+  count = found.size
+  var next = stint.next else return
+  while not next.is_made {
+    @add_ways_to_make(edit found, next)
+    next = next.next else return
+  }
+
+  // The second way would only move the need to that next stint.
+  if next.needed_at <= needed_at { found.truncate(count) }
+  @add_ways_to_drop(edit found, next)
+}
+
+fn Draft.add_ways_to_make(self, edit found: List<UnitId>, stint: StintId) {
+  units = [stint.booking, stint.host, stint.unit]
+  match units.first_where(unit => not unit.is_going) {
+    some(unit) => found.push(unit)
+    none => found.extend(stint.behind)
+  }
+}
+
+fn Draft.add_ways_to_drop(self, edit found: List<UnitId>, stint: StintId) {
+  unit = stint.unit
+  if unit.empty is none { return }
+  found.push(unit)
+  found += stint.behind.filter(it => it.is_going)
+}

@@ -1,0 +1,60 @@
+// Looks for a way to end a draft's shortages without taking any booking off.
+import ./draft { Draft, UnitId }
+
+// What a search may change.
+pub type Scope =
+  | empties  // any empty trailer
+  | all      // those, and which of the stranded bookings are put back
+
+// It gives up once the draft has taken `last_step`. It leaves alone the units in `fixed`.
+pub data Search { scope: Scope, last_step: Int, fixed: Set<UnitId> = Set() }
+
+// Returns whether it found a way. If not, the draft is as it was.
+pub fn Search.run(edit self, edit draft: Draft) -> Bool {
+  remedies = @fewest_remedies(edit draft) else return true
+
+  // A remedy that has failed stays fixed while the others are tried, since every way that has it
+  // has been seen.
+  earlier_flips = draft.flips.size
+  var is_found = false
+  for unit in remedies {
+    if is_found or draft.steps >= @last_step { break }
+    @fixed.add(unit)
+    draft.flip(unit)
+
+    // allow(may-not-terminate): each call fixes another unit.
+    is_found = @run(edit draft)
+    if not is_found { draft.undo(earlier_flips) }
+  }
+
+  for unit in remedies { @fixed.swap_remove(unit) }
+  is_found
+}
+
+// Every shortage has to end, so it's quickest to begin with the hardest. It's none if there's none.
+fn Search.fewest_remedies(self, edit draft: Draft) -> List<UnitId>? {
+  var fewest: List<UnitId>? = none
+  for shortage in draft.shortages() {
+    var remedies = draft.remedies(shortage)
+    remedies.retain(unit => @may_flip(draft, unit))
+    if remedies.is_empty() { return remedies }
+    if fewest is not some(other) or remedies.size < other.size { fewest = remedies }
+  }
+
+  // The first booking is the first to be put back, and the last to lose an empty trailer.
+  var remedies = try fewest
+  remedies.sort_by(
+    unit => (unit.empty is none, if unit.is_going { -unit.turn } else { unit.turn }, unit)
+  )
+  remedies.dedup()
+  remedies
+}
+
+fn Search.may_flip(self, draft: Draft, unit: UnitId) -> Bool {
+  is_in_scope = match @scope {
+    :empties => unit.empty is not none
+    :all => unit != draft.canceled
+  }
+
+  is_in_scope and not @fixed.has(unit)
+}
