@@ -7,9 +7,14 @@
 // A spare may be brought or freed by a later booking, whose turn is still to come. So the turns are
 // taken again, with the stranded bookings trying again, until a whole round changes nothing.
 import ./draft { Draft, Shortage, UnitId }
+import ./search { Search }
 
 // Bookings can hang on one another in a circle, so that each round undoes the last.
 const max_rounds = 24
+
+// These limit the search for other ways to carry the empty trailers.
+const max_steps = 20_000_000
+const max_steps_in_turn = 20_000
 
 type Rounds {
   // A booking may once take back the pieces that earlier ones took while it was stranded. If it's
@@ -63,6 +68,8 @@ fn Rounds.take_turn(edit self, edit draft: Draft, booking: UnitId) {
     }
 
     if loser.empty is none {
+      if rearrange_empties(edit draft, booking.turn) { return }
+
       // One that still can't go takes nothing from the others.
       if loser == booking and was_stranded { return draft.undo(earlier_flips) }
 
@@ -92,4 +99,11 @@ fn concede(edit draft: Draft, booking: UnitId, shortage: Shortage) -> Bool {
 
   draft.set_lending(waiting.last() else return false, true)
   true
+}
+
+// Returns whether all the bookings so far can go, if other empties take the spares or none does.
+fn rearrange_empties(edit draft: Draft, last_turn: Int) -> Bool {
+  if draft.steps >= max_steps { return false }
+  var search = Search { scope: :turn(last_turn), last_step: draft.steps + max_steps_in_turn }
+  search.run(edit draft)
 }

@@ -3,8 +3,9 @@ import ./draft { Draft, UnitId }
 
 // What a search may change.
 pub type Scope =
-  | empties  // any empty trailer
-  | all      // those, and which of the stranded bookings are put back
+  | turn(Int)  // up to this turn, the empty trailers that are left off or need a spare
+  | empties    // any empty trailer
+  | all        // those, and which of the stranded bookings are put back
 
 // It gives up once the draft has taken `last_step`. It leaves alone the units in `fixed`.
 pub data Search { scope: Scope, last_step: Int, fixed: Set<UnitId> = Set() }
@@ -33,8 +34,9 @@ pub fn Search.run(edit self, edit draft: Draft) -> Bool {
 
 // Every shortage has to end, so it's quickest to begin with the hardest. It's none if there's none.
 fn Search.fewest_remedies(self, edit draft: Draft) -> List<UnitId>? {
+  shortages = if @scope is :turn(last) { draft.shortages(last) } else { draft.shortages() }
   var fewest: List<UnitId>? = none
-  for shortage in draft.shortages() {
+  for shortage in shortages {
     var remedies = draft.remedies(shortage)
     remedies.retain(unit => @may_flip(draft, unit))
     if remedies.is_empty() { return remedies }
@@ -52,6 +54,9 @@ fn Search.fewest_remedies(self, edit draft: Draft) -> List<UnitId>? {
 
 fn Search.may_flip(self, draft: Draft, unit: UnitId) -> Bool {
   is_in_scope = match @scope {
+    :turn(last) => unit.empty is not none
+      and unit.turn <= last
+      and (not unit.is_going or unit.stints.any(stint => stint.lacks_piece))
     :empties => unit.empty is not none
     :all => unit != draft.canceled
   }

@@ -231,3 +231,15 @@ test "an empty that's needed gets the spare before a later booking does" {
   expect cancel(edit state, "X") == "Z; L Y"
   expect legs(state, "L") + legs(state, "Y") == ["3 B>C K2 T3", "6 C>B K2 T3"]
 }
+
+test "a load that an unneeded empty would strand still gets a spare before a later one does" {
+  var state = highway([1, 1], ["K1 K4 T1 T2", "K2"])
+  book(edit state, "L", "B", "C", 3, 0)
+  book(edit state, "X", "A", "B", 1, 2)
+  book(edit state, "Y", "C", "B", 6, 1)
+  book(edit state, "Z", "B", "A", 6, 1)
+  book(edit state, "later", "B", "A", 6, 0)
+  for (code, at) in [("K3", "B"), ("T3", "B"), ("T4", "C")] { add_piece(edit state, code, at) }
+  expect cancel(edit state, "X") == "later; Y Z"
+  expect legs(state, "Z") == ["6 B>A K3 T3"]
+}
