@@ -1,6 +1,6 @@
 // Puts back the stranded bookings that can go along with all the kept ones. Taking turns misses
 // those that can only go together, or only if other bookings' empty trailers are rearranged.
-import ./draft { Draft, StintId, UnitId }
+import ./draft { Draft, UnitId }
 import ./search { Scope, Search }
 
 // README.md gives these limits. They're on steps and not on time, so that the request that sends a
@@ -50,6 +50,7 @@ fn search_for_each(edit draft: Draft, last_step: Int) -> Bool {
       if not search.run(edit draft) { draft.undo(earlier_flips) }
     }
 
+    if booking.is_going { stop_lending(edit draft, booking) }
     if not booking.is_going and draft.steps >= search.last_step { is_complete = false }
   }
 
@@ -64,6 +65,7 @@ fn give_last_chances(edit draft: Draft) -> Bool {
     empties = booking.empties.filter(unit => has_a_train(draft, unit))
     put_back(edit draft, empties + [booking])
     if not booking.is_going and not empties.is_empty() { put_back(edit draft, [booking]) }
+    if booking.is_going { stop_lending(edit draft, booking) }
   }
 
   stranded.any(booking => booking.is_going)
@@ -71,17 +73,22 @@ fn give_last_chances(edit draft: Draft) -> Bool {
 
 // Wherever that leaves no shortage, a train has its own piece again, and an empty trailer rides.
 fn restore_the_rest(edit draft: Draft) {
-  for i in 0..draft.stints.size {
-    stint = StintId(i)
-    if not (stint.lends_piece and stint.booking.is_going) { continue }
-    draft.set_lending(stint, false)
-    if not draft.shortages().is_empty() { draft.set_lending(stint, true) }
+  for booking in copy draft.in_doubt {
+    if booking.is_going { stop_lending(edit draft, booking) }
   }
 
   for unit in draft.left_off() {
     if unit.empty is not none and unit.stints[0].booking.is_going and has_a_train(draft, unit) {
       put_back(edit draft, [unit])
     }
+  }
+}
+
+// Gives the booking those of its own pieces that nobody else needs.
+fn stop_lending(edit draft: Draft, booking: UnitId) {
+  for stint in booking.stints.filter(it => it.lends_piece and it.booking == booking) {
+    draft.set_lending(stint, false)
+    if not draft.shortages().is_empty() { draft.set_lending(stint, true) }
   }
 }
 

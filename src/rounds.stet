@@ -12,9 +12,12 @@ import ./search { Search }
 // Bookings can hang on one another in a circle, so that each round undoes the last.
 const max_rounds = 24
 
-// These limit the search for other ways to carry the empty trailers.
-const max_steps = 20_000_000
-const max_steps_in_turn = 20_000
+// After this many steps, no stranded booking tries again.
+const max_steps = 60_000_000
+
+// Searching for other ways to carry the empty trailers has to leave steps for the rounds.
+const last_search_step = 20_000_000
+const max_steps_in_search = 20_000
 
 type Rounds {
   // A booking may once take back the pieces that earlier ones took while it was stranded. If it's
@@ -29,6 +32,7 @@ pub fn run(edit draft: Draft) -> Bool {
     before = draft.left_off()
     rounds.take_turns(edit draft)
     draft.release_withheld()
+    if draft.steps >= max_steps { break }
     if draft.left_off() == before { return true }
   }
 
@@ -45,7 +49,7 @@ fn Rounds.take_turns(edit self, edit draft: Draft) {
     queued = draft.in_doubt.size
     (turn, booking) = waiting.pop((a, b) => a < b) else return
     if turn < last_turn { continue }  // It came into doubt after its turn.
-    @take_turn(edit draft, booking)
+    if booking.is_going or draft.steps < max_steps { @take_turn(edit draft, booking) }
     last_turn = turn
   }
 }
@@ -103,7 +107,7 @@ fn concede(edit draft: Draft, booking: UnitId, shortage: Shortage) -> Bool {
 
 // Returns whether all the bookings so far can go, if other empties take the spares or none does.
 fn rearrange_empties(edit draft: Draft, last_turn: Int) -> Bool {
-  if draft.steps >= max_steps { return false }
-  var search = Search { scope: :turn(last_turn), last_step: draft.steps + max_steps_in_turn }
+  if draft.steps >= last_search_step { return false }
+  var search = Search { scope: :turn(last_turn), last_step: draft.steps + max_steps_in_search }
   search.run(edit draft)
 }

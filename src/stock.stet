@@ -30,21 +30,19 @@ pub fn toggle<T: Ordered + Plain>(edit sorted: List<T>, item: T) -> Size {
 
 // Only the needs of the bookings up to `last_turn` count.
 pub fn Stock.shortfall(self, last_turn: Int) -> Shortfall? {
-  var taken = 0, weakest: Need? = none, found: Shortfall? = none
-  for need in @needs {
+  var taken = 0, first_unmet: Moment? = none, competing = 0
+  for i, need in @needs {
     if need.turn > last_turn { continue }
-    loser = if weakest is some(other) and other.yields_to(need) { other } else { need }
-    weakest = loser
     if @spares.get(taken) is some(spare) and spare.since <= need.at {
       taken += 1
     } else {
-      found = Shortfall { at: found?.at else need.at, loser }
+      first_unmet = first_unmet else need.at
+      competing = i + 1
     }
   }
 
-  found
-}
-
-fn Need.yields_to(self, other: Need) -> Bool {
-  (@turn, @is_for_empty, @stint) > (other.turn, other.is_for_empty, other.stint)
+  at = try first_unmet
+  rivals = @needs[..competing].filter(need => need.turn <= last_turn)
+  loser = rivals.max_by(it => (it.turn, it.is_for_empty, it.stint)) else panic("one is unmet")
+  Shortfall { at, loser }
 }

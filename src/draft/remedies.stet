@@ -19,6 +19,7 @@ pub fn Draft.remedies(edit self, shortage: Shortage) -> List<UnitId> {
     }
   }
 
+  @steps += 5 * found.size  // for the search to sift and sort them
   found
 }
 
