@@ -2,10 +2,10 @@
 
 ## Open questions about the spec
 
-1. **When a clerk chooses a truck, which one makes the old truck's later runs?** The chosen one makes
-   them all, as a stand-in would, since the old one no longer gets to the next (rule 1) and nothing
-   may be canceled (rule 15). That includes a later run whose truck a clerk had chosen, and the answer
-   doesn't list them.
+1. **May an unneeded empty be left off at the cost of a booking that was made later still?** Yes, if
+   the empty would have taken a spare. Its booking then takes one on the spot, and the load in between
+   gets the empty's, since both were booked first. An empty that has its own pieces is only left off
+   if that strands nobody.
 
 ## Rules that must always hold
 
@@ -34,6 +34,9 @@
     on.
 15. Choosing a truck cancels no booking, and changes no run's id, roads, times or driver.
 16. When choosing a truck gets 200, the run has the truck that the clerk chose.
+17. Within the limit that README.md gives, no booking is named as stranded if spares could carry it
+    along with all the kept ones.
+18. Pieces that stay coupled from one leg to the next keep their order.
 
 ## Other rules
 
@@ -78,6 +81,8 @@
   the next leg.
 - A truck that waits at a depot drops its empty trailers there, and any dolly that another run needs
   meanwhile, even if it then picks them up again.
+- Pieces that change places between two legs are dropped and picked up again, along with all that's
+  behind them.
 
 **Canceling**
 - Canceling a run cancels its whole booking, and takes off the empty trailers that were added for
@@ -101,9 +106,12 @@
 - The booking that was made first gets a spare, and an empty trailer counts for the booking that it's
   fetched for. A stranded booking holds on to no spare, and frees its own pieces. If two could each
   go only with the other's pieces, the first is kept.
-- A booking that would otherwise be stranded may go without all its empty trailers, or move one of
-  its pieces to an earlier train. Where bookings hang on one another in a circle, rule 13 comes
-  before the order of booking.
+- A run goes without an empty, on some legs or all, if that saves a booking and the one that it's
+  fetched for can take spares instead. That goes even for an empty that lacks nothing. Otherwise it
+  still rides, whether or not it's needed.
+- A booking that would otherwise be stranded may leave one of its own pieces to an earlier train, its
+  own or another's, and take a spare. Where bookings hang on one another in a circle, rules 13 and 17
+  come before the order of booking.
 - `changed` has the kept bookings in whose runs a piece was replaced, in order of departure. For an
   empty trailer, that's the booking whose run pulls it. Only losing an empty doesn't count.
 
@@ -127,6 +135,8 @@
   and one that isn't spare where and when the run begins (409 `not_spare`). None changes anything.
 - Any text that's no truck's code gets `not_a_truck`, even `k2`. A body with no text for `truck` gets
   400 before the run is looked at.
+- The chosen truck makes all the old one's later runs, as a stand-in would. That includes one whose
+  truck a clerk had chosen, and the answer doesn't list them.
 - The old truck is spare from the end of its trip before that run. Nothing is planned again, so a
   train keeps its wait and a run its drive back. Rules 10 and 11 are about making a booking.
 - A choice isn't remembered. A cancellation or a repair may replace that truck like any other.
@@ -137,6 +147,7 @@
   drive it. A new time or a higher limit doesn't rearrange what's booked.
 - A load that has left can't be rerouted, so such a change ahead of it is refused until it has set
   out on that road.
+- A newly entered piece counts as having always been at its depot.
 - A piece can be retired once its trips are over. Its code can be used again only if it never moved.
 
 **Staff**
@@ -158,7 +169,10 @@
 - A booking of tens of thousands of legs, or one that searches thousands of busy roads for dollies
   at several depots, runs out of time, gets 422 and changes nothing. So does a cancellation that
   strands some 15,000 long trains or more short ones. Cancel such a chain in parts, from its end.
-- Stand-ins run out of time too, at about 200,000 legs for one piece, or 10,000 whole long trains.
-  So does a chosen truck that takes over as many legs, or some 60,000 with the longest trains.
+- One stand-in or chosen truck can take over about 150,000 legs in long runs, 100,000 runs of one leg,
+  or 30,000 with the longest trains. Stand-ins can make up about 50,000 whole short trains, or 10,000
+  long ones. That's with drivers or without. Much more gets 422 or 413, and changes nothing.
+- On a schedule where most bookings hang on one another, a cancellation or a repair takes up to about
+  a second with 4,000 bookings ahead, and four with 7,000. With 15,000 it may get 422.
 - Other writes wait for a long cancellation, repair or choice of truck, or for a new limit on a road
   with many trains ahead. Each can take up to ten seconds.

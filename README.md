@@ -52,6 +52,22 @@ If one has left, or has forgotten their password:
 
 A fleet manager can only dismiss an earlier one, so nobody can lock out their successor.
 
+### The limit on saving bookings
+
+Before a cancellation or a repair names a booking as stranded, it searches for a way to carry it along
+with all the kept ones. It tries every choice of the other stranded bookings, and of which empty
+trailers ride. It doesn't look for the fewest stranded bookings, since the first to be booked gets a
+spare.
+
+**The search stops at 2 million steps for one booking, or 40 million in all,** which is about half a
+second. A step is about one look at a piece's trip, so the same request on the same schedule gets
+the same names on any machine. None of 36,000 random schedules, the largest with 80 loads, reached
+that limit. A loss that touches hundreds of bookings which all hang on one another often does.
+
+Past the limit there's one simple rule. In the order of booking, a booking is kept if the spares that
+are left will do for it alone, with all its empty trailers or with none. So one may then be named
+that could have gone together with another, or with other empties left off.
+
 ## Routes
 
 A *booking* is one load. A *run* is all that one truck does for it, and a *leg* is one train on one
@@ -100,7 +116,8 @@ an `idempotency-key` header is done only once.
   unless the caller named it and it hasn't left. It lists exactly the others that it cancels. A
   refusal lists those that it would have canceled, and at least one of them is unnamed or has left.
   - It isn't proved that those bookings are really stranded. When one goes ahead, it's checked that
-    the spares that are left couldn't have saved them. For a refusal, that's only tested.
+    the spares that are left couldn't have saved them. For a refusal, that's only tested, and so is
+    the search for other ways to save them.
   - It's only tested that a refusal saves nothing, that a booking can't itself be canceled once it
     has left, and that the reply has each stranded booking once and none that was already canceled.
 - **Stand-ins** (src/stand_ins.stet). Putting a stand-in in a train changes only which pieces go, and
@@ -114,8 +131,10 @@ an `idempotency-key` header is done only once.
   tested.
 - **Coupling lists** (src/views.stet). Each leg's `train` is the saved truck and then every trailer
   in order, with a dolly between each two. Picking up and dropping as told gives just that train's
-  pieces, and leaves the truck bare at the end. Finding a run's legs, saying which trailers are
-  loaded, sending the list, and that a piece is in the yard to be picked up are only tested.
+  pieces, and leaves the truck bare at the end. The pieces that are chosen to stay coupled between two
+  legs are in the same order in both trains. That the list drops all the others, finding a run's legs,
+  saying which trailers are loaded, sending the list, and that a piece is in the yard to be picked up
+  are only tested.
 - **Fleet managers** (src/roles.stet). The check on dismissals lets a manager dismiss only one who
   was added earlier. The newest may dismiss any other, and nobody may dismiss the newest. Putting
   the managers in order, and that the route obeys the check, are only tested.
@@ -160,6 +179,11 @@ change (src/model.tests):
 - Drivers can follow their coupling lists, which never change what's been done.
 - The checks on trips and deliveries refuse a bad trip, and accept a good one.
 
+On schedules of up to nine bookings, src/rescue.tests tries every other outcome of each cancellation
+and repair, to test that no named bookings could have gone along with the kept ones.
+
 Examples test the choice among pieces and runs that will do, who sees what, who may set a password,
 that old passwords and sessions stop working, races and crashes.
 src/cost.tests and test/busy.stet test that a booking stays quick however many others there are.
+test/three_months.stet and test/one_driver.stet test that cancellations, repairs and choices of truck
+are answered within three seconds, on a busy schedule and on 14,000 runs with one driver.
