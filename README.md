@@ -1,77 +1,92 @@
 # Road Train Trailer Bookings
 
-An HTTP service that books trucks, trailers and dollies for one-way freight runs. It makes up each
-train from pieces that will be at the depot, drops trailers where a road's limit shrinks, and adds
-empty trailers to other runs to get them where they're needed. Drivers get their coupling lists, and
-spares stand in for the pieces that a cancellation or a repair takes away. Either one first names the
-bookings that it would still strand. A clerk may choose another truck for a run.
-[NOTES.md](NOTES.md) has the rules.
+This HTTP service books trucks, trailers and dollies for one-way freight, and follows where each will
+be left for its next job. A fleet manager enters the depots, the roads and the equipment. Clerks book
+and cancel loads, and drivers get lists of what to couple and uncouple.
 
-## Running it
+## What it does
+
+A road *train* is a truck that pulls several trailers. Each trailer after the first rests on a *dolly*,
+which is a wheeled coupling. Trucks, trailers and dollies are all called *pieces*, and each road has a
+*limit* on how many trailers a train may have.
+
+A *booking* is one load, which is a number of full trailers to take from one depot to another. The
+service picks the route, and makes up trains from pieces that will be at the depot. A *run* is all that
+one truck does for a booking, and a *leg* is one train on one road. Where the limit shrinks, a train
+drops some trailers, and a truck takes them on separately. A run's *coupling list* tells its driver what
+to pick up before each leg, and what to drop after it.
+
+A piece is *spare* once it has made all its booked trips, if it's in service. If a depot will have too
+few spare trailers or dollies for a load, the service adds empty trailers, or *empties*, to other runs
+that are going there.
+
+Later bookings count on the pieces that earlier ones bring. So their trains may lack a piece when a clerk
+cancels a booking, or when the fleet manager takes a piece out of service, which is called a *repair*. A
+spare at that depot then *stands in*, and makes the missing piece's later trips too. A booking is
+*stranded* if one of its own trains would lack a piece that no spare can stand in for. The service then
+refuses the request, and names the stranded bookings. If the caller sends those names back, it goes
+ahead and cancels them too.
+
+[NOTES.md](NOTES.md) has the rules that must always hold, and the finer points.
+
+## Booking and canceling a load
+
+Build the server, and start it with a name and a password for the fleet manager's account.
 
     stet build
     MANAGER_NAME=meg MANAGER_PASSWORD='a long password' tmp/main
 
-Those two settings create the fleet manager's account. It listens on `HOST` and `PORT`
-(127.0.0.1:8080), and saves its data in the folder `DATA` (data). In another shell:
+It listens on `HOST` and `PORT` (127.0.0.1:8080), and saves its data in the folder `DATA` (data). While
+it has no other data, run this in another shell. It needs bash, curl and Python.
 
     url=127.0.0.1:8080
-    field() { python3 -c "import json, sys; print(json.load(sys.stdin)$1)"; }
-    token=$(curl -s $url/login --json '{"name":"meg","password":"a long password"}' | field '["token"]')
-    api() { curl -s -X $1 $url$2 -H "Authorization: Bearer $token" ${3:+--json} ${3:+"$3"}; echo; }
+    show() { python3 -c "import json, sys; it = json.load(sys.stdin); print($1, sep='\n')"; }
+    token=$(curl -s $url/login --json '{"name":"meg","password":"a long password"}' | show 'it["token"]')
+    api() { curl -s -X $1 $url$2 -H "Authorization: Bearer $token" ${3:+--json} ${3:+"$3"}; }
 
-    api PUT /depots/ASP '{"name":"Alice Springs"}'
-    api PUT /depots/PUG '{"name":"Port Augusta"}'
-    api PUT /depots/ADL '{"name":"Adelaide"}'
-    api PUT /roads/ASP/PUG '{"minutes":840,"max_trailers":2}'
-    api PUT /roads/PUG/ADL '{"minutes":240,"max_trailers":1}'
-    api POST /equipment '{"code":"K1","kind":"truck","depot":"ASP"}'
-    api POST /equipment '{"code":"T1","kind":"trailer","depot":"ASP"}'
-    api POST /equipment '{"code":"T2","kind":"trailer","depot":"ASP"}'
-    api POST /equipment '{"code":"D1","kind":"dolly","depot":"ASP"}'
+    # Enter three depots, two roads, and the pieces for one train of two trailers.
+    {
+      api PUT /depots/ASP '{"name":"Alice Springs"}'
+      api PUT /depots/PUG '{"name":"Port Augusta"}'
+      api PUT /depots/ADL '{"name":"Adelaide"}'
+      api PUT /roads/ASP/PUG '{"minutes":840,"max_trailers":2}'
+      api PUT /roads/PUG/ADL '{"minutes":240,"max_trailers":1}'
+      api POST /equipment '{"code":"K1","kind":"truck","depot":"ASP"}'
+      api POST /equipment '{"code":"T1","kind":"trailer","depot":"ASP"}'
+      api POST /equipment '{"code":"T2","kind":"trailer","depot":"ASP"}'
+      api POST /equipment '{"code":"D1","kind":"dolly","depot":"ASP"}'
+    } > /dev/null
 
-    # A double, which drops T2 at Port Augusta and comes back for it.
+    # Book two trailers to Adelaide, and print the run's coupling list.
     run=$(api POST /bookings '{"customer":"Red Centre Beef","from":"ASP","to":"ADL",
-      "departs":"2032-03-01T06:00:00+09:30","trailers":2}' | field '["runs"][0]')
-    api GET /runs/$run
+      "departs":"2032-03-01T06:00:00+09:30","trailers":2}' | show 'it["runs"][0]')
+    api GET /runs/$run |
+      show '*("{from} to {to}: pick up {pick_up}, drop {drop}".format(**leg) for leg in it["legs"])'
 
-    # A load back with the same truck, which canceling the first would strand.
+    # Book a load back with the same truck, and try to cancel the first.
     back=$(api POST /bookings '{"customer":"Outback Stores","from":"ADL","to":"ASP",
-      "departs":"2032-03-04T06:00:00+09:30","trailers":1}' | field '["id"]')
-    api POST /runs/$run/cancel '{}'
-    api POST /runs/$run/cancel '{"also_cancel":["'$back'"]}'
+      "departs":"2032-03-04T06:00:00+09:30","trailers":1}' | show 'it["id"]')
+    api POST /runs/$run/cancel '{}' | show 'it["error"] + ": " + it["bookings"][0]["customer"]'
 
-### Replacing a fleet manager
+    # Agree to cancel both, and print what became of the load back.
+    api POST /runs/$run/cancel '{"also_cancel":["'$back'"]}' > /dev/null
+    api GET /bookings/$back | show 'it["status"]'
 
-If one has left, or has forgotten their password:
+It prints these lines.
 
-1. Start the server again with a new `MANAGER_NAME` and its `MANAGER_PASSWORD`. The name has to be
-   one that no member of staff has ever had, or nobody is added and no password changes.
-2. Sign in as the new manager, and find the old one's id in `GET /staff`.
-3. Send `DELETE /staff/:id`. Until then, the old password and sessions still work.
+    ASP to PUG: pick up ['T1', 'D1', 'T2'], drop ['D1', 'T2']
+    PUG to ADL: pick up [], drop ['T1']
+    ADL to PUG: pick up [], drop []
+    PUG to ADL: pick up ['T2'], drop ['T2']
+    would_strand: Outback Stores
+    canceled
 
-A fleet manager can only dismiss an earlier one, so nobody can lock out their successor.
-
-### The limit on saving bookings
-
-Before a cancellation or a repair names a booking as stranded, it searches for a way to carry it along
-with all the kept ones. It tries every choice of the other stranded bookings, and of which empty
-trailers ride. It doesn't look for the fewest stranded bookings, since the first to be booked gets a
-spare.
-
-**The search stops at 2 million steps for one booking, or 40 million in all,** which is about half a
-second. A step is about one look at a piece's trip, so the same request on the same schedule gets
-the same names on any machine. None of 36,000 random schedules, the largest with 80 loads, reached
-that limit. A loss that touches hundreds of bookings which all hang on one another often does.
-
-Past the limit there's one simple rule. In the order of booking, a booking is kept if the spares that
-are left will do for it alone, with all its empty trailers or with none. So one may then be named
-that could have gone together with another, or with other empties left off.
+The last road allows only one trailer, so the truck drops T2 at Port Augusta and comes back for it. The
+first cancellation is refused, since Outback Stores would have no truck or trailer in Adelaide.
 
 ## Routes
 
-A *booking* is one load. A *run* is all that one truck does for it, and a *leg* is one train on one
-road. Each role may also do what the roles above it in this table may.
+Each role may also do what the roles above it in this table may.
 
 | Who | Route | Body, or what it gives |
 |-|-|-|
@@ -102,56 +117,47 @@ an `idempotency-key` header is done only once.
 
 ## What's proved and what's tested
 
-**Proved.** The proofs assume that the store saves and finds data correctly.
+`stet prove --thorough` checks the proofs, and `stet test --thorough --scripts` runs all the tests.
+
+### Proved
+
+These hold for every input, provided that the store saves and finds data correctly.
+
 - **Trains** (src/train.stet). Every train that any code can make has one dolly for every trailer
-  after the first, and no more trailers than the limit that's saved with it. That this is its road's
-  limit is checked on every change.
-- **Drivers** (src/drivers.stet). No route can give a driver two runs at once. That a run's times
-  cover its legs is checked on every change, and that a free driver is accepted is only tested.
+  after the first, and no more trailers than the limit that's saved with it.
+- **Drivers** (src/drivers.stet). No route can give a driver two runs whose times overlap.
 - **Trips** (src/joins.stet). Every piece starts a trip where its previous trip ended, once it has
   got there, and so is never on two trains at once. This is checked on every change, next to the
-  legs that changed, and it's proved that this keeps the rule for the whole schedule. Finding a
-  piece's trips is only tested, and so is that a good change passes the check.
+  legs that changed. What's proved is that this check keeps the rule for the whole schedule.
 - **Canceling and repairs** (src/cancellation.stet). One that goes ahead cancels no other booking
   unless the caller named it and it hasn't left. It lists exactly the others that it cancels. A
   refusal lists those that it would have canceled, and at least one of them is unnamed or has left.
-  - It isn't proved that those bookings are really stranded. When one goes ahead, it's checked that
-    the spares that are left couldn't have saved them. For a refusal, that's only tested, and so is
-    the search for other ways to save them.
-  - It's only tested that a refusal saves nothing, that a booking can't itself be canceled once it
-    has left, and that the reply has each stranded booking once and none that was already canceled.
 - **Stand-ins** (src/stand_ins.stet). Putting a stand-in in a train changes only which pieces go, and
-  no run's id, roads, times or driver. The cancellation or repair that called for it may still take
-  empty trailers off a kept booking's trains. Which spares stand in, and which empties come off, is
-  only tested.
+  no run's id, roads, times or driver.
 - **Choosing a truck** (src/truck_choice.stet). It cancels no booking, and changes no run's id, roads,
-  times or driver. A refusal changes nothing, and nor does choosing the truck that the run has. That
-  the run then has the chosen truck on every leg, with the same trailers and dollies, is checked on
-  every call. Which choices are refused, which later runs change trucks, and the reply are only
-  tested.
+  times or driver. A refusal changes nothing, and nor does choosing the truck that the run has.
 - **Coupling lists** (src/views.stet). Each leg's `train` is the saved truck and then every trailer
   in order, with a dolly between each two. Picking up and dropping as told gives just that train's
   pieces, and leaves the truck bare at the end. The pieces that are chosen to stay coupled between two
-  legs are in the same order in both trains. That the list drops all the others, finding a run's legs,
-  saying which trailers are loaded, sending the list, and that a piece is in the yard to be picked up
-  are only tested.
+  legs are in the same order in both trains.
 - **Fleet managers** (src/roles.stet). The check on dismissals lets a manager dismiss only one who
-  was added earlier. The newest may dismiss any other, and nobody may dismiss the newest. Putting
-  the managers in order, and that the route obeys the check, are only tested.
+  was added earlier. The newest may dismiss any other, and nobody may dismiss the newest.
 
-**Checked on every change,** which isn't saved if it breaks one of these (src/state.stet):
+### Checked on every change
+
+A change isn't saved if it breaks one of these rules (src/state.stet).
+
 - Trips join up, and a booking keeps just its runs, with their roads, times and numbers of loaded
   trailers, until it's canceled. So a cancellation can't leave a stranded booking unnamed. Its own
   trailers and dollies change only with a cancellation or a repair, and then no driver does.
 - A run that gets another truck without a cancellation or a repair has it on every leg, and keeps its
-  driver, trailers and dollies.
+  driver, trailers and dollies. Choosing a truck also checks that it's the chosen one.
 - A change cancels at most one booking, or takes one piece out of service, besides what that strands.
   No booking is canceled as stranded if the spares that are left could make up all its trains, either
   with all the empty trailers that can still ride or with none.
-- No train gains a piece that's out of service, and one that's taken out has no trip after its job.
-  Where that job ends is only tested.
-- Every trailer of a load gets to its destination, and does nothing else on the way. That it's
-  enough to look at the loads next to a changed leg is only tested.
+- No train gains a piece that's out of service, and one that's taken out has no trip after the job
+  that it has set out on.
+- Every trailer of a load gets to its destination, and does nothing else on the way.
 - A train is made of different pieces of the fleet, each of the right kind, and has its road's
   limit.
 - A train that has left doesn't change.
@@ -163,8 +169,26 @@ an `idempotency-key` header is done only once.
 - Only the fleet manager changes depots, roads and equipment, and drivers don't change bookings.
 - The saved order of fleet managers only grows at its end.
 
-**Only tested,** against a model that replays every trip, on five depots whose roads open, close and
-change (src/model.tests):
+### Only tested
+
+The proofs and checks above leave these gaps, which only tests cover.
+
+- **Drivers.** A driver who's free can be given a run.
+- **Trips.** A piece's trips are all found, and a good change passes the checks. To check deliveries,
+  it's enough to look at the loads next to a changed leg.
+- **Canceling and repairs.** A refusal saves nothing, and a booking can't itself be canceled once it
+  has left. The reply has each stranded booking once, and none that was already canceled. A piece
+  that's taken out of service stops where its job ends.
+- **Stranding.** The bookings that are named are really stranded. On schedules of up to nine bookings,
+  src/rescue.tests tries every other outcome, to see that none could have gone with the kept ones.
+- **Choosing a truck.** The reply shows the run as it then is.
+- **Coupling lists.** The list that's sent has all of a run's legs, and says which trailers are loaded.
+  It drops every piece that doesn't stay coupled, and a piece is in the yard when it's to be picked up.
+- **Fleet managers.** They're put in the right order, and the route obeys the check on dismissals.
+
+These are tested against a model that replays every trip, on five depots whose roads open, close and
+change (src/model.tests).
+
 - A load takes the quickest route, and does nothing to other runs but add its empty trailers.
 - A load is refused, or runs a short train, only for a piece that's missing and can't be fetched. A
   short train is only looked at if its booking fetched nothing.
@@ -179,11 +203,35 @@ change (src/model.tests):
 - Drivers can follow their coupling lists, which never change what's been done.
 - The checks on trips and deliveries refuse a bad trip, and accept a good one.
 
-On schedules of up to nine bookings, src/rescue.tests tries every other outcome of each cancellation
-and repair, to test that no named bookings could have gone along with the kept ones.
-
 Examples test the choice among pieces and runs that will do, who sees what, who may set a password,
 that old passwords and sessions stop working, races and crashes.
 src/cost.tests and test/busy.stet test that a booking stays quick however many others there are.
 test/three_months.stet and test/one_driver.stet test that cancellations, repairs and choices of truck
 are answered within three seconds, on a busy schedule and on 14,000 runs with one driver.
+
+## The limit on saving bookings
+
+Before a cancellation or a repair names a booking as stranded, it searches for a way to carry it along
+with all the kept ones. It tries every choice of the other stranded bookings, and of which empty
+trailers ride. It doesn't look for the fewest stranded bookings, since the first to be booked gets a
+spare.
+
+**The search stops at 2 million steps for one booking, or 40 million in all,** which is about half a
+second. A step is about one look at a piece's trip, so the same request on the same schedule gets
+the same names on any machine. None of 36,000 random schedules, the largest with 80 loads, reached
+that limit. A loss that touches hundreds of bookings which all hang on one another often does.
+
+Past the limit there's one simple rule. In the order of booking, a booking is kept if the spares that
+are left will do for it alone, with all its empty trailers or with none. So one may then be named
+that could have gone together with another, or with other empties left off.
+
+## Replacing a fleet manager
+
+If a fleet manager has left, or has forgotten their password, take these steps.
+
+1. Start the server again with a new `MANAGER_NAME` and its `MANAGER_PASSWORD`. The name has to be
+   one that no member of staff has ever had, or nobody is added and no password changes.
+2. Sign in as the new manager, and find the old one's id in `GET /staff`.
+3. Send `DELETE /staff/:id`. Until then, the old password and sessions still work.
+
+A fleet manager can only dismiss an earlier one, so nobody can lock out their successor.
