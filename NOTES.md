@@ -1,26 +1,23 @@
 # Notes
 
-## Open questions about the spec
-
-1. **May an unneeded empty be left off at the cost of a booking that was made later still?** Yes, if
-   the empty would have taken a spare. Its booking then takes one on the spot, and the load in between
-   gets the empty's, since both were booked first. An empty that has its own pieces is only left off
-   if that strands nobody.
+README.md explains the words that are used here.
 
 ## Rules that must always hold
 
 1. Every piece starts a trip where its previous trip ended, and not before it has got there.
 2. Each train has one dolly for every trailer after the first.
 3. No train is longer than its road allows.
-4. Every trailer of a booked load gets to the load's destination.
+4. Every trailer of a booked load gets to the load's destination, and a load never changes trailers
+   on its way.
 5. Canceling a run names every later booking that it would strand and no other, and no booking is
    canceled unless the clerk named it.
 6. Once a train has left, it doesn't change, and nor does a pick-up or a drop that has been made.
-   Picking up and dropping as the coupling list says gives each leg's train.
+   Picking up and dropping as the coupling list says gives each leg's train, and the pieces that
+   stay coupled keep their order.
 7. Only the fleet manager changes depots, roads and equipment, and drivers change no booking.
 8. Until it's canceled, a booking keeps its runs, with their ids, roads, times and numbers of loaded
-   trailers. A stand-in changes only which pieces go, and no driver. A load never changes trailers
-   on its way.
+   trailers. A stand-in or a chosen truck changes only which pieces go, so it changes no driver and
+   cancels no booking.
 9. A driver never has two runs at once.
 10. As it's booked, every train leaves at the load's departure time, or else at the moment that the
     last of its own truck, loaded trailers and dollies gets to the depot.
@@ -29,36 +26,41 @@
 12. Only a fleet manager can set another person's password, and nobody can dismiss the newest fleet
     manager.
 13. No booking is canceled as stranded if the spares that are left afterwards could have stood in for
-    all that it lacked.
+    all that it lacked. That holds even past the search's limit, which README.md gives. Within the
+    limit, none is named as stranded if there's any way for spares to carry it with all the kept ones.
 14. A piece that's out of service is given no trip, and makes none beyond the job that it had set out
     on.
-15. Choosing a truck cancels no booking, and changes no run's id, roads, times or driver.
-16. When choosing a truck gets 200, the run has the truck that the clerk chose.
-17. Within the limit that README.md gives, no booking is named as stranded if spares could carry it
-    along with all the kept ones.
-18. Pieces that stay coupled from one leg to the next keep their order.
+15. When choosing a truck gets 200, the run has the truck that the clerk chose.
 
 ## Other rules
+
+**Spares**
+- A piece is spare only after its last booked trip, even if it stands idle before that. So none is
+  swapped to make room for a new booking.
+- It's spare from the moment that it arrives, since a road's `minutes` include coupling, loading and
+  rest. A newly entered piece counts as having always been at its depot.
+- While a load is being booked, a truck that has finished its part of it is spare, and one whose
+  train is waiting for a dolly isn't.
+- In a cancellation or a repair, a piece that can't make its next trip is spare, since it loses that
+  trip either way. A stranded booking holds on to no spare, and frees its own pieces. But a load that
+  has left frees no piece in the middle of a job, even where a refusal names it.
+- A truck that a clerk replaces on a run is spare from the end of its trip before that run.
 
 **Booking**
 - A load takes the route with the least driving time, whatever its limits. It leaves exactly at
   `departs`, and all its trailers and a truck have to be at its depot by then.
-- A road's `minutes` include coupling, loading and rest, so a piece may leave the moment it arrives.
 - Trains are as long as each road allows. A load that's longer than that goes in several, and
   they're joined up again where the limit grows.
 - A load is refused if its first depot lacks the dollies for full trains. Further on, a train has
   the dollies that are there, or can be fetched, by the time that it could leave in full.
 - A train that's cut short takes the trailers that came first, and leaves as soon as they, its
   dollies and a truck are there. While it waits for a dolly, the next train may pass it.
-- A loaded trailer that's dropped where the limit shrinks is still delivered, under the same
-  booking. A spare truck at that depot takes it on, unless one of the booking's own can drive back
-  and get it away strictly sooner. A truck that has finished its part of the load there is spare.
+- Where a loaded trailer is dropped because the limit shrinks, a spare truck at that depot takes it
+  on, unless one of the booking's own can drive back and get it away strictly sooner.
 - A truck doesn't drive back just to bring a dolly. So a train is cut short where its only dolly
   would have come behind such a truck, and that can make the load later.
-- Trains get their trucks in the order that their trailers came, and a truck isn't spare while its
-  train waits for a dolly. So another may drive back for the next train.
-- No piece is swapped to make room for a new booking. So it's spare only after its last booked trip,
-  even if it stands idle before that.
+- Trains get their trucks in the order that their trailers came. So while one waits for a dolly,
+  another truck may drive back for the next.
 - A truck is never fetched. To move one, book a load of 0 trailers.
 - Of the pieces that will do, a booking keeps its own, and otherwise takes the last to arrive.
 
@@ -87,31 +89,27 @@
 **Canceling**
 - Canceling a run cancels its whole booking, and takes off the empty trailers that were added for
   it and haven't left. The booking stays on the list, and its runs are removed.
-- A cancellation that would strand other bookings is refused with their names. It goes ahead, taking
-  them with it, when the clerk sends those names back.
-- A booking is stranded if one of its own trains would lack a piece that no spare can stand in for.
-  That's judged with all the stranded bookings gone, so one whose piece then never leaves is kept.
+- Whether a booking is stranded is judged with all the stranded ones gone, so one whose piece then
+  never leaves is kept.
 - A run goes without an empty trailer if there's no spare for it or for its dolly. If that was its
   first, the next goes straight behind the truck, and leaves its dolly.
 - A booking that has left can't be canceled, and nor can one that would strand it.
 - An id in `also_cancel` that isn't stranded is ignored.
 
 **Stand-ins**
-- A spare is in service, and at the depot in time with no more trips booked. The last to arrive
-  stands in, and then the code that sorts first. It also makes the missing piece's later trips.
-  Nothing is fetched, and no train is delayed.
-- A piece that can't make its next trip counts as spare, since it loses that trip either way.
-- A load that has left frees no piece in the middle of a job, even where a refusal names it.
+- Of the spares that are at the depot in time, the last to arrive stands in, and then the code that
+  sorts first. Nothing is fetched.
 - A stand-in for a loaded trailer has to be there by the load's `departs`, even for a later train.
 - The booking that was made first gets a spare, and an empty trailer counts for the booking that it's
-  fetched for. A stranded booking holds on to no spare, and frees its own pieces. If two could each
-  go only with the other's pieces, the first is kept.
+  fetched for. If two could each go only with the other's pieces, the first is kept.
 - A run goes without an empty, on some legs or all, if that saves a booking and the one that it's
-  fetched for can take spares instead. That goes even for an empty that lacks nothing. Otherwise it
-  still rides, whether or not it's needed.
+  fetched for can take spares instead. Otherwise it rides, whether or not it's needed.
+- If that empty would have taken a spare, it's left off even at the cost of a still later booking.
+  Its own booking takes a spare on the spot, and the saved one gets the empty's, since both were
+  booked first. An empty that has its own pieces is only left off if that strands nobody.
 - A booking that would otherwise be stranded may leave one of its own pieces to an earlier train, its
-  own or another's, and take a spare. Where bookings hang on one another in a circle, rules 13 and 17
-  come before the order of booking.
+  own or another's, and take a spare. Where bookings hang on one another in a circle, rule 13 comes
+  before the order of booking.
 - `changed` has the kept bookings in whose runs a piece was replaced, in order of departure. For an
   empty trailer, that's the booking whose run pulls it. Only losing an empty doesn't count.
 
@@ -122,7 +120,7 @@
 - A loaded trailer hasn't set out while it waits at its first depot, even if the rest of its load has
   left. So it's replaced by a spare that was there by the load's `departs`. With none, the answer is
   409 `would_strand_under_way`.
-- It's never spare until it's put back, and nothing is swapped back then. It can still be retired.
+- Nothing is swapped back when a piece is put back in service.
 - Taking it out again, or putting it back again, succeeds and changes nothing. An unknown or retired
   code gets 404.
 
@@ -135,11 +133,9 @@
   and one that isn't spare where and when the run begins (409 `not_spare`). None changes anything.
 - Any text that's no truck's code gets `not_a_truck`, even `k2`. A body with no text for `truck` gets
   400 before the run is looked at.
-- The chosen truck makes all the old one's later runs, as a stand-in would. That includes one whose
-  truck a clerk had chosen, and the answer doesn't list them.
-- The old truck is spare from the end of its trip before that run. Nothing is planned again, so a
-  train keeps its wait and a run its drive back. Rules 10 and 11 are about making a booking.
-- A choice isn't remembered. A cancellation or a repair may replace that truck like any other.
+- A choice isn't remembered. A cancellation, a repair or a choice for one of that truck's earlier
+  runs may replace it like any other. A choice's answer doesn't list the later runs that it changes.
+- Nothing is planned again, so a train keeps its wait and a run its drive back.
 
 **Roads and equipment**
 - A road goes both ways, and two depots have at most one between them. Its limit is in trailers.
@@ -147,18 +143,17 @@
   drive it. A new time or a higher limit doesn't rearrange what's booked.
 - A load that has left can't be rerouted, so such a change ahead of it is refused until it has set
   out on that road.
-- A newly entered piece counts as having always been at its depot.
 - A piece can be retired once its trips are over. Its code can be used again only if it never moved.
 
 **Staff**
 - A driver may set out on one run at the moment that another ends, and can be changed until the run
   is over. Dismissing a driver leaves their unfinished runs with none.
 - A fleet manager chooses a clerk's or a driver's first password, and any that replaces a forgotten
-  one, and so knows it until they change it. Their name, id, role and runs stay.
+  one, and so knows it until they change it.
 - Setting a password gets 400 if hiring would refuse it, then 404 for an unknown or dismissed id,
   and then 403 for a fleet manager's id, even the caller's own.
-- A fleet manager can dismiss only the fleet managers who were added before them. Any who were saved
-  before the service recorded that order come first, by the clock's time when each was added.
+- Fleet managers who were saved before the service recorded their order count as the earliest, by
+  the clock's time when each was added.
 - A dismissed fleet manager's login gets 401, and a dismissed clerk's or driver's gets 403. Their
   names can't be used again.
 
@@ -171,7 +166,7 @@
   strands some 15,000 long trains or more short ones. Cancel such a chain in parts, from its end.
 - One stand-in or chosen truck can take over about 150,000 legs in long runs, 100,000 runs of one leg,
   or 30,000 with the longest trains. Stand-ins can make up about 50,000 whole short trains, or 10,000
-  long ones. That's with drivers or without. Much more gets 422 or 413, and changes nothing.
+  long ones. Much more gets 422 or 413, and changes nothing.
 - On a schedule where most bookings hang on one another, a cancellation or a repair takes up to about
   a second with 4,000 bookings ahead, and four with 7,000. With 15,000 it may get 422.
 - Other writes wait for a long cancellation, repair or choice of truck, or for a new limit on a road
