@@ -5,7 +5,13 @@ import json { Json }
 import web
 import ./harness { Booking, add_piece, book, log_in, put_depot, put_road, send_in_time, start }
 
-// Each load is three digits: its two depots and its trailers. REVIEWS.md says how they were drawn.
+// Each load is three digits: its two depots and its trailers. This Python draws them:
+//
+//     import random
+//     r = random.Random(1)
+//     for _ in range(4320):  # a load every half hour for 90 days
+//         a, b = r.sample(range(10), 2)
+//         print(f"{a}{b}{r.randint(1, 3)}")
 const loads: [u8] = embed "loads.txt"
 
 data Named is Json { id: Text }
