@@ -2,6 +2,7 @@
 // 2027-03-01 just after 09:00 UTC.
 import json
 import tasks
+import time
 import server/access_test { Customer }
 import server/request_search
 import server/scenarios {
@@ -124,6 +125,13 @@ fn add_piece(manager: TestClient, code: Str, kind: Str, depot: Str) -> Reply {
   manager.post("/equipment", form.finish())
 }
 
+// `codes` is a list such as "K1 T1".
+fn enter_pieces(manager: TestClient, codes: Str, depot: Str) {
+  for code in codes.words() {
+    expect add_piece(manager, code, kind_of(code).name, depot).status() == 201
+  }
+}
+
 test "the fleet manager enters each piece once, at a known depot" {
   with_server(() => {
     manager = log_in("meg")
@@ -143,25 +151,29 @@ test "the fleet manager enters each piece once, at a known depot" {
 fn open_for_business() -> TestClient {
   manager = log_in("meg")
   enter_highway(manager)
-  for code in "K1 T1 T2 T3 D1 D2".words() {
-    expect add_piece(manager, code, kind_of(code).name, "DRW").status() == 201
-  }
-
+  enter_pieces(manager, "K1 T1 T2 T3 D1 D2", "DRW")
   expect hire(manager, "col", "clerk").status() == 201
   log_in("col")
 }
 
-// Books a load for 06:00 on a day of March 2027.
-fn book(clerk: TestClient, from: Str, to: Str, day_of_month: Int, trailers: Int) -> Reply {
+// 06:00 on a day of March 2027.
+fn on_march(day_of_month: Int) -> Moment { at_hour(24 * (day_of_month - 2) + 6) }
+
+// Hour 0 is just under 15 hours after a scene starts.
+fn at_hour(hour: Int) -> Moment {
+  first = time.parse("2027-03-02T00:00:00Z") else panic("it's a valid time")
+  first + 1h * hour
+}
+
+fn book(clerk: TestClient, from: Str, to: Str, departs: Moment, trailers: Int) -> Reply {
   form = json.object().put("customer", "Top End Mangoes").put("from", from).put("to", to)
-  departs = "2027-03-{day_of_month.zero_pad(2)}T06:00:00Z"
-  clerk.post("/bookings", form.put("departs", departs).put("trailers", trailers).finish())
+  clerk.post("/bookings", form.put("departs", "{departs}").put("trailers", trailers).finish())
 }
 
 test "a clerk books a triple from Darwin to Adelaide" {
   with_server(() => {
     clerk = open_for_business()
-    booked = book(clerk, "DRW", "ADL", 2, 3)
+    booked = book(clerk, "DRW", "ADL", on_march(2), 3)
     expect booked.status() == 201 and booked.json_at("trailers") == `["T1","T2","T3"]`
     expect booked.text_at("arrives") == "2027-03-04T02:00:00.000Z"
 
@@ -180,25 +192,25 @@ test "a load that can't be booked is refused with the reason, and holds nothing"
   with_server(() => {
     clerk = open_for_business()
     expect log_in("meg").put("/depots/HBA", `{"name":"Hobart"}`).status() == 200
-    expect book(clerk, "DRW", "HBA", 2, 1).text_at("error") == "no_route"
-    expect book(clerk, "DRW", "MEL", 2, 1).status() == 404
-    expect book(clerk, "DRW", "DRW", 2, 1).text_at("error") == "same_depot"
-    expect book(clerk, "DRW", "ASP", 1, 1).text_at("error") == "bad_departure"
-    expect book(clerk, "DRW", "ASP", 2, -1).status() == 400
+    expect book(clerk, "DRW", "HBA", on_march(2), 1).text_at("error") == "no_route"
+    expect book(clerk, "DRW", "MEL", on_march(2), 1).status() == 404
+    expect book(clerk, "DRW", "DRW", on_march(2), 1).text_at("error") == "same_depot"
+    expect book(clerk, "DRW", "ASP", on_march(1), 1).text_at("error") == "bad_departure"
+    expect book(clerk, "DRW", "ASP", on_march(2), -1).status() == 400
 
-    short = book(clerk, "DRW", "ASP", 2, 4)
+    short = book(clerk, "DRW", "ASP", on_march(2), 4)
     expect short.status() == 409
     expect short.text_at("message") == "DRW will be a trailer short at 2027-03-02T06:00:00.000Z"
-    expect book(clerk, "DRW", "ASP", 2, 3).status() == 201
+    expect book(clerk, "DRW", "ASP", on_march(2), 3).status() == 201
   })
 }
 
 test "bookings are listed in order of departure" {
   with_server(() => {
     clerk = open_for_business()
-    expect add_piece(log_in("meg"), "K2", "truck", "ADL").status() == 201
-    expect book(clerk, "DRW", "ASP", 5, 1).status() == 201
-    expect book(clerk, "ADL", "PUG", 3, 0).status() == 201
+    enter_pieces(log_in("meg"), "K2", "ADL")
+    expect book(clerk, "DRW", "ASP", on_march(5), 1).status() == 201
+    expect book(clerk, "ADL", "PUG", on_march(3), 0).status() == 201
     expect clerk.get("/bookings").text_at("items.0.from") == "ADL"
     expect clerk.get("/bookings?since=2027-03-04T00:00:00Z").text_at("items.0.from") == "DRW"
   })
@@ -207,8 +219,10 @@ test "bookings are listed in order of departure" {
 test "when clerks race for the one truck, just one gets it" {
   with_server(() => {
     clerk = open_for_business()
-    statuses =
-      simulate(only: [], () => tasks.map_index(3, _ => book(clerk, "DRW", "ASP", 2, 1).status()))
+    statuses = simulate(
+      only: [],
+      () => tasks.map_index(3, _ => book(clerk, "DRW", "ASP", on_march(2), 1).status()),
+    )
     expect statuses.sorted() == [201, 409, 409]
   })
 }
@@ -216,8 +230,8 @@ test "when clerks race for the one truck, just one gets it" {
 test "whatever fails, an acknowledged booking is kept and a retry doesn't book it twice" {
   with_server(() => {
     clerk = open_for_business().with_header("idempotency-key", "mangoes")
-    first = simulate(() => book(clerk, "DRW", "ADL", 2, 3))
-    retry = book(clerk, "DRW", "ADL", 2, 3)
+    first = simulate(() => book(clerk, "DRW", "ADL", on_march(2), 3))
+    retry = book(clerk, "DRW", "ADL", on_march(2), 3)
     expect retry.status() == 201
     if first.end is :status(201) { expect retry.text_at("id") == first.text_at("id") }
 
@@ -231,8 +245,8 @@ test "whatever fails, an acknowledged booking is kept and a retry doesn't book i
 test "a load that's short of a trailer has one added to a run that's going its way" {
   with_server(() => {
     clerk = open_for_business()
-    host = book(clerk, "DRW", "ASP", 2, 1).text_at("runs.0")
-    double = book(clerk, "ASP", "ADL", 4, 2)
+    host = book(clerk, "DRW", "ASP", on_march(2), 1).text_at("runs.0")
+    double = book(clerk, "ASP", "ADL", on_march(4), 2)
     expect double.json_at("empties_on") == "[\"{host}\"]"
 
     run = clerk.get("/runs/{host}")
@@ -252,9 +266,9 @@ fn status_of(clerk: TestClient, id: Str) -> Text { clerk.get("/bookings/{id}").t
 test "canceling a run names what it would strand, and goes ahead once the clerk names them all" {
   with_server(() => {
     clerk = open_for_business()
-    first = book(clerk, "DRW", "ASP", 2, 2)
-    second = book(clerk, "ASP", "PUG", 4, 2).text_at("id")
-    third = book(clerk, "PUG", "ADL", 6, 1).text_at("id")
+    first = book(clerk, "DRW", "ASP", on_march(2), 2)
+    second = book(clerk, "ASP", "PUG", on_march(4), 2).text_at("id")
+    third = book(clerk, "PUG", "ADL", on_march(6), 1).text_at("id")
     run = "/runs/{first.text_at("runs.0")}"
 
     for refused in [clerk.post("{run}/cancel", "\{}"), cancel(clerk, run, [second])] {
@@ -285,7 +299,7 @@ test "a later booking's id sorts after an earlier one's, even across a restart" 
       }
 
       (from, to) = if i % 2 == 0 { ("DRW", "ASP") } else { ("ASP", "DRW") }
-      ids.push(book(clerk, from, to, 2 + i, 1).text_at("id"))
+      ids.push(book(clerk, from, to, on_march(2 + i), 1).text_at("id"))
     }
 
     expect ids.is_sorted()
@@ -295,8 +309,8 @@ test "a later booking's id sorts after an earlier one's, even across a restart" 
 test "naming a booking that isn't stranded doesn't cancel it" {
   with_server(() => {
     clerk = open_for_business()
-    first = book(clerk, "DRW", "ASP", 2, 1).text_at("id")
-    second = book(clerk, "ASP", "PUG", 4, 1).text_at("id")
+    first = book(clerk, "DRW", "ASP", on_march(2), 1).text_at("id")
+    second = book(clerk, "ASP", "PUG", on_march(4), 1).text_at("id")
     expect cancel(clerk, "/bookings/{second}", [first]).int_at("stranded.size") == 0
     expect status_of(clerk, first) == "booked"
 
@@ -308,9 +322,9 @@ test "naming a booking that isn't stranded doesn't cancel it" {
 test "a run that a load under way is counting on can't be canceled" {
   with_server(() => {
     clerk = open_for_business()
-    expect add_piece(log_in("meg"), "K2", "truck", "ADL").status() == 201
-    relief = book(clerk, "ADL", "PUG", 3, 0).text_at("id")
-    triple = book(clerk, "DRW", "ADL", 2, 3)
+    enter_pieces(log_in("meg"), "K2", "ADL")
+    relief = book(clerk, "ADL", "PUG", on_march(3), 0).text_at("id")
+    triple = book(clerk, "DRW", "ADL", on_march(2), 3)
     expect triple.int_at("runs.size") == 2
 
     wait(day)
@@ -324,12 +338,12 @@ test "a run that a load under way is counting on can't be canceled" {
 test "a cancellation that races a booking of its pieces never strands it" {
   with_server(() => {
     clerk = open_for_business()
-    first = book(clerk, "DRW", "ASP", 2, 1).text_at("id")
+    first = book(clerk, "DRW", "ASP", on_march(2), 1).text_at("id")
     statuses = simulate(only: [], () => tasks.map_index(2, i => {
       reply = if i == 0 {
         cancel(clerk, "/bookings/{first}")
       } else {
-        book(clerk, "ASP", "PUG", 4, 1)
+        book(clerk, "ASP", "PUG", on_march(4), 1)
       }
 
       reply.status()
@@ -349,7 +363,7 @@ test "a driver gets the coupling lists of their own unfinished runs" {
     dot_id = hire(log_in("meg"), "dot", "driver").text_at("id")
     expect hire(log_in("meg"), "dan", "driver").status() == 201
     (dot, dan) = (log_in("dot"), log_in("dan"))
-    run_id = book(clerk, "DRW", "ADL", 2, 3).text_at("runs.0")
+    run_id = book(clerk, "DRW", "ADL", on_march(2), 3).text_at("runs.0")
     expect dot.get("/runs/{run_id}").status() == 404
     expect assign(clerk, run_id, dot_id).text_at("driver") == dot_id
 
@@ -381,11 +395,11 @@ test "a driver gets the coupling lists of their own unfinished runs" {
 test "a run's driver is a current driver who isn't on another run at the time" {
   with_server(() => {
     (clerk, manager) = (open_for_business(), log_in("meg"))
-    expect add_piece(manager, "K2", "truck", "DRW").status() == 201
+    enter_pieces(manager, "K2", "DRW")
     dot_id = hire(manager, "dot", "driver").text_at("id")
-    first = book(clerk, "DRW", "PUG", 2, 1).text_at("runs.0")
-    overlapping = book(clerk, "DRW", "ASP", 3, 1).text_at("runs.0")
-    later = book(clerk, "PUG", "ADL", 4, 1).text_at("runs.0")
+    first = book(clerk, "DRW", "PUG", on_march(2), 1).text_at("runs.0")
+    overlapping = book(clerk, "DRW", "ASP", on_march(3), 1).text_at("runs.0")
+    later = book(clerk, "PUG", "ADL", on_march(4), 1).text_at("runs.0")
     for run_id in [later, first, first] { expect assign(clerk, run_id, dot_id).status() == 200 }
     expect assign(clerk, overlapping, dot_id).text_at("error") == "driver_busy"
     expect assign(clerk, overlapping, "nobody").text_at("error") == "not_a_driver"
@@ -402,12 +416,9 @@ test "a run's driver is a current driver who isn't on another run at the time" {
 test "when clerks race to give one driver runs that overlap, just one does" {
   with_server(() => {
     (clerk, manager) = (open_for_business(), log_in("meg"))
-    for code in ["K2", "K3"] {
-      expect add_piece(manager, code, "truck", "DRW").status() == 201
-    }
-
+    enter_pieces(manager, "K2 K3", "DRW")
     dot_id = hire(manager, "dot", "driver").text_at("id")
-    run_ids = List.filled_by(3, _ => book(clerk, "DRW", "ASP", 2, 0).text_at("runs.0"))
+    run_ids = List.filled_by(3, _ => book(clerk, "DRW", "ASP", on_march(2), 0).text_at("runs.0"))
     statuses =
       simulate(only: [], () => tasks.map_index(3, i => assign(clerk, run_ids[i], dot_id).status()))
     expect statuses.sorted() == [200, 409, 409]
@@ -427,7 +438,7 @@ test "the fleet manager gives a driver a new password, and he keeps his run" {
   with_server(() => {
     (clerk, manager) = (open_for_business(), log_in("meg"))
     dan_id = hire(manager, "dan", "driver").text_at("id")
-    run_id = book(clerk, "DRW", "ASP", 2, 1).text_at("runs.0")
+    run_id = book(clerk, "DRW", "ASP", on_march(2), 1).text_at("runs.0")
     expect assign(clerk, run_id, dan_id).status() == 200
     (dan, other_session) = (log_in("dan"), log_in("dan"))
     staff = manager.get("/staff").body
@@ -557,8 +568,8 @@ test "when fleet managers all dismiss one another at once, just the newest is le
 test "a road's limit can't go below a train that's booked on it" {
   with_server(() => {
     (clerk, manager) = (open_for_business(), log_in("meg"))
-    host = book(clerk, "DRW", "ASP", 2, 1)
-    double = book(clerk, "ASP", "PUG", 4, 2).text_at("id")
+    host = book(clerk, "DRW", "ASP", on_march(2), 1)
+    double = book(clerk, "ASP", "PUG", on_march(4), 2).text_at("id")
     refused = put_road(manager, "ASP", "DRW", 1080, 1)
     expect refused.status() == 409 and refused.text_at("error") == "trains_too_long"
     expect refused.text_at("bookings.0.id") == host.text_at("id")
@@ -569,8 +580,8 @@ test "a road's limit can't go below a train that's booked on it" {
     run = clerk.get("/runs/{host.text_at("runs.0")}")
     expect run.int_at("legs.0.max_trailers") == 2
     expect run.text_at("legs.0.arrives") == host.text_at("arrives")
-    expect add_piece(manager, "K2", "truck", "ASP").status() == 201
-    expect book(clerk, "ASP", "PUG", 5, 1).text_at("error") == "no_equipment"
+    enter_pieces(manager, "K2", "ASP")
+    expect book(clerk, "ASP", "PUG", on_march(5), 1).text_at("error") == "no_equipment"
 
     wait(day)
     expect put_road(manager, "ASP", "DRW", 1080, 1).status() == 200
@@ -580,7 +591,7 @@ test "a road's limit can't go below a train that's booked on it" {
 test "a road can't be closed while a booking has yet to use it" {
   with_server(() => {
     (clerk, manager) = (open_for_business(), log_in("meg"))
-    id = book(clerk, "DRW", "PUG", 2, 1).text_at("id")
+    id = book(clerk, "DRW", "PUG", on_march(2), 1).text_at("id")
     expect manager.delete("/roads/ASP/PUG").text_at("bookings.0.id") == id
     expect cancel(clerk, "/bookings/{id}").status() == 200
     expect manager.delete("/roads/ASP/PUG").status() == 204
@@ -590,7 +601,7 @@ test "a road can't be closed while a booking has yet to use it" {
 test "the equipment list says where each piece will be left" {
   with_server(() => {
     clerk = open_for_business()
-    expect book(clerk, "DRW", "ADL", 2, 3).status() == 201
+    expect book(clerk, "DRW", "ADL", on_march(2), 3).status() == 201
     expect clerk.get("/equipment").json_at("items.1")
       == `{"code":"D2","kind":"dolly","depot":"PUG","free_from":"2027-03-03T14:00:00.000Z","in_service":true}`
 
@@ -603,12 +614,12 @@ test "the equipment list says where each piece will be left" {
 test "a piece is retired once its trips are over, and is then never booked" {
   with_server(() => {
     (clerk, manager) = (open_for_business(), log_in("meg"))
-    expect book(clerk, "DRW", "ASP", 2, 1).status() == 201
+    expect book(clerk, "DRW", "ASP", on_march(2), 1).status() == 201
     expect manager.delete("/equipment/T1").text_at("error") == "piece_in_use"
 
     wait(day * 2)
     expect manager.delete("/equipment/T1").status() == 204
-    expect book(clerk, "ASP", "DRW", 5, 1).text_at("kind") == "trailer"
+    expect book(clerk, "ASP", "DRW", on_march(5), 1).text_at("kind") == "trailer"
     expect not clerk.get("/equipment").contains("T1")
     expect add_piece(manager, "T1", "trailer", "ASP").status() == 409
 
@@ -623,9 +634,7 @@ fn open_three_depots(at_a: Str, at_b: Str, at_c: Str) -> TestClient {
   manager = log_in("meg")
   for (depot, codes) in [("A", at_a), ("B", at_b), ("C", at_c)] {
     expect manager.put("/depots/{depot}", `{"name":"A depot"}`).status() == 200
-    for code in codes.words() {
-      expect add_piece(manager, code, kind_of(code).name, depot).status() == 201
-    }
+    enter_pieces(manager, codes, depot)
   }
 
   for end in ["A", "C"] { expect put_road(manager, "B", end, 600, 3).status() == 200 }
@@ -639,7 +648,7 @@ fn book_three_loads(at_a: Str, at_b: Str = "", at_c: Str = "") -> (TestClient, L
   clerk = open_three_depots("K1 T1 {at_a}", at_b, at_c)
   loads = [("A", "B", 2), ("B", "C", 3), ("C", "B", 4)]
   ids = loads.map(
-    ((from, to, day_of_month)) => book(clerk, from, to, day_of_month, 1).text_at("id")
+    ((from, to, day_of_month)) => book(clerk, from, to, on_march(day_of_month), 1).text_at("id")
   )
   (clerk, ids)
 }
@@ -649,7 +658,7 @@ fn run_of(clerk: TestClient, id: Str) -> Reply {
 }
 
 // Each booking's truck and trailer, which its coupling list has to agree with.
-fn trains_of(clerk: TestClient, ids: [Text]) -> List<Text> {
+fn trucks_and_trailers(clerk: TestClient, ids: [Text]) -> List<Text> {
   ids.map(id => {
     (run, trailer) = (run_of(clerk, id), clerk.get("/bookings/{id}").text_at("trailers.0"))
     expect run.text_at("legs.0.train.0.code") == run.text_at("truck")
@@ -696,14 +705,14 @@ test "a refused cancellation gives nobody a stand-in" {
   with_server(() => {
     (clerk, ids) = book_three_loads("", "K2", "K3 T3")
     expect_to_strand(cancel(clerk, "/bookings/{ids[0]}"), ids[1])
-    expect trains_of(clerk, ids) == ["K1 T1", "K1 T1", "K1 T1"]
+    expect trucks_and_trailers(clerk, ids) == ["K1 T1", "K1 T1", "K1 T1"]
 
     expect_outcome(cancel(clerk, "/bookings/{ids[0]}", [ids[1]]), [ids[1]], [ids[2]])
-    expect trains_of(clerk, [ids[2]]) == ["K3 T3"] and count_trips(clerk, "K2") == 0
+    expect trucks_and_trailers(clerk, [ids[2]]) == ["K3 T3"] and count_trips(clerk, "K2") == 0
   })
 }
 
-fn take_out(caller: TestClient, code: Str, also_cancel: [Text] = []) -> Reply {
+fn take_out_of_service(caller: TestClient, code: Str, also_cancel: [Text] = []) -> Reply {
   form = json.object().put("also_cancel", also_cancel)
   caller.post("/equipment/{code}/out-of-service", form.finish())
 }
@@ -712,19 +721,20 @@ test "the fleet manager takes a truck out of service, and puts it back" {
   with_server(() => {
     (clerk, ids) = book_three_loads("K2")
     (manager, path) = (log_in("meg"), "/equipment/K1/out-of-service")
-    expect take_out(clerk, "K1").status() == 403
+    expect take_out_of_service(clerk, "K1").status() == 403
     expect_outcome(manager.post(path, "\{}"), [], ids)
-    expect_outcome(take_out(manager, "K1"), [], [])
+    expect_outcome(take_out_of_service(manager, "K1"), [], [])
 
     kill()
     start([])
     expect clerk.get("/equipment").json_at("items.0.in_service") == "false"
-    expect book(clerk, "A", "B", 2, 0).text_at("error") == "no_equipment"
+    expect book(clerk, "A", "B", on_march(2), 0).text_at("error") == "no_equipment"
 
     expect clerk.delete(path).status() == 403
     for _ in 0..2 { expect manager.delete(path).status() == 204 }
-    expect run_of(clerk, book(clerk, "A", "B", 2, 0).text_at("id")).text_at("truck") == "K1"
-    expect trains_of(clerk, ids) == ["K2 T1", "K2 T1", "K2 T1"]
+    expect run_of(clerk, book(clerk, "A", "B", on_march(2), 0).text_at("id")).text_at("truck")
+      == "K1"
+    expect trucks_and_trailers(clerk, ids) == ["K2 T1", "K2 T1", "K2 T1"]
   })
 }
 
@@ -732,11 +742,11 @@ test "a trailer stays in service until the bookings that it would strand are nam
   with_server(() => {
     (clerk, ids) = book_three_loads("", "K2 T2")
     manager = log_in("meg")
-    expect_to_strand(take_out(manager, "T1"), ids[0])
+    expect_to_strand(take_out_of_service(manager, "T1"), ids[0])
     expect clerk.get("/equipment").json_at("items.2.in_service") == "true"
 
-    expect_outcome(take_out(manager, "T1", [ids[0]]), [ids[0]], ids[1..])
-    expect trains_of(clerk, ids[1..]) == ["K2 T2", "K2 T2"]
+    expect_outcome(take_out_of_service(manager, "T1", [ids[0]]), [ids[0]], ids[1..])
+    expect trucks_and_trailers(clerk, ids[1..]) == ["K2 T2", "K2 T2"]
   })
 }
 
@@ -745,15 +755,15 @@ test "a truck that's on the road finishes its run, and can then be retired" {
     (clerk, ids) = book_three_loads("", "K2 T2")
     manager = log_in("meg")
     wait(day)
-    expect_outcome(take_out(manager, "K1"), [], ids[1..])
-    expect trains_of(clerk, ids) == ["K1 T1", "K2 T1", "K2 T1"]
+    expect_outcome(take_out_of_service(manager, "K1"), [], ids[1..])
+    expect trucks_and_trailers(clerk, ids) == ["K1 T1", "K2 T1", "K2 T1"]
     expect clerk.get("/equipment").text_at("items.0.free_from") == "2027-03-02T16:00:00.000Z"
     expect manager.delete("/equipment/K1").text_at("error") == "piece_in_use"
 
     wait(day)
     expect manager.delete("/equipment/K1").status() == 204
     for code in ["K1", "K9"] {
-      expect take_out(manager, code).status() == 404
+      expect take_out_of_service(manager, code).status() == 404
       expect manager.delete("/equipment/{code}/out-of-service").status() == 404
     }
   })
@@ -764,7 +774,11 @@ test "when a repair and a new load race for the one spare, just one gets it" {
     (clerk, _) = book_three_loads("K2")
     manager = log_in("meg")
     statuses = simulate(only: [], () => tasks.map_index(2, i => {
-      if i == 0 { take_out(manager, "K1").status() } else { book(clerk, "A", "B", 2, 0).status() }
+      if i == 0 {
+        take_out_of_service(manager, "K1").status()
+      } else {
+        book(clerk, "A", "B", on_march(2), 0).status()
+      }
     }))
 
     expect statuses == [200, 409] or statuses == [409, 201]
@@ -776,16 +790,6 @@ fn open_narrowing(at_a: Str, at_b: Str = "") -> TestClient {
   clerk = open_three_depots(at_a, at_b, "")
   expect put_road(log_in("meg"), "B", "C", 600, 1).status() == 200
   clerk
-}
-
-// Hour 0 is just under 15 hours after a scene starts.
-fn at_hour(hour: Int) -> Text {
-  "2027-03-0{2 + hour / 24}T{(hour % 24).zero_pad(2)}:00:00.000Z"
-}
-
-fn book_at(clerk: TestClient, from: Str, to: Str, hour: Int, trailers: Int) -> Reply {
-  form = json.object().put("customer", "Someone").put("from", from).put("to", to)
-  clerk.post("/bookings", form.put("departs", at_hour(hour)).put("trailers", trailers).finish())
 }
 
 fn choose(caller: TestClient, run_id: Str, truck: Str) -> Reply {
@@ -803,7 +807,8 @@ fn expect_to_choose(clerk: TestClient, run_id: Str, from: Str, to: Str) {
 
 fn refusal_in(reply: Reply) -> Text { "{reply.status()} {reply.text_at("error")}" }
 
-fn trains_on(clerk: TestClient, run_id: Str) -> List<Text> {
+// The pieces on each of the run's legs, as in "K1 T1 D1 T2".
+fn trains_by_leg(clerk: TestClient, run_id: Str) -> List<Text> {
   run = clerk.get("/runs/{run_id}")
   List.filled_by(run.int_at("legs.size"), leg => {
     train = "legs.{leg}.train"
@@ -812,11 +817,13 @@ fn trains_on(clerk: TestClient, run_id: Str) -> List<Text> {
 }
 
 // The piece's `depot` and `free_from` in the equipment list.
-fn end_of(clerk: TestClient, code: Str) -> (Text, Text?) {
+fn end_of(clerk: TestClient, code: Str) -> (Text, Moment?) {
   fleet = json.parse(clerk.get("/equipment").body)
   for item in fleet.at("items").items() {
     if item.at("code").text() != code { continue }
-    return (item.at("depot").text(), item.at("free_from").opt_text())
+    depot = item.at("depot").text()
+    if item.at("free_from").opt_text() is none { return (depot, none) }
+    return (depot, item.at("free_from").decode<Moment>())
   }
 
   panic("there's no piece {code}")
@@ -825,11 +832,11 @@ fn end_of(clerk: TestClient, code: Str) -> (Text, Text?) {
 test "a clerk chooses a run's truck, and the old one is free for another load" {
   with_server(() => {
     clerk = open_narrowing("K1 K2 T1")
-    run_id = book_at(clerk, "A", "B", 0, 1).text_at("runs.0")
+    run_id = book(clerk, "A", "B", at_hour(0), 1).text_at("runs.0")
     dot_id = hire(log_in("meg"), "dot", "driver").text_at("id")
     expect assign(clerk, run_id, dot_id).status() == 200
     expect_to_choose(clerk, run_id, "K1", "K2")
-    expect trains_on(clerk, run_id) == ["K2 T1"]
+    expect trains_by_leg(clerk, run_id) == ["K2 T1"]
 
     dot = log_in("dot")
     mine = dot.get("/my/runs")
@@ -840,14 +847,14 @@ test "a clerk chooses a run's truck, and the old one is free for another load" {
 
     expect end_of(clerk, "K2") == ("B", at_hour(10)) and count_trips(clerk, "K2") == 1
     expect end_of(clerk, "K1") == ("A", none) and count_trips(clerk, "K1") == 0
-    expect trains_on(clerk, book_at(clerk, "A", "B", 5, 0).text_at("runs.0")) == ["K1"]
+    expect trains_by_leg(clerk, book(clerk, "A", "B", at_hour(5), 0).text_at("runs.0")) == ["K1"]
   })
 }
 
 test "choosing the same truck, or another and then the first, leaves all as it was" {
   with_server(() => {
     clerk = open_narrowing("K1 K2 T1")
-    run_id = book_at(clerk, "A", "B", 0, 1).text_at("runs.0")
+    run_id = book(clerk, "A", "B", at_hour(0), 1).text_at("runs.0")
     paths = "/runs/{run_id} /bookings /equipment /equipment/K1/trips /equipment/K2/trips"
     at_first = paths.words().map(path => clerk.get(path).body)
     expect_to_choose(clerk, run_id, "K1", "K1")
@@ -862,7 +869,7 @@ test "choosing the same truck, or another and then the first, leaves all as it w
 test "a choice that's refused leaves the run its truck" {
   with_server(() => {
     clerk = open_narrowing("K1 T1", "K2")
-    run_id = book_at(clerk, "A", "B", 0, 1).text_at("runs.0")
+    run_id = book(clerk, "A", "B", at_hour(0), 1).text_at("runs.0")
     expect refusal_in(choose(clerk, run_id, "K2")) == "409 not_spare"
     for code in [Text(), "T1", "K9", "k1", "K".repeat(60_000)] {
       expect refusal_in(choose(clerk, run_id, code)) == "400 not_a_truck"
@@ -872,16 +879,17 @@ test "a choice that's refused leaves the run its truck" {
     dot_id = hire(log_in("meg"), "dot", "driver").text_at("id")
     expect assign(clerk, run_id, dot_id).status() == 200
     expect choose(log_in("dot"), run_id, "K1").status() == 403
-    expect trains_on(clerk, run_id) == ["K1 T1"]
+    expect trains_by_leg(clerk, run_id) == ["K1 T1"]
   })
 }
 
 test "a truck that's on its way can be chosen if it arrives in time" {
   with_server(() => {
     clerk = open_narrowing("K1 T1", "K2 K3")
-    run_id = book_at(clerk, "A", "B", 10, 1).text_at("runs.0")
+    run_id = book(clerk, "A", "B", at_hour(10), 1).text_at("runs.0")
     for hour, truck in ["K2", "K3"] {
-      expect trains_on(clerk, book_at(clerk, "B", "A", hour, 0).text_at("runs.0")) == [truck]
+      expect trains_by_leg(clerk, book(clerk, "B", "A", at_hour(hour), 0).text_at("runs.0"))
+        == [truck]
     }
 
     expect refusal_in(choose(clerk, run_id, "K3")) == "409 not_spare"
@@ -893,7 +901,7 @@ test "a truck that's on its way can be chosen if it arrives in time" {
 test "a run's truck can be chosen after another run of its booking has left" {
   with_server(() => {
     clerk = open_narrowing("K1 T1 T2 D1", "K2 K3")
-    booked = book_at(clerk, "A", "C", 0, 2)
+    booked = book(clerk, "A", "C", at_hour(0), 2)
     wait(20h)
     expect refusal_in(choose(clerk, booked.text_at("runs.0"), "K3")) == "409 already_left"
     expect_to_choose(clerk, booked.text_at("runs.1"), "K2", "K3")
@@ -904,11 +912,11 @@ test "a run's truck can be chosen after another run of its booking has left" {
 test "a chosen truck pulls the run's empty trailers" {
   with_server(() => {
     clerk = open_narrowing("K1 K2 T1 T2 D1", "K3")
-    run_id = book_at(clerk, "A", "C", 0, 1).text_at("runs.0")
-    other = book_at(clerk, "B", "A", 20, 1)
+    run_id = book(clerk, "A", "C", at_hour(0), 1).text_at("runs.0")
+    other = book(clerk, "B", "A", at_hour(20), 1)
     expect_to_choose(clerk, run_id, "K1", "K2")
-    expect trains_on(clerk, run_id) == ["K2 T1 D1 T2", "K2 T1"]
-    expect trains_on(clerk, other.text_at("runs.0")) == ["K3 T2"]
+    expect trains_by_leg(clerk, run_id) == ["K2 T1 D1 T2", "K2 T1"]
+    expect trains_by_leg(clerk, other.text_at("runs.0")) == ["K3 T2"]
     expect other.json_at("empties_on") == "[\"{run_id}\"]"
     expect clerk.get("/bookings/{other.text_at("id")}").body == other.body
   })
@@ -918,22 +926,27 @@ test "the fleet manager chooses a truck, which goes on with the old one's later 
   with_server(() => {
     (clerk, ids) = book_three_loads("K2", "K3")
     expect_to_choose(log_in("meg"), run_of(clerk, ids[0]).text_at("id"), "K1", "K2")
-    expect trains_of(clerk, ids) == ["K2 T1", "K2 T1", "K2 T1"]
+    expect trucks_and_trailers(clerk, ids) == ["K2 T1", "K2 T1", "K2 T1"]
   })
 }
 
 test "when two choices and a new load race for the one spare truck, no truck is given twice" {
   with_server(() => {
     clerk = open_narrowing("K1 K2 K3")
-    run_ids = List.filled_by(2, _ => book_at(clerk, "A", "B", 0, 0).text_at("runs.0"))
+    run_ids = List.filled_by(2, _ => book(clerk, "A", "B", at_hour(0), 0).text_at("runs.0"))
     statuses = simulate(only: [], () => tasks.map_index(3, i => {
-      reply = if i < 2 { choose(clerk, run_ids[i], "K3") } else { book_at(clerk, "A", "B", 0, 0) }
+      reply = if i < 2 {
+        choose(clerk, run_ids[i], "K3")
+      } else {
+        book(clerk, "A", "B", at_hour(0), 0)
+      }
+
       reply.status()
     }))
 
     expect statuses == [200, 409, 201] or statuses == [409, 200, 201] or statuses == [409, 409, 201]
     for i, run_id in run_ids {
-      expect (trains_on(clerk, run_id) == ["K3"]) == (statuses[i] == 200)
+      expect (trains_by_leg(clerk, run_id) == ["K3"]) == (statuses[i] == 200)
     }
 
     expect ["K1", "K2", "K3"].all(code => count_trips(clerk, code) == 1)
@@ -963,11 +976,11 @@ fn set_up_team(name: Str) -> Customer {
   expect log_in("{name}driver").post("/password", form).status() == 200
 
   (clerk, driver) = (log_in("{name}clerk"), log_in("{name}driver"))
-  run_id = book(clerk, north, south, 20, 1).text_at("runs.0")
+  run_id = book(clerk, north, south, on_march(20), 1).text_at("runs.0")
   expect assign(clerk, run_id, driver_id).status() == 200
-  expect book(clerk, south, north, 22, 2).status() == 201
+  expect book(clerk, south, north, on_march(22), 2).status() == 201
   expect choose(clerk, run_id, "K2-{tag}").status() == 200
-  expect take_out(manager, "T3-{tag}").status() == 200
+  expect take_out_of_service(manager, "T3-{tag}").status() == 200
   expect manager.delete("/equipment/T3-{tag}/out-of-service").status() == 204
   expect add_piece(manager, "SOLD-{tag}", "truck", north).status() == 201
   expect manager.delete("/equipment/SOLD-{tag}").status() == 204
