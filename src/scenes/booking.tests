@@ -2,7 +2,9 @@
 import tasks
 import server/scenarios { day, kill, start, wait }
 import /src/main { with_server }
-import ./helpers { book, enter_pieces, log_in, on_march, open_for_business }
+import ./helpers {
+  book, enter_pieces, log_in, on_march, open_for_business, open_short_roads, refusal_in,
+}
 
 with scenarios
 
@@ -109,5 +111,13 @@ test "a later booking's id sorts after an earlier one's, even across a restart" 
     }
 
     expect ids.is_sorted()
+  })
+}
+
+test "a load departs within ten years" {
+  with_server(() => {
+    clerk = open_short_roads(3, "K1")
+    expect refusal_in(book(clerk, "A", "B", Clock.now() + day * 3_654, 0)) == "400 bad_departure"
+    expect book(clerk, "A", "B", Clock.now() + day * 3_652, 0).status() == 201
   })
 }

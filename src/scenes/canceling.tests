@@ -3,8 +3,9 @@ import tasks
 import server/scenarios { TestClient, day, wait }
 import /src/main { with_server }
 import ./helpers {
-  assign, book, book_three_loads, cancel, count_trips, enter_pieces, expect_outcome,
-  expect_to_strand, hire, log_in, on_march, open_for_business, run_of, trucks_and_trailers,
+  assign, at_hour, book, book_three_loads, cancel, count_trips, enter_pieces, expect_outcome,
+  expect_to_strand, hire, log_in, on_march, open_for_business, open_short_roads, refusal_in, run_of,
+  trains_by_leg, trucks_and_trailers,
 }
 
 with scenarios
@@ -109,5 +110,60 @@ test "a refused cancellation gives nobody a stand-in" {
 
     expect_outcome(cancel(clerk, "/bookings/{ids[0]}", [ids[1]]), [ids[1]], [ids[2]])
     expect trucks_and_trailers(clerk, [ids[2]]) == ["K3 T3"] and count_trips(clerk, "K2") == 0
+  })
+}
+
+// L and M each pull one of X's trailers on to C, as the empties for Y and W.
+test "an empty that isn't needed is left off, even at the cost of a still later booking" {
+  with_server(() => {
+    (clerk, manager) = (open_short_roads(3, "K1 T1 T2 T3 D1 D2", "K2 K3"), log_in("meg"))
+    l = book(clerk, "B", "C", at_hour(2), 0).text_at("id")
+    m = book(clerk, "B", "C", at_hour(2), 0).text_at("id")
+    x = book(clerk, "A", "B", at_hour(0), 3).text_at("id")
+    y = book(clerk, "C", "B", at_hour(5), 1).text_at("id")
+    z = book(clerk, "B", "A", at_hour(5), 1).text_at("id")
+    w = book(clerk, "C", "B", at_hour(5), 1).text_at("id")
+    enter_pieces(manager, "K4 T4", "B")
+    enter_pieces(manager, "T5", "C")
+
+    expect_to_strand(cancel(clerk, "/bookings/{x}"), w)
+    expect_outcome(cancel(clerk, "/bookings/{x}", [w]), [w], [y, z])
+    expect [l, m, y, z].flat_map(id => trains_by_leg(clerk, run_of(clerk, id).text_at("id")))
+      == ["K2", "K3", "K2 T5", "K4 T4"]
+  })
+}
+
+test "canceling a booking's second run removes both, and frees the first one's driver" {
+  with_server(() => {
+    clerk = open_short_roads(1, "K1 K2 K3 T1 T2")
+    dot_id = hire(log_in("meg"), "dot", "driver").text_at("id")
+    double = book(clerk, "A", "B", at_hour(0), 2)
+    expect double.int_at("runs.size") == 2
+    (first, second) = (double.text_at("runs.0"), double.text_at("runs.1"))
+    other = book(clerk, "A", "B", at_hour(0), 0).text_at("runs.0")
+    expect assign(clerk, first, dot_id).status() == 200
+    expect refusal_in(assign(clerk, other, dot_id)) == "409 driver_busy"
+
+    reply = cancel(clerk, "/runs/{second}")
+    expect_outcome(reply, [], [])
+    expect reply.text_at("canceled") == double.text_at("id")
+    for run_id in [first, second] { expect clerk.get("/runs/{run_id}").status() == 404 }
+    expect log_in("dot").get("/my/runs").int_at("items.size") == 0
+    expect assign(clerk, other, dot_id).status() == 200
+  })
+}
+
+test "a cancellation that's repeated gets the same answer only if it has the same key" {
+  with_server(() => {
+    clerk = open_short_roads(3, "K1 T1")
+    path = "/bookings/{book(clerk, "A", "B", at_hour(0), 1).text_at("id")}"
+    back = book(clerk, "B", "A", at_hour(2), 1).text_at("id")
+    with_key = clerk.with_header("idempotency-key", "no mangoes")
+    first = cancel(with_key, path, [back])
+    expect_outcome(first, [back], [])
+
+    retry = cancel(with_key, path, [back])
+    expect retry.status() == 200 and retry.body == first.body
+    expect refusal_in(cancel(clerk, path, [back])) == "409 already_canceled"
   })
 }

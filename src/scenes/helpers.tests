@@ -106,6 +106,14 @@ pub fn open_three_depots(at_a: Str, at_b: Str, at_c: Str) -> TestClient {
   log_in("col")
 }
 
+// The same depots, an hour apart. Road A-B has this limit, and B-C allows three trailers.
+pub fn open_short_roads(limit: Int, at_a: Str, at_b: Str = "") -> TestClient {
+  (clerk, manager) = (open_three_depots(at_a, at_b, ""), log_in("meg"))
+  expect put_road(manager, "A", "B", 60, limit).status() == 200
+  expect put_road(manager, "B", "C", 60, 3).status() == 200
+  clerk
+}
+
 // Books K1 and T1 from A to B, on to C and back to B, a day apart. Returns a clerk, and the three
 // ids.
 pub fn book_three_loads(at_a: Str, at_b: Str = "", at_c: Str = "") -> (TestClient, List<Text>) {

@@ -3,8 +3,8 @@ import tasks
 import server/scenarios { day, kill, start, wait }
 import /src/main { with_server }
 import ./helpers {
-  book, book_three_loads, expect_outcome, expect_to_strand, log_in, on_march, run_of,
-  take_out_of_service, trucks_and_trailers,
+  add_piece, at_hour, book, book_three_loads, expect_outcome, expect_to_strand, log_in, on_march,
+  open_short_roads, refusal_in, run_of, take_out_of_service, trucks_and_trailers,
 }
 
 with scenarios
@@ -74,5 +74,18 @@ test "when a repair and a new load race for the one spare, just one gets it" {
     }))
 
     expect statuses == [200, 409] or statuses == [409, 201]
+  })
+}
+
+test "a truck that's retired while it's out of service is in service when it's entered again" {
+  with_server(() => {
+    (clerk, manager) = (open_short_roads(3, "K1"), log_in("meg"))
+    expect take_out_of_service(manager, "K1").status() == 200
+    expect refusal_in(book(clerk, "A", "B", at_hour(0), 0)) == "409 no_equipment"
+    expect manager.delete("/equipment/K1").status() == 204
+
+    entered = add_piece(manager, "K1", "truck", "B")
+    expect entered.status() == 201 and entered.json_at("in_service") == "true"
+    expect book(clerk, "B", "A", at_hour(0), 0).status() == 201
   })
 }

@@ -2,7 +2,8 @@
 import server/scenarios { anonymous, day, wait }
 import /src/main { with_server }
 import ./helpers {
-  book, cancel, enter_highway, enter_pieces, log_in, on_march, open_for_business, put_road,
+  at_hour, book, cancel, enter_highway, enter_pieces, log_in, on_march, open_for_business,
+  open_short_roads, put_road, trains_by_leg,
 }
 
 with scenarios
@@ -82,5 +83,19 @@ test "a road can't be closed while a booking has yet to use it" {
     expect manager.delete("/roads/ASP/PUG").text_at("bookings.0.id") == id
     expect cancel(clerk, "/bookings/{id}").status() == 200
     expect manager.delete("/roads/ASP/PUG").status() == 204
+  })
+}
+
+test "a quicker road with a higher limit doesn't rearrange what's booked on it" {
+  with_server(() => {
+    clerk = open_short_roads(1, "K1 T1 T2 D1")
+    run_id = book(clerk, "A", "B", at_hour(0), 2).text_at("runs.0")
+    expect trains_by_leg(clerk, run_id) == ["K1 T1", "K1", "K1 T2"]
+    before = clerk.get("/runs/{run_id}")
+
+    expect put_road(log_in("meg"), "A", "B", 30, 3).status() == 200
+    after = clerk.get("/runs/{run_id}")
+    for i in 0..3 { expect after.int_at("legs.{i}.max_trailers") == 3 }
+    expect after.body == before.body.replace(`"max_trailers":1`, `"max_trailers":3`)
   })
 }

@@ -1,4 +1,4 @@
-// Hiring, passwords and dismissals.
+// Hiring, sessions, passwords and dismissals.
 import json
 import tasks
 import server/scenarios { Reply, TestClient, anonymous, as_user, kill, move_clock, start }
@@ -170,5 +170,14 @@ test "when fleet managers all dismiss one another at once, just the newest is le
       () => tasks.map_index(9, i => managers[i / 3].delete("/staff/{ids[i % 3]}")),
     )
     expect staff_names(managers[2]) == ["abe"]
+  })
+}
+
+test "signing out ends just that session" {
+  with_server(() => {
+    expect hire(log_in("meg"), "col", "clerk").status() == 201
+    (first, second) = (log_in("col"), log_in("col"))
+    expect first.post("/logout", "").status() == 204
+    expect first.get("/bookings").status() == 401 and second.get("/bookings").status() == 200
   })
 }
