@@ -1,18 +1,10 @@
-import ./samples { book, broken_rule, highway, hour, legs }
+import ./samples { book, highway, hour, legs, lose }
 import ./state { State }
-
-fn canceled(edit state: State, id: Str, now: Moment = hour(0)) -> List<Text> {
-  before = copy state
-  stranded =
-    cancel(edit state.schedule, :booking(id), before.schedule.bookings.all().keys(), now).stranded
-  expect broken_rule(before, state, now, :clerk) is none
-  stranded
-}
 
 test "a canceled booking's pieces can be booked again" {
   var state = highway([2, 1], ["K1 T1 T2 D1"])
   book(edit state, "a", "A", "C", 1, 2)
-  expect canceled(edit state, "a").is_empty()
+  expect lose(edit state, :booking("a")).stranded.is_empty()
   expect state.schedule.legs.size() == 0 and state.schedule.runs.size() == 0
   book(edit state, "b", "A", "B", 1, 2)
 }
@@ -23,7 +15,7 @@ test "bookings are stranded by one another, and others are left alone" {
   book(edit state, "b", "B", "C", 2, 1)
   book(edit state, "c", "C", "D", 3, 1)
   book(edit state, "other", "A", "B", 2, 1)
-  expect canceled(edit state, "a") == ["b", "c"]
+  expect lose(edit state, :booking("a")).stranded == ["b", "c"]
   expect legs(state, "other") == ["2 A>B K2 T2"]
 }
 
@@ -32,7 +24,7 @@ test "a booking isn't stranded if its pieces never leave its depot" {
   book(edit state, "out", "A", "B", 1, 1)
   book(edit state, "back", "B", "A", 2, 1)
   book(edit state, "again", "A", "B", 3, 1)
-  expect canceled(edit state, "out") == ["back"]
+  expect lose(edit state, :booking("out")).stranded == ["back"]
   expect legs(state, "again") == ["3 A>B K1 T1"]
 }
 
@@ -41,7 +33,7 @@ test "a missing dolly strands a booking" {
   book(edit state, "a", "A", "C", 1, 2)
   book(edit state, "double", "B", "A", 9, 2)
   expect legs(state, "double") == ["9 B>A K3 T3 D1 T4"]
-  expect canceled(edit state, "a") == ["double"]
+  expect lose(edit state, :booking("a")).stranded == ["double"]
 }
 
 // The host's second trailer is an empty for "single", which has a truck of its own.
@@ -55,16 +47,16 @@ fn with_an_empty() -> State {
 
 test "canceling a run strands the booking whose empty trailer it pulls" {
   var state = with_an_empty()
-  expect canceled(edit state, "host") == ["single"]
+  expect lose(edit state, :booking("host")).stranded == ["single"]
 }
 
 test "a canceled booking's empty trailer is taken off, unless it has left" {
   var state = with_an_empty()
-  expect canceled(edit state, "single").is_empty()
+  expect lose(edit state, :booking("single")).stranded.is_empty()
   expect legs(state, "host") == ["1 A>B K1 T1", "2 B>C K1 T1"]
 
   state = with_an_empty()
-  expect canceled(edit state, "single", hour(1)).is_empty()
+  expect lose(edit state, :booking("single"), hour(1)).stranded.is_empty()
   expect legs(state, "host") == ["1 A>B K1 T1 D1 T2", "2 B>C K1 T1"]
 }
 
@@ -74,7 +66,7 @@ test "a run goes without an empty trailer that won't be there" {
   book(edit state, "feeder", "A", "B", 1, 1)
   book(edit state, "double", "C", "B", 4, 2)
   expect legs(state, "host") == ["3 B>C K2 T2 D1 T1"]
-  expect canceled(edit state, "feeder") == ["double"]
+  expect lose(edit state, :booking("feeder")).stranded == ["double"]
   expect legs(state, "host") == ["3 B>C K2 T2"]
 }
 
@@ -84,7 +76,7 @@ test "a booking that takes over a fetched dolly is stranded when the fetch is un
   book(edit state, "single", "B", "A", 5, 1)
   for id in ["x", "y"] { book(edit state, id, "C", "B", 1, 1) }
   book(edit state, "double", "B", "A", 6, 2)
-  expect canceled(edit state, "single") == ["double"]
+  expect lose(edit state, :booking("single")).stranded == ["double"]
 }
 
 // Booking 2 is only stranded at 5:00, for want of the spare truck that 1 brings to E. That leaves
@@ -96,7 +88,7 @@ test "a booking isn't stranded if a later loss puts its piece back" {
   book(edit state, "3", "B", "A", 2, 2)
   for id in ["4", "5"] { book(edit state, id, "A", "B", 3, 0) }
   expect legs(state, "2").has("5 E>F K1 T4") and legs(state, "5") == ["3 A>B K4"]
-  expect canceled(edit state, "1") == ["2", "3"]
+  expect lose(edit state, :booking("1")).stranded == ["2", "3"]
 }
 
 test "an empty trailer doesn't miss its dolly once it's the first" {
@@ -106,6 +98,6 @@ test "an empty trailer doesn't miss its dolly once it's the first" {
   book(edit state, "3", "B", "A", 3, 0)
   book(edit state, "4", "A", "B", 5, 2)
   expect legs(state, "3") == ["3 B>A K1 T1 D1 T2"]
-  expect canceled(edit state, "1").is_empty()
+  expect lose(edit state, :booking("1")).stranded.is_empty()
   expect legs(state, "3") == ["3 B>A K1 T2"]
 }

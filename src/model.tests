@@ -10,7 +10,7 @@ import ./replay {
   Roads, Trip, Wish, are_loads_left_alone, can_fetch, lacks_a_piece, least_minutes, model_cancel,
   replay, trips_of, uncouple,
 }
-import ./samples { add_piece, broken_rule, depot, highway, hour, kind_of }
+import ./samples { add_piece, broken_rule, depot, highway, hour, kind_of, lose }
 import ./schedule { Booking, Leg, Load, Run }
 import ./settlement
 import ./settling { could_have_gone, given_up, model_job_end, model_settle }
@@ -157,7 +157,7 @@ fn World.cancel(edit self) {
   if without_spares is some((expected, _)) { expect stranded == expected }
 
   before = copy @state
-  if not @lose(:booking(id), [id], before) { return }
+  if not @try_loss(:booking(id), [id], before) { return }
   left = trips_of(@state)
   if without_spares is some((_, expected)) { expect left == expected }
   expect stranded.all(other => lacks_a_piece(before, other, left))
@@ -196,7 +196,7 @@ fn World.repair(edit self) {
       and trip.empty_with(code) is none
   })
 
-  if not @lose(:piece(code), [], toggled) {
+  if not @try_loss(:piece(code), [], toggled) {
     _ = @stops.swap_remove(code)
   } else if job.last() is some(trip) {
     expect @state.schedule.final_place(code).since >= trip.arrives
@@ -210,7 +210,7 @@ fn uses_before(trips: [Trip], id: Text) -> Set<(Moment, Text, Text)> {
 }
 
 // Returns whether it went ahead. The model starts from `start`, without the bookings in `gone`.
-fn World.lose(edit self, loss: Loss, gone: [Text], start: State) -> Bool {
+fn World.try_loss(edit self, loss: Loss, gone: [Text], start: State) -> Bool {
   stranded = @refusal_of(loss, [])?.stranded else []
   is_any_under_way = stranded.any(other => @state.schedule.booking(other).load.departs <= @now)
   refused = Refused { stranded, is_any_under_way }
@@ -259,14 +259,9 @@ fn World.lose(edit self, loss: Loss, gone: [Text], start: State) -> Bool {
 
 // The rules hold even if the search is cut short.
 fn World.check_simple_rule(self, loss: Loss) {
-  everyone = @state.schedule.bookings.all().keys()
   for steps in [0, 1_000] {
     var after = copy @state
-    outcome = cancellation.cancel(edit after.schedule, loss, everyone, @now, steps) catch _ {
-      continue
-    }
-
-    expect broken_rule(@state, after, @now) is none
+    outcome = lose(edit after, loss, @now, steps) catch _ { continue }
     expect not outcome.stranded.any(other => could_have_gone(@state, after, other))
   }
 }

@@ -3,7 +3,7 @@ import random
 import ./cancellation { Loss }
 import ./piece { Kind }
 import ./replay { Trip, trips_of, uncouple, withdraw }
-import ./samples { add_piece, book, broken_rule, busy_highway, depot, highway, hour, kind_of }
+import ./samples { add_piece, book, busy_highway, depot, highway, hour, kind_of, lose }
 import ./settlement
 import ./settling { model_job_end }
 import ./state { State }
@@ -92,9 +92,7 @@ fn check_loss(state: State, loss: Loss, now: Moment) -> Int {
   }
 
   var after = copy state
-  everyone = state.schedule.bookings.all().keys()
-  outcome = cancellation.cancel(edit after.schedule, loss, everyone, now) catch _ { return 0 }
-  expect broken_rule(state, after, now) is none
+  outcome = lose(edit after, loss, now) catch _ { return 0 }
   for fewer in subsets(outcome.stranded) {
     expect fewer == outcome.stranded or not can_go_without(state, gone + fewer, stops, now)
   }
@@ -133,12 +131,10 @@ test "the small schedules reach bookings that only a search can save" {
 test "on a busy schedule, the rules hold however soon the search is cut short" {
   set_time_limit(120s)
   state = busy_highway(u64(each(0..4)))
-  everyone = state.schedule.bookings.all().keys()
-  for id in everyone[..8] {
+  for id in state.schedule.bookings.all().limit(8).keys() {
     for steps in [0, 20_000, 100_000] {
       var after = copy state
-      _ = cancellation.cancel(edit after.schedule, :booking(id), everyone, hour(0), steps)
-      expect broken_rule(state, after) is none
+      expect lose(edit after, :booking(id), search_steps: steps) succeeds
     }
   }
 }

@@ -2,9 +2,11 @@
 // a trailer and D for a dolly.
 import random
 import server/saved_state
+import ./cancellation { Loss, Outcome }
 import ./network { Depot, Limit, Road, road_key }
 import ./piece { Kind, Piece }
 import ./planner
+import ./rescue
 import ./roles { Role }
 import ./schedule { Load, LoadSize }
 import ./state { State }
@@ -113,6 +115,22 @@ pub fn book(
   _ = planner.book(edit after.schedule, id, load, route, now)
   expect broken_rule(state, after, now, :clerk) is none
   state = after
+}
+
+// Cancels a booking or takes a piece out of service as its route does, with every booking named in
+// `also_cancel`. A refusal changes nothing, and a success has to pass the rules.
+pub fn lose(
+  edit state: State,
+  loss: Loss,
+  now: Moment = hour(0),
+  search_steps: Int = rescue.max_steps,
+) -> Outcome {
+  var after = copy state
+  everyone = state.schedule.bookings.all().keys()
+  outcome = cancellation.cancel(edit after.schedule, loss, everyone, now, search_steps)
+  expect broken_rule(state, after, now, if loss is :piece(_) { :manager } else { :clerk }) is none
+  state = after
+  outcome
 }
 
 // Each leg of the booking's runs, as the hour that it leaves, its road and its train.

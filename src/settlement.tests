@@ -1,23 +1,17 @@
-import ./cancellation { Loss, Refused }
+import ./cancellation { Outcome, Refused }
 import ./driving { drive, steps_of }
 import ./samples {
-  add_piece, after_a_double, book, broken_rule, highway, hour, legs, long_roads, three_loads,
+  add_piece, after_a_double, book, highway, hour, legs, long_roads, lose, three_loads,
 }
 import ./state { State }
 
-// Returns the stranded bookings and then the changed ones, as in "Y; Z".
-fn lose(edit state: State, loss: Loss, now: Moment) -> Text {
-  before = copy state
-  outcome =
-    cancellation.cancel(edit state.schedule, loss, before.schedule.bookings.all().keys(), now)
-  expect broken_rule(before, state, now) is none
-  "{outcome.stranded.join(" ")}; {outcome.changed.join(" ")}"
-}
+// The stranded bookings and then the changed ones, as in "Y; Z".
+fn summary(outcome: Outcome) -> Text { "{outcome.stranded.join(" ")}; {outcome.changed.join(" ")}" }
 
-fn cancel(edit state: State, id: Str) -> Text { lose(edit state, :booking(id), hour(0)) }
+fn cancel(edit state: State, id: Str) -> Text { summary(lose(edit state, :booking(id))) }
 
-fn take_out(edit state: State, code: Str, now: Moment = hour(0)) -> Text {
-  lose(edit state, :piece(code), now)
+fn repair(edit state: State, code: Str, now: Moment = hour(0)) -> Text {
+  summary(lose(edit state, :piece(code), now))
 }
 
 test "spares take over all of the missing pieces' later trips" {
@@ -129,17 +123,17 @@ test "an empty trailer that has set out isn't swapped on its way, even to save i
   book(edit state, "X", "A", "C", 1, 1)
   book(edit state, "Y", "C", "B", 5, 2)
   add_piece(edit state, "T3", "B")
-  expect take_out(edit state, "T2", hour(1)) == "Y; "
+  expect repair(edit state, "T2", hour(1)) == "Y; "
 }
 
 test "a dolly that has been dropped is picked up again if it stands in on the same run" {
   var state = highway([2, 4], ["K1 K2 K3 T1 T2 T3 T4 T5 T6 T7 D1 D2 D3", "D5 D6 D7"])
   book(edit state, "X", "A", "C", 1, 7)
-  expect take_out(edit state, "D3", hour(1)) == "; X"
+  expect repair(edit state, "D3", hour(1)) == "; X"
   expect state.schedule.pieces.update("D3", piece => piece.is_in_service = true)
 
   done = steps_of(state).filter(step => step.at <= hour(3))
-  expect take_out(edit state, "D5", hour(3)) == "; X"
+  expect repair(edit state, "D5", hour(3)) == "; X"
   expect legs(state, "X").last_items(2) == ["1 A>B K3 T5 D3 T6", "4 B>C K3 T5 D3 T6 D6 T7"]
   expect steps_of(state).first_items(done.size) == done
   drive(state, steps_of(state))
@@ -150,29 +144,29 @@ test "a dolly moves to its booking's earlier train, if a spare comes in time for
   book(edit state, "X", "A", "B", 1, 4)
   for code in "K2 T5 T6 D3".words() { add_piece(edit state, code, "B") }
   book(edit state, "relief", "B", "A", 1, 2)
-  expect take_out(edit state, "D1") == "; X"
+  expect repair(edit state, "D1") == "; X"
   expect legs(state, "X") == ["1 A>B K1 T1 D2 T2", "2 B>A K1", "3 A>B K1 T3 D3 T4"]
 }
 
 test "a loaded trailer is replaced only until it has set out" {
   var state = highway([1, 1], ["K1 T1 T2 T3", "T4"])
   book(edit state, "X", "A", "C", 1, 2)
-  expect take_out(edit state, "T1", hour(1)) == "; "
-  expect take_out(edit state, "T2", hour(1)) == "; X"
+  expect repair(edit state, "T1", hour(1)) == "; "
+  expect repair(edit state, "T2", hour(1)) == "; X"
   expect state.schedule.booking("X").trailers == ["T1", "T3"]
-  expect take_out(edit state, "T3", hour(1)) fails Refused { is_any_under_way: true, .. }
+  expect repair(edit state, "T3", hour(1)) fails Refused { is_any_under_way: true, .. }
 }
 
 test "a piece that's out of service doesn't stand in, and a stand-in can be replaced in turn" {
   var state = three_loads("K2 K3")
-  expect take_out(edit state, "K2") == "; "
-  expect take_out(edit state, "K1") == "; X Y Z"
+  expect repair(edit state, "K2") == "; "
+  expect repair(edit state, "K1") == "; X Y Z"
   expect legs(state, "Z") == ["40 C>B K3 T1"]
 
   add_piece(edit state, "K4", "C")
   book(edit state, "other", "C", "B", 1, 0)
   book(edit state, "out", "B", "A", 50, 0)
-  expect take_out(edit state, "K3", hour(45)) == "; out"
+  expect repair(edit state, "K3", hour(45)) == "; out"
   expect legs(state, "out") == ["50 B>A K4"]
 }
 
@@ -201,7 +195,7 @@ test "a repair strands nothing if the empties that stay behind and the spares wi
   }
 
   book(edit state, "Z", "A", "B", 11, 2)
-  expect take_out(edit state, "T2") == "; X Y Z"
+  expect repair(edit state, "T2") == "; X Y Z"
   expect legs(state, "P") == ["1 A>B K1 T1", "2 B>C K1 T1"]
   expect ["X", "Y", "Z"].flat_map(id => legs(state, id))
     == ["6 B>A K2 T3", "6 C>B K1 T1 D2 T4", "11 A>B K2 T3 D3 T5"]

@@ -95,17 +95,18 @@ test "a train is made of the fleet's pieces" {
   })
 }
 
-fn take_out(edit state: State, code: Str) {
+// Unlike a repair, this leaves the piece its trips.
+fn mark_out_of_service(edit state: State, code: Str) {
   expect state.schedule.pieces.update(code, piece => piece.is_in_service = false)
 }
 
 test "a piece that's out of service only finishes its job" {
   rule = "a piece that's out of service only finishes its job"
-  expect broken_by(state => take_out(edit state, "K1"), hour(5) - 1s) == rule
-  expect broken_by(state => take_out(edit state, "K1"), hour(5)) is none
+  expect broken_by(state => mark_out_of_service(edit state, "K1"), hour(5) - 1s) == rule
+  expect broken_by(state => mark_out_of_service(edit state, "K1"), hour(5)) is none
 
   var before = with_two_legs()
-  take_out(edit before, each("K2", "T2"))
+  mark_out_of_service(edit before, each("K2", "T2"))
   var after = copy before
   add_booking(edit after, [leg("A", "B", hour(1), "K2", "T2")])
   expect broken_rule(before, after) == rule
@@ -113,7 +114,7 @@ test "a piece that's out of service only finishes its job" {
 
 test "a truck drives back past one that's out of service" {
   var state = highway([2, 1], ["K1 T1 T2 D1", "K2"])
-  take_out(edit state, "K2")
+  mark_out_of_service(edit state, "K2")
   samples.book(edit state, "b", "A", "C", 1, 2)
   expect samples.legs(state, "b")[2..] == ["3 C>B K1", "4 B>C K1 T2"]
 }
