@@ -4,9 +4,8 @@ import random
 import sim
 import ./cancellation { Loss }
 import ./network { Limit }
-import ./piece { Piece }
 import ./planner
-import ./samples { book, broken_rule, busy_highway, depot, highway, hour, kind_of }
+import ./samples { add_piece, book, broken_rule, busy_highway, depot, highway, hour }
 import ./schedule { Load }
 import ./settlement
 import ./state { State }
@@ -28,10 +27,10 @@ fn cost(seed: u64, round_trips: Int) -> Int {
   }
 
   (from, to) = (depot(rng.below(2)), depot(2 + rng.below(2)))
-  state.schedule.pieces.put("K2", Piece { kind: :truck, first_depot: from })
+  add_piece(edit state, "K2", from)
   for code in "T3 T4 T5 T6 D2".words() {
     first_depot = if rng.below(2) == 0 { from } else { depot(rng.below(4)) }
-    state.schedule.pieces.put(code, Piece { kind: kind_of(code), first_depot })
+    add_piece(edit state, code, first_depot)
   }
 
   departs = hour(24 * round_trips)

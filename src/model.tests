@@ -4,7 +4,6 @@ import ./cancellation { Loss, Refused }
 import ./departures { Departures }
 import ./driving { Step, drive, steps_of }
 import ./network { Limit, Road, road_key }
-import ./piece { Piece }
 import ./planner { Shortage }
 import ./replay {
   Roads, Trip, Wish, are_loads_left_alone, can_fetch, lacks_a_piece, least_minutes, model_cancel,
@@ -423,7 +422,7 @@ fn World.tamper(edit self) {
   if departs <= @now { return }
 
   var before = copy @state
-  before.schedule.pieces.put("KX", Piece { kind: :truck, first_depot: at })
+  add_piece(edit before, "KX", at)
   var after = copy before
   train = Train("KX", [Trailer { code: trailer, cargo: :empty("x") }], [], road.max_trailers)
   var leg = Leg { booking: "x", from: at, to, departs, arrives: departs + 10m, train }
@@ -496,8 +495,7 @@ fn World.build_road(edit self, from: Text, to: Text, max_trailers: Limit) {
 
 fn World.buy(edit self, at: Text, trucks: Int, trailers: Int, dollies: Int) {
   for (letter, count) in [("K", trucks), ("T", trailers), ("D", dollies)] {
-    piece = Piece { kind: kind_of(letter), first_depot: at }
-    for i in 0..count { @state.schedule.pieces.put("{letter}{at}{i}", piece) }
+    for i in 0..count { add_piece(edit @state, "{letter}{at}{i}", at) }
   }
 }
 
@@ -559,8 +557,8 @@ fn run_cancellations(seed: u64, take tally: Tally) -> Tally {
 
   for step in 0..20 {
     for letter in ["K", "T", "D"] {
-      piece = Piece { kind: kind_of(letter), first_depot: depot(world.rng.below(depots)) }
-      if world.rng.below(2) == 0 { world.state.schedule.pieces.put("{letter}N{step}", piece) }
+      at = depot(world.rng.below(depots))
+      if world.rng.below(2) == 0 { add_piece(edit world.state, "{letter}N{step}", at) }
     }
 
     world.now += 30m * world.rng.below(4)

@@ -1,6 +1,5 @@
 import ./network { Limit }
-import ./piece { Piece }
-import ./samples { highway, hour, kind_of, legs, put_road }
+import ./samples { add_piece, highway, hour, legs, put_road }
 import ./schedule { LoadSize }
 import ./state { State }
 
@@ -117,9 +116,7 @@ test "a train that has all its dollies waits for all its trailers" {
 // Books a double from E, which leaves K3, two trailers and D1 at B at that hour.
 fn bring_a_dolly(edit state: State, arrives: Int) {
   put_road(edit state, "E", "B", 1, 2)
-  for code in "K3 T8 T9 D1".words() {
-    state.schedule.pieces.put(code, Piece { kind: kind_of(code), first_depot: "E" })
-  }
+  for code in "K3 T8 T9 D1".words() { add_piece(edit state, code, "E") }
 
   samples.book(edit state, "double", "E", "B", arrives - 1, 2)
 }

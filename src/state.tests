@@ -3,7 +3,7 @@
 import ./cancellation
 import ./network { Limit, Road }
 import ./piece { Piece }
-import ./samples { broken_rule, highway, hour }
+import ./samples { add_piece, broken_rule, highway, hour }
 import ./schedule { Booking, Leg, Load, Run, Schedule }
 import ./train { Train, Trailer }
 
@@ -173,12 +173,12 @@ test "a loaded trailer can't be borrowed while it waits for its next train" {
   // K2 is entered after the booking, so that T2 has to wait for K1 to come back.
   var on_its_way = highway([2, 1], ["K1 T1 T2 D1"])
   samples.book(edit on_its_way, "b", "A", "C", 2, 2)
-  on_its_way.schedule.pieces.put("K2", Piece { kind: :truck, first_depot: "B" })
+  add_piece(edit on_its_way, "K2", "B")
   expect broken_by_borrowing(on_its_way, "B", "A", hour(3), 2) == rule
 
   var at_its_origin = highway([1], ["K1 T1 T2"])
   samples.book(edit at_its_origin, "b", "A", "B", 3, 2)
-  at_its_origin.schedule.pieces.put("K2", Piece { kind: :truck, first_depot: "A" })
+  add_piece(edit at_its_origin, "K2", "A")
   expect broken_by_borrowing(at_its_origin, "A", "B", hour(3), 1) == rule
   expect broken_by_borrowing(at_its_origin, "A", "B", hour(1) + 1s, 1) == rule  // It's back late.
   expect broken_by_borrowing(at_its_origin, "A", "B", hour(1), 1) is none  // It isn't loaded yet.
@@ -406,7 +406,7 @@ test "only stranded bookings are canceled along with another" {
 
 test "no booking is canceled as stranded if the spares that are left would have done" {
   var state = with_two_legs()
-  state.schedule.pieces.put("K3", Piece { kind: :truck, first_depot: "B" })
+  add_piece(edit state, "K3", "B")
   expect broken_by_canceling(state, ["c", "b"]) is none
 
   // Booking c leaves B at 5:00, and this brings a trailer there.

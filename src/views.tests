@@ -1,7 +1,6 @@
 import ./cancellation
 import ./network { Road }
-import ./piece { Piece }
-import ./samples { add_piece, book, highway, hour, legs }
+import ./samples { add_piece, add_piece, book, highway, hour, legs }
 import ./state { State }
 
 fn steps(state: State, run_id: Str) -> List<Text> {
@@ -15,7 +14,7 @@ fn with_a_wait() -> State {
   book(edit state, "2", "A", "C", 1, 3)
   state.network.roads.put(("A", "B"), Road { minutes: 60, max_trailers: 3 })
   expect state.schedule.apply_limit(("A", "B"), 3, hour(0)).is_empty()
-  state.schedule.pieces.put("K3", Piece { kind: :truck, first_depot: "B" })
+  add_piece(edit state, "K3", "B")
   book(edit state, "3", "B", "A", 2, 1)
   state
 }
@@ -30,7 +29,7 @@ test "an empty trailer is dropped if it makes other trips while its truck waits"
 
 test "a dolly that has been dropped is picked up again for a later booking" {
   var state = with_a_wait()
-  state.schedule.pieces.put("T5", Piece { kind: :trailer, first_depot: "B" })
+  add_piece(edit state, "T5", "B")
   book(edit state, "4", "C", "B", 5, 4, now: hour(3))
   expect steps(state, "2-1") == ["+T1 D1 T2 D3 T4 -D3 T4", "+D2 T3 D3 T5 -T1 D1 T2 D2 T3 D3 T5"]
 }
