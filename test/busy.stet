@@ -1,7 +1,6 @@
 // Books a load that has to look for dollies, on a built server with 195,000 legs ahead.
-import exec
 import web
-import ./harness { add_pieces, book, log_in, put_depot, put_road, start }
+import ./harness { add_pieces, book, log_in, put_depot, put_road, start, stop }
 
 fn main() {
   server = start()
@@ -16,7 +15,7 @@ fn main() {
   add_pieces(api, 20, "trailer", "P")
   if book(api, "P", "Q", later, 20).trailers.size != 20 { panic("the load is short") }
 
-  if exec.stop(server, :term, 10s) is not :exited(0) { panic("the server didn't stop cleanly") }
+  stop(server)
 }
 
 // One truck shuttles twenty trailers up and down a highway. Returns a time when it has finished.

@@ -1,4 +1,4 @@
-// Starts the built server for the scripts in this folder, and calls it as the fleet manager.
+// Runs the built server for the scripts in this folder, and calls it as the fleet manager.
 import exec
 import json { Json }
 import settings
@@ -23,6 +23,10 @@ pub fn start() -> exec.Child {
   :started(server) = exec.start(program, options) else panic("the server didn't start")
   if Exec.stream(server, :output)?.next() is none { panic("the server didn't start") }
   server
+}
+
+pub fn stop(take server: exec.Child) {
+  if exec.stop(server, :term, 10s) is not :exited(0) { panic("the server didn't stop cleanly") }
 }
 
 pub fn log_in() -> web.Client {

@@ -1,9 +1,8 @@
 // Gives a long chain of bookings a stand-in and then a chosen truck on the built server, and
 // cancels it. Then it books the largest load with the roads and the fleet at their quotas.
-import exec
 import json { Json }
 import web
-import ./harness { Booking, add_pieces, book, log_in, put_depot, put_road, start }
+import ./harness { Booking, add_pieces, book, log_in, put_depot, put_road, start, stop }
 
 data Canceled is Json { stranded: List<Text>, changed: List<Text> }
 data Run is Json { truck: Text }
@@ -14,7 +13,7 @@ fn main() {
   for i in 0..=100 { put_depot(api, "D{i}") }
   cancel_long_chain(api)
   book_at_the_quotas(api)
-  if exec.stop(server, :term, 10s) is not :exited(0) { panic("the server didn't stop cleanly") }
+  stop(server)
 }
 
 // The longest train shuttles between D1 and D2, so all its bookings hang on the one that brings it.

@@ -1,8 +1,7 @@
 // Hands 14,000 runs that have one driver from truck to truck, on the built server.
-import exec
 import json { Json }
 import web
-import ./harness { add_piece, book, log_in, put_depot, put_road, send_in_time, start }
+import ./harness { add_piece, book, log_in, put_depot, put_road, send_in_time, start, stop }
 
 data Hired is Json { id: Text }
 data Run is Json { truck: Text, driver: Text }
@@ -31,7 +30,7 @@ fn main() {
     }
   }
 
-  if exec.stop(server, :term, 10s) is not :exited(0) { panic("the server didn't stop cleanly") }
+  stop(server)
 }
 
 // K1 and T1 go there and back in turn, and K2 is spare.

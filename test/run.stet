@@ -1,6 +1,6 @@
 // Books a load on the built server, and checks that it's really on the disk.
 import exec
-import ./harness { Booking, add_pieces, book, log_in, put_depot, put_road, start }
+import ./harness { Booking, add_pieces, book, log_in, put_depot, put_road, start, stop }
 
 fn main() {
   var server = start()
@@ -16,5 +16,5 @@ fn main() {
   _ = exec.stop(server, :kill, 0s)
   server = start()
   if api.get_json<Booking>("/bookings/{booking.id}") != booking { panic("the booking is lost") }
-  if exec.stop(server, :term, 10s) is not :exited(0) { panic("the server didn't stop cleanly") }
+  stop(server)
 }

@@ -1,9 +1,10 @@
 // Cancels early loads and takes pieces out of service, on a built server with 100 trucks and
 // thousands of bookings that hang on one another.
-import exec
 import json { Json }
 import web
-import ./harness { Booking, add_piece, book, log_in, put_depot, put_road, send_in_time, start }
+import ./harness {
+  Booking, add_piece, book, log_in, put_depot, put_road, send_in_time, start, stop,
+}
 
 // Each load is three digits: its two depots and its trailers. This Python draws them:
 //
@@ -34,7 +35,7 @@ fn main() {
     for code in ["K0", "K1", "T0"] { carry_out(api, "/equipment/{code}{suffix}/out-of-service") }
   }
 
-  if exec.stop(server, :term, 10s) is not :exited(0) { panic("the server didn't stop cleanly") }
+  stop(server)
 }
 
 fn enter_fleet(api: web.Client, suffix: Str) {
