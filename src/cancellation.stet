@@ -13,8 +13,10 @@ pub data Outcome is Json { stranded: List<Text>, changed: List<Text> }
 // A cancellation that can't go ahead, because of the bookings that it would strand.
 pub data Refused { stranded: List<Text>, is_any_under_way: Bool }
 
-// Carries out the loss, and cancels the bookings that it strands. If this fails, the
-// caller has to discard `schedule`, as a failed change does.
+// Carries out the loss, and cancels the bookings that it strands. If this fails, the caller has to
+// discard `schedule`, as a failed change does.
+//
+// Only tests set `search_steps`, so that they can reach the search's limit on a small schedule.
 pub fn cancel(
   edit schedule: Schedule,
   loss: Loss,

@@ -203,11 +203,6 @@ fn World.repair(edit self) {
   }
 }
 
-fn uses_before(trips: [Trip], id: Text) -> Set<(Moment, Text, Text)> {
-  used = trips.flat_map(trip => trip.users().map(((piece, user)) => (trip.departs, piece, user)))
-  Set.of(used.filter(it => it.2 < id))
-}
-
 // Returns whether it went ahead. The model starts from `start`, without the bookings in `gone`.
 fn World.try_loss(edit self, loss: Loss, gone: [Text], start: State) -> Bool {
   stranded = @refusal_of(loss, [])?.stranded else []

@@ -1,4 +1,4 @@
-// A slow model of stand-ins, written from the ticket. It goes once through the missing pieces, and
+// A slow model of the rules for stand-ins in NOTES.md. It goes once through the missing pieces, and
 // replays every trip after each step.
 import ./driving { steps_of }
 import ./piece { Kind }
@@ -71,7 +71,7 @@ pub fn model_job_end(state: State, code: Text, now: Moment) -> Moment {
   ends else panic("every job ends")
 }
 
-// The ticket doesn't say which of a booking's trains chooses first, if they leave together.
+// NOTES.md doesn't say which of a booking's trains chooses first, if they leave together.
 fn is_tied(trips: [Trip], miss: Miss, other: Miss) -> Bool {
   other.trip != miss.trip
     and (other.user, other.departs) == (miss.user, miss.departs)

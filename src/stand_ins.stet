@@ -1,5 +1,5 @@
 // The stand-ins that have been chosen so far. Until they're applied, trips keep the codes that they
-// were booked with, so it costs little to take one back however many trips it has taken over.
+// were booked with, so it costs little to add one however many trips it takes over.
 import ./schedule { Leg, LegKey, Place, Run, Schedule }
 import ./views { stays_coupled }
 
@@ -8,10 +8,6 @@ pub data Stay { code: Text, depot: Text, since: Moment }
 
 pub fn Stay.new(code: Text, place: Place) -> Stay {
   Stay { code, depot: place.depot, since: place.since }
-}
-
-pub fn stay_before(schedule: Schedule, code: Text, moment: Moment) -> Stay {
-  Stay(code, schedule.place_before(code, moment))
 }
 
 // The piece in `spare` makes another's trips that depart at `from` or later.

@@ -117,11 +117,6 @@ pub fn Train.add_empty(edit self, trailer: Text, dolly: Text?, booking_id: Text)
   if dolly is some(code) { @dollies.push(code) }
 }
 
-// The codes of the empty trailers that it pulls for this booking.
-pub fn Train.empties_for(self, booking_id: Text) -> List<Text> {
-  @trailers.filter(trailer => trailer.cargo == :empty(booking_id)).map(trailer => trailer.code)
-}
-
 // The empty trailer that this piece is, or that it's the dolly of.
 pub fn Train.empty_trailer_with(self, piece: Str) -> Trailer? {
   for i, trailer in @trailers {
