@@ -136,10 +136,10 @@ These hold for every input, provided that the store saves and finds data correct
   no run's id, roads, times or driver.
 - **Choosing a truck** (src/truck_choice.stet). It cancels no booking, and changes no run's id, roads,
   times or driver. A refusal changes nothing, and nor does choosing the truck that the run has.
-- **Coupling lists** (src/views.stet). Each leg's `train` is the saved truck and then every trailer
-  in order, with a dolly between each two. Picking up and dropping as told gives just that train's
-  pieces, and leaves the truck bare at the end. The pieces that are chosen to stay coupled between two
-  legs are in the same order in both trains.
+- **Coupling lists** (src/views.stet and src/recoupling.stet). Each leg's `train` is the saved truck
+  and then every trailer in order, with a dolly between each two. Picking up and dropping as told gives
+  just that train's pieces, and leaves the truck bare at the end. The pieces that are chosen to stay
+  coupled between two legs are in the same order in both trains.
 - **Fleet managers** (src/roles.stet). The check on dismissals lets a manager dismiss only one who
   was added earlier. The newest may dismiss any other, and nobody may dismiss the newest.
 

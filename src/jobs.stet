@@ -1,7 +1,7 @@
 // A job is what a piece has to finish once it has set out: a truck its run, a loaded trailer its
 // journey, and any other piece its legs until it's dropped.
+import ./recoupling { stays_coupled }
 import ./schedule { Leg, LegKey, Schedule }
-import ./views { stays_coupled }
 
 // The piece's first trip after `moment`, if that's part of the job that it's on by then.
 pub fn next_leg(schedule: Schedule, code: Text, moment: Moment) -> Leg? {

@@ -1,7 +1,7 @@
 // The stand-ins that have been chosen so far. Until they're applied, trips keep the codes that they
 // were booked with, so it costs little to add one however many trips it takes over.
+import ./recoupling { stays_coupled }
 import ./schedule { Leg, LegKey, Place, Run, Schedule }
-import ./views { stays_coupled }
 
 // A time that a piece spends at a depot. `code` is the one that the trip there was booked with.
 pub data Stay { code: Text, depot: Text, since: Moment }

@@ -7,6 +7,7 @@ import ./network { Network, max_roads }
 import ./roles { Role }
 import ./schedule { Schedule, max_pieces }
 import ./schedule_rules
+import ./spare_rules
 
 pub data State {
   network: Network = Network {},
@@ -121,7 +122,7 @@ fn guard_schedule(before: State, after: State, edit tx: Tx) {
 
   tx.guard_rule(
     "no truck drives back for trailers that a spare one could take as soon",
-    schedule_rules.drives_back_are_needed(before.schedule, after.schedule),
+    spare_rules.drives_back_are_needed(before.schedule, after.schedule),
   )
 
   tx.guard_rule(
@@ -131,6 +132,6 @@ fn guard_schedule(before: State, after: State, edit tx: Tx) {
 
   tx.guard_rule(
     "only stranded bookings are canceled along with another",
-    schedule_rules.cancels_only_the_stranded(before.schedule, after.schedule, tx.now),
+    spare_rules.cancels_only_the_stranded(before.schedule, after.schedule, tx.now),
   )
 }
