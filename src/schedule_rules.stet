@@ -7,6 +7,7 @@ import ./joins
 import ./network { Network, road_key }
 import ./piece { Piece }
 import ./schedule { Leg, Load, Run, Schedule }
+import ./train { Train }
 
 // Whether every train is made of different pieces from the fleet, each doing its own kind's job.
 pub fn trains_use_the_fleet(before: Schedule, after: Schedule) -> Bool {
@@ -178,38 +179,59 @@ pub fn count_losses(before: Schedule, after: Schedule) -> Int {
 }
 
 // Whether a booking that isn't canceled has just the runs that it had, with the same roads, times
-// and numbers of loaded trailers. Their drivers, limits and empty trailers may change. Their own
-// pieces may change if there's cause for a stand-in, and then no driver does. Without that, a run
-// may only get another truck for all its legs, and then keeps its driver and all that it pulls.
+// and numbers of loaded trailers. What may be swapped on those runs depends on the kind of change.
 pub fn bookings_keep_their_runs(before: Schedule, after: Schedule) -> Bool {
-  may_stand_in = count_losses(before, after) > 0
-  keeps_list = after.bookings.all_changes(before.bookings, (_, old_booking, new_booking) => {
+  swap: Swap = if count_losses(before, after) > 0 { :stand_ins } else { :driver_or_truck }
+  keeps_lists_of_runs(before, after)
+    and keeps_runs(before, after, swap)
+    and keeps_legs(before, after, swap)
+}
+
+fn keeps_lists_of_runs(before: Schedule, after: Schedule) -> Bool {
+  after.bookings.all_changes(before.bookings, (_, old_booking, new_booking) => {
     was = old_booking else return true
     booking = new_booking else return false
     booking.is_canceled or (not was.is_canceled and booking.run_ids == was.run_ids)
   })
+}
 
-  keeps_runs = after.runs.all_changes(before.runs, (id, old_run, new_run) => {
+fn keeps_runs(before: Schedule, after: Schedule, swap: Swap) -> Bool {
+  after.runs.all_changes(before.runs, (id, old_run, new_run) => {
     was = old_run else return new_run is some(added) and not before.bookings.has(added.booking)
     run = new_run else return after.is_canceled(was.booking)
-    if run.truck == was.truck {
-      return not may_stand_in and run == Run { ..was, driver: run.driver }
-    }
-
-    run == Run { ..was, truck: run.truck }
-      and (may_stand_in or makes_every_leg(after, id, run.truck))
+    run == Run { ..was, truck: run.truck, driver: run.driver }
+      and swap.allows_run(after, id, was, run)
   })
+}
 
-  keeps_legs = after.legs.all_changes(before.legs, (_, old_leg, new_leg) => {
+// A train's limit and its empty trailers are free to change.
+fn keeps_legs(before: Schedule, after: Schedule, swap: Swap) -> Bool {
+  after.legs.all_changes(before.legs, (_, old_leg, new_leg) => {
     was = old_leg else return new_leg is some(added) and not before.bookings.has(added.booking)
     leg = new_leg else return after.is_canceled(was.booking)
-    (pieces, had) = (leg.train.own_pieces(), was.train.own_pieces())
     leg == Leg { ..was, train: leg.train, recoupled: leg.recoupled }
-      and pieces.size == had.size
-      and (may_stand_in or pieces == had or leg.train.pulls_same_as(was.train))
+      and swap.allows_train(was.train, leg.train)
   })
+}
 
-  keeps_list and keeps_runs and keeps_legs
+// What a change may swap on a run that's already booked.
+type Swap =
+  | stand_ins        // A cancellation or a repair may replace any pieces, but no driver.
+  | driver_or_truck  // Any other change may replace its driver, or else its truck on every leg.
+
+fn Swap.allows_run(self, after: Schedule, id: Str, was: Run, run: Run) -> Bool {
+  match self {
+    :stand_ins => run.driver == was.driver
+    :driver_or_truck =>
+      run.truck == was.truck or (run.driver == was.driver and makes_every_leg(after, id, run.truck))
+  }
+}
+
+fn Swap.allows_train(self, was: Train, train: Train) -> Bool {
+  match self {
+    :stand_ins => train.own_pieces().size == was.own_pieces().size
+    :driver_or_truck => train.pulls_same_as(was) or train.own_pieces() == was.own_pieces()
+  }
 }
 
 fn makes_every_leg(schedule: Schedule, run_id: Str, truck: Str) -> Bool {
