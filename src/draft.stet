@@ -8,7 +8,9 @@ part draft/reading, draft/remedies, draft/writing
 import ./cancellation { Loss }
 import ./piece { Kind }
 import ./schedule { LegKey, Schedule }
-import ./stock { Freed, Need, Shortfall, Stock, toggle }
+import ./sorted_list
+import ./stand_ins { Spare, StandIns }
+import ./stock { Shortfall, Stock, Vacancy }
 
 pub type Draft {
   booked: read Schedule,
@@ -91,12 +93,7 @@ data Itinerary { code: Text, made: List<(Moment, StintId)>, free_from: Moment, s
 
 // One kind of piece at one depot. `arrivals` has the stints that end here and have been read, made
 // or not, in order of time.
-data Yard {
-  depot: Text,
-  kind: Kind,
-  stock: Stock = Stock {},
-  arrivals: List<(Moment, StintId)> = [],
-}
+data Yard { stock: Stock = Stock(), arrivals: List<(Moment, StintId)> = [] }
 
 // It begins with just the loss taken off.
 pub fn Draft.new(booked: Schedule, loss: Loss, now: Moment) -> Draft {
@@ -151,7 +148,12 @@ fn Draft.switch(edit self, unit: UnitId) {
 
     @read_neighbors(stint)
     stint.is_made = is_made
-    _ = toggle(edit stint.piece.made, (stint.departs, stint))
+    if is_made {
+      sorted_list.add(edit stint.piece.made, (stint.departs, stint))
+    } else {
+      sorted_list.remove(edit stint.piece.made, (stint.departs, stint))
+    }
+
     @rejoin(stint)
   }
 }
@@ -233,8 +235,11 @@ fn Draft.is_last_job(self, piece: PieceId, departs: Moment) -> Bool {
 fn Draft.set_spare(edit self, stint: StintId, leaves_spare: Bool) {
   if stint.leaves_spare == leaves_spare { return }
   stint.leaves_spare = leaves_spare
-  stint.to.stock.toggle_spare(Freed { since: stint.arrives, piece: stint.piece })
-  if not leaves_spare { @maybe_short.add(stint.to) }
+  spare = Spare { since: stint.arrives, code: stint.piece.code }
+  if leaves_spare { return stint.to.stock.add_spare(spare) }
+
+  stint.to.stock.remove_spare(spare)
+  @maybe_short.add(stint.to)
 }
 
 fn Draft.set_lacking(edit self, stint: StintId, lacks_piece: Bool) {
@@ -242,32 +247,25 @@ fn Draft.set_lacking(edit self, stint: StintId, lacks_piece: Bool) {
   stint.lacks_piece = lacks_piece
   booking = stint.booking
   is_for_empty = stint.unit != booking
-  stint.from.stock.toggle_need(Need {
-    at: stint.needed_at,
-    turn: booking.turn,
-    is_for_empty,
-    stint,
-  })
+  vacancy = Vacancy { at: stint.needed_at, turn: booking.turn, is_for_empty, stint }
+  if not lacks_piece { return stint.from.stock.remove_vacancy(vacancy) }
 
-  if not lacks_piece { return }
-
+  stint.from.stock.add_vacancy(vacancy)
   @maybe_short.add(stint.from)
   if not booking.is_in_doubt and booking != @canceled { @in_doubt.push(booking) }
   booking.is_in_doubt = true
 }
 
-// ## Shortages
-
-pub data Shortage { yard: YardId, at: Moment, loser: Need }
+// ## Shortfalls
 
 // Where the bookings up to `last_turn` lack spares. It only looks where something has changed since
-// the last call, so `recount` any booking whose needs that call left out.
-pub fn Draft.shortages(edit self, last_turn: Int = Int.max_value()) -> List<Shortage> {
-  var found = List<Shortage>()
+// the last call, so `recount` any booking whose vacancies that call left out.
+pub fn Draft.shortfalls(edit self, last_turn: Int = Int.max_value()) -> List<Shortfall> {
+  var found = List<Shortfall>()
   for yard in @maybe_short.keys() {
-    @steps += 1 + yard.stock.needs.size
+    @steps += 1 + yard.stock.vacancies.size
     match yard.stock.shortfall(last_turn) {
-      some(Shortfall { at, loser }) => found.push(Shortage { yard, at, loser })
+      some(shortfall) => found.push(shortfall)
       none => @maybe_short.swap_remove(yard)
     }
   }

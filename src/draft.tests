@@ -1,7 +1,8 @@
-import ./samples { hour, three_loads }
+import ./samples { hour, kind_of, three_loads }
 
 fn Draft.lacking(edit self) -> List<Text> {
-  @shortages().map(it => "{it.loser.stint.booking.booking_id} {it.yard.kind.name}").sorted()
+  losers = @shortfalls().map(shortfall => shortfall.loser.stint)
+  losers.map(stint => "{stint.booking.booking_id} {kind_of(stint.piece.code).name}").sorted()
 }
 
 test "a draft says who lacks a spare, as bookings are taken off and put back" {

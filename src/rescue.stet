@@ -8,7 +8,8 @@ import ./search { Scope, Search }
 pub const max_steps = 40_000_000
 const max_steps_for_booking = 2_000_000
 
-// Returns whether it could try every way within `steps`. The draft has no shortage before or after.
+// Returns whether it could try every way within `steps`. The draft has no shortfall before or
+// after.
 pub fn run(edit draft: Draft, steps: Int) -> Bool {
   for booking in draft.stranded() { loosen(edit draft, booking) }
   is_complete = search_for_each(edit draft, draft.steps + steps)
@@ -71,7 +72,7 @@ fn give_last_chances(edit draft: Draft) -> Bool {
   stranded.any(booking => booking.is_going)
 }
 
-// Wherever that leaves no shortage, a train has its own piece again, and an empty trailer rides.
+// Wherever that leaves no shortfall, a train has its own piece again, and an empty trailer rides.
 fn restore_the_rest(edit draft: Draft) {
   for booking in copy draft.in_doubt {
     if booking.is_going { stop_lending(edit draft, booking) }
@@ -88,7 +89,7 @@ fn restore_the_rest(edit draft: Draft) {
 fn stop_lending(edit draft: Draft, booking: UnitId) {
   for stint in booking.stints.filter(it => it.lends_piece and it.booking == booking) {
     draft.set_lending(stint, false)
-    if not draft.shortages().is_empty() { draft.set_lending(stint, true) }
+    if not draft.shortfalls().is_empty() { draft.set_lending(stint, true) }
   }
 }
 
@@ -98,9 +99,9 @@ fn has_a_train(draft: Draft, empty: UnitId) -> Bool {
   stint.host == stint.booking or stint.host.is_going
 }
 
-// Puts back all these units if that leaves no shortage, or else none.
+// Puts back all these units if that leaves no shortfall, or else none.
 fn put_back(edit draft: Draft, units: [UnitId]) {
   earlier_flips = draft.flips.size
   for unit in units { draft.flip(unit) }
-  if not draft.shortages().is_empty() { draft.undo(earlier_flips) }
+  if not draft.shortfalls().is_empty() { draft.undo(earlier_flips) }
 }

@@ -6,8 +6,9 @@
 //
 // A spare may be brought or freed by a later booking, whose turn is still to come. So the turns are
 // taken again, with the stranded bookings trying again, until a whole round changes nothing.
-import ./draft { Draft, Shortage, UnitId }
+import ./draft { Draft, UnitId }
 import ./search { Search }
+import ./stock { Shortfall }
 
 // Bookings can hang on one another in a circle, so that each round undoes the last.
 const max_rounds = 24
@@ -25,7 +26,7 @@ type Rounds {
   have_reclaimed: Set<UnitId> = Set(),
 }
 
-// Returns whether the rounds came to rest. The draft has no shortage after any of them.
+// Returns whether the rounds came to rest. The draft has no shortfall after any of them.
 pub fn run(edit draft: Draft) -> Bool {
   var rounds = Rounds {}
   for _ in 0..max_rounds {
@@ -64,10 +65,10 @@ fn Rounds.take_turn(edit self, edit draft: Draft, booking: UnitId) {
   }
 
   draft.recount(booking)
-  while next_shortage(edit draft, booking.turn) is some(shortage) {
-    loser = shortage.loser.stint.unit
+  while next_shortfall(edit draft, booking.turn) is some(shortfall) {
+    loser = shortfall.loser.stint.unit
     if was_stranded and loser.turn < booking.turn {
-      if has_reclaimed and concede(edit draft, booking, shortage) { continue }
+      if has_reclaimed and concede(edit draft, booking, shortfall) { continue }
       @have_reclaimed.add(booking)
     }
 
@@ -87,15 +88,15 @@ fn Rounds.take_turn(edit self, edit draft: Draft, booking: UnitId) {
 
 // The last booking gives way first. Its empties come off from front to back, since one that becomes
 // the first needs no dolly.
-fn next_shortage(edit draft: Draft, last_turn: Int) -> Shortage? {
-  shortages = draft.shortages(last_turn)
-  shortages.max_by(it => (it.loser.turn, it.loser.is_for_empty, -Int(it.loser.stint)))
+fn next_shortfall(edit draft: Draft, last_turn: Int) -> Shortfall? {
+  shortfalls = draft.shortfalls(last_turn)
+  shortfalls.max_by(it => (it.loser.turn, it.loser.is_for_empty, -Int(it.loser.stint)))
 }
 
 // Has the booking give up a piece that's waiting for it in that yard. Returns whether it had one.
-fn concede(edit draft: Draft, booking: UnitId, shortage: Shortage) -> Bool {
+fn concede(edit draft: Draft, booking: UnitId, shortfall: Shortfall) -> Bool {
   waiting = booking.stints.filter(stint => {
-    stint.from == shortage.yard
+    stint.from == shortfall.loser.stint.from
       and stint.is_made
       and not stint.lacks_piece
       and not stint.lends_piece

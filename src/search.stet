@@ -1,4 +1,4 @@
-// Looks for a way to end a draft's shortages without taking any booking off.
+// Looks for a way to end a draft's shortfalls without taking any booking off.
 import ./draft { Draft, UnitId }
 
 // What a search may change.
@@ -32,12 +32,13 @@ pub fn Search.run(edit self, edit draft: Draft) -> Bool {
   is_found
 }
 
-// Every shortage has to end, so it's quickest to begin with the hardest. It's none if there's none.
+// Every shortfall has to end, so it's quickest to begin with the hardest. It's none if there's
+// none.
 fn Search.fewest_remedies(self, edit draft: Draft) -> List<UnitId>? {
-  shortages = if @scope is :turn(last) { draft.shortages(last) } else { draft.shortages() }
+  shortfalls = if @scope is :turn(last) { draft.shortfalls(last) } else { draft.shortfalls() }
   var fewest: List<UnitId>? = none
-  for shortage in shortages {
-    var remedies = draft.remedies(shortage)
+  for shortfall in shortfalls {
+    var remedies = draft.remedies(shortfall)
     remedies.retain(unit => @may_flip(draft, unit))
     if remedies.is_empty() { return remedies }
     if fewest is not some(other) or remedies.size < other.size { fewest = remedies }

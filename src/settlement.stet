@@ -28,7 +28,7 @@ pub fn settle(
   Settlement {
     stranded: draft.stranded().map(unit => draft.units[unit].booking_id),
     shortened_legs: draft.shortened_legs(),
-    stand_ins: draft.stand_ins(),
+    stand_ins: draft.into_stand_ins(),
     went_in_circles,
     is_search_complete,
   }

@@ -20,6 +20,12 @@ test "spares take over all of the missing pieces' later trips" {
   expect legs(state, "Y") + legs(state, "Z") == ["20 B>C K2 T2", "40 C>B K2 T2"]
 }
 
+test "a stand-in is of the missing piece's kind, and at its depot" {
+  var state = three_loads("T3 K2 D1", "T2")
+  expect repair(edit state, "T1") == "; X Y Z"
+  expect legs(state, "X") == ["1 A>B K1 T3"]
+}
+
 test "a stranded booking holds on to no spare" {
   var state = three_loads("", "K2", "K3 T3")
   expect cancel(edit state, "X") == "Y; Z"

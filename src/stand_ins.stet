@@ -1,17 +1,14 @@
 // The stand-ins that have been chosen so far. Until they're applied, trips keep the codes that they
 // were booked with, so it costs little to add one however many trips it takes over.
 import ./recoupling { stays_coupled }
-import ./schedule { Leg, LegKey, Place, Run, Schedule }
+import ./schedule { Leg, LegKey, Run, Schedule }
 
-// A time that a piece spends at a depot. `code` is the one that the trip there was booked with.
-pub data Stay { code: Text, depot: Text, since: Moment }
-
-pub fn Stay.new(code: Text, place: Place) -> Stay {
-  Stay { code, depot: place.depot, since: place.since }
-}
+// A piece that's free from `since` on. `code` is the one that its last trip was booked with, though
+// a stand-in may make that trip.
+pub data Spare is Ordered { since: Moment, code: Text }
 
 // The piece in `spare` makes another's trips that depart at `from` or later.
-data Handover { from: Moment, spare: Stay }
+data Handover { from: Moment, spare: Spare }
 
 // Each missing piece's handovers are in order of time.
 pub type StandIns { handovers: Map<Text, List<Handover>> = Map() }
@@ -22,17 +19,17 @@ fn count_before(handovers: [Handover], moment: Moment) -> Size {
   handovers.partition_point(handover => handover.from < moment)
 }
 
-pub fn StandIns.add(edit self, missing: Text, from: Moment, spare: Stay) {
+pub fn StandIns.add(edit self, missing: Text, from: Moment, spare: Spare) {
   edit handovers = @handovers.get_or_insert(missing, [])
   handovers.insert(count_before(handovers, from), Handover { from, spare })
 }
 
 // The piece that will really be there.
-pub fn StandIns.piece_in(self, take stay: Stay) -> Text {
+pub fn StandIns.piece_in(self, take spare: Spare) -> Text {
   loop {
-    handovers = @handovers.get(stay.code) else return stay.code
-    last = handovers[..count_before(handovers, stay.since)].last() else return stay.code
-    stay = last.spare
+    handovers = @handovers.get(spare.code) else return spare.code
+    last = handovers[..count_before(handovers, spare.since)].last() else return spare.code
+    spare = last.spare
   }
 }
 

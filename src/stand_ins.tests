@@ -1,6 +1,6 @@
 import ./samples { book, highway, hour, legs }
 
-fn stay(code: Str, depot: Str, since: Int = 0) -> Stay { Stay { code, depot, since: hour(since) } }
+fn spare(code: Str, since: Int = 0) -> Spare { Spare { since: hour(since), code } }
 
 test "a stand-in makes the missing piece's trips until another takes over" {
   var state = highway([2], ["K1 T1 T2 D1"])
@@ -9,9 +9,9 @@ test "a stand-in makes the missing piece's trips until another takes over" {
   book(edit state, "again", "A", "B", 3, 2)
 
   var stand_ins = StandIns()
-  stand_ins.add("K1", hour(3), stay("K1", "A"))
-  for (missing, spare) in [("K1", "K2"), ("T2", "T3"), ("D1", "D2")] {
-    stand_ins.add(missing, hour(2), stay(spare, "B"))
+  stand_ins.add("K1", hour(3), spare("K1"))
+  for (missing, code) in [("K1", "K2"), ("T2", "T3"), ("D1", "D2")] {
+    stand_ins.add(missing, hour(2), spare(code))
   }
 
   expect stand_ins.apply(edit state.schedule, hour(0)) == ["back", "again"]
@@ -24,8 +24,8 @@ test "a stand-in makes the missing piece's trips until another takes over" {
 
 test "a stand-in that has made one piece's trips can take over another's" {
   var stand_ins = StandIns()
-  stand_ins.add("K2", hour(2), stay("K1", "B", 2))
-  stand_ins.add("K1", hour(1), stay("K3", "A"))
-  expect stand_ins.piece_in(stay("K2", "B", 2)) == "K2"
-  expect stand_ins.piece_in(stay("K2", "C", 3)) == "K3"
+  stand_ins.add("K2", hour(2), spare("K1", 2))
+  stand_ins.add("K1", hour(1), spare("K3"))
+  expect stand_ins.piece_in(spare("K2", 2)) == "K2"
+  expect stand_ins.piece_in(spare("K2", 3)) == "K3"
 }

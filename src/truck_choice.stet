@@ -1,6 +1,6 @@
 // Gives a run the truck that a clerk has chosen.
 import ./schedule { LegKey, Schedule }
-import ./stand_ins { StandIns, Stay, is_same_leg, is_same_run }
+import ./stand_ins { Spare, StandIns, is_same_leg, is_same_run }
 
 pub type Refused = already_left | not_a_truck | not_spare
 
@@ -34,7 +34,7 @@ pub fn choose(edit schedule: Schedule, run_id: Text, truck: Text, now: Moment) {
   if not piece.can_be_spare() or not first.can_start_from(place) { fail Refused.not_spare }
 
   var stand_ins = StandIns()
-  stand_ins.add(run.truck, first.departs, Stay(truck, place))
+  stand_ins.add(run.truck, first.departs, Spare { since: place.since, code: truck })
   _ = stand_ins.apply(edit schedule, now)
   if schedule.run(run_id).truck != truck { panic("a run's legs are among its truck's trips") }
 }

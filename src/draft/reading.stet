@@ -33,7 +33,7 @@ pub fn Draft.unit_for(edit self, id: Text) -> UnitId {
 
 fn Draft.yard_id(edit self, depot: Text, kind: Kind) -> YardId {
   yard = @yard_ids.get_or_insert((depot, kind), YardId(@yards.size))
-  if Int(yard) == @yards.size { @yards.push(Yard { depot, kind }) }
+  if Int(yard) == @yards.size { @yards.push(Yard {}) }
   yard
 }
 
@@ -49,7 +49,7 @@ fn Draft.piece_id(edit self, code: Text) -> PieceId {
   @pieces.push(Itinerary { code, made: [], free_from: end.since, stops_at })
   if stops_at != end.since {
     last_yard = @yard_id(end.depot, saved.kind)
-    last_yard.stock.toggle_spare(Freed { since: end.since, piece })
+    last_yard.stock.add_spare(Spare { since: end.since, code })
   }
 
   start = @booked.place_before(code, @now + 1us)
@@ -79,8 +79,8 @@ fn Draft.add(edit self, take stint: Stint) -> StintId {
     if unit.stints.last() != id { unit.stints.push(id) }
   }
 
-  _ = toggle(edit stint.piece.made, (stint.departs, id))
-  _ = toggle(edit stint.to.arrivals, (stint.arrives, id))
+  sorted_list.add(edit stint.piece.made, (stint.departs, id))
+  sorted_list.add(edit stint.to.arrivals, (stint.arrives, id))
   @stints.push(stint)
   id
 }

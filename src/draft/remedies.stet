@@ -1,21 +1,24 @@
-// Lists what could bring a yard another spare, or leave it one need fewer.
+// Lists what could bring a yard another spare, or leave it one vacancy fewer.
 part of draft
 
-// The units whose flip might ease the shortage. Every way to end it, short of taking a booking off,
-// flips at least one of them, provided that `read_empties` has been called.
-pub fn Draft.remedies(edit self, shortage: Shortage) -> List<UnitId> {
+// The units whose flip might ease the shortfall. Every way to end it, short of taking a booking
+// off, flips at least one of them, provided that `read_empties` has been called.
+pub fn Draft.remedies(edit self, shortfall: Shortfall) -> List<UnitId> {
+  yard = shortfall.loser.stint.from
   var found = List<UnitId>()
-  for need in shortage.yard.stock.needs {
-    if need.at <= shortage.at and need.is_for_empty { @add_ways_to_drop(edit found, need.stint) }
+  for vacancy in yard.stock.vacancies {
+    if vacancy.at <= shortfall.at and vacancy.is_for_empty {
+      @add_ways_to_drop(edit found, vacancy.stint)
+    }
   }
 
-  for (arrives, stint) in shortage.yard.arrivals {
-    if arrives > shortage.at { break }
+  for (arrives, stint) in yard.arrivals {
+    if arrives > shortfall.at { break }
     @steps += 1
     if not stint.is_made {
       @add_ways_to_make(edit found, stint)
     } else if not stint.leaves_spare {
-      @add_ways_to_free(edit found, stint, shortage.at)
+      @add_ways_to_free(edit found, stint, shortfall.at)
     }
   }
 
@@ -33,7 +36,7 @@ fn Draft.add_ways_to_free(self, edit found: List<UnitId>, stint: StintId, needed
     next = next.next else return
   }
 
-  // The second way would only move the need to that next stint.
+  // The second way would only move the vacancy to that next stint.
   if next.needed_at <= needed_at { found.truncate(count) }
   @add_ways_to_drop(edit found, next)
 }

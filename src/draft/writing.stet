@@ -1,8 +1,5 @@
-// Turns a draft that has no shortage into changes to the schedule.
+// Turns a draft that has no shortfall into changes to the schedule.
 part of draft
-
-import /src/spares { Spare, Spares }
-import /src/stand_ins { StandIns, Stay }
 
 // The legs that lose empty trailers, and with none, those that don't go at all.
 pub fn Draft.shortened_legs(self) -> Map<LegKey, Leg?> {
@@ -28,23 +25,13 @@ pub fn Draft.shortened_legs(self) -> Map<LegKey, Leg?> {
 }
 
 // Bookings choose in the order that they were made. Each takes the last spare to arrive in time,
-// which never leaves a later chooser without one.
-pub fn Draft.stand_ins(self) -> StandIns {
-  var spares = Spares(), needs = List<Need>()
-  for Yard { depot, kind, stock, .. } in @yards {
-    if stock.needs.is_empty() { continue }
-    needs.extend(stock.needs)
-    for Freed { since, piece } in stock.spares {
-      spares.add(Spare { kind, stay: Stay { code: piece.code, depot, since } })
-    }
-  }
-
+// which never leaves a later chooser without one. That uses up the draft.
+pub fn Draft.into_stand_ins(take self) -> StandIns {
+  vacancies = @yards.flat_map(yard => yard.stock.vacancies)
   var stand_ins = StandIns()
-  for Need { at, stint, .. } in needs.sorted_by(need => (need.turn, need.stint)) {
-    spare = spares.best(stint.from.depot, stint.from.kind, at, stand_ins)
-      else panic("there's no shortage")
-    spares.remove(spare)
-    stand_ins.add(stint.piece.code, stint.departs, spare.stay)
+  for Vacancy { at, stint, .. } in vacancies.sorted_by(it => (it.turn, it.stint)) {
+    spare = stint.from.stock.pick(at, stand_ins) else panic("there's no shortfall")
+    stand_ins.add(stint.piece.code, stint.departs, spare)
   }
 
   stand_ins
