@@ -1,8 +1,8 @@
 // Cancels a booking or a piece's trips, along with the bookings that no stand-ins can then save.
 import json { Json }
-import ./rescue
 import ./schedule { Schedule }
 import ./settlement
+import ./step_limits
 
 // A booking that's canceled, or a piece that's taken out of service.
 pub type Loss = booking(Text) | piece(Text)
@@ -22,7 +22,7 @@ pub fn cancel(
   loss: Loss,
   agreed: [Text],
   now: Moment,
-  search_steps: Int = rescue.max_steps,
+  search_steps: Int = step_limits.rescue,
 ) -> Outcome {
   // No other booking is canceled, or changed but for its trailers' codes, unless the clerk agreed
   // to it.

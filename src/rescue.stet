@@ -2,11 +2,7 @@
 // those that can only go together, or only if other bookings' empty trailers are rearranged.
 import ./draft { Draft, UnitId }
 import ./search { Scope, Search }
-
-// README.md gives these limits. They're on steps and not on time, so that the request that sends a
-// refusal's names back finds the same ones.
-pub const max_steps = 40_000_000
-const max_steps_for_booking = 2_000_000
+import ./step_limits
 
 // Returns whether it could try every way within `steps`. The draft has no shortfall before or
 // after.
@@ -40,7 +36,7 @@ fn search_for_each(edit draft: Draft, last_step: Int) -> Bool {
   var search = Search { scope: :all, last_step }, is_complete = true
   for booking in stranded {
     search.fixed.add(booking)
-    search.last_step = min(draft.steps + max_steps_for_booking, last_step)
+    search.last_step = min(draft.steps + step_limits.rescue_of_one_booking, last_step)
 
     // Trying it alone first keeps a large search from hiding an easy answer.
     for scope in [Scope.empties, Scope.all] {

@@ -8,17 +8,11 @@
 // taken again, with the stranded bookings trying again, until a whole round changes nothing.
 import ./draft { Draft, UnitId }
 import ./search { Search }
+import ./step_limits
 import ./stock { Shortfall }
 
 // Bookings can hang on one another in a circle, so that each round undoes the last.
 const max_rounds = 24
-
-// After this many steps, no stranded booking tries again.
-const max_steps = 60_000_000
-
-// Searching for other ways to carry the empty trailers has to leave steps for the rounds.
-const last_search_step = 20_000_000
-const max_steps_in_search = 20_000
 
 type Rounds {
   // A booking may once take back the pieces that earlier ones took while it was stranded. If it's
@@ -33,7 +27,7 @@ pub fn run(edit draft: Draft) -> Bool {
     before = draft.left_off()
     rounds.take_turns(edit draft)
     draft.release_withheld()
-    if draft.steps >= max_steps { break }
+    if draft.steps >= step_limits.rounds { break }
     if draft.left_off() == before { return true }
   }
 
@@ -50,7 +44,7 @@ fn Rounds.take_turns(edit self, edit draft: Draft) {
     queued = draft.in_doubt.size
     (turn, booking) = waiting.pop((a, b) => a < b) else return
     if turn < last_turn { continue }  // It came into doubt after its turn.
-    if booking.is_going or draft.steps < max_steps { @take_turn(edit draft, booking) }
+    if booking.is_going or draft.steps < step_limits.rounds { @take_turn(edit draft, booking) }
     last_turn = turn
   }
 }
@@ -108,7 +102,11 @@ fn concede(edit draft: Draft, booking: UnitId, shortfall: Shortfall) -> Bool {
 
 // Returns whether all the bookings so far can go, if other empties take the spares or none does.
 fn rearrange_empties(edit draft: Draft, last_turn: Int) -> Bool {
-  if draft.steps >= last_search_step { return false }
-  var search = Search { scope: :turn(last_turn), last_step: draft.steps + max_steps_in_search }
+  if draft.steps >= step_limits.searches_in_rounds { return false }
+  var search = Search {
+    scope: :turn(last_turn),
+    last_step: draft.steps + step_limits.one_search_in_rounds,
+  }
+
   search.run(edit draft)
 }

@@ -6,10 +6,10 @@ import ./cancellation { Loss, Outcome }
 import ./network { Depot, Limit, Road, road_key }
 import ./piece { Kind, Piece }
 import ./planner
-import ./rescue
 import ./roles { Role }
 import ./schedule { Load, LoadSize }
 import ./state { State }
+import ./step_limits
 
 pub fn hour(n: Int) -> Moment { Moment.epoch() + 1h * n }
 
@@ -123,7 +123,7 @@ pub fn lose(
   edit state: State,
   loss: Loss,
   now: Moment = hour(0),
-  search_steps: Int = rescue.max_steps,
+  search_steps: Int = step_limits.rescue,
 ) -> Outcome {
   var after = copy state
   everyone = state.schedule.bookings.all().keys()

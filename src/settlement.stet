@@ -5,6 +5,7 @@ import ./rescue
 import ./rounds
 import ./schedule { Leg, LegKey, Schedule }
 import ./stand_ins { StandIns }
+import ./step_limits
 
 pub data Settlement {
   stranded: List<Text>,
@@ -20,7 +21,7 @@ pub fn settle(
   booked: Schedule,
   loss: Loss,
   now: Moment,
-  search_steps: Int = rescue.max_steps,
+  search_steps: Int = step_limits.rescue,
 ) -> Settlement {
   var draft = Draft(booked, loss, now)
   went_in_circles = not rounds.run(edit draft)
