@@ -29,7 +29,7 @@ pub type Draft {
   withheld: List<StintId> = [],
   maybe_short: Set<YardId> = Set(),
   pub readonly in_doubt: List<UnitId> = [],  // the bookings that have ever lacked a piece
-  pub readonly flips: List<UnitId> = [],     // in order, so that they can be undone
+  history: List<UnitId> = [],                // each that was taken off or put back, in order
   pub readonly steps: Int = 0,               // the work so far, which is the same on any machine
 }
 
@@ -102,7 +102,7 @@ pub fn Draft.new(booked: Schedule, loss: Loss, now: Moment) -> Draft {
     :booking(id) => {
       canceled = draft.unit_for(id)
       draft.canceled = canceled
-      draft.flip(canceled)
+      draft.take_off(canceled)
     }
     :piece(code) => if draft.first_stint_given_up(code) is some(stint) { draft.rejoin(stint) }
   }
@@ -124,20 +124,34 @@ pub fn Draft.left_off(self) -> List<UnitId> {
 
 // ## Changes
 
-// Takes the unit off if it's going, and puts it back if it isn't.
-pub fn Draft.flip(edit self, unit: UnitId) {
-  @flips.push(unit)
-  @switch(unit)
+pub fn Draft.take_off(edit self, unit: UnitId) {
+  require unit.is_going
+
+  @history.push(unit)
+  @set_going(unit, false)
 }
 
-// Undoes all but the first `count` flips.
-pub fn Draft.undo(edit self, count: Size) {
-  while @flips.size > count and @flips.pop() is some(unit) { @switch(unit) }
+pub fn Draft.put_back(edit self, unit: UnitId) {
+  require not unit.is_going
+
+  @history.push(unit)
+  @set_going(unit, true)
 }
 
-fn Draft.switch(edit self, unit: UnitId) {
+pub type Checkpoint { history_size: Size }
+
+pub fn Draft.checkpoint(self) -> Checkpoint { Checkpoint { history_size: @history.size } }
+
+// Undoes each `take_off` and `put_back` since then, but no lending or withholding.
+pub fn Draft.undo_to(edit self, checkpoint: Checkpoint) {
+  while @history.size > checkpoint.history_size and @history.pop() is some(unit) {
+    @set_going(unit, not unit.is_going)
+  }
+}
+
+fn Draft.set_going(edit self, unit: UnitId, is_going: Bool) {
   @read_with_guests(unit)
-  unit.is_going = not unit.is_going
+  unit.is_going = is_going
   for i in 0..unit.stints.size {
     stint = unit.stints[i]
     is_made = stint.booking.is_going

@@ -10,13 +10,13 @@ test "a draft says who lacks a spare, as bookings are taken off and put back" {
   var draft = Draft(state.schedule, :booking("X"), hour(0))
   expect draft.lacking() == ["Y trailer"]
 
-  earlier_flips = draft.flips.size
-  draft.flip(draft.unit_for("Y"))
+  start = draft.checkpoint()
+  draft.take_off(draft.unit_for("Y"))
   expect draft.lacking() == ["Z trailer", "Z truck"]
-  draft.flip(draft.unit_for("Z"))
+  draft.take_off(draft.unit_for("Z"))
   expect draft.lacking().is_empty() and draft.shortened_legs().size == 3
 
-  draft.undo(earlier_flips)
+  draft.undo_to(start)
   expect draft.lacking() == ["Y trailer"] and draft.shortened_legs().size == 1
 }
 

@@ -21,7 +21,7 @@ pub fn run(edit draft: Draft, steps: Int) -> Bool {
 fn loosen(edit draft: Draft, booking: UnitId) {
   for stint in copy booking.stints {
     unit = stint.unit
-    if unit.is_going { draft.flip(unit) }
+    if unit.is_going { draft.take_off(unit) }
     if stint.booking == booking { draft.set_lending(stint, true) }
   }
 }
@@ -42,9 +42,9 @@ fn search_for_each(edit draft: Draft, last_step: Int) -> Bool {
     for scope in [Scope.empties, Scope.all] {
       if booking.is_going or draft.steps >= search.last_step { break }
       search.scope = scope
-      earlier_flips = draft.flips.size
-      draft.flip(booking)
-      if not search.run(edit draft) { draft.undo(earlier_flips) }
+      start = draft.checkpoint()
+      draft.put_back(booking)
+      if not search.run(edit draft) { draft.undo_to(start) }
     }
 
     if booking.is_going { stop_lending(edit draft, booking) }
@@ -60,8 +60,8 @@ fn give_last_chances(edit draft: Draft) -> Bool {
   stranded = draft.stranded()
   for booking in stranded {
     empties = booking.empties.filter(unit => has_a_train(draft, unit))
-    put_back(edit draft, empties + [booking])
-    if not booking.is_going and not empties.is_empty() { put_back(edit draft, [booking]) }
+    try_putting_back(edit draft, empties + [booking])
+    if not booking.is_going and not empties.is_empty() { try_putting_back(edit draft, [booking]) }
     if booking.is_going { stop_lending(edit draft, booking) }
   }
 
@@ -76,7 +76,7 @@ fn restore_the_rest(edit draft: Draft) {
 
   for unit in draft.left_off() {
     if unit.empty is not none and unit.stints[0].booking.is_going and has_a_train(draft, unit) {
-      put_back(edit draft, [unit])
+      try_putting_back(edit draft, [unit])
     }
   }
 }
@@ -96,8 +96,8 @@ fn has_a_train(draft: Draft, empty: UnitId) -> Bool {
 }
 
 // Puts back all these units if that leaves no shortfall, or else none.
-fn put_back(edit draft: Draft, units: [UnitId]) {
-  earlier_flips = draft.flips.size
-  for unit in units { draft.flip(unit) }
-  if not draft.shortfalls().is_empty() { draft.undo(earlier_flips) }
+fn try_putting_back(edit draft: Draft, units: [UnitId]) {
+  start = draft.checkpoint()
+  for unit in units { draft.put_back(unit) }
+  if not draft.shortfalls().is_empty() { draft.undo_to(start) }
 }

@@ -53,9 +53,9 @@ fn Rounds.take_turns(edit self, edit draft: Draft) {
 // a spare, until the bookings so far have enough.
 fn Rounds.take_turn(edit self, edit draft: Draft, booking: UnitId) {
   (was_stranded, has_reclaimed) = (not booking.is_going, @have_reclaimed.has(booking))
-  earlier_flips = draft.flips.size
+  start = draft.checkpoint()
   for unit in booking.empties + [booking] {
-    if not unit.is_going { draft.flip(unit) }
+    if not unit.is_going { draft.put_back(unit) }
   }
 
   draft.recount(booking)
@@ -70,13 +70,13 @@ fn Rounds.take_turn(edit self, edit draft: Draft, booking: UnitId) {
       if rearrange_empties(edit draft, booking.turn) { return }
 
       // One that still can't go takes nothing from the others.
-      if loser == booking and was_stranded { return draft.undo(earlier_flips) }
+      if loser == booking and was_stranded { return draft.undo_to(start) }
 
       // What it frees waits for the next round, so that the earliest booking gets the first choice.
       draft.withhold(loser)
     }
 
-    draft.flip(loser)
+    draft.take_off(loser)
   }
 }
 

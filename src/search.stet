@@ -16,16 +16,16 @@ pub fn Search.run(edit self, edit draft: Draft) -> Bool {
 
   // A remedy that has failed stays fixed while the others are tried, since every way that has it
   // has been seen.
-  earlier_flips = draft.flips.size
+  start = draft.checkpoint()
   var is_found = false
   for unit in remedies {
     if is_found or draft.steps >= @last_step { break }
     @fixed.add(unit)
-    draft.flip(unit)
+    if unit.is_going { draft.take_off(unit) } else { draft.put_back(unit) }
 
     // allow(may-not-terminate): each call fixes another unit.
     is_found = @run(edit draft)
-    if not is_found { draft.undo(earlier_flips) }
+    if not is_found { draft.undo_to(start) }
   }
 
   for unit in remedies { @fixed.swap_remove(unit) }
@@ -39,7 +39,7 @@ fn Search.fewest_remedies(self, edit draft: Draft) -> List<UnitId>? {
   var fewest: List<UnitId>? = none
   for shortfall in shortfalls {
     var remedies = draft.remedies(shortfall)
-    remedies.retain(unit => @may_flip(draft, unit))
+    remedies.retain(unit => @may_change(draft, unit))
     if remedies.is_empty() { return remedies }
     if fewest is not some(other) or remedies.size < other.size { fewest = remedies }
   }
@@ -53,7 +53,7 @@ fn Search.fewest_remedies(self, edit draft: Draft) -> List<UnitId>? {
   remedies
 }
 
-fn Search.may_flip(self, draft: Draft, unit: UnitId) -> Bool {
+fn Search.may_change(self, draft: Draft, unit: UnitId) -> Bool {
   is_in_scope = match @scope {
     :turn(last) => unit.empty is not none
       and unit.turn <= last

@@ -1,8 +1,9 @@
 // Lists what could bring a yard another spare, or leave it one vacancy fewer.
 part of draft
 
-// The units whose flip might ease the shortfall. Every way to end it, short of taking a booking
-// off, flips at least one of them, provided that `read_empties` has been called.
+// The units that might ease the shortfall, by being taken off if they're going or put back if they
+// aren't. Every way to end it, short of taking a booking off, changes at least one of them,
+// provided that `read_empties` has been called.
 pub fn Draft.remedies(edit self, shortfall: Shortfall) -> List<UnitId> {
   yard = shortfall.loser.stint.from
   var found = List<UnitId>()
