@@ -57,7 +57,7 @@ pub data Unit {
 const past = UnitId(0)
 
 // A piece's trips in a row in one booking's own trains, or its trip as an empty or an empty's
-// dolly.
+// dolly. All but its `trial` is as it was booked.
 pub data Stint {
   piece: PieceId,
   from: YardId,
@@ -65,11 +65,6 @@ pub data Stint {
   needed_at: Moment,
   departs: Moment,
   arrives: Moment,
-
-  // Its neighbors as it was booked, if they've been looked up.
-  previous: StintId? = none,
-  next: StintId? = none,
-  has_neighbors: Bool = false,
 
   // It's made if these all go. They only differ for an empty trailer or its dolly.
   booking: UnitId,  // that it's made for
@@ -79,10 +74,22 @@ pub data Stint {
   // A dolly that has only empty trailers ahead of it also needs one of those to go.
   behind: List<UnitId> = [],
 
+  neighbors: Neighbors = Neighbors {},
+  trial: Trial,
+}
+
+// The piece's stints just before and after one, whether or not they're made.
+pub data Neighbors { previous: StintId? = none, next: StintId? = none, are_read: Bool = false }
+
+// How a stint fares in what's being tried.
+pub data Trial {
+  // These follow from which units are going.
   is_made: Bool = true,
-  lacks_piece: Bool = false,
-  leaves_spare: Bool = false,
-  is_faulty: Bool = false,    // whether it's made by a piece that's out of service
+  lacks_piece: Bool = false,   // whether it has a vacancy where it starts
+  leaves_spare: Bool = false,  // whether its piece is spare where it ends
+  is_out_of_service: Bool,     // whether the piece that makes it is, and so is finishing its job
+
+  // These are set by `withhold` and `set_lending`.
   is_withheld: Bool = false,  // whether its piece can't be spare afterwards
   lends_piece: Bool = false,  // whether it takes a spare even if its own piece is there
 }
@@ -158,10 +165,10 @@ fn Draft.set_going(edit self, unit: UnitId, is_going: Bool) {
       and stint.host.is_going
       and stint.unit.is_going
       and (stint.behind.is_empty() or stint.behind.any(it => it.is_going))
-    if is_made == stint.is_made { continue }
+    if is_made == stint.trial.is_made { continue }
 
     @read_neighbors(stint)
-    stint.is_made = is_made
+    stint.trial.is_made = is_made
     if is_made {
       sorted_list.add(edit stint.piece.made, (stint.departs, stint))
     } else {
@@ -176,24 +183,24 @@ fn Draft.set_going(edit self, unit: UnitId, is_going: Bool) {
 pub fn Draft.withhold(edit self, booking: UnitId) {
   @read_with_guests(booking)
   for stint in copy booking.stints {
-    if not stint.is_made or stint.lacks_piece { continue }
+    if not stint.trial.is_made or stint.trial.lacks_piece { continue }
     @read_neighbors(stint)
     before = @made_before(stint)
-    if not before.is_withheld { @withheld.push(before) }
-    before.is_withheld = true
+    if not before.trial.is_withheld { @withheld.push(before) }
+    before.trial.is_withheld = true
   }
 }
 
 pub fn Draft.release_withheld(edit self) {
   for stint in replace(edit @withheld, []) {
-    stint.is_withheld = false
-    if stint.is_made { @join_to_next(stint) }
+    stint.trial.is_withheld = false
+    if stint.trial.is_made { @join_to_next(stint) }
   }
 }
 
 pub fn Draft.set_lending(edit self, stint: StintId, lends_piece: Bool) {
-  stint.lends_piece = lends_piece
-  if stint.is_made { @rejoin(stint) }
+  stint.trial.lends_piece = lends_piece
+  if stint.trial.is_made { @rejoin(stint) }
 }
 
 // Looking at one need or one arrival is a step, and this takes about as long as twenty.
@@ -204,7 +211,7 @@ fn Draft.rejoin(edit self, stint: StintId) {
   @read_neighbors(stint)
   @steps += steps_to_rejoin
   @join_to_next(@made_before(stint))
-  if stint.is_made {
+  if stint.trial.is_made {
     @join_to_next(stint)
   } else {
     @set_lacking(stint, false)
@@ -224,16 +231,16 @@ fn Draft.made_after(self, stint: StintId) -> StintId? {
 
 // Works out whether the piece goes on from one stint to the next that's made.
 fn Draft.join_to_next(edit self, before: StintId) {
-  may_be_spare = not before.is_faulty and not before.is_withheld
+  may_be_spare = not before.trial.is_out_of_service and not before.trial.is_withheld
   stint = @made_after(before) else return @set_spare(before, may_be_spare)
   goes_on = before.to == stint.from
-    and not (stint.lends_piece and may_be_spare)
-    and not (before.is_faulty and not @is_last_job(stint.piece, stint.departs))
+    and not (stint.trial.lends_piece and may_be_spare)
+    and not (before.trial.is_out_of_service and not @is_last_job(stint.piece, stint.departs))
   @set_spare(before, may_be_spare and not goes_on)
   @set_lacking(stint, not goes_on)
 
-  if stint.is_faulty != (goes_on and before.is_faulty) {
-    stint.is_faulty = not stint.is_faulty
+  if stint.trial.is_out_of_service != (goes_on and before.trial.is_out_of_service) {
+    stint.trial.is_out_of_service = not stint.trial.is_out_of_service
     @read_neighbors(stint)
 
     // allow(may-not-terminate): each call is a stint further on in one job.
@@ -247,8 +254,8 @@ fn Draft.is_last_job(self, piece: PieceId, departs: Moment) -> Bool {
 }
 
 fn Draft.set_spare(edit self, stint: StintId, leaves_spare: Bool) {
-  if stint.leaves_spare == leaves_spare { return }
-  stint.leaves_spare = leaves_spare
+  if stint.trial.leaves_spare == leaves_spare { return }
+  stint.trial.leaves_spare = leaves_spare
   spare = Spare { since: stint.arrives, code: stint.piece.code }
   if leaves_spare { return stint.to.stock.add_spare(spare) }
 
@@ -257,8 +264,8 @@ fn Draft.set_spare(edit self, stint: StintId, leaves_spare: Bool) {
 }
 
 fn Draft.set_lacking(edit self, stint: StintId, lacks_piece: Bool) {
-  if stint.lacks_piece == lacks_piece { return }
-  stint.lacks_piece = lacks_piece
+  if stint.trial.lacks_piece == lacks_piece { return }
+  stint.trial.lacks_piece = lacks_piece
   booking = stint.booking
   is_for_empty = stint.unit != booking
   vacancy = Vacancy { at: stint.needed_at, turn: booking.turn, is_for_empty, stint }
@@ -289,6 +296,6 @@ pub fn Draft.shortfalls(edit self, last_turn: Int = Int.max_value()) -> List<Sho
 
 pub fn Draft.recount(edit self, booking: UnitId) {
   for stint in booking.stints {
-    if stint.lacks_piece { @maybe_short.add(stint.from) }
+    if stint.trial.lacks_piece { @maybe_short.add(stint.from) }
   }
 }

@@ -83,7 +83,7 @@ fn restore_the_rest(edit draft: Draft) {
 
 // Gives the booking those of its own pieces that nobody else needs.
 fn stop_lending(edit draft: Draft, booking: UnitId) {
-  for stint in booking.stints.filter(it => it.lends_piece and it.booking == booking) {
+  for stint in booking.stints.filter(it => it.trial.lends_piece and it.booking == booking) {
     draft.set_lending(stint, false)
     if not draft.shortfalls().is_empty() { draft.set_lending(stint, true) }
   }

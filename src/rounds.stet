@@ -91,9 +91,9 @@ fn next_shortfall(edit draft: Draft, last_turn: Int) -> Shortfall? {
 fn concede(edit draft: Draft, booking: UnitId, shortfall: Shortfall) -> Bool {
   waiting = booking.stints.filter(stint => {
     stint.from == shortfall.loser.stint.from
-      and stint.is_made
-      and not stint.lacks_piece
-      and not stint.lends_piece
+      and stint.trial.is_made
+      and not stint.trial.lacks_piece
+      and not stint.trial.lends_piece
   })
 
   draft.set_lending(waiting.last() else return false, true)

@@ -57,7 +57,7 @@ fn Search.may_change(self, draft: Draft, unit: UnitId) -> Bool {
   is_in_scope = match @scope {
     :turn(last) => unit.empty is not none
       and unit.turn <= last
-      and (not unit.is_going or unit.stints.any(stint => stint.lacks_piece))
+      and (not unit.is_going or unit.stints.any(stint => stint.trial.lacks_piece))
     :empties => unit.empty is not none
     :all => unit != draft.canceled
   }

@@ -52,6 +52,8 @@ fn Draft.piece_id(edit self, code: Text) -> PieceId {
     last_yard.stock.add_spare(Spare { since: end.since, code })
   }
 
+  is_in_mid_job =
+    jobs.next_leg(@booked, code, @now) is some(next) and next.train.fetched_for(code) is none
   start = @booked.place_before(code, @now + 1us)
   yard = @yard_id(start.depot, saved.kind)
   _ = @add(Stint {
@@ -64,9 +66,7 @@ fn Draft.piece_id(edit self, code: Text) -> PieceId {
     booking: past,
     host: past,
     unit: past,
-    is_faulty: stops_at is not none,
-    is_withheld: jobs.next_leg(@booked, code, @now) is some(next)
-      and next.train.fetched_for(code) is none,
+    trial: Trial { is_out_of_service: stops_at is not none, is_withheld: is_in_mid_job },
   })
 
   piece
@@ -74,7 +74,8 @@ fn Draft.piece_id(edit self, code: Text) -> PieceId {
 
 fn Draft.add(edit self, take stint: Stint) -> StintId {
   id = StintId(@stints.size)
-  stint.leaves_spare = stint.arrives == stint.piece.free_from and not stint.is_faulty
+  stint.trial.leaves_spare =
+    stint.arrives == stint.piece.free_from and not stint.trial.is_out_of_service
   for unit in stint.behind + [stint.booking, stint.host, stint.unit] {
     if unit.stints.last() != id { unit.stints.push(id) }
   }
@@ -145,7 +146,7 @@ fn Draft.stint_on(edit self, booking: UnitId, leg: Leg, coupling: Coupling) -> S
     booking,
     host: booking,
     unit: booking,
-    is_faulty: @is_last_job(piece, leg.departs),
+    trial: Trial { is_out_of_service: @is_last_job(piece, leg.departs) },
   }
 }
 
@@ -181,10 +182,10 @@ fn Draft.empty_stint(
 
 // This comes before any change to a stint, so that its neighbors in `made` are its real ones.
 fn Draft.read_neighbors(edit self, stint: StintId) {
-  if stint.has_neighbors { return }
-  stint.has_neighbors = true
+  if stint.neighbors.are_read { return }
+  stint.neighbors.are_read = true
   code = copy stint.piece.code
-  if stint.previous is none {
+  if stint.neighbors.previous is none {
     if @booked.last_trip_before(code, stint.departs) is some(trip) and not trip.has_left(@now) {
       @read(@unit_for(trip.booking_for(code)))
     }
@@ -192,15 +193,15 @@ fn Draft.read_neighbors(edit self, stint: StintId) {
     @link(@made_before(stint), stint)
   }
 
-  if stint.next is none and @booked.next_trip(code, stint.arrives) is some(trip) {
+  if stint.neighbors.next is none and @booked.next_trip(code, stint.arrives) is some(trip) {
     @read(@unit_for(trip.booking_for(code)))
     @link(stint, @made_after(stint) else panic("it has just been read"))
   }
 }
 
 fn Draft.link(edit self, stint: StintId, next: StintId) {
-  stint.next = next
-  next.previous = stint
+  stint.neighbors.next = next
+  next.neighbors.previous = stint
 }
 
 // The first stint that follows the job of the piece that's being taken out of service.

@@ -16,9 +16,9 @@ pub fn Draft.remedies(edit self, shortfall: Shortfall) -> List<UnitId> {
   for (arrives, stint) in yard.arrivals {
     if arrives > shortfall.at { break }
     @steps += 1
-    if not stint.is_made {
+    if not stint.trial.is_made {
       @add_ways_to_make(edit found, stint)
-    } else if not stint.leaves_spare {
+    } else if not stint.trial.leaves_spare {
       @add_ways_to_free(edit found, stint, shortfall.at)
     }
   }
@@ -31,10 +31,10 @@ pub fn Draft.remedies(edit self, shortfall: Shortfall) -> List<UnitId> {
 // between is put back with a stand-in, which then takes over the later ones.
 fn Draft.add_ways_to_free(self, edit found: List<UnitId>, stint: StintId, needed_at: Moment) {
   count = found.size
-  var next = stint.next else return
-  while not next.is_made {
+  var next = stint.neighbors.next else return
+  while not next.trial.is_made {
     @add_ways_to_make(edit found, next)
-    next = next.next else return
+    next = next.neighbors.next else return
   }
 
   // The second way would only move the vacancy to that next stint.
