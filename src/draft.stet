@@ -3,7 +3,7 @@
 //
 // Trips keep the codes that they were booked with. Where one doesn't start at the end of the one
 // before, the piece is spare where it was left, and the later trip needs a stand-in.
-part draft/reading, draft/remedies, draft/writing
+part draft/reading, draft/remedies, draft/units, draft/writing
 
 import ./cancellation { Loss }
 import ./piece { Kind }
@@ -16,63 +16,46 @@ pub type Draft {
   booked: read Schedule,
   now: Moment,
   loss: Loss,
-  pub readonly canceled: UnitId? = none,
+  pub readonly canceled: BookingId? = none,
 
-  pub readonly units: List<Unit> = [Unit { booking_id: "", turn: -1 }],
+  pub readonly bookings: List<DraftBooking> = [],
+  pub readonly empties: List<Empty> = [],
   pub readonly stints: List<Stint> = [],
   pieces: List<Itinerary> = [],
   yards: List<Yard> = [],
-  unit_ids: Map<Text, UnitId> = Map(),
+  booking_ids: Map<Text, BookingId> = Map(),
   piece_ids: Map<Text, PieceId> = Map(),
   yard_ids: Map<(Text, Kind), YardId> = Map(),
 
   withheld: List<StintId> = [],
   maybe_short: Set<YardId> = Set(),
-  pub readonly in_doubt: List<UnitId> = [],  // the bookings that have ever lacked a piece
-  history: List<UnitId> = [],                // each that was taken off or put back, in order
-  pub readonly steps: Int = 0,               // the work so far, which is the same on any machine
+  pub readonly in_doubt: List<BookingId> = [],  // the bookings that have ever lacked a piece
+  history: List<Unit> = [],                     // each that was taken off or put back, in order
+  pub readonly steps: Int = 0,                  // the work so far, which is the same on any machine
 }
 
-pub type UnitId = index of Draft.units
+pub type BookingId = index of Draft.bookings
+pub type EmptyId = index of Draft.empties
 pub type StintId = index of Draft.stints
 pub type PieceId = index of Draft.pieces
 pub type YardId = index of Draft.yards
 
-// What either goes or doesn't: a booking's own trains, or one of its empty trailers on one leg.
-pub data Unit {
-  booking_id: Text,
-  turn: Int,                      // the booking's place in the order of booking
-  empty: (LegKey, Text)? = none,  // the leg and the trailer
-  is_going: Bool = true,
-  stints: List<StintId> = [],  // those that hang on it
-
-  // These are only for a booking.
-  empties: List<UnitId> = [],
-  guests: List<UnitId> = [],  // the bookings whose empty trailers it pulls
-  is_read: Bool = false,
-  is_in_doubt: Bool = false,
-}
-
-// The first unit stands for the trips that have left, and is never taken off.
-const past = UnitId(0)
-
 // A piece's trips in a row in one booking's own trains, or its trip as an empty or an empty's
 // dolly. All but its `trial` is as it was booked.
+//
+// A piece's first stint stands for all its trips that have left. It can't be taken off, and so it
+// has no `unit`.
 pub data Stint {
   piece: PieceId,
+  unit: Unit?,
   from: YardId,
   to: YardId,
   needed_at: Moment,
   departs: Moment,
   arrives: Moment,
 
-  // It's made if these all go. They only differ for an empty trailer or its dolly.
-  booking: UnitId,  // that it's made for
-  host: UnitId,     // whose train it's in
-  unit: UnitId,     // that can't go without it
-
   // A dolly that has only empty trailers ahead of it also needs one of those to go.
-  behind: List<UnitId> = [],
+  behind: List<EmptyId> = [],
 
   neighbors: Neighbors = Neighbors {},
   trial: Trial,
@@ -94,8 +77,8 @@ pub data Trial {
   lends_piece: Bool = false,  // whether it takes a spare even if its own piece is there
 }
 
-// `made` has the stints that have been read and are made, in order of departure. The first stands
-// for all the trips that have left. A piece that's out of service makes none from `stops_at` on.
+// `made` has the stints that have been read and are made, in order of departure. A piece that's out
+// of service makes none from `stops_at` on.
 data Itinerary { code: Text, made: List<(Moment, StintId)>, free_from: Moment, stops_at: Moment? }
 
 // One kind of piece at one depot. `arrivals` has the stints that end here and have been read, made
@@ -107,9 +90,9 @@ pub fn Draft.new(booked: Schedule, loss: Loss, now: Moment) -> Draft {
   var draft = Draft { booked, now, loss }
   match loss {
     :booking(id) => {
-      canceled = draft.unit_for(id)
+      canceled = draft.booking_id(id)
       draft.canceled = canceled
-      draft.take_off(canceled)
+      draft.take_off(:booking(canceled))
     }
     :piece(code) => if draft.first_stint_given_up(code) is some(stint) { draft.rejoin(stint) }
   }
@@ -118,28 +101,17 @@ pub fn Draft.new(booked: Schedule, loss: Loss, now: Moment) -> Draft {
   draft
 }
 
-// In the order of booking.
-pub fn Draft.stranded(self) -> List<UnitId> {
-  @in_doubt.filter(booking => not booking.is_going).sorted_by(booking => booking.turn)
-}
-
-// The bookings and empty trailers that aren't going, in the order of booking.
-pub fn Draft.left_off(self) -> List<UnitId> {
-  units = List.filled_by(@units.size, i => UnitId(i))
-  units.filter(unit => not unit.is_going).sorted_by(unit => unit.turn)
-}
-
 // ## Changes
 
-pub fn Draft.take_off(edit self, unit: UnitId) {
-  require unit.is_going
+pub fn Draft.take_off(edit self, unit: Unit) {
+  require @is_going(unit)
 
   @history.push(unit)
   @set_going(unit, false)
 }
 
-pub fn Draft.put_back(edit self, unit: UnitId) {
-  require not unit.is_going
+pub fn Draft.put_back(edit self, unit: Unit) {
+  require not @is_going(unit)
 
   @history.push(unit)
   @set_going(unit, true)
@@ -152,35 +124,43 @@ pub fn Draft.checkpoint(self) -> Checkpoint { Checkpoint { history_size: @histor
 // Undoes each `take_off` and `put_back` since then, but no lending or withholding.
 pub fn Draft.undo_to(edit self, checkpoint: Checkpoint) {
   while @history.size > checkpoint.history_size and @history.pop() is some(unit) {
-    @set_going(unit, not unit.is_going)
+    @set_going(unit, not @is_going(unit))
   }
 }
 
-fn Draft.set_going(edit self, unit: UnitId, is_going: Bool) {
-  @read_with_guests(unit)
-  unit.is_going = is_going
-  for i in 0..unit.stints.size {
-    stint = unit.stints[i]
-    is_made = stint.booking.is_going
-      and stint.host.is_going
-      and stint.unit.is_going
-      and (stint.behind.is_empty() or stint.behind.any(it => it.is_going))
-    if is_made == stint.trial.is_made { continue }
-
-    @read_neighbors(stint)
-    stint.trial.is_made = is_made
-    if is_made {
-      sorted_list.add(edit stint.piece.made, (stint.departs, stint))
-    } else {
-      sorted_list.remove(edit stint.piece.made, (stint.departs, stint))
+fn Draft.set_going(edit self, unit: Unit, is_going: Bool) {
+  match unit {
+    :booking(booking) => {
+      @read_with_guests(booking)
+      booking.is_going = is_going
+      for i in 0..booking.stints.size { @update(booking.stints[i]) }
     }
-
-    @rejoin(stint)
+    :empty(empty) => {
+      empty.is_going = is_going
+      for i in 0..empty.stints.size { @update(empty.stints[i]) }
+    }
   }
+}
+
+// Makes or drops the stint, according to which units are now going.
+fn Draft.update(edit self, stint: StintId) {
+  is_made = @blocker_of(@unit_of(stint)) is none
+    and (stint.behind.is_empty() or stint.behind.any(empty => empty.is_going))
+  if is_made == stint.trial.is_made { return }
+
+  @read_neighbors(stint)
+  stint.trial.is_made = is_made
+  if is_made {
+    sorted_list.add(edit stint.piece.made, (stint.departs, stint))
+  } else {
+    sorted_list.remove(edit stint.piece.made, (stint.departs, stint))
+  }
+
+  @rejoin(stint)
 }
 
 // Keeps the pieces that are waiting for a booking from becoming spare, until they're released.
-pub fn Draft.withhold(edit self, booking: UnitId) {
+pub fn Draft.withhold(edit self, booking: BookingId) {
   @read_with_guests(booking)
   for stint in copy booking.stints {
     if not stint.trial.is_made or stint.trial.lacks_piece { continue }
@@ -198,12 +178,15 @@ pub fn Draft.release_withheld(edit self) {
   }
 }
 
+// A stint that lends its piece leaves it spare for other trains, and takes a spare itself.
 pub fn Draft.set_lending(edit self, stint: StintId, lends_piece: Bool) {
   stint.trial.lends_piece = lends_piece
   if stint.trial.is_made { @rejoin(stint) }
 }
 
-// Looking at one need or one arrival is a step, and this takes about as long as twenty.
+// ## Joins
+
+// Looking at one vacancy or one arrival is a step, and this takes about as long as twenty.
 const steps_to_rejoin = 20
 
 // Taking a stint off or putting it back only changes the joins on each side of it.
@@ -266,8 +249,8 @@ fn Draft.set_spare(edit self, stint: StintId, leaves_spare: Bool) {
 fn Draft.set_lacking(edit self, stint: StintId, lacks_piece: Bool) {
   if stint.trial.lacks_piece == lacks_piece { return }
   stint.trial.lacks_piece = lacks_piece
-  booking = stint.booking
-  is_for_empty = stint.unit != booking
+  unit = @unit_of(stint)
+  (booking, is_for_empty) = (@booking_of(unit), unit is :empty(_))
   vacancy = Vacancy { at: stint.needed_at, turn: booking.turn, is_for_empty, stint }
   if not lacks_piece { return stint.from.stock.remove_vacancy(vacancy) }
 
@@ -294,7 +277,7 @@ pub fn Draft.shortfalls(edit self, last_turn: Int = Int.max_value()) -> List<Sho
   found
 }
 
-pub fn Draft.recount(edit self, booking: UnitId) {
+pub fn Draft.recount(edit self, booking: BookingId) {
   for stint in booking.stints {
     if stint.trial.lacks_piece { @maybe_short.add(stint.from) }
   }

@@ -2,7 +2,9 @@ import ./samples { hour, kind_of, three_loads }
 
 fn Draft.lacking(edit self) -> List<Text> {
   losers = @shortfalls().map(shortfall => shortfall.loser.stint)
-  losers.map(stint => "{stint.booking.booking_id} {kind_of(stint.piece.code).name}").sorted()
+  losers
+    .map(stint => "{@booking_of(@unit_of(stint)).saved_id} {kind_of(stint.piece.code).name}")
+    .sorted()
 }
 
 test "a draft says who lacks a spare, as bookings are taken off and put back" {
@@ -11,9 +13,9 @@ test "a draft says who lacks a spare, as bookings are taken off and put back" {
   expect draft.lacking() == ["Y trailer"]
 
   start = draft.checkpoint()
-  draft.take_off(draft.unit_for("Y"))
+  draft.take_off(:booking(draft.booking_id("Y")))
   expect draft.lacking() == ["Z trailer", "Z truck"]
-  draft.take_off(draft.unit_for("Z"))
+  draft.take_off(:booking(draft.booking_id("Z")))
   expect draft.lacking().is_empty() and draft.shortened_legs().size == 3
 
   draft.undo_to(start)

@@ -1,6 +1,6 @@
 // Puts back the stranded bookings that can go along with all the kept ones. Taking turns misses
 // those that can only go together, or only if other bookings' empty trailers are rearranged.
-import ./draft { Draft, UnitId }
+import ./draft { BookingId, Draft, EmptyId, Unit }
 import ./search { Scope, Search }
 import ./step_limits
 
@@ -18,11 +18,11 @@ pub fn run(edit draft: Draft, steps: Int) -> Bool {
 
 // Lets a stranded booking come back asking as little as it can. It has no empty trailers, and its
 // own pieces stay spare, as they are while it's stranded.
-fn loosen(edit draft: Draft, booking: UnitId) {
+fn loosen(edit draft: Draft, booking: BookingId) {
   for stint in copy booking.stints {
-    unit = stint.unit
-    if unit.is_going { draft.take_off(unit) }
-    if stint.booking == booking { draft.set_lending(stint, true) }
+    unit = draft.unit_of(stint)
+    if draft.is_going(unit) { draft.take_off(unit) }
+    if draft.booking_of(unit) == booking { draft.set_lending(stint, true) }
   }
 }
 
@@ -35,7 +35,7 @@ fn search_for_each(edit draft: Draft, last_step: Int) -> Bool {
 
   var search = Search { scope: :all, last_step }, is_complete = true
   for booking in stranded {
-    search.fixed.add(booking)
+    search.fixed.add(:booking(booking))
     search.last_step = min(draft.steps + step_limits.rescue_of_one_booking, last_step)
 
     // Trying it alone first keeps a large search from hiding an easy answer.
@@ -43,7 +43,7 @@ fn search_for_each(edit draft: Draft, last_step: Int) -> Bool {
       if booking.is_going or draft.steps >= search.last_step { break }
       search.scope = scope
       start = draft.checkpoint()
-      draft.put_back(booking)
+      draft.put_back(:booking(booking))
       if not search.run(edit draft) { draft.undo_to(start) }
     }
 
@@ -59,9 +59,10 @@ fn search_for_each(edit draft: Draft, last_step: Int) -> Bool {
 fn give_last_chances(edit draft: Draft) -> Bool {
   stranded = draft.stranded()
   for booking in stranded {
-    empties = booking.empties.filter(unit => has_a_train(draft, unit))
-    try_putting_back(edit draft, empties + [booking])
-    if not booking.is_going and not empties.is_empty() { try_putting_back(edit draft, [booking]) }
+    empties = booking.empties.filter(it => has_a_train(draft, it)).map(it => Unit.empty(it))
+    trains = Unit.booking(booking)
+    try_putting_back(edit draft, empties + [trains])
+    if not booking.is_going and not empties.is_empty() { try_putting_back(edit draft, [trains]) }
     if booking.is_going { stop_lending(edit draft, booking) }
   }
 
@@ -74,29 +75,29 @@ fn restore_the_rest(edit draft: Draft) {
     if booking.is_going { stop_lending(edit draft, booking) }
   }
 
-  for unit in draft.left_off() {
-    if unit.empty is not none and unit.stints[0].booking.is_going and has_a_train(draft, unit) {
-      try_putting_back(edit draft, [unit])
+  for empty in draft.empties_left_off() {
+    if empty.booking.is_going and has_a_train(draft, empty) {
+      try_putting_back(edit draft, [:empty(empty)])
     }
   }
 }
 
 // Gives the booking those of its own pieces that nobody else needs.
-fn stop_lending(edit draft: Draft, booking: UnitId) {
-  for stint in booking.stints.filter(it => it.trial.lends_piece and it.booking == booking) {
+fn stop_lending(edit draft: Draft, booking: BookingId) {
+  for stint in booking.stints.filter(it => it.trial.lends_piece) {
+    if draft.booking_of(draft.unit_of(stint)) != booking { continue }
     draft.set_lending(stint, false)
     if not draft.shortfalls().is_empty() { draft.set_lending(stint, true) }
   }
 }
 
 // Whether an empty trailer's train goes, if the booking that it's fetched for does.
-fn has_a_train(draft: Draft, empty: UnitId) -> Bool {
-  stint = empty.stints[0]
-  stint.host == stint.booking or stint.host.is_going
+fn has_a_train(draft: Draft, empty: EmptyId) -> Bool {
+  empty.host == empty.booking or empty.host.is_going
 }
 
 // Puts back all these units if that leaves no shortfall, or else none.
-fn try_putting_back(edit draft: Draft, units: [UnitId]) {
+fn try_putting_back(edit draft: Draft, units: [Unit]) {
   start = draft.checkpoint()
   for unit in units { draft.put_back(unit) }
   if not draft.shortfalls().is_empty() { draft.undo_to(start) }

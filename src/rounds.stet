@@ -6,7 +6,7 @@
 //
 // A spare may be brought or freed by a later booking, whose turn is still to come. So the turns are
 // taken again, with the stranded bookings trying again, until a whole round changes nothing.
-import ./draft { Draft, UnitId }
+import ./draft { BookingId, Draft }
 import ./search { Search }
 import ./step_limits
 import ./stock { Shortfall }
@@ -17,25 +17,25 @@ const max_rounds = 24
 type Rounds {
   // A booking may once take back the pieces that earlier ones took while it was stranded. If it's
   // stranded again, it can't go without them, and so from then on it looks for spares instead.
-  have_reclaimed: Set<UnitId> = Set(),
+  have_reclaimed: Set<BookingId> = Set(),
 }
 
 // Returns whether the rounds came to rest. The draft has no shortfall after any of them.
 pub fn run(edit draft: Draft) -> Bool {
   var rounds = Rounds {}
   for _ in 0..max_rounds {
-    before = draft.left_off()
+    before = (draft.stranded(), draft.empties_left_off())
     rounds.take_turns(edit draft)
     draft.release_withheld()
     if draft.steps >= step_limits.rounds { break }
-    if draft.left_off() == before { return true }
+    if (draft.stranded(), draft.empties_left_off()) == before { return true }
   }
 
   false
 }
 
 fn Rounds.take_turns(edit self, edit draft: Draft) {
-  var waiting = Heap<(Int, UnitId)>(), queued = 0, last_turn = 0
+  var waiting = Heap<(Int, BookingId)>(), queued = 0, last_turn = 0
   loop {
     for booking in draft.in_doubt[queued..] {
       waiting.push((booking.turn, booking), (a, b) => a < b)
@@ -51,29 +51,30 @@ fn Rounds.take_turns(edit self, edit draft: Draft) {
 
 // Puts back the booking and its empty trailers, and then takes off whatever has the least claim to
 // a spare, until the bookings so far have enough.
-fn Rounds.take_turn(edit self, edit draft: Draft, booking: UnitId) {
+fn Rounds.take_turn(edit self, edit draft: Draft, booking: BookingId) {
   (was_stranded, has_reclaimed) = (not booking.is_going, @have_reclaimed.has(booking))
   start = draft.checkpoint()
-  for unit in booking.empties + [booking] {
-    if not unit.is_going { draft.put_back(unit) }
+  for empty in copy booking.empties {
+    if not empty.is_going { draft.put_back(:empty(empty)) }
   }
 
+  if was_stranded { draft.put_back(:booking(booking)) }
   draft.recount(booking)
   while next_shortfall(edit draft, booking.turn) is some(shortfall) {
-    loser = shortfall.loser.stint.unit
-    if was_stranded and loser.turn < booking.turn {
+    if was_stranded and shortfall.loser.turn < booking.turn {
       if has_reclaimed and concede(edit draft, booking, shortfall) { continue }
       @have_reclaimed.add(booking)
     }
 
-    if loser.empty is none {
+    loser = draft.unit_of(shortfall.loser.stint)
+    if loser is :booking(stranded) {
       if rearrange_empties(edit draft, booking.turn) { return }
 
       // One that still can't go takes nothing from the others.
-      if loser == booking and was_stranded { return draft.undo_to(start) }
+      if stranded == booking and was_stranded { return draft.undo_to(start) }
 
       // What it frees waits for the next round, so that the earliest booking gets the first choice.
-      draft.withhold(loser)
+      draft.withhold(stranded)
     }
 
     draft.take_off(loser)
@@ -88,7 +89,7 @@ fn next_shortfall(edit draft: Draft, last_turn: Int) -> Shortfall? {
 }
 
 // Has the booking give up a piece that's waiting for it in that yard. Returns whether it had one.
-fn concede(edit draft: Draft, booking: UnitId, shortfall: Shortfall) -> Bool {
+fn concede(edit draft: Draft, booking: BookingId, shortfall: Shortfall) -> Bool {
   waiting = booking.stints.filter(stint => {
     stint.from == shortfall.loser.stint.from
       and stint.trial.is_made

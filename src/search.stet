@@ -1,5 +1,5 @@
 // Looks for a way to end a draft's shortfalls without taking any booking off.
-import ./draft { Draft, UnitId }
+import ./draft { Draft, Unit }
 
 // What a search may change.
 pub type Scope =
@@ -8,7 +8,7 @@ pub type Scope =
   | all        // those, and which of the stranded bookings are put back
 
 // It gives up once the draft has taken `last_step`. It leaves alone the units in `fixed`.
-pub data Search { scope: Scope, last_step: Int, fixed: Set<UnitId> = Set() }
+pub data Search { scope: Scope, last_step: Int, fixed: Set<Unit> = Set() }
 
 // Returns whether it found a way. If not, the draft is as it was.
 pub fn Search.run(edit self, edit draft: Draft) -> Bool {
@@ -21,7 +21,7 @@ pub fn Search.run(edit self, edit draft: Draft) -> Bool {
   for unit in remedies {
     if is_found or draft.steps >= @last_step { break }
     @fixed.add(unit)
-    if unit.is_going { draft.take_off(unit) } else { draft.put_back(unit) }
+    if draft.is_going(unit) { draft.take_off(unit) } else { draft.put_back(unit) }
 
     // allow(may-not-terminate): each call fixes another unit.
     is_found = @run(edit draft)
@@ -34,9 +34,9 @@ pub fn Search.run(edit self, edit draft: Draft) -> Bool {
 
 // Every shortfall has to end, so it's quickest to begin with the hardest. It's none if there's
 // none.
-fn Search.fewest_remedies(self, edit draft: Draft) -> List<UnitId>? {
+fn Search.fewest_remedies(self, edit draft: Draft) -> List<Unit>? {
   shortfalls = if @scope is :turn(last) { draft.shortfalls(last) } else { draft.shortfalls() }
-  var fewest: List<UnitId>? = none
+  var fewest: List<Unit>? = none
   for shortfall in shortfalls {
     var remedies = draft.remedies(shortfall)
     remedies.retain(unit => @may_change(draft, unit))
@@ -44,22 +44,31 @@ fn Search.fewest_remedies(self, edit draft: Draft) -> List<UnitId>? {
     if fewest is not some(other) or remedies.size < other.size { fewest = remedies }
   }
 
-  // The first booking is the first to be put back, and the last to lose an empty trailer.
   var remedies = try fewest
-  remedies.sort_by(
-    unit => (unit.empty is none, if unit.is_going { -unit.turn } else { unit.turn }, unit)
-  )
+  remedies.sort_by(unit => order_of_trying(draft, unit))
   remedies.dedup()
   remedies
 }
 
-fn Search.may_change(self, draft: Draft, unit: UnitId) -> Bool {
+// Empties are tried before bookings. The first booking is the first to be put back, and the last to
+// lose an empty trailer.
+fn order_of_trying(draft: Draft, unit: Unit) -> (Int, Int, Int) {
+  match unit {
+    :empty(empty) => {
+      turn = empty.booking.turn
+      (0, if empty.is_going { -turn } else { turn }, Int(empty))
+    }
+    :booking(booking) => (1, booking.turn, 0)
+  }
+}
+
+fn Search.may_change(self, draft: Draft, unit: Unit) -> Bool {
   is_in_scope = match @scope {
-    :turn(last) => unit.empty is not none
-      and unit.turn <= last
-      and (not unit.is_going or unit.stints.any(stint => stint.trial.lacks_piece))
-    :empties => unit.empty is not none
-    :all => unit != draft.canceled
+    :turn(last) => unit is :empty(empty)
+      and empty.booking.turn <= last
+      and (not empty.is_going or empty.stints.any(stint => stint.trial.lacks_piece))
+    :empties => unit is :empty(_)
+    :all => unit is not :booking(booking) or booking != draft.canceled
   }
 
   is_in_scope and not @fixed.has(unit)

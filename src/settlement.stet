@@ -27,7 +27,7 @@ pub fn settle(
   went_in_circles = not rounds.run(edit draft)
   is_search_complete = rescue.run(edit draft, search_steps)
   Settlement {
-    stranded: draft.stranded().map(unit => draft.units[unit].booking_id),
+    stranded: draft.stranded().map(booking => draft.bookings[booking].saved_id),
     shortened_legs: draft.shortened_legs(),
     stand_ins: draft.into_stand_ins(),
     went_in_circles,

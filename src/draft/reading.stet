@@ -15,20 +15,21 @@ pub fn Draft.read_fleet(edit self) {
 // Reads every empty trailer that has yet to leave.
 pub fn Draft.read_empties(edit self) {
   for row in @booked.legs.all_by(it => it.fetches_for) {
-    if row.read(leg => leg.departs) > @now { @read(@unit_for(row.walk_key())) }
+    if row.read(leg => leg.departs) > @now { @read(@booking_id(row.walk_key())) }
   }
 
   for i in 0..@stints.size {
-    if @stints[i].unit.empty is not none { @read_neighbors(StintId(i)) }
+    if @stints[i].unit is some(:empty(_)) { @read_neighbors(StintId(i)) }
   }
 }
 
-pub fn Draft.unit_for(edit self, id: Text) -> UnitId {
-  if @unit_ids.get(id) is some(unit) { return unit }
-  unit = UnitId(@units.size)
-  @units.push(Unit { booking_id: id, turn: @booked.bookings.all().before(id).count() })
-  @unit_ids[id] = unit
-  unit
+// Saved ids sort in the order of booking.
+fn Draft.booking_id(edit self, saved_id: Text) -> BookingId {
+  if @booking_ids.get(saved_id) is some(known) { return known }
+  booking = BookingId(@bookings.size)
+  @bookings.push(DraftBooking { saved_id, turn: @booked.bookings.all().before(saved_id).count() })
+  @booking_ids[saved_id] = booking
+  booking
 }
 
 fn Draft.yard_id(edit self, depot: Text, kind: Kind) -> YardId {
@@ -58,14 +59,12 @@ fn Draft.piece_id(edit self, code: Text) -> PieceId {
   yard = @yard_id(start.depot, saved.kind)
   _ = @add(Stint {
     piece,
+    unit: none,
     from: yard,
     to: yard,
     needed_at: @now,
     departs: @now,
     arrives: start.since,
-    booking: past,
-    host: past,
-    unit: past,
     trial: Trial { is_out_of_service: stops_at is not none, is_withheld: is_in_mid_job },
   })
 
@@ -76,8 +75,15 @@ fn Draft.add(edit self, take stint: Stint) -> StintId {
   id = StintId(@stints.size)
   stint.trial.leaves_spare =
     stint.arrives == stint.piece.free_from and not stint.trial.is_out_of_service
-  for unit in stint.behind + [stint.booking, stint.host, stint.unit] {
-    if unit.stints.last() != id { unit.stints.push(id) }
+  for empty in stint.behind { empty.stints.push(id) }
+  match stint.unit {
+    some(:booking(booking)) => booking.stints.push(id)
+    some(:empty(empty)) => {
+      empty.stints.push(id)
+      empty.booking.stints.push(id)
+      if empty.host != empty.booking { empty.host.stints.push(id) }
+    }
+    none => {}
   }
 
   sorted_list.add(edit stint.piece.made, (stint.departs, id))
@@ -86,22 +92,22 @@ fn Draft.add(edit self, take stint: Stint) -> StintId {
   id
 }
 
-// After this, the unit has all the stints that hang on it.
-fn Draft.read_with_guests(edit self, unit: UnitId) {
-  @read(unit)
-  for i in 0..unit.guests.size { @read(unit.guests[i]) }
+// After this, the booking has all its `stints`.
+fn Draft.read_with_guests(edit self, booking: BookingId) {
+  @read(booking)
+  for i in 0..booking.guests.size { @read(booking.guests[i]) }
 }
 
 // Reads the booking's stints, in order of departure and then from front to back.
-fn Draft.read(edit self, booking: UnitId) {
-  if booking.is_read or booking.empty is not none { return }
+fn Draft.read(edit self, booking: BookingId) {
+  if booking.is_read { return }
   booking.is_read = true
-  id = copy booking.booking_id
+  id = copy booking.saved_id
   loaded_at = @booked.booking(id).load.departs
 
   var stints = List<Stint>(), last_own = Map<Text, Size>()  // by piece
   for (key, leg) in @booked.upcoming_for(id, @now) {
-    var empties = List<UnitId>()
+    var empties = List<EmptyId>()
     for coupling in leg.train.couplings() {
       code = coupling.piece
       fetched_for = leg.train.fetched_for(code)
@@ -110,7 +116,7 @@ fn Draft.read(edit self, booking: UnitId) {
       } else if leg.booking != id {
         continue
       } else if fetched_for is some(other) {
-        guest = @unit_for(other)
+        guest = @booking_id(other)
         booking.guests.push_unique(guest)
       } else if last_own.get(code) is some(i) and @continues(stints[i], leg) {
         stints[i].to = @yard_id(leg.to, coupling.kind)
@@ -119,7 +125,7 @@ fn Draft.read(edit self, booking: UnitId) {
         // A load's trailers are all loaded by its departure time, even those for a later train.
         needed_at = if coupling.cargo == :loaded { loaded_at } else { leg.departs }
         last_own[code] = stints.size
-        stints.push(Stint { ..@stint_on(booking, leg, coupling), needed_at })
+        stints.push(Stint { ..@stint_on(:booking(booking), leg, coupling), needed_at })
       }
     }
   }
@@ -134,18 +140,16 @@ fn Draft.continues(self, stint: Stint, leg: Leg) -> Bool {
     and (arrives == leg.departs or @booked.next_trip(piece.code, arrives)?.departs == leg.departs)
 }
 
-fn Draft.stint_on(edit self, booking: UnitId, leg: Leg, coupling: Coupling) -> Stint {
+fn Draft.stint_on(edit self, unit: Unit, leg: Leg, coupling: Coupling) -> Stint {
   piece = @piece_id(coupling.piece)
   Stint {
     piece,
+    unit,
     from: @yard_id(leg.from, coupling.kind),
     to: @yard_id(leg.to, coupling.kind),
     needed_at: leg.departs,
     departs: leg.departs,
     arrives: leg.arrives,
-    booking,
-    host: booking,
-    unit: booking,
     trial: Trial { is_out_of_service: @is_last_job(piece, leg.departs) },
   }
 }
@@ -153,26 +157,22 @@ fn Draft.stint_on(edit self, booking: UnitId, leg: Leg, coupling: Coupling) -> S
 // `empties` are the booking's on this leg so far.
 fn Draft.empty_stint(
   edit self,
-  booking: UnitId,
+  booking: BookingId,
   key: LegKey,
   leg: Leg,
   coupling: Coupling,
-  edit empties: List<UnitId>,
+  edit empties: List<EmptyId>,
 ) -> Stint {
   // Each empty begins with its dolly, unless it's straight behind the truck.
   if coupling.kind == :dolly or empties.is_empty() {
     trailer = leg.train.empty_trailer_with(coupling.piece) else panic("it's being fetched")
-    empties.push(UnitId(@units.size))
-    booking.empties.push(UnitId(@units.size))
-    @units.push(Unit {
-      booking_id: booking.booking_id,
-      turn: booking.turn,
-      empty: (key, trailer.code),
-    })
+    empties.push(EmptyId(@empties.size))
+    booking.empties.push(EmptyId(@empties.size))
+    host = @booking_id(leg.booking)
+    @empties.push(Empty { leg: key, trailer: trailer.code, booking, host })
   }
 
-  host = @unit_for(leg.booking)
-  var stint = Stint { ..@stint_on(booking, leg, coupling), host, unit: empties[empties.size - 1] }
+  var stint = @stint_on(:empty(empties[empties.size - 1]), leg, coupling)
   if coupling.kind == :dolly and not leg.train.is_loaded() {
     stint.behind = empties[..empties.size - 1]
   }
@@ -187,14 +187,14 @@ fn Draft.read_neighbors(edit self, stint: StintId) {
   code = copy stint.piece.code
   if stint.neighbors.previous is none {
     if @booked.last_trip_before(code, stint.departs) is some(trip) and not trip.has_left(@now) {
-      @read(@unit_for(trip.booking_for(code)))
+      @read(@booking_id(trip.booking_for(code)))
     }
 
     @link(@made_before(stint), stint)
   }
 
   if stint.neighbors.next is none and @booked.next_trip(code, stint.arrives) is some(trip) {
-    @read(@unit_for(trip.booking_for(code)))
+    @read(@booking_id(trip.booking_for(code)))
     @link(stint, @made_after(stint) else panic("it has just been read"))
   }
 }
@@ -208,6 +208,6 @@ fn Draft.link(edit self, stint: StintId, next: StintId) {
 fn Draft.first_stint_given_up(edit self, code: Text) -> StintId? {
   piece = @piece_id(code)
   trip = try @booked.next_trip(code, try piece.stops_at)
-  @read(@unit_for(trip.booking_for(code)))
+  @read(@booking_id(trip.booking_for(code)))
   piece.made.first_where(it => it.0 == trip.departs)?.1
 }

@@ -4,9 +4,9 @@ part of draft
 // The units that might ease the shortfall, by being taken off if they're going or put back if they
 // aren't. Every way to end it, short of taking a booking off, changes at least one of them,
 // provided that `read_empties` has been called.
-pub fn Draft.remedies(edit self, shortfall: Shortfall) -> List<UnitId> {
+pub fn Draft.remedies(edit self, shortfall: Shortfall) -> List<Unit> {
   yard = shortfall.loser.stint.from
-  var found = List<UnitId>()
+  var found = List<Unit>()
   for vacancy in yard.stock.vacancies {
     if vacancy.at <= shortfall.at and vacancy.is_for_empty {
       @add_ways_to_drop(edit found, vacancy.stint)
@@ -29,7 +29,7 @@ pub fn Draft.remedies(edit self, shortfall: Shortfall) -> List<UnitId> {
 
 // A piece that's waiting for its next stint is freed if that's dropped. So it is if a stint in
 // between is put back with a stand-in, which then takes over the later ones.
-fn Draft.add_ways_to_free(self, edit found: List<UnitId>, stint: StintId, needed_at: Moment) {
+fn Draft.add_ways_to_free(self, edit found: List<Unit>, stint: StintId, needed_at: Moment) {
   count = found.size
   var next = stint.neighbors.next else return
   while not next.trial.is_made {
@@ -42,17 +42,17 @@ fn Draft.add_ways_to_free(self, edit found: List<UnitId>, stint: StintId, needed
   @add_ways_to_drop(edit found, next)
 }
 
-fn Draft.add_ways_to_make(self, edit found: List<UnitId>, stint: StintId) {
-  units = [stint.booking, stint.host, stint.unit]
-  match units.first_where(unit => not unit.is_going) {
+fn Draft.add_ways_to_make(self, edit found: List<Unit>, stint: StintId) {
+  match @blocker_of(@unit_of(stint)) {
     some(unit) => found.push(unit)
-    none => found.extend(stint.behind)
+    none => for empty in stint.behind { found.push(:empty(empty)) }
   }
 }
 
-fn Draft.add_ways_to_drop(self, edit found: List<UnitId>, stint: StintId) {
-  unit = stint.unit
-  if unit.empty is none { return }
-  found.push(unit)
-  found += stint.behind.filter(it => it.is_going)
+fn Draft.add_ways_to_drop(self, edit found: List<Unit>, stint: StintId) {
+  :empty(empty) = @unit_of(stint) else return
+  found.push(:empty(empty))
+  for ahead in stint.behind {
+    if ahead.is_going { found.push(:empty(ahead)) }
+  }
 }

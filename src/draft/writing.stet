@@ -4,16 +4,15 @@ part of draft
 // The legs that lose empty trailers, and with none, those that don't go at all.
 pub fn Draft.shortened_legs(self) -> Map<LegKey, Leg?> {
   var legs = Map<LegKey, Leg?>(), left_off = Map<LegKey, List<Text>>()
-  for booking in @units {
-    for unit in booking.empties {
-      if booking.is_going and unit.is_going { continue }
-      (key, trailer) = unit.empty else panic("it's one of the empties")
-      left_off.get_or_insert(key, []).push(trailer)
+  for booking in @bookings {
+    for empty in booking.empties {
+      if booking.is_going and empty.is_going { continue }
+      left_off.get_or_insert(empty.leg, []).push(empty.trailer)
     }
 
-    if booking.is_going or booking.empty is not none { continue }
-    for (key, leg) in @booked.upcoming_for(booking.booking_id, @now) {
-      if leg.booking == booking.booking_id { legs[key] = none }
+    if booking.is_going { continue }
+    for (key, leg) in @booked.upcoming_for(booking.saved_id, @now) {
+      if leg.booking == booking.saved_id { legs[key] = none }
     }
   }
 
