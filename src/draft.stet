@@ -3,6 +3,8 @@
 //
 // Trips keep the codes that they were booked with. Where one doesn't start at the end of the one
 // before, the piece is spare where it was left, and the later trip needs a stand-in.
+//
+// settlement.stet says how the rounds, the search and the rescue use it.
 part draft/reading, draft/remedies, draft/units, draft/writing
 
 import ./cancellation { Loss }

@@ -32,8 +32,8 @@ pub fn Search.run(edit self, edit draft: Draft) -> Bool {
   is_found
 }
 
-// Every shortfall has to end, so it's quickest to begin with the hardest. It's none if there's
-// none.
+// Every shortfall has to end, so it's quickest to begin with the hardest. Returns its remedies, or
+// none if there's no shortfall.
 fn Search.fewest_remedies(self, edit draft: Draft) -> List<Unit>? {
   shortfalls = if @scope is :turn(last) { draft.shortfalls(last) } else { draft.shortfalls() }
   var fewest: List<Unit>? = none
@@ -50,8 +50,8 @@ fn Search.fewest_remedies(self, edit draft: Draft) -> List<Unit>? {
   remedies
 }
 
-// Empties are tried before bookings. The first booking is the first to be put back, and the last to
-// lose an empty trailer.
+// Empties are tried before bookings, which are only ever put back. The first booking is the first
+// to be put back, and the last to lose an empty trailer.
 fn order_of_trying(draft: Draft, unit: Unit) -> (Int, Int, Int) {
   match unit {
     :empty(empty) => {

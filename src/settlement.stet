@@ -1,4 +1,17 @@
-// Finds stand-ins for the trains that would lack a piece, and the bookings that can't go at all.
+// Settles a cancellation or a repair. It finds stand-ins for the trains that would lack a piece,
+// and the bookings that can't go at all. There are four stages.
+//
+// 1. draft.stet makes a draft of the schedule, without what was lost. Bookings and empty trailers
+//    can be taken off it and put back, and it says where there's a shortfall of spares. It decides
+//    nothing about who goes.
+// 2. rounds.stet ends every shortfall, by taking off whatever has the least claim to a spare.
+//    That's quick and follows the order of booking, but it may strand a booking for nothing.
+// 3. rescue.stet tries to put each stranded booking back, without taking off any other.
+// 4. The draft picks the spares that stand in, and lists the legs that change (draft/writing.stet).
+//
+// The rounds and the rescue both use search.stet, which tries the ways to end a shortfall without
+// stranding anyone. step_limits.stet bounds their work. The schedule itself stays as it is, until
+// cancellation.stet carries out the result.
 import ./cancellation { Loss }
 import ./draft { Draft }
 import ./rescue
