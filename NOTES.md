@@ -125,12 +125,11 @@ README.md explains the words that are used here.
   code gets 404.
 
 **Choosing a truck**
-- A clerk or a fleet manager may choose a run's truck until its first train leaves, even if its
-  booking's other runs have left. That truck makes every leg, and the run keeps its trailers and
-  dollies, including any empties.
+- A run's truck may be chosen until its first train leaves, even if its booking's other runs have
+  left.
 - These are judged in order: an unknown run (404), one that has left (409 `already_left`), a code
   that's unknown, retired or not a truck's (400 `not_a_truck`), the truck that it already has (200),
-  and one that isn't spare where and when the run begins (409 `not_spare`). None changes anything.
+  and one that isn't spare where and when the run begins (409 `not_spare`).
 - Any text that's no truck's code gets `not_a_truck`, even `k2`. A body with no text for `truck` gets
   400 before the run is looked at.
 - A choice isn't remembered. A cancellation, a repair or a choice for one of that truck's earlier
@@ -138,7 +137,7 @@ README.md explains the words that are used here.
 - Nothing is planned again, so a train keeps its wait and a run its drive back.
 
 **Roads and equipment**
-- A road goes both ways, and two depots have at most one between them. Its limit is in trailers.
+- A road goes both ways, and two depots have at most one between them.
 - A road can't be closed, or have its limit lowered, while that would break a train that has yet to
   drive it. A new time or a higher limit doesn't rearrange what's booked.
 - A load that has left can't be rerouted, so such a change ahead of it is refused until it has set

@@ -133,7 +133,8 @@ These hold for every input, provided that the store saves and finds data correct
   unless the caller named it and it hasn't left. It lists exactly the others that it cancels. A
   refusal lists those that it would have canceled, and at least one of them is unnamed or has left.
 - **Stand-ins** (src/stand_ins.stet). Putting a stand-in in a train changes only which pieces go, and
-  no run's id, roads, times or driver.
+  no run's id, roads, times or driver. The cancellation or repair that called for it may still take
+  empties off a kept booking's trains.
 - **Choosing a truck** (src/truck_choice.stet). It cancels no booking, and changes no run's id, roads,
   times or driver. A refusal changes nothing, and nor does choosing the truck that the run has.
 - **Coupling lists** (src/views.stet and src/recoupling.stet). Each leg's `train` is the saved truck
